@@ -1,0 +1,52 @@
+// These tests run the real server beside an empty database, on a simulated network and clock. The
+// clock starts on 2027-03-01, just after 09:00 UTC.
+import json
+import keys { FakeKeys }
+import server/db { Schema }
+import server/scenarios { Reply, TestClient, anonymous, as_user }
+import server/test_db
+
+with scenarios
+
+const admin_token: Str = "the admin's token for tests"
+
+// The test database accepts any client, so its password is empty.
+with Keys, KeyChecks =
+  FakeKeys.with_keys([("DATABASE_URL", "".bytes), ("ADMIN_TOKEN", admin_token.bytes)])
+
+fn with_server(scene: fn()) { test_db.run(main, database.Migrations.steps, scene) }
+
+fn with_token(name: Str, token: Str) -> TestClient {
+  as_user(name).with_header("authorization", "Bearer {token}")
+}
+
+fn admin() -> TestClient { with_token("admin", admin_token) }
+
+fn add_customer(name: Str) -> TestClient {
+  body = json.object().put("name", name).put("role", "customer").finish()
+  id = admin().post("/accounts", body).int_at("id")
+  with_token(name, admin().post("/accounts/{id}/token", "").text_at("token"))
+}
+
+// ## Accounts
+
+test "only staff hand out tokens, and a new token ends the last one" {
+  with_server(() => {
+    ann = add_customer("ann")
+    expect anonymous().post("/accounts/2/token", "").status() == 401
+    expect ann.post("/accounts/2/token", "").status() == 403
+    expect admin().post("/accounts/2/token", "").status() == 201
+    expect ann.post("/accounts/2/token", "").status() == 401
+  })
+}
+
+// ## Plans and prices
+
+test "only staff add plans, and each has its own name and tier" {
+  with_server(() => {
+    expect add_customer("ann").post("/plans", `{"name":"Basic","tier":1}`).status() == 403
+    expect admin().post("/plans", `{"name":"Basic","tier":1}`).status() == 201
+    expect admin().post("/plans", `{"name":"Basic","tier":2}`).status() == 409
+    expect admin().post("/plans", `{"name":"Pro","tier":1}`).status() == 409
+  })
+}
