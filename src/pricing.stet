@@ -1,0 +1,58 @@
+// What a plan costs a month, for one customer on one day.
+import json { Json }
+import sql { Row }
+import time { Date }
+
+// An amount that staff can publish. The limit is a billion dollars.
+pub type Cents = Int where 0 <= it <= 100_000_000_000
+
+pub data Price is Json, Row {
+  starts_on: Date,
+  cents: Cents,
+
+  // Customers who have been on the plan since before this day keep the price that they had.
+  spares_before: Date? = none,
+}
+
+// `prices` is in order of date. The first is the one that the plan opened with.
+pub data Plan { id: Int, name: Text, tier: Int, prices: List<Price> }
+  where prices.size > 0 and prices[0].spares_before is none
+
+// The price for a customer who chooses the plan on `day`.
+pub fn Plan.list_price(self, day: Date) -> Price {
+  claim every at, price in @prices {
+    if price.starts_on <= day and @prices[at + 1..].all(later => later.starts_on > day) {
+      result == price
+    }
+  }
+
+  // The first price also covers a clock that's just behind the one that dated it.
+  @prices.last_where(price => price.starts_on <= day) else @prices[0]
+}
+
+// Whether `price` is in force by `day`, and spares a customer who chose the plan on `since`.
+fn Price.spares(self, since: Date, day: Date) -> Bool {
+  claim result == (@starts_on <= day and @spares_before is some(cutoff) and since < cutoff)
+
+  cutoff = @spares_before else return false
+  @starts_on <= day and since < cutoff
+}
+
+// The price on `day` for a customer who has been on the plan since `since`. Once a new price has
+// spared them, they keep the one before it, whatever is published later.
+pub fn Plan.price_for(self, since: Date, day: Date) -> Price {
+  claim if not @prices.any(price => price.spares(since, day)) { result == @list_price(day) }
+  claim every at in 1..@prices.size {
+    if @prices[at].spares(since, day) and not @prices[..at].any(price => price.spares(since, day)) {
+      result.cents == min(@prices[at - 1].cents, @list_price(day).cents)
+    }
+  }
+
+  // Loyalty never costs more than signing up today would.
+  claim result.cents <= @list_price(day).cents
+
+  listed = @list_price(day)
+  spared_at = @prices.find_where(price => price.spares(since, day)) else return listed
+  kept = @prices.get(spared_at - 1) else panic("a plan's first price spares nobody")
+  if kept.cents <= listed.cents { kept } else { listed }
+}

@@ -1,0 +1,12 @@
+// Values that several test files use.
+import time { Date }
+import ./pricing { Cents, Plan, Price }
+
+// A day in 2027, written as "03-15".
+pub fn on(month_and_day: Str) -> Date {
+  Date.parse("2027-{month_and_day}") else panic("that isn't a date")
+}
+
+pub fn plan(tier: Int, name: Str, cents: Cents, later: List<Price> = []) -> Plan {
+  Plan { id: tier, name, tier, prices: [Price { starts_on: on("01-01"), cents }] + later }
+}
