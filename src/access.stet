@@ -8,6 +8,7 @@ import server/auth
 import server/http { MaybeStaff, SignedIn, Staff }
 import server/row_ids { Id }
 import server/tables
+import ./pricing { Price }
 
 // ## Callers
 
@@ -51,7 +52,7 @@ pub fn accounts_for_staff(staff: Staff<Text>) -> sql.Writable<Accounts, sql.Ever
 }
 
 pub type Plans {}
-pub data PlanRow is Json, Row { id: Id<Plans>, name: Text, tier: Int }
+pub data PlanRow is Row { id: Id<Plans>, name: Text, tier: Int }
 
 Plans is tables.Unowned {
   name = "plan"
@@ -63,6 +64,22 @@ pub Plans is row_ids.Table {
   fn column() -> row_ids.Column { Plans.whole().ids_in("id") }
 }
 
+pub fn plans() -> sql.Rows<PlanRow> { Plans.readable() }
+
 pub fn plans_for_staff(staff: Staff<Text>) -> sql.Writable<Plans, sql.Everyone> {
   Plans.whole().for_staff(staff)
+}
+
+pub type Prices {}
+pub data PriceRow is Row { plan_id: Int, price: Price }
+
+Prices is tables.Unowned {
+  name = "price"
+  Public = PriceRow
+}
+
+pub fn prices() -> sql.Rows<PriceRow> { Prices.readable() }
+
+pub fn prices_for_staff(staff: Staff<Text>) -> sql.Writable<Prices, sql.Everyone> {
+  Prices.whole().for_staff(staff)
 }

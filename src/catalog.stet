@@ -1,22 +1,95 @@
-// The plans that staff offer.
+// The plans that staff offer, and their dated prices.
 import error
 import json { Json }
-import server/db { Tx }
-import server/http { Created, Staff }
+import time { Date }
+import server/db { Page, Tx }
+import server/http { Created, SignedIn, Staff }
+import server/owned
+import server/row_ids { Id }
 import server/verbs { Verbs }
-import ./access { PlanRow }
+import ./access { PlanRow, PriceRow, Plans }
+import ./calendar
+import ./pricing { Cents, Plan, Price }
 
-pub fn add_routes(edit router: http.Router<Text>) { router.change("POST /plans", add_plan) }
+pub fn add_routes(edit router: http.Router<Text>) {
+  router.query("GET /plans", list_plans)
+  router.change("POST /plans", add_plan)
+  router.change("POST /plans/:id/prices", publish_price)
+  router.change("DELETE /plans/:id/prices/:starts_on", withdraw_price)
+}
+
+fn with_prices(edit tx: Tx, rows: [PlanRow]) -> List<Plan> {
+  ids = rows.map(row => row.id.value)
+  var prices = Map<Int, List<Price>>()
+  for found in tx.all<PriceRow>(
+    "select * from {access.prices()} where plan_id = any({ids}) order by starts_on"
+  ) {
+    prices.get_or_insert(found.plan_id, []).push(found.price)
+  }
+
+  rows.map(row => Plan {
+    id: row.id.value,
+    name: row.name,
+    tier: row.tier,
+    prices: prices.get(row.id.value) else panic("a plan is added with its first price"),
+  })
+}
+
+data PlanView is Json { id: Id<Plans>, name: Text, tier: Int, prices: List<Price> }
+
+fn view(plan: Plan) -> PlanView {
+  PlanView { id: Id(plan.id), name: plan.name, tier: plan.tier, prices: plan.prices }
+}
+
+fn list_plans(_: SignedIn<Text>, edit tx: Tx, paging: owned.Wanted<100>) -> Page<PlanView> {
+  page = tx.page<PlanRow>(access.plans(), "tier", paging.page())
+  Page { items: with_prices(edit tx, page.items).map(view), next: page.next }
+}
 
 type PlanName = Text where 1 <= it.char_count() <= 100 and not it.is_blank()
-data NewPlan is Json { name: PlanName, tier: Int }
+data NewPlan is Json { name: PlanName, tier: Int, cents: Cents }
 
-fn add_plan(staff: Staff<Text>, edit tx: Tx, new: NewPlan) -> Created<PlanRow> {
+fn add_plan(staff: Staff<Text>, edit tx: Tx, new: NewPlan) -> Created<PlanView> {
+  added = tx.execute_one<PlanRow>("""
+    insert into {access.plans_for_staff(staff)} (name, tier) values ({new.name}, {new.tier})
+    on conflict do nothing returning *
+    """)
+    else fail error.conflict("Another plan has that name or tier.", code: "plan_exists")
+
+  price = Price { starts_on: calendar.today(), cents: new.cents }
+  tx.insert(access.prices_for_staff(staff), PriceRow { plan_id: added.id.value, price })
+  Created(PlanView { id: added.id, name: added.name, tier: added.tier, prices: [price] })
+}
+
+// A day that has begun keeps its price, so a new one starts tomorrow at the earliest.
+fn publish_price(staff: Staff<Text>, edit tx: Tx, id: Int, price: Price) -> Created<Price> {
+  _ = error.found(tx.find<PlanRow>(access.plans(), id))
+  if price.starts_on <= calendar.today() {
+    fail error.bad_request("A price has to start after today.", code: "too_early")
+  }
+
+  if price.spares_before is some(cutoff) and cutoff > price.starts_on {
+    fail error.bad_request("spares_before can't be after starts_on.", code: "bad_cutoff")
+  }
+
   Created(
-    tx.execute_one<PlanRow>("""
-      insert into {access.plans_for_staff(staff)} (name, tier) values ({new.name}, {new.tier})
+    tx.execute_one<Price>("""
+      insert into {access.prices_for_staff(staff)} (plan_id, starts_on, cents, spares_before)
+      values ({id}, {price.starts_on}, {price.cents}, {price.spares_before})
       on conflict do nothing returning *
       """)
-      else fail error.conflict("Another plan has that name or tier.", code: "plan_exists")
+      else fail error.conflict("The plan has a price for that day.", code: "price_exists")
   )
+}
+
+fn withdraw_price(staff: Staff<Text>, edit tx: Tx, id: Int, starts_on: Date) {
+  if starts_on <= calendar.today() {
+    fail error.conflict("Only a price that's still to come can be withdrawn.", code: "too_late")
+  }
+
+  // The plan's first price always stays, even if this clock is behind the one that dated it.
+  tx.must_change("""
+    delete from {access.prices_for_staff(staff)} where plan_id = {id} and starts_on = {starts_on}
+    and starts_on > (select min(other.starts_on) from {access.prices()} other where other.plan_id = {id})
+    """)
 }

@@ -35,5 +35,16 @@ pub Migrations is db.Schema {
           tier bigint not null unique)
         """,
     ),
+    db.step(
+      "create_price",
+      """
+        create table price (
+          plan_id bigint not null references plan,
+          starts_on date not null,
+          cents bigint not null check (cents >= 0),
+          spares_before date check (spares_before <= starts_on),
+          primary key (plan_id, starts_on))
+        """,
+    ),
   ]
 }

@@ -3,8 +3,9 @@
 import json
 import keys { FakeKeys }
 import server/db { Schema }
-import server/scenarios { Reply, TestClient, anonymous, as_user }
+import server/scenarios { Reply, TestClient, anonymous, as_user, day, kill, start, wait }
 import server/test_db
+import ./samples { on }
 
 with scenarios
 
@@ -28,6 +29,18 @@ fn add_customer(name: Str) -> TestClient {
   with_token(name, admin().post("/accounts/{id}/token", "").text_at("token"))
 }
 
+fn add_plan(name: Str, tier: Int, cents: Int) -> Reply {
+  admin()
+    .post("/plans", json.object().put("name", name).put("tier", tier).put("cents", cents).finish())
+}
+
+// Moves the clock to noon on a later day. Time passes quickest while the server is off.
+fn skip_to(month_and_day: Str) {
+  kill()
+  wait(on(month_and_day).start_of_day() + 12h - Clock.now())
+  start([])
+}
+
 // ## Accounts
 
 test "only staff hand out tokens, and a new token ends the last one" {
@@ -44,9 +57,38 @@ test "only staff hand out tokens, and a new token ends the last one" {
 
 test "only staff add plans, and each has its own name and tier" {
   with_server(() => {
-    expect add_customer("ann").post("/plans", `{"name":"Basic","tier":1}`).status() == 403
-    expect admin().post("/plans", `{"name":"Basic","tier":1}`).status() == 201
-    expect admin().post("/plans", `{"name":"Basic","tier":2}`).status() == 409
-    expect admin().post("/plans", `{"name":"Pro","tier":1}`).status() == 409
+    ann = add_customer("ann")
+    expect ann.post("/plans", `{"name":"Basic","tier":1,"cents":3100}`).status() == 403
+    expect add_plan("Basic", 1, 3100).status() == 201
+    expect add_plan("Basic", 2, 3100).status() == 409
+    expect add_plan("Pro", 1, 6200).status() == 409
+    expect add_plan("Pro", 2, -1).status() == 400
+    expect ann.get("/plans").json_at("items")
+      == `[{"id":1,"name":"Basic","tier":1,"prices":[{"starts_on":"2027-03-01","cents":3100}]}]`
+  })
+}
+
+test "a price can be published or withdrawn only before it starts" {
+  with_server(() => {
+    _ = add_plan("Basic", 1, 3100)
+    for (body, status) in [
+      (`{"starts_on":"2027-03-01","cents":4000}`, 400),
+      (`{"starts_on":"2027-03-02","cents":4000,"spares_before":"2027-03-03"}`, 400),
+      (`{"starts_on":"2027-03-02","cents":4000,"spares_before":"0000-01-01"}`, 400),
+      (`{"starts_on":"2027-03-03","cents":5000}`, 201),
+      (`{"starts_on":"2027-03-02","cents":4000,"spares_before":"2027-03-02"}`, 201),
+      (`{"starts_on":"2027-03-02","cents":4500}`, 409),
+    ] {
+      expect admin().post("/plans/1/prices", body).status() == status
+    }
+
+    expect admin().post("/plans/2/prices", `{"starts_on":"2027-04-01","cents":1}`).status() == 404
+    expect admin().get("/plans").int_at("items.0.prices.1.cents") == 4000
+
+    skip_to("03-02")
+    expect admin().delete("/plans/1/prices/2027-03-02").status() == 409
+    expect admin().delete("/plans/1/prices/2027-03-03").status() == 204
+    expect admin().delete("/plans/1/prices/2027-03-03").status() == 404
+    expect admin().get("/plans").int_at("items.0.prices.size") == 2
   })
 }
