@@ -1,6 +1,7 @@
 // Values that several test files use.
 import time { Date }
 import ./pricing { Cents, Plan, Price }
+import ./terms { Deal, Terms }
 
 // A day in 2027, written as "03-15".
 pub fn on(month_and_day: Str) -> Date {
@@ -9,4 +10,8 @@ pub fn on(month_and_day: Str) -> Date {
 
 pub fn plan(tier: Int, name: Str, cents: Cents, later: List<Price> = []) -> Plan {
   Plan { id: tier, name, tier, prices: [Price { starts_on: on("01-01"), cents }] + later }
+}
+
+pub fn active(tier: Int, name: Str, price_cents: Cents) -> Terms {
+  :active(Deal { plan: name, tier, priced_on: on("01-01"), price_cents })
 }

@@ -1,0 +1,27 @@
+// The terms of a day: everything that decides what it costs.
+import json { Json }
+import time { Date }
+import ./pricing { Cents }
+
+// Both amounts are for a whole month. `priced_on` is the day that the price started.
+pub data Deal is Json {
+  plan: Text,
+  tier: Int,
+  priced_on: Date,
+  price_cents: Cents,
+  coupon: Text? = none,
+  discount_cents: Cents = 0,
+} where discount_cents <= price_cents
+
+pub type Terms = paused | active(Deal)
+
+// What a whole month on these terms would cost.
+pub fn Terms.monthly_cents(self) -> Cents {
+  claim if self is :paused { result == 0 }
+  claim if self is :active(deal) { result + deal.discount_cents == deal.price_cents }
+
+  match self {
+    :paused => 0
+    :active(deal) => deal.price_cents - deal.discount_cents
+  }
+}
