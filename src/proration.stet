@@ -14,6 +14,8 @@ pub fn Stretch.covers(self, day: Int) -> Bool { @from <= day < @to }
 // Each day has a whole number of cents of its own, and a stretch costs the sum of its days. So
 // however a month is cut and cut again, no cent is made or lost.
 pub spec fn day_cents(terms: Terms, size: MonthSize, day: Int) -> Int {
+  claim result >= 0
+
   terms.monthly_cents() * (day + 1) / size - terms.monthly_cents() * day / size
 }
 

@@ -1,0 +1,194 @@
+// A month is billed in advance, on the terms that are known then. When it's over, each day whose
+// terms turned out otherwise is credited as it was billed, and charged as it was used.
+import ./proration { MonthSize, Stretch, day_cents, days_cents }
+import ./terms { Terms }
+
+pub data Settlement { credits: List<Stretch>, charges: List<Stretch> }
+
+spec fn covering(stretches: [Stretch], day: Int) -> Int {
+  stretches.count(stretch => stretch.covers(day))
+}
+
+spec fn part_on(stretch: Stretch, size: MonthSize, day: Int) -> Int {
+  if stretch.covers(day) { day_cents(stretch.terms, size, day) } else { 0 }
+}
+
+// How much of these stretches' cents is for one day.
+spec fn cents_on(stretches: [Stretch], size: MonthSize, day: Int) -> Int {
+  stretches.sum(stretch => part_on(stretch, size, day))
+}
+
+// Whether these stretches bill each day of a month once, at their terms' price.
+pub fn is_whole_month(billed: [Stretch], size: MonthSize) -> Bool {
+  (every day in 0..size { billed.count(stretch => stretch.covers(day)) == 1 })
+    and billed.all(stretch => {
+      stretch.to <= size
+        and stretch.cents == proration.share(stretch.terms, size, stretch.from, stretch.to)
+    })
+}
+
+pub fn terms_on(stretches: [Stretch], day: Int) -> Terms {
+  found = stretches.first_where(stretch => stretch.covers(day)) else panic("every day was billed")
+  found.terms
+}
+
+// `billed` is read back from the invoice that billed the month, and `used` has each day's terms.
+pub fn settle(billed: [Stretch], used: [Terms]) -> Settlement {
+  require 28 <= used.size <= 31 and is_whole_month(billed, used.size)
+
+  // A day whose terms changed is credited once and charged once. Any other is left alone.
+  claim every day, terms in used {
+    covering(result.credits, day) == (if terms_on(billed, day) == terms { 0 } else { 1 })
+  }
+
+  // No day is charged under two plans, or under none.
+  claim every day in 0..used.size {
+    covering(billed, day) - covering(result.credits, day) + covering(result.charges, day) == 1
+  }
+
+  // A credit is exactly what was billed for its days.
+  claim every credit in result.credits {
+    (every day in credit.from..credit.to { terms_on(billed, day) == credit.terms })
+      and credit.cents == days_cents(credit.terms, used.size, credit.from, credit.to)
+  }
+
+  // A charge is for the terms that its days really had.
+  claim every charge in result.charges {
+    charge.to <= used.size
+      and (every day in charge.from..charge.to { used[day] == charge.terms })
+      and charge.cents == days_cents(charge.terms, used.size, charge.from, charge.to)
+  }
+
+  // No day is credited more than it was billed, and nor is the month.
+  claim every day in 0..used.size {
+    cents_on(result.credits, used.size, day) <= cents_on(billed, used.size, day)
+  }
+
+  claim result.credits.sum(credit => credit.cents) <= billed.sum(stretch => stretch.cents)
+
+  // In the end, the month costs what it would have if every change had been known in advance.
+  claim billed.sum(stretch => stretch.cents)
+      - result.credits.sum(credit => credit.cents)
+      + result.charges.sum(charge => charge.cents)
+    == range_list(0, used.size).sum(day => day_cents(used[day], used.size, day))
+
+  var unused = List<Terms?>(), replacements = List<Terms?>()
+  for day, terms in used {
+    was = terms_on(billed, day)
+    unused.push(if was == terms { none } else { some(was) })
+    replacements.push(if was == terms { none } else { some(terms) })
+  }
+
+  credits = proration.cut(unused)
+  charges = proration.cut(replacements)
+  prove every day in 0..used.size { is_settled(billed, credits, charges, used, day) } by {
+    only_one_covers(billed, day)
+    cents_on_same_terms(billed, terms_on(billed, day), used.size, day)
+    cents_on_same_terms(credits, terms_on(billed, day), used.size, day)
+    cents_on_same_terms(charges, used[day], used.size, day)
+  }
+
+  proof total_by_days(billed, used.size)
+  proof total_by_days(credits, used.size)
+  proof total_by_days(charges, used.size)
+  proof settled_days_add_up(billed, credits, charges, used, used.size)
+  Settlement { credits, charges }
+}
+
+// ## From days to totals
+// The claims about totals follow by adding up the same facts about each day.
+
+spec fn is_settled(
+  billed: [Stretch],
+  credits: [Stretch],
+  charges: [Stretch],
+  used: [Terms],
+  day: Int,
+) -> Bool {
+  28 <= used.size <= 31
+    and 0 <= day < used.size
+    and cents_on(credits, used.size, day) <= cents_on(billed, used.size, day)
+    and cents_on(billed, used.size, day)
+        - cents_on(credits, used.size, day)
+        + cents_on(charges, used.size, day)
+      == day_cents(used[day], used.size, day)
+}
+
+spec fn cents_before(stretches: [Stretch], size: MonthSize, end: Int) -> Int {
+  range_list(0, end).sum(day => cents_on(stretches, size, day))
+}
+
+proof fn only_one_covers(stretches: [Stretch], day: Int) {
+  require covering(stretches, day) == 1
+  claim every a in stretches {
+    every b in stretches {
+      if a.covers(day) and b.covers(day) { a == b }
+    }
+  }
+}
+
+proof fn cents_on_same_terms(stretches: [Stretch], terms: Terms, size: MonthSize, day: Int) {
+  require every stretch in stretches {
+    if stretch.covers(day) { stretch.terms == terms }
+  }
+
+  claim if covering(stretches, day) == 0 { cents_on(stretches, size, day) == 0 }
+  claim if covering(stretches, day) == 1 {
+    cents_on(stretches, size, day) == day_cents(terms, size, day)
+  }
+
+  if stretches.size > 0 {
+    cents_on_same_terms(stretches[..stretches.size - 1], terms, size, day)
+  }
+}
+
+proof fn stretch_by_days(stretch: Stretch, size: MonthSize, end: Int) {
+  require end >= 0
+  decreases end
+  claim range_list(0, end).sum(day => part_on(stretch, size, day))
+    == days_cents(stretch.terms, size, stretch.from, min(stretch.to, end))
+
+  if end > 0 { stretch_by_days(stretch, size, end - 1) }
+}
+
+proof fn total_by_days(stretches: [Stretch], size: MonthSize) {
+  require every stretch in stretches {
+    stretch.to <= size
+      and stretch.cents == days_cents(stretch.terms, size, stretch.from, stretch.to)
+  }
+
+  claim stretches.sum(stretch => stretch.cents) == cents_before(stretches, size, size)
+
+  prove every stretch in stretches {
+    stretch.cents == range_list(0, size).sum(day => part_on(stretch, size, day))
+  } by {
+    stretch_by_days(stretch, size, size)
+  }
+
+  sum_by_rows_or_columns(
+    stretches,
+    range_list(0, size),
+    (stretch, day) => part_on(stretch, size, day),
+    stretch => stretch.cents,
+    day => cents_on(stretches, size, day),
+  )
+}
+
+proof fn settled_days_add_up(
+  billed: [Stretch],
+  credits: [Stretch],
+  charges: [Stretch],
+  used: [Terms],
+  end: Int,
+) {
+  require 28 <= used.size <= 31 and 0 <= end <= used.size
+  require every day in 0..end { is_settled(billed, credits, charges, used, day) }
+  decreases end
+  claim cents_before(credits, used.size, end) <= cents_before(billed, used.size, end)
+  claim cents_before(billed, used.size, end)
+      - cents_before(credits, used.size, end)
+      + cents_before(charges, used.size, end)
+    == range_list(0, end).sum(day => day_cents(used[day], used.size, day))
+
+  if end > 0 { settled_days_add_up(billed, credits, charges, used, end - 1) }
+}
