@@ -1,4 +1,27 @@
 // Billing goes by whole days, in UTC.
 import time { Date }
+import ./proration { MonthSize }
 
 pub fn today() -> Date { time.date(Clock.now()) }
+
+// A billing month.
+pub data Month { first_day: Date, size: MonthSize }
+
+// A subscription's months are numbered from 1. Each is counted from the day that it started, so one
+// that started on the 31st goes back to the 31st after a short month.
+pub fn month(started_on: Date, number: Int) -> Month {
+  first_day = started_on.plus_months(number - 1) else panic("the year is before 10000")
+  renewal = started_on.plus_months(number) else panic("the year is before 10000")
+  Month { first_day, size: time.days_between(first_day, renewal) }
+}
+
+pub fn Month.day(self, offset: Int) -> Date {
+  @first_day.plus_days(offset) else panic("the year is before 10000")
+}
+
+pub fn Month.offset(self, day: Date) -> Int { time.days_between(@first_day, day) }
+
+pub fn Month.last_day(self) -> Date { @day(@size - 1) }
+
+// The first day of the next month.
+pub fn Month.renewal(self) -> Date { @day(@size) }

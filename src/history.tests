@@ -1,0 +1,34 @@
+import ./pricing { Price }
+import ./samples { on, plan }
+
+fn basic() -> Plan { plan(1, "Basic", 1000) }
+fn top() -> Plan { plan(3, "Top", 9000) }
+
+// Those who were on it before March keep paying $20.
+fn pro() -> Plan {
+  plan(2, "Pro", 2000, [Price { starts_on: on("03-01"), cents: 5000, spares_before: on("03-01") }])
+}
+
+fn History.cost_on(self, month_and_day: Str) -> Int { @terms_on(on(month_and_day)).monthly_cents() }
+
+test "an upgrade starts at once, and cancels a waiting downgrade" {
+  var history = sign_up(pro(), on("02-01"))
+  history.choose_plan(basic(), on("03-05"), on("04-01"))
+  expect history.cost_on("03-31") == 2000 and history.cost_on("04-01") == 1000
+
+  history.choose_plan(top(), on("03-10"), on("04-01"))
+  expect ["03-09", "03-10", "04-01"].map(day => history.cost_on(day)) == [2000, 9000, 9000]
+}
+
+test "an old price survives a canceled downgrade, but not a switch away and back" {
+  var history = sign_up(pro(), on("02-01"))
+  expect history.choose_plan(pro(), on("03-04"), on("04-01")) fails :same_plan
+  history.choose_plan(basic(), on("03-05"), on("04-01"))
+  expect history.choose_plan(basic(), on("03-05"), on("04-01")) fails :same_plan
+  history.choose_plan(pro(), on("03-06"), on("04-01"))
+  expect history.cost_on("04-01") == 2000
+
+  history.choose_plan(top(), on("04-10"), on("05-01"))
+  history.choose_plan(pro(), on("04-10"), on("05-01"))
+  expect history.cost_on("04-30") == 9000 and history.cost_on("05-01") == 5000
+}
