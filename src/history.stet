@@ -12,13 +12,14 @@ pub data Stay { plan: Frozen<Plan>, since: Date }
 // `keep` cancels a downgrade that was waiting.
 pub type Move = upgrade | downgrade | keep
 
-pub type Effect = move(Move, Stay)
+// A pause has its last day, or none if it has no end. A `resume` ends all of the pauses before it.
+pub type Effect = move(Move, Stay) | pause(Date?) | resume
 
 pub data Change { requested_on: Date, first_day: Date, effect: Effect }
 
 pub data History { signup: Stay, changes: List<Change> = [] }
 
-pub type Refusal = same_plan
+pub type Refusal = same_plan | pause_too_early | pause_ends_first | not_paused
 
 pub fn sign_up(plan: Plan, today: Date) -> History {
   History { signup: Stay { plan: Frozen.of(plan), since: today } }
@@ -31,14 +32,30 @@ pub fn History.stay_on(self, day: Date) -> Stay {
   if latest is some(change) and change.effect is :move(_, stay) { stay } else { @signup }
 }
 
+// Whether this change says if `day` is paused.
+fn Change.decides_pause(self, day: Date) -> Bool {
+  @first_day <= day and match @effect {
+    :pause(last_day) => day <= (last_day else day)
+    :resume => true
+    :move(_, _) => false
+  }
+}
+
+pub fn History.is_paused(self, day: Date) -> Bool {
+  @changes.last_where(change => change.decides_pause(day)) is some(change)
+    and change.effect is :pause(_)
+}
+
 pub fn History.terms_on(self, day: Date) -> Terms {
   spec current = @stay_on(day)
+  claim (result is :paused) == @is_paused(day)
   claim if result is :active(deal) {
     deal.plan == current.plan.name
       and deal.tier == current.plan.tier
       and deal.price_cents == current.plan.price_for(current.since, day).cents
   }
 
+  if @is_paused(day) { return :paused }
   stay = @stay_on(day)
   price = stay.plan.price_for(stay.since, day)
   :active(Deal {
@@ -86,6 +103,8 @@ pub fn History.choose_plan(edit self, plan: Plan, today: Date, renewal: Date) {
     if day < today { @stay_on(day) == (old self).stay_on(day) }
   }
 
+  claim every day: Date { @is_paused(day) == (old self).is_paused(day) }
+
   now = @stay_on(today)
   next = @stay_on(renewal)
   if plan.tier > now.plan.tier {
@@ -97,6 +116,55 @@ pub fn History.choose_plan(edit self, plan: Plan, today: Date, renewal: Date) {
   } else {
     @add(today, today, :move(:keep, now))
   }
+}
+
+// Today has been used already, so a pause starts tomorrow at the earliest.
+pub fn History.pause(edit self, first_day: Date, last_day: Date?, today: Date) {
+  claim succeeds == (today < first_day and first_day <= (last_day else first_day))
+  claim every day: Date {
+    @is_paused(day)
+      == ((old self).is_paused(day)
+        or (succeeds and first_day <= day and day <= (last_day else day)))
+  }
+
+  // It costs neither the plan nor an old price.
+  claim every day: Date { @stay_on(day) == (old self).stay_on(day) }
+
+  if first_day <= today { fail Refusal.pause_too_early }
+  if last_day is some(last) and last < first_day { fail Refusal.pause_ends_first }
+  @add(today, first_day, :pause(last_day))
+}
+
+pub data Pause { first_day: Date, last_day: Date? }
+
+// The pauses that are running today or are still to come.
+pub fn History.pauses_ahead(self, today: Date) -> List<Pause> {
+  var pauses = List<Pause>()
+  for change in @changes {
+    match change.effect {
+      :pause(last_day) => if today <= (last_day else today) {
+        pauses.push(Pause { first_day: change.first_day, last_day })
+      }
+      :resume => pauses.clear()
+      :move(_, _) => {}
+    }
+  }
+
+  pauses
+}
+
+// Billing starts again today, and any pause that's still to come is called off.
+pub fn History.resume(edit self, today: Date) {
+  claim if succeeds {
+    every day: Date {
+      @is_paused(day) == (day < today and (old self).is_paused(day))
+    }
+  }
+
+  claim every day: Date { @stay_on(day) == (old self).stay_on(day) }
+
+  if @pauses_ahead(today).is_empty() { fail Refusal.not_paused }
+  @add(today, today, :resume)
 }
 
 fn History.add(edit self, today: Date, first_day: Date, take effect: Effect) {

@@ -32,3 +32,24 @@ test "an old price survives a canceled downgrade, but not a switch away and back
   history.choose_plan(pro(), on("04-10"), on("05-01"))
   expect history.cost_on("04-30") == 9000 and history.cost_on("05-01") == 5000
 }
+
+test "a pause covers its first and last days, and can't start today" {
+  var history = sign_up(basic(), on("03-01"))
+  expect history.pause(on("03-05"), none, on("03-05")) fails :pause_too_early
+  expect history.pause(on("03-07"), on("03-06"), on("03-05")) fails :pause_ends_first
+  history.pause(on("03-06"), on("03-08"), on("03-05"))
+  expect ["03-05", "03-06", "03-08", "03-09"].map(day => history.cost_on(day)) == [1000, 0, 0, 1000]
+  expect history.resume(on("03-09")) fails :not_paused
+}
+
+test "pauses may overlap, and resuming ends them all" {
+  var history = sign_up(basic(), on("03-01"))
+  history.pause(on("03-10"), none, on("03-01"))
+  history.pause(on("03-08"), on("03-12"), on("03-01"))
+  history.pause(on("05-01"), on("05-31"), on("03-01"))
+  expect ["03-07", "03-08", "03-13"].map(day => history.cost_on(day)) == [1000, 0, 0]
+
+  history.resume(on("03-20"))
+  expect ["03-19", "03-20", "05-10"].map(day => history.cost_on(day)) == [0, 1000, 1000]
+  expect history.resume(on("03-20")) fails :not_paused
+}
