@@ -2,7 +2,8 @@
 // the end, and where two changes disagree about a day, the later one wins.
 import time { Date }
 import ./calendar { Month }
-import ./pricing { Plan }
+import ./coupon { Coupon }
+import ./pricing { Cents, Plan }
 import ./terms { Deal, Terms }
 
 // A time on one plan. `since` is the day that the customer switched to it, which decides whether
@@ -13,13 +14,19 @@ pub data Stay { plan: Frozen<Plan>, since: Date }
 pub type Move = upgrade | downgrade | keep
 
 // A pause has its last day, or none if it has no end. A `resume` ends all of the pauses before it.
-pub type Effect = move(Move, Stay) | pause(Date?) | resume
+pub type Effect = move(Move, Stay) | pause(Date?) | resume | redeem(Coupon)
 
 pub data Change { requested_on: Date, first_day: Date, effect: Effect }
 
 pub data History { signup: Stay, changes: List<Change> = [] }
 
-pub type Refusal = same_plan | pause_too_early | pause_ends_first | not_paused
+pub type Refusal =
+  | same_plan
+  | pause_too_early
+  | pause_ends_first
+  | not_paused
+  | coupon_expired
+  | coupon_used
 
 pub fn sign_up(plan: Plan, today: Date) -> History {
   History { signup: Stay { plan: Frozen.of(plan), since: today } }
@@ -37,13 +44,36 @@ fn Change.decides_pause(self, day: Date) -> Bool {
   @first_day <= day and match @effect {
     :pause(last_day) => day <= (last_day else day)
     :resume => true
-    :move(_, _) => false
+    :move(_, _) | :redeem(_) => false
   }
 }
 
 pub fn History.is_paused(self, day: Date) -> Bool {
   @changes.last_where(change => change.decides_pause(day)) is some(change)
     and change.effect is :pause(_)
+}
+
+// The coupon that this change redeemed, if it counts on `day`.
+fn Change.coupon_on(self, day: Date) -> Coupon? {
+  :redeem(coupon) = @effect else return none
+  if @first_day <= day <= coupon.last_day { coupon } else { none }
+}
+
+// Coupons don't stack. A day gets whichever takes the most off, and of equals the one that was
+// redeemed first.
+fn History.best_coupon(self, day: Date, price: Cents) -> Coupon? {
+  claim if result is some(best) {
+    day <= best.last_day
+      and @changes.any(change => change.effect == :redeem(best) and change.first_day <= day)
+  }
+
+  claim every change in @changes {
+    if change.effect is :redeem(coupon) and change.first_day <= day <= coupon.last_day {
+      result is some(best) and best.off.of(price) >= coupon.off.of(price)
+    }
+  }
+
+  @changes.filter_map(change => change.coupon_on(day)).min_by(coupon => -coupon.off.of(price))
 }
 
 pub fn History.terms_on(self, day: Date) -> Terms {
@@ -53,16 +83,21 @@ pub fn History.terms_on(self, day: Date) -> Terms {
     deal.plan == current.plan.name
       and deal.tier == current.plan.tier
       and deal.price_cents == current.plan.price_for(current.since, day).cents
+      and deal.discount_cents
+        == (@best_coupon(day, deal.price_cents).map(best => best.off.of(deal.price_cents)) else 0)
   }
 
   if @is_paused(day) { return :paused }
   stay = @stay_on(day)
   price = stay.plan.price_for(stay.since, day)
+  best = @best_coupon(day, price.cents)
   :active(Deal {
     plan: stay.plan.name,
     tier: stay.plan.tier,
     priced_on: price.starts_on,
     price_cents: price.cents,
+    coupon: best?.code,
+    discount_cents: if best is some(coupon) { coupon.off.of(price.cents) } else { 0 },
   })
 }
 
@@ -146,7 +181,7 @@ pub fn History.pauses_ahead(self, today: Date) -> List<Pause> {
         pauses.push(Pause { first_day: change.first_day, last_day })
       }
       :resume => pauses.clear()
-      :move(_, _) => {}
+      :move(_, _) | :redeem(_) => {}
     }
   }
 
@@ -165,6 +200,22 @@ pub fn History.resume(edit self, today: Date) {
 
   if @pauses_ahead(today).is_empty() { fail Refusal.not_paused }
   @add(today, today, :resume)
+}
+
+// A coupon counts from today, or from its own first day if that's later.
+pub fn History.redeem(edit self, coupon: Coupon, today: Date) {
+  claim succeeds == (today <= coupon.last_day and not (old self).has_redeemed(coupon))
+  claim every day: Date {
+    @stay_on(day) == (old self).stay_on(day) and @is_paused(day) == (old self).is_paused(day)
+  }
+
+  if coupon.last_day < today { fail Refusal.coupon_expired }
+  if @has_redeemed(coupon) { fail Refusal.coupon_used }
+  @add(today, max(today, coupon.first_day), :redeem(coupon))
+}
+
+fn History.has_redeemed(self, coupon: Coupon) -> Bool {
+  @changes.any(change => change.effect is :redeem(other) and other.id == coupon.id)
 }
 
 fn History.add(edit self, today: Date, first_day: Date, take effect: Effect) {

@@ -1,3 +1,4 @@
+import ./coupon { Discount }
 import ./pricing { Price }
 import ./samples { on, plan }
 
@@ -52,4 +53,27 @@ test "pauses may overlap, and resuming ends them all" {
   history.resume(on("03-20"))
   expect ["03-19", "03-20", "05-10"].map(day => history.cost_on(day)) == [0, 1000, 1000]
   expect history.resume(on("03-20")) fails :not_paused
+}
+
+fn offer(id: Int, off: Discount, first_day: Str, last_day: Str) -> Coupon {
+  Coupon { id, code: "C{id}", off, first_day: on(first_day), last_day: on(last_day) }
+}
+
+test "a coupon counts from when it's redeemed until it expires, and only once" {
+  var history = sign_up(basic(), on("03-01"))
+  quarter = offer(1, :percent(25), "03-01", "03-20")
+  expect history.redeem(quarter, on("03-21")) fails :coupon_expired
+  history.redeem(quarter, on("03-05"))
+  expect history.redeem(quarter, on("03-06")) fails :coupon_used
+  expect ["03-04", "03-05", "03-20", "03-21"].map(day => history.cost_on(day))
+    == [1000, 750, 750, 1000]
+}
+
+test "each day gets its best coupon, which never takes off more than the price" {
+  var history = sign_up(basic(), on("03-01"))
+  history.redeem(offer(1, :percent(25), "03-01", "03-31"), on("03-01"))
+  history.redeem(offer(2, :cents(5000), "03-10", "03-12"), on("03-01"))
+  history.redeem(offer(3, :cents(250), "03-01", "03-31"), on("03-01"))
+  expect ["03-09", "03-10", "03-13"].map(day => history.cost_on(day)) == [750, 0, 750]
+  expect history.terms_on(on("03-13")) is :active(deal) and deal.coupon == some("C1")
 }
