@@ -1,0 +1,63 @@
+// Says, in words that billing staff can pass on, why a stretch is on an invoice and what it costs.
+import json { Json }
+import sql { Row }
+import ./calendar { Month }
+import ./proration { Stretch }
+import ./terms { Terms }
+
+pub table Reason | phrase: Str {
+  signup         | "new subscription"
+  renewal        | "renewal"
+  upgrade        | "upgrade"
+  downgrade      | "downgrade"
+  price_change   | "price change"
+  coupon_ended   | "coupon ended"
+  coupon_started | "coupon started"
+  paused         | "paused"
+  resumed        | "resumed"
+}
+
+pub Reason is Json
+pub Reason is Row
+
+// What makes `after` differ from `before`.
+pub fn reasons(before: Terms, after: Terms) -> List<Reason> {
+  if before == after { return [] }
+  :active(was) = before else return [:resumed]
+  :active(now) = after else return [:paused]
+
+  var found = List<Reason>()
+  if now.tier != was.tier {
+    found.push(if now.tier > was.tier { :upgrade } else { :downgrade })
+  } else if now.priced_on != was.priced_on or now.price_cents != was.price_cents {
+    found.push(:price_change)
+  }
+
+  if now.coupon != was.coupon {
+    if was.coupon is not none { found.push(:coupon_ended) }
+    if now.coupon is not none { found.push(:coupon_started) }
+  }
+
+  found
+}
+
+type Usd = Decimal(2)
+
+fn dollars(cents: Int) -> Text { "${Usd.units(cents).text().with_commas()}" }
+
+// As in "Pro, 2027-03-11 to 2027-03-31: 21 of 31 days at $62.00 a month".
+fn describe(month: Month, stretch: Stretch) -> Text {
+  dates = "{month.day(stretch.from)} to {month.day(stretch.to - 1)}"
+  days = "{stretch.to - stretch.from} of {month.size} days"
+  :active(deal) = stretch.terms else return "a pause, {dates}: {days} at no charge"
+
+  text = "{deal.plan}, {dates}: {days} at {dollars(stretch.terms.monthly_cents())} a month"
+  code = deal.coupon else return text
+  "{text} ({dollars(deal.price_cents)} less {dollars(deal.discount_cents)} with coupon {code})"
+}
+
+// `heading` is the kind of line, such as "Credit".
+pub fn explain(heading: Str, month: Month, stretch: Stretch, why: [Reason]) -> Text {
+  because = why.map(reason => reason.phrase).join(", ")
+  "{heading} of {dollars(stretch.cents)} for {describe(month, stretch)}. Reason: {because}."
+}
