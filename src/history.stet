@@ -101,6 +101,8 @@ pub fn History.terms_on(self, day: Date) -> Terms {
   })
 }
 
+pub fn History.month(self, number: Int) -> Month { calendar.month(@signup.since, number) }
+
 pub fn History.terms_in(self, month: Month) -> List<Terms> {
   List.filled_by(month.size, offset => @terms_on(month.day(offset)))
 }

@@ -4,7 +4,7 @@ import time { Date }
 import ./pricing { Cents }
 
 // Both amounts are for a whole month. `priced_on` is the day that the price started.
-pub data Deal is Json {
+pub data Deal {
   plan: Text,
   tier: Int,
   priced_on: Date,
@@ -14,6 +14,7 @@ pub data Deal is Json {
 } where discount_cents <= price_cents
 
 pub type Terms = paused | active(Deal)
+pub Terms is Json { tag = :member("status"); is_saved = true }
 
 // What a whole month on these terms would cost.
 pub fn Terms.monthly_cents(self) -> Cents {
