@@ -1,6 +1,7 @@
 // Who is calling, and which rows they may reach. A statement takes each table from one of these
 // functions, and the library adds the owner's condition, so a handler can't forget it.
 
+import error
 import json { Json }
 import keys
 import sql { Row }
@@ -36,6 +37,16 @@ pub fn sign_in(request: http.SignInRequest, admin_token: keys.Key) -> auth.SignI
     owner = Accounts.whole().find_by_token<TokenOwner>("token_hash", hash) else return :unknown
     :found("{owner.id}", Int(owner.role))
   })
+}
+
+pub fn account_id(caller: SignedIn<Text>) -> Int {
+  caller.id.to_int() else panic("sign_in gives an account's id")
+}
+
+// Staff can read every subscription, but only a customer can have one or change it.
+pub fn as_customer(caller: SignedIn<Text>) -> auth.Owner {
+  if caller.role != Int(Role.customer) { fail error.forbidden("Only a customer can do that.") }
+  caller.owner()
 }
 
 // ## Tables
@@ -82,4 +93,62 @@ pub fn prices() -> sql.Rows<PriceRow> { Prices.readable() }
 
 pub fn prices_for_staff(staff: Staff<Text>) -> sql.Writable<Prices, sql.Everyone> {
   Prices.whole().for_staff(staff)
+}
+
+pub type Subscriptions {}
+
+Subscriptions is tables.OfMember {
+  name = "subscription"
+  member_column = "customer_id"
+}
+
+pub type Invoices {}
+
+Invoices is tables.OfMember {
+  name = "invoice"
+  member_column = "customer_id"
+}
+
+pub type Lines {}
+
+Lines is tables.OfMember {
+  name = "invoice_line"
+  member_column = "customer_id"
+}
+
+pub fn subscription_of(customer: auth.Owner) -> sql.Writable<Subscriptions> {
+  Subscriptions.writable(customer)
+}
+
+pub fn invoices_of(customer: auth.Owner) -> sql.Writable<Invoices> { Invoices.writable(customer) }
+
+pub fn lines_of(customer: auth.Owner) -> sql.Writable<Lines> { Lines.writable(customer) }
+
+// One customer's rows, to read.
+pub data Books {
+  subscription: sql.Rows<Subscriptions>,
+  invoices: sql.Rows<Invoices>,
+  lines: sql.Rows<Lines>,
+}
+
+pub fn books_of(customer: auth.Owner) -> Books {
+  Books {
+    subscription: Subscriptions.readable(customer),
+    invoices: Invoices.readable(customer),
+    lines: Lines.readable(customer),
+  }
+}
+
+// Staff see anyone's. To a customer, another's are a 404, as if they didn't exist.
+pub fn visible_books(user: MaybeStaff<Text>, id: Int) -> Books {
+  if user.staff is some(staff) {
+    return Books {
+      subscription: Subscriptions.whole().for_staff(staff).read_only().where("customer_id = {id}"),
+      invoices: Invoices.whole().for_staff(staff).read_only().where("customer_id = {id}"),
+      lines: Lines.whole().for_staff(staff).read_only().where("customer_id = {id}"),
+    }
+  }
+
+  if id != account_id(user.caller) { fail error.not_found() }
+  books_of(user.caller.owner())
 }

@@ -35,6 +35,11 @@ fn with_prices(edit tx: Tx, rows: [PlanRow]) -> List<Plan> {
   })
 }
 
+pub fn find_plan(edit tx: Tx, id: Int) -> Plan? {
+  row = try tx.find<PlanRow>(access.plans(), id)
+  with_prices(edit tx, [row])[0]
+}
+
 data PlanView is Json { id: Id<Plans>, name: Text, tier: Int, prices: List<Price> }
 
 fn view(plan: Plan) -> PlanView {

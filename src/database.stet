@@ -46,5 +46,44 @@ pub Migrations is db.Schema {
           primary key (plan_id, starts_on))
         """,
     ),
+    db.step(
+      "create_subscription",
+      """
+        create table subscription (
+          customer_id bigint primary key references account,
+          first_plan_id bigint not null references plan,
+          started_on date not null,
+          renews_at timestamptz not null);
+        create index subscription_by_renewal on subscription (renews_at, customer_id)
+        """,
+    ),
+    db.step(
+      "create_invoice",
+      """
+        create table invoice (
+          customer_id bigint not null references subscription,
+          number bigint not null check (number >= 1),
+          date date not null,
+          total_cents bigint not null,
+          credit_brought_cents bigint not null check (credit_brought_cents >= 0),
+          due_cents bigint not null check (due_cents >= 0),
+          credit_carried_cents bigint not null check (credit_carried_cents >= 0),
+          primary key (customer_id, number));
+        create table invoice_line (
+          customer_id bigint not null,
+          invoice_number bigint not null,
+          position bigint not null,
+          kind text not null check (kind in ('credit', 'correction', 'advance')),
+          first_day date not null,
+          last_day date not null check (last_day >= first_day),
+          days_in_month bigint not null,
+          terms jsonb not null,
+          cents bigint not null check (case kind when 'credit' then cents <= 0 else cents >= 0 end),
+          reasons text[] not null,
+          explanation text not null,
+          primary key (customer_id, invoice_number, position),
+          foreign key (customer_id, invoice_number) references invoice)
+        """,
+    ),
   ]
 }

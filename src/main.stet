@@ -12,10 +12,14 @@ import ./access { Role }
 import ./accounts
 import ./catalog
 import ./database
+import ./statements
+import ./subscriptions
 
 fn add_routes(edit router: http.Router<Text>) {
   accounts.add_routes(edit router)
   catalog.add_routes(edit router)
+  subscriptions.add_routes(edit router)
+  statements.add_routes(edit router)
   router.health("/healthz", () => true)
 }
 

@@ -92,3 +92,50 @@ test "a price can be published or withdrawn only before it starts" {
     expect admin().get("/plans").int_at("items.0.prices.size") == 2
   })
 }
+
+// ## Subscriptions and invoices
+
+// Adds Basic, Pro and Top, whose ids are 1 to 3. In a month of 31 days, they cost $1 to $3 a day.
+fn add_plans() {
+  for at, name in ["Basic", "Pro", "Top"] { _ = add_plan(name, at + 1, 3100 * (at + 1)) }
+}
+
+// The first customer's subscription is /subscriptions/2.
+fn subscriber(name: Str, plan_id: Int) -> TestClient {
+  customer = add_customer(name)
+  expect customer.post("/subscriptions", json.object().put("plan_id", plan_id).finish()).status()
+    == 201
+  customer
+}
+
+test "a customer subscribes once, and is billed for the first month at once" {
+  with_server(() => {
+    add_plans()
+    ann = add_customer("ann")
+    expect ann.get("/subscriptions/2/invoices").status() == 404
+    expect admin().post("/subscriptions", `{"plan_id":1}`).status() == 403
+    expect ann.post("/subscriptions", `{"plan_id":9}`).status() == 404
+    expect ann.post("/subscriptions", `{"plan_id":1}`).body
+      == `{"id":2,"started_on":"2027-03-01","renews_on":"2027-04-01"}`
+    expect ann.post("/subscriptions", `{"plan_id":2}`).status() == 409
+
+    expect ann.get("/subscriptions/2/invoices").int_at("items.size") == 1
+    expect ann.get("/subscriptions/2/invoices/2").status() == 404
+    first = ann.get("/subscriptions/2/invoices/1")
+    expect first.int_at("due_cents") == 3100 and first.text_at("lines.0.terms.plan") == "Basic"
+    expect first.text_at("lines.0.explanation")
+      == "Charge of $31.00 for Basic, 2027-03-01 to 2027-03-31: 31 of 31 days at $31.00 a month."
+        + " Reason: new subscription."
+  })
+}
+
+test "staff read anyone's invoices, and a customer only their own" {
+  with_server(() => {
+    add_plans()
+    (_, bo) = (subscriber("ann", 1), subscriber("bo", 2))
+    for path in ["invoices", "invoices/1", "preview"] {
+      expect bo.get("/subscriptions/2/{path}").status() == 404
+      expect admin().get("/subscriptions/3/{path}").body == bo.get("/subscriptions/3/{path}").body
+    }
+  })
+}

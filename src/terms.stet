@@ -14,7 +14,11 @@ pub data Deal {
 } where discount_cents <= price_cents
 
 pub type Terms = paused | active(Deal)
-pub Terms is Json { tag = :member("status"); is_saved = true }
+
+pub Terms is Json {
+  tag = :member("status")
+  is_saved = true
+}
 
 // What a whole month on these terms would cost.
 pub fn Terms.monthly_cents(self) -> Cents {

@@ -1,0 +1,102 @@
+// Loads and saves one customer's history and invoices.
+import json
+import sql { Row }
+import time { Date }
+import server/auth { Owner }
+import server/db { Tx }
+import ./access { Books }
+import ./catalog
+import ./explanation { Reason }
+import ./history { History }
+import ./invoice { Invoice, Kind, Line, Summary }
+import ./proration { MonthSize }
+import ./terms { Terms }
+
+// All that the next invoice depends on.
+pub data Ledger { history: History, latest: Invoice }
+
+pub fn Ledger.renews_on(self) -> Date { @history.month(@latest.summary.number).renewal() }
+
+pub fn Ledger.next_invoice(self) -> Invoice { invoice.next(@history, @latest) }
+
+data SubscriptionRow is Row { first_plan_id: Int, started_on: Date }
+
+// This is none if there's no subscription in these books.
+pub fn load(edit tx: Tx, books: Books) -> Ledger? {
+  row = try tx.one<SubscriptionRow>("select * from {books.subscription}")
+  plan = catalog.find_plan(edit tx, row.first_plan_id) else panic("a foreign key keeps the plan")
+  summary = tx.one<Summary>("select * from {books.invoices} order by number desc limit 1")
+    else panic("a subscription is added with its first invoice")
+
+  Ledger {
+    history: history.sign_up(plan, row.started_on),
+    latest: with_lines(edit tx, books, summary),
+  }
+}
+
+// Saves a new subscription with its first invoice. Returns none if the customer has one already.
+pub fn open(edit tx: Tx, customer: Owner, history: History) -> Ledger? {
+  ledger = Ledger { history, latest: invoice.next(history, none) }
+  _ = try tx.execute_one<Int>("""
+    insert into {access.subscription_of(customer)} (first_plan_id, started_on, renews_at)
+    values ({history.signup.plan.id}, {history.signup.since}, {ledger.renews_on().start_of_day()})
+    on conflict (customer_id) do nothing returning customer_id
+    """)
+  save_invoice(edit tx, customer, ledger.latest)
+  ledger
+}
+
+// ## Invoices
+
+data LineRow is Row {
+  invoice_number: Int,
+  position: Int,
+  kind: Kind,
+  first_day: Date,
+  last_day: Date,
+  days_in_month: MonthSize,
+  terms: json.AsText<Terms>,
+  cents: Int,
+  reasons: List<Reason>,
+  explanation: Text,
+}
+
+pub fn with_lines(edit tx: Tx, books: Books, summary: Summary) -> Invoice {
+  rows = tx.all<LineRow>(
+    "select * from {books.lines} where invoice_number = {summary.number} order by position"
+  )
+
+  lines = rows.map(row => Line {
+    kind: row.kind,
+    first_day: row.first_day,
+    last_day: row.last_day,
+    days_in_month: row.days_in_month,
+    terms: row.terms.value,
+    cents: row.cents,
+    reasons: row.reasons,
+    explanation: row.explanation,
+  })
+
+  Invoice { summary, lines }
+}
+
+fn save_invoice(edit tx: Tx, customer: Owner, issued: Invoice) {
+  var rows = List<LineRow>()
+  for position, line in issued.lines {
+    rows.push(LineRow {
+      invoice_number: issued.summary.number,
+      position,
+      kind: line.kind,
+      first_day: line.first_day,
+      last_day: line.last_day,
+      days_in_month: line.days_in_month,
+      terms: json.AsText(line.terms),
+      cents: line.cents,
+      reasons: line.reasons,
+      explanation: line.explanation,
+    })
+  }
+
+  tx.insert(access.invoices_of(customer), issued.summary)
+  _ = tx.insert_all(access.lines_of(customer), rows)
+}
