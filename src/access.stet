@@ -7,6 +7,7 @@ import keys
 import sql { Row }
 import server/auth
 import server/http { MaybeStaff, SignedIn, Staff }
+import server/owned
 import server/row_ids { Id }
 import server/tables
 import ./pricing { Price }
@@ -118,6 +119,11 @@ Lines is tables.OfMember {
 
 pub fn subscription_of(customer: auth.Owner) -> sql.Writable<Subscriptions> {
   Subscriptions.writable(customer)
+}
+
+// Everyone's, with no caller. package.stet lets only renewals.stet call this.
+pub fn subscriptions_for_job() -> owned.Whole<Subscriptions, auth.MemberMarker> {
+  Subscriptions.whole()
 }
 
 pub fn invoices_of(customer: auth.Owner) -> sql.Writable<Invoices> { Invoices.writable(customer) }

@@ -48,6 +48,21 @@ pub fn open(edit tx: Tx, customer: Owner, history: History) -> Ledger? {
 
 // ## Invoices
 
+// Issues every invoice that's due by `today`. That's more than one only after a long outage.
+pub fn Ledger.catch_up(edit self, edit tx: Tx, customer: Owner, today: Date) {
+  claim if succeeds { today < @renews_on() }
+
+  if today < @renews_on() { return }
+  while @renews_on() <= today {
+    @latest = @next_invoice()
+    save_invoice(edit tx, customer, @latest)
+  }
+
+  tx.must_change(
+    "update {access.subscription_of(customer)} set renews_at = {@renews_on().start_of_day()}"
+  )
+}
+
 data LineRow is Row {
   invoice_number: Int,
   position: Int,

@@ -12,6 +12,7 @@ import ./access { Role }
 import ./accounts
 import ./catalog
 import ./database
+import ./renewals
 import ./statements
 import ./subscriptions
 
@@ -20,6 +21,7 @@ fn add_routes(edit router: http.Router<Text>) {
   catalog.add_routes(edit router)
   subscriptions.add_routes(edit router)
   statements.add_routes(edit router)
+  router.background(renewals.run)
   router.health("/healthz", () => true)
 }
 

@@ -3,7 +3,9 @@
 import json
 import keys { FakeKeys }
 import server/db { Schema }
-import server/scenarios { Reply, TestClient, anonymous, as_user, day, kill, start, wait }
+import server/scenarios {
+  Reply, TestClient, anonymous, as_user, becomes_true, day, kill, start, wait,
+}
 import server/test_db
 import ./samples { on }
 
@@ -137,5 +139,69 @@ test "staff read anyone's invoices, and a customer only their own" {
       expect bo.get("/subscriptions/2/{path}").status() == 404
       expect admin().get("/subscriptions/3/{path}").body == bo.get("/subscriptions/3/{path}").body
     }
+  })
+}
+
+// Waits for the job to issue one of the first customer's invoices.
+fn issued(number: Int) -> Reply {
+  path = "/subscriptions/2/invoices/{number}"
+  expect becomes_true(1m, () => admin().get(path).status() == 200)
+  admin().get(path)
+}
+
+test "an invoice is issued as its day begins, and is the same as its preview" {
+  with_server(() => {
+    add_plans()
+    ann = subscriber("ann", 1)
+    _ = admin().post("/plans/1/prices", `{"starts_on":"2027-03-21","cents":6200}`)
+    preview = ann.get("/subscriptions/2/preview")
+    expect preview.int_at("due_cents") == -1100 + 2200 + 6200
+
+    kill()
+    wait(on("04-01").start_of_day() - 20s - Clock.now())
+    start([])
+    wait(10s)
+    expect ann.get("/subscriptions/2/invoices/2").status() == 404
+    expect issued(2).body == preview.body
+    expect ann.get("/subscriptions/2/preview").int_at("number") == 3
+  })
+}
+
+test "after a long outage, each month that was missed gets its own invoice" {
+  with_server(() => {
+    add_plans()
+    ann = subscriber("ann", 1)
+    skip_to("06-15")
+    expect issued(4).text_at("date") == "2027-06-01"
+    expect ann.get("/subscriptions/2/invoices").int_at("items.size") == 4
+  })
+}
+
+test "a longtime customer keeps the old price, and a newer one doesn't" {
+  with_server(() => {
+    add_plans()
+    ann = subscriber("ann", 1)
+    skip_to("03-02")
+    bo = subscriber("bo", 1)
+    _ = admin().post(
+      "/plans/1/prices",
+      `{"starts_on":"2027-04-02","cents":5000,"spares_before":"2027-03-02"}`,
+    )
+    expect ann.get("/subscriptions/2/preview").int_at("due_cents") == 3100
+    expect bo.get("/subscriptions/3/preview").int_at("due_cents") == 5000
+  })
+}
+
+test "a price that's withdrawn after it was billed is credited as it was billed" {
+  with_server(() => {
+    add_plans()
+    _ = admin().post("/plans/1/prices", `{"starts_on":"2027-03-21","cents":31000}`)
+    ann = subscriber("ann", 1)
+    expect issued(1).int_at("due_cents") == 2000 + 11_000
+    _ = admin().delete("/plans/1/prices/2027-03-21")
+
+    preview = ann.get("/subscriptions/2/preview")
+    expect preview.int_at("lines.0.cents") == -11_000 and preview.int_at("lines.1.cents") == 1100
+    expect preview.int_at("due_cents") == 0 and preview.int_at("credit_carried_cents") == 6800
   })
 }

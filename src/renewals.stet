@@ -1,0 +1,17 @@
+// Issues each invoice as its renewal day begins. One copy of the server takes each subscription.
+import server/auth { Owner }
+import server/db { Tx }
+import server/jobs_sql
+import ./access
+import ./calendar
+import ./ledger
+
+pub fn run() {
+  jobs_sql.times(access.subscriptions_for_job(), "renews_at", key: "customer_id")
+    .when_due_as_owner(renew)
+}
+
+fn renew(customer: Owner, edit tx: Tx, _: Str) {
+  var due = ledger.load(edit tx, access.books_of(customer)) else panic("the job locked its row")
+  due.catch_up(edit tx, customer, calendar.today())
+}
