@@ -50,6 +50,13 @@ pub fn as_customer(caller: SignedIn<Text>) -> auth.Owner {
   caller.owner()
 }
 
+// The customer whose subscription has this id. Anyone else's is a 404.
+pub fn as_subscriber(caller: SignedIn<Text>, id: Int) -> auth.Owner {
+  customer = as_customer(caller)
+  if id != account_id(caller) { fail error.not_found() }
+  customer
+}
+
 // ## Tables
 
 pub type Accounts {}
@@ -103,6 +110,13 @@ Subscriptions is tables.OfMember {
   member_column = "customer_id"
 }
 
+pub type Changes {}
+
+Changes is tables.OfMember {
+  name = "change"
+  member_column = "customer_id"
+}
+
 pub type Invoices {}
 
 Invoices is tables.OfMember {
@@ -126,6 +140,8 @@ pub fn subscriptions_for_job() -> owned.Whole<Subscriptions, auth.MemberMarker> 
   Subscriptions.whole()
 }
 
+pub fn changes_of(customer: auth.Owner) -> sql.Writable<Changes> { Changes.writable(customer) }
+
 pub fn invoices_of(customer: auth.Owner) -> sql.Writable<Invoices> { Invoices.writable(customer) }
 
 pub fn lines_of(customer: auth.Owner) -> sql.Writable<Lines> { Lines.writable(customer) }
@@ -133,6 +149,7 @@ pub fn lines_of(customer: auth.Owner) -> sql.Writable<Lines> { Lines.writable(cu
 // One customer's rows, to read.
 pub data Books {
   subscription: sql.Rows<Subscriptions>,
+  changes: sql.Rows<Changes>,
   invoices: sql.Rows<Invoices>,
   lines: sql.Rows<Lines>,
 }
@@ -140,6 +157,7 @@ pub data Books {
 pub fn books_of(customer: auth.Owner) -> Books {
   Books {
     subscription: Subscriptions.readable(customer),
+    changes: Changes.readable(customer),
     invoices: Invoices.readable(customer),
     lines: Lines.readable(customer),
   }
@@ -150,6 +168,7 @@ pub fn visible_books(user: MaybeStaff<Text>, id: Int) -> Books {
   if user.staff is some(staff) {
     return Books {
       subscription: Subscriptions.whole().for_staff(staff).read_only().where("customer_id = {id}"),
+      changes: Changes.whole().for_staff(staff).read_only().where("customer_id = {id}"),
       invoices: Invoices.whole().for_staff(staff).read_only().where("customer_id = {id}"),
       lines: Lines.whole().for_staff(staff).read_only().where("customer_id = {id}"),
     }

@@ -35,10 +35,13 @@ fn with_prices(edit tx: Tx, rows: [PlanRow]) -> List<Plan> {
   })
 }
 
-pub fn find_plan(edit tx: Tx, id: Int) -> Plan? {
-  row = try tx.find<PlanRow>(access.plans(), id)
-  with_prices(edit tx, [row])[0]
+pub fn find_plans(edit tx: Tx, ids: [Int]) -> List<Plan> {
+  if ids.is_empty() { return [] }
+  rows = tx.all<PlanRow>("select * from {access.plans()} where id = any({ids})")
+  with_prices(edit tx, rows)
 }
+
+pub fn find_plan(edit tx: Tx, id: Int) -> Plan? { find_plans(edit tx, [id]).first() }
 
 data PlanView is Json { id: Id<Plans>, name: Text, tier: Int, prices: List<Price> }
 

@@ -85,5 +85,22 @@ pub Migrations is db.Schema {
           foreign key (customer_id, invoice_number) references invoice)
         """,
     ),
+    db.step(
+      "create_change",
+      """
+        create table change (
+          customer_id bigint not null references subscription,
+          number bigint not null check (number >= 1),
+          kind text not null,
+          requested_on date not null,
+          first_day date not null check (first_day >= requested_on),
+          last_day date check (last_day >= first_day),
+          plan_id bigint references plan,
+          on_plan_since date,
+          check ((kind in ('upgrade', 'downgrade', 'keep')) = (plan_id is not null)),
+          check ((plan_id is null) = (on_plan_since is null)),
+          primary key (customer_id, number))
+        """,
+    ),
   ]
 }

@@ -6,6 +6,7 @@ import server/auth { Owner }
 import server/db { Tx }
 import ./access { Books }
 import ./catalog
+import ./changes { ChangeRow }
 import ./explanation { Reason }
 import ./history { History }
 import ./invoice { Invoice, Kind, Line, Summary }
@@ -29,7 +30,10 @@ pub fn load(edit tx: Tx, books: Books) -> Ledger? {
     else panic("a subscription is added with its first invoice")
 
   Ledger {
-    history: history.sign_up(plan, row.started_on),
+    history: History {
+      ..history.sign_up(plan, row.started_on),
+      changes: changes.load(edit tx, books),
+    },
     latest: with_lines(edit tx, books, summary),
   }
 }
@@ -44,6 +48,23 @@ pub fn open(edit tx: Tx, customer: Owner, history: History) -> Ledger? {
     """)
   save_invoice(edit tx, customer, ledger.latest)
   ledger
+}
+
+// ## Changes
+
+// Another copy of the server may have a clock that's a little ahead of this one. Around midnight,
+// its day wins, so that a change never reaches back into a month that has been settled.
+pub fn Ledger.current_day(self, by_clock: Date) -> Date {
+  day = max(by_clock, @latest.summary.date)
+  if @history.changes.last() is some(last) { max(day, last.requested_on) } else { day }
+}
+
+// Saves the change that a request has just added to the history.
+pub fn Ledger.save_last_change(self, edit tx: Tx, customer: Owner) -> ChangeRow {
+  change = @history.changes.last() else panic("a request that succeeds adds a change")
+  row = changes.to_row(@history.changes.size, change)
+  tx.insert(access.changes_of(customer), row)
+  row
 }
 
 // ## Invoices

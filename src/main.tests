@@ -2,6 +2,7 @@
 // clock starts on 2027-03-01, just after 09:00 UTC.
 import json
 import keys { FakeKeys }
+import sql
 import server/db { Schema }
 import server/scenarios {
   Reply, TestClient, anonymous, as_user, becomes_true, day, kill, start, wait,
@@ -41,6 +42,13 @@ fn skip_to(month_and_day: Str) {
   kill()
   wait(on(month_and_day).start_of_day() + 12h - Clock.now())
   start([])
+}
+
+// Writes to the database behind the server's back.
+fn send_sql(statement: sql.Statement) {
+  with db.Pool = db.new_pool(), db.Db = test_db.of_scene() {
+    db.transaction(tx => tx.execute(statement))
+  }
 }
 
 // ## Accounts
@@ -203,5 +211,76 @@ test "a price that's withdrawn after it was billed is credited as it was billed"
     preview = ann.get("/subscriptions/2/preview")
     expect preview.int_at("lines.0.cents") == -11_000 and preview.int_at("lines.1.cents") == 1100
     expect preview.int_at("due_cents") == 0 and preview.int_at("credit_carried_cents") == 6800
+  })
+}
+
+// ## Changes
+
+// These act on the first customer's subscription.
+fn choose(customer: TestClient, plan_id: Int) -> Reply {
+  customer.post("/subscriptions/2/plan", json.object().put("plan_id", plan_id).finish())
+}
+
+fn line_cents(invoice: Reply) -> List<Int> {
+  List.filled_by(invoice.int_at("lines.size"), at => invoice.int_at("lines.{at}.cents"))
+}
+
+test "an upgrade starts at once, and a downgrade at the next renewal" {
+  with_server(() => {
+    add_plans()
+    ann = subscriber("ann", 2)
+    expect choose(ann, 2).status() == 409 and choose(ann, 9).status() == 404
+    expect choose(admin(), 3).status() == 403 and choose(subscriber("bo", 1), 3).status() == 404
+
+    skip_to("03-11")
+    expect choose(ann, 3).text_at("first_day") == "2027-03-11"
+    expect choose(ann, 1).text_at("first_day") == "2027-04-01"
+    preview = ann.get("/subscriptions/2/preview")
+    expect line_cents(preview) == [-4200, 6300, 3100]
+    expect preview.text_at("lines.2.reasons.0") == "downgrade"
+
+    skip_to("04-01")
+    expect issued(2).body == preview.body
+  })
+}
+
+test "a change on the renewal day comes after that day's invoice, even if the job is late" {
+  with_server(() => {
+    add_plans()
+    ann = subscriber("ann", 2)
+    preview = ann.get("/subscriptions/2/preview")
+    send_sql("update subscription set renews_at = '2028-01-01'")  // This holds the job off.
+    skip_to("04-01")
+    expect ann.get("/subscriptions/2/invoices/2").status() == 404
+    expect choose(ann, 1).text_at("first_day") == "2027-05-01"
+    expect issued(2).body == preview.body
+  })
+}
+
+test "paused days are credited, and resuming charges from that day" {
+  with_server(() => {
+    add_plans()
+    ann = subscriber("ann", 1)
+    expect ann.post("/subscriptions/2/resume", "").status() == 409
+    expect ann.post("/subscriptions/2/pause", `{"first_day":"2027-03-01"}`).status() == 400
+    expect ann.post("/subscriptions/2/pause", `{"first_day":"2027-03-11","last_day":"9999-12-31"}`)
+        .status()
+      == 201
+    expect line_cents(ann.get("/subscriptions/2/preview")) == [-2100, 0, 0]
+
+    skip_to("03-21")
+    expect ann.post("/subscriptions/2/resume", "").status() == 201
+    expect line_cents(ann.get("/subscriptions/2/preview")) == [-1000, 0, 3100]
+  })
+}
+
+test "a billing month has room for a hundred changes" {
+  with_server(() => {
+    add_plans()
+    ann = subscriber("ann", 2)
+    for at in 0..100 { expect choose(ann, 1 + at % 2).status() == 201 }
+    expect choose(ann, 3).contains("too_many_changes")
+    skip_to("04-01")
+    expect choose(ann, 3).status() == 201
   })
 }

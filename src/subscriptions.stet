@@ -1,19 +1,25 @@
-// The routes by which a customer subscribes. A subscription has the id of its customer's account.
+// The routes by which a customer subscribes, and asks for changes. A subscription has the id of its
+// customer's account.
 import error
 import json { Json }
 import time { Date }
+import server/auth { Owner }
 import server/db { Tx }
 import server/http { Created, SignedIn }
 import server/verbs { Verbs }
 import ./access
 import ./calendar
 import ./catalog
-import ./history
+import ./changes { ChangeRow }
+import ./history { History, Refusal }
 import ./ledger
 import ./pricing { Plan }
 
 pub fn add_routes(edit router: http.Router<Text>) {
   router.change("POST /subscriptions", subscribe)
+  router.change("POST /subscriptions/:id/plan", choose_plan)
+  router.change("POST /subscriptions/:id/pause", pause)
+  router.change("POST /subscriptions/:id/resume", resume)
 }
 
 fn offered_plan(edit tx: Tx, id: Int) -> Plan {
@@ -35,4 +41,68 @@ fn subscribe(caller: SignedIn<Text>, edit tx: Tx, signup: Signup) -> Created<Sub
     started_on: today,
     renews_on: opened.renews_on(),
   })
+}
+
+// ## Changes
+
+// This keeps a history, which is read for every invoice, to a sensible size.
+const max_changes_a_month = 100
+
+fn refused(refusal: Refusal) -> error.Error {
+  match refusal {
+    :same_plan =>
+      error.conflict("That's your plan already, or will be at renewal.", code: "same_plan")
+    :pause_too_early => error.bad_request("A pause has to start after today.", code: "too_early")
+    :pause_ends_first => error.bad_request("last_day can't be before first_day.", code: "bad_days")
+    :not_paused => error.conflict("No pause is running or still to come.", code: "not_paused")
+    :coupon_expired => error.conflict("That coupon has expired.", code: "coupon_expired")
+    :coupon_used => error.conflict("You've redeemed that coupon already.", code: "coupon_used")
+  }
+}
+
+// Every change goes through here. `ask` is given the history, today and the next renewal.
+fn request(
+  edit tx: Tx,
+  customer: Owner,
+  ask: fn(edit History, Date, Date) fails Refusal,
+) -> Created<ChangeRow> {
+  var current = error.found(ledger.load(edit tx, access.books_of(customer)))
+  today = current.current_day(calendar.today())
+
+  // If the job is late, the invoice that it owes still comes before this change.
+  current.catch_up(edit tx, customer, today)
+
+  this_month =
+    current.history.changes.count(change => change.requested_on >= current.latest.summary.date)
+  if this_month >= max_changes_a_month {
+    fail error.conflict("That's too many changes for one billing month.", code: "too_many_changes")
+  }
+
+  renewal = current.renews_on()
+  ask(edit current.history, today, renewal) catch refusal { fail refused(refusal) }
+  Created(current.save_last_change(edit tx, customer))
+}
+
+data PlanChoice is Json { plan_id: Int }
+
+fn choose_plan(
+  caller: SignedIn<Text>,
+  edit tx: Tx,
+  id: Int,
+  choice: PlanChoice,
+) -> Created<ChangeRow> {
+  customer = access.as_subscriber(caller, id)
+  plan = offered_plan(edit tx, choice.plan_id)
+  request(edit tx, customer, (past, today, renewal) => past.choose_plan(plan, today, renewal))
+}
+
+data NewPause is Json { first_day: Date, last_day: Date? = none }
+
+fn pause(caller: SignedIn<Text>, edit tx: Tx, id: Int, new: NewPause) -> Created<ChangeRow> {
+  customer = access.as_subscriber(caller, id)
+  request(edit tx, customer, (past, today, _) => past.pause(new.first_day, new.last_day, today))
+}
+
+fn resume(caller: SignedIn<Text>, edit tx: Tx, id: Int) -> Created<ChangeRow> {
+  request(edit tx, access.as_subscriber(caller, id), (past, today, _) => past.resume(today))
 }

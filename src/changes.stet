@@ -1,0 +1,77 @@
+// How a history's changes are stored and shown.
+import json { Json }
+import sql { Row }
+import time { Date }
+import server/db { Tx }
+import ./access { Books }
+import ./catalog
+import ./history { Change, Effect, Move, Stay }
+import ./pricing { Plan }
+
+pub type Kind = upgrade | downgrade | keep | pause | resume
+pub Kind is Json
+pub Kind is Row
+
+// Changes are numbered from 1. A check in the table says which columns each kind has.
+pub data ChangeRow is Json, Row {
+  number: Int,
+  kind: Kind,
+  requested_on: Date,
+  first_day: Date,
+  last_day: Date? = none,
+  plan_id: Int? = none,
+  on_plan_since: Date? = none,
+}
+
+table kind_of(move: Move) -> Kind {
+  :upgrade   => :upgrade
+  :downgrade => :downgrade
+  :keep      => :keep
+}
+
+pub fn to_row(number: Int, change: Change) -> ChangeRow {
+  row = ChangeRow {
+    number,
+    kind: :resume,
+    requested_on: change.requested_on,
+    first_day: change.first_day,
+  }
+
+  match change.effect {
+    :move(move, stay) => ChangeRow {
+      ..row,
+      kind: kind_of(move),
+      plan_id: stay.plan.id,
+      on_plan_since: stay.since,
+    }
+    :pause(last_day) => ChangeRow { ..row, kind: :pause, last_day }
+    :resume => row
+    :redeem(_) => panic("no route redeems a coupon yet")
+  }
+}
+
+fn ChangeRow.stay(self, plans: Map<Int, Frozen<Plan>>) -> Stay {
+  id = @plan_id else panic("a move has a plan")
+  Stay {
+    plan: plans.get(id) else panic("a foreign key keeps the plan"),
+    since: @on_plan_since else panic("a move has a date"),
+  }
+}
+
+pub fn load(edit tx: Tx, books: Books) -> List<Change> {
+  rows = tx.all<ChangeRow>("select * from {books.changes} order by number")
+  plan_ids = Set.of(rows.filter_map(row => row.plan_id)).keys()
+  plans = Map.of(catalog.find_plans(edit tx, plan_ids), plan => (plan.id, Frozen.of(plan)))
+
+  rows.map(row => {
+    effect: Effect = match row.kind {
+      :upgrade => :move(:upgrade, row.stay(plans))
+      :downgrade => :move(:downgrade, row.stay(plans))
+      :keep => :move(:keep, row.stay(plans))
+      :pause => :pause(row.last_day)
+      :resume => :resume
+    }
+
+    Change { requested_on: row.requested_on, first_day: row.first_day, effect }
+  })
+}
