@@ -8,4 +8,5 @@ limits src/main.stet
   // One file says which rows a statement can reach. Plain SQL can reach any (stet doc POSTGRES).
   only src/access may use server/tables
   only src/renewals may use src/access.subscriptions_for_job
+  only src/coupons may use src/access.coupons
   nobody may use db.unchecked

@@ -5,12 +5,16 @@ import error
 import json { Json }
 import keys
 import sql { Row }
+import time { Date }
 import server/auth
 import server/http { MaybeStaff, SignedIn, Staff }
 import server/owned
+import server/rate
 import server/row_ids { Id }
 import server/tables
-import ./pricing { Price }
+import server/verbs
+import ./coupon { Percent }
+import ./pricing { Cents, Price }
 
 // ## Callers
 
@@ -40,21 +44,31 @@ pub fn sign_in(request: http.SignInRequest, admin_token: keys.Key) -> auth.SignI
   })
 }
 
-pub fn account_id(caller: SignedIn<Text>) -> Int {
+fn account_id(caller: SignedIn<Text>) -> Int {
   caller.id.to_int() else panic("sign_in gives an account's id")
 }
 
 // Staff can read every subscription, but only a customer can have one or change it.
-pub fn as_customer(caller: SignedIn<Text>) -> auth.Owner {
-  if caller.role != Int(Role.customer) { fail error.forbidden("Only a customer can do that.") }
-  caller.owner()
+pub check Customer { pub readonly id: Int, pub readonly owner: auth.Owner }
+
+// Refused requests count too, so that a customer can't find coupons by guessing at their codes.
+const customer_writes = rate.Rate { name: "customer writes", n: 200, per: 1h }
+
+pub Customer is verbs.Caller<Text> {
+  checks = ["customer"]
+
+  fn enter(by: SignedIn<Text>, _: http.Request) { rate.enforce(customer_writes, by.id) }
+
+  fn admit(take by: SignedIn<Text>, _: (), edit _: verbs.NoDatabase) -> Customer {
+    if by.role != Int(Role.customer) { fail error.forbidden("Only a customer can do that.") }
+    Customer { id: account_id(by), owner: by.owner() }
+  }
 }
 
-// The customer whose subscription has this id. Anyone else's is a 404.
-pub fn as_subscriber(caller: SignedIn<Text>, id: Int) -> auth.Owner {
-  customer = as_customer(caller)
-  if id != account_id(caller) { fail error.not_found() }
-  customer
+// The owner of the subscription with this id, if that's the caller. Anyone else's is a 404.
+pub fn Customer.as_subscriber(self, id: Int) -> auth.Owner {
+  if id != @id { fail error.not_found() }
+  @owner
 }
 
 // ## Tables
@@ -101,6 +115,34 @@ pub fn prices() -> sql.Rows<PriceRow> { Prices.readable() }
 
 pub fn prices_for_staff(staff: Staff<Text>) -> sql.Writable<Prices, sql.Everyone> {
   Prices.whole().for_staff(staff)
+}
+
+pub type Coupons {}
+
+pub data CouponRow is Row {
+  id: Id<Coupons>,
+  code: Text,
+  percent_off: Percent?,
+  cents_off: Cents?,
+  first_day: Date,
+  last_day: Date,
+}
+
+Coupons is tables.Unowned {
+  name = "coupon"
+  Public = CouponRow
+}
+
+pub Coupons is row_ids.Table {
+  Key = Int
+  fn column() -> row_ids.Column { Coupons.whole().ids_in("id") }
+}
+
+// Codes aren't public, so package.stet lets only coupons.stet call this.
+pub fn coupons() -> sql.Rows<CouponRow> { Coupons.readable() }
+
+pub fn coupons_for_staff(staff: Staff<Text>) -> sql.Writable<Coupons, sql.Everyone> {
+  Coupons.whole().for_staff(staff)
 }
 
 pub type Subscriptions {}

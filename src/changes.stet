@@ -5,10 +5,11 @@ import time { Date }
 import server/db { Tx }
 import ./access { Books }
 import ./catalog
+import ./coupons
 import ./history { Change, Effect, Move, Stay }
 import ./pricing { Plan }
 
-pub type Kind = upgrade | downgrade | keep | pause | resume
+pub type Kind = upgrade | downgrade | keep | pause | resume | redeem
 pub Kind is Json
 pub Kind is Row
 
@@ -21,6 +22,7 @@ pub data ChangeRow is Json, Row {
   last_day: Date? = none,
   plan_id: Int? = none,
   on_plan_since: Date? = none,
+  coupon_id: Int? = none,
 }
 
 table kind_of(move: Move) -> Kind {
@@ -46,7 +48,7 @@ pub fn to_row(number: Int, change: Change) -> ChangeRow {
     }
     :pause(last_day) => ChangeRow { ..row, kind: :pause, last_day }
     :resume => row
-    :redeem(_) => panic("no route redeems a coupon yet")
+    :redeem(coupon) => ChangeRow { ..row, kind: :redeem, coupon_id: coupon.id }
   }
 }
 
@@ -62,6 +64,8 @@ pub fn load(edit tx: Tx, books: Books) -> List<Change> {
   rows = tx.all<ChangeRow>("select * from {books.changes} order by number")
   plan_ids = Set.of(rows.filter_map(row => row.plan_id)).keys()
   plans = Map.of(catalog.find_plans(edit tx, plan_ids), plan => (plan.id, Frozen.of(plan)))
+  coupon_ids = rows.filter_map(row => row.coupon_id)
+  redeemed = Map.of(coupons.find_all(edit tx, coupon_ids), coupon => (coupon.id, copy coupon))
 
   rows.map(row => {
     effect: Effect = match row.kind {
@@ -70,6 +74,10 @@ pub fn load(edit tx: Tx, books: Books) -> List<Change> {
       :keep => :move(:keep, row.stay(plans))
       :pause => :pause(row.last_day)
       :resume => :resume
+      :redeem => {
+        id = row.coupon_id else panic("a redemption has a coupon")
+        :redeem(redeemed.get(id) else panic("a foreign key keeps the coupon"))
+      }
     }
 
     Change { requested_on: row.requested_on, first_day: row.first_day, effect }

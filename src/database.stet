@@ -102,5 +102,22 @@ pub Migrations is db.Schema {
           primary key (customer_id, number))
         """,
     ),
+    db.step(
+      "create_coupon",
+      """
+        create table coupon (
+          id bigserial primary key,
+          code text not null unique,
+          percent_off bigint check (percent_off between 1 and 100),
+          cents_off bigint check (cents_off >= 0),
+          first_day date not null,
+          last_day date not null check (last_day >= first_day),
+          check ((percent_off is null) <> (cents_off is null)));
+        alter table change
+          add coupon_id bigint references coupon,
+          add check ((kind = 'redeem') = (coupon_id is not null));
+        create unique index redeemed_once on change (customer_id, coupon_id) where coupon_id is not null
+        """,
+    ),
   ]
 }

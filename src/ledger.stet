@@ -46,6 +46,10 @@ pub fn open(edit tx: Tx, customer: Owner, history: History) -> Ledger? {
     values ({history.signup.plan.id}, {history.signup.since}, {ledger.renews_on().start_of_day()})
     on conflict (customer_id) do nothing returning customer_id
     """)
+  for at, change in history.changes {
+    tx.insert(access.changes_of(customer), changes.to_row(at + 1, change))
+  }
+
   save_invoice(edit tx, customer, ledger.latest)
   ledger
 }

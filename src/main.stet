@@ -11,6 +11,7 @@ import server/http
 import ./access { Role }
 import ./accounts
 import ./catalog
+import ./coupons
 import ./database
 import ./renewals
 import ./statements
@@ -19,6 +20,7 @@ import ./subscriptions
 fn add_routes(edit router: http.Router<Text>) {
   accounts.add_routes(edit router)
   catalog.add_routes(edit router)
+  coupons.add_routes(edit router)
   subscriptions.add_routes(edit router)
   statements.add_routes(edit router)
   router.background(renewals.run)

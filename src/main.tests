@@ -284,3 +284,70 @@ test "a billing month has room for a hundred changes" {
     expect choose(ann, 3).status() == 201
   })
 }
+
+// ## Coupons
+
+const half_off: Str = `{"code":"half","off":{"percent":50},"last_day":"2027-04-10"}`
+
+fn redeem(customer: TestClient, code: Str) -> Reply {
+  customer.post("/subscriptions/2/coupons", json.object().put("code", code).finish())
+}
+
+test "only staff publish and list coupons" {
+  with_server(() => {
+    ann = add_customer("ann")
+    expect ann.post("/coupons", half_off).status() == 403 and ann.get("/coupons").status() == 403
+    for (body, status) in [
+      (half_off, 201),
+      (half_off.replace("half", "HALF")[..], 409),
+      (`{"code":"A","off":{"percent":101},"last_day":"2027-04-10"}`, 400),
+      (`{"code":"A B","off":{"cents":100},"last_day":"2027-04-10"}`, 400),
+      (`{"code":"A","off":{"cents":100},"last_day":"2027-02-28"}`, 400),
+      (`{"code":"A","off":{"cents":100},"first_day":"2027-02-28","last_day":"2027-04-10"}`, 400),
+    ] {
+      expect admin().post("/coupons", body).status() == status
+    }
+
+    expect admin().get("/coupons").json_at("items")
+      == `[{"id":1,"code":"HALF","off":{"percent":50},"first_day":"2027-03-01","last_day":"2027-04-10"}]`
+  })
+}
+
+test "a coupon counts from the day it's redeemed, and cuts the month when it expires" {
+  with_server(() => {
+    add_plans()
+    _ = admin().post("/coupons", half_off)
+    ann = subscriber("ann", 1)
+    skip_to("03-11")
+    expect redeem(ann, "nope").status() == 404
+    expect redeem(ann, "Half").status() == 201 and redeem(ann, "HALF").contains("coupon_used")
+
+    preview = ann.get("/subscriptions/2/preview")
+    expect line_cents(preview) == [-2100, 1050, 516, 2067]
+    expect preview.text_at("lines.3.reasons.0") == "coupon_ended"
+  })
+}
+
+test "a coupon that's given at signup is on the first invoice, unless it has expired" {
+  with_server(() => {
+    add_plans()
+    _ = admin().post("/coupons", half_off)
+    (ann, bo) = (add_customer("ann"), add_customer("bo"))
+    expect ann.post("/subscriptions", `{"plan_id":1,"coupon":"half"}`).status() == 201
+    expect line_cents(issued(1)) == [1550]
+    expect line_cents(ann.get("/subscriptions/2/preview")) == [516, 2067]
+
+    skip_to("04-11")
+    expect bo.post("/subscriptions", `{"plan_id":1,"coupon":"half"}`).contains("coupon_expired")
+    expect bo.get("/subscriptions/3/invoices").status() == 404
+  })
+}
+
+test "a customer can't guess at codes for long" {
+  with_server(() => {
+    add_plans()
+    ann = subscriber("ann", 1)
+    for at in 0..199 { expect redeem(ann, "guess{at}").status() == 404 }
+    expect redeem(ann, "another").status() == 429
+  })
+}

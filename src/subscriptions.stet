@@ -5,12 +5,13 @@ import json { Json }
 import time { Date }
 import server/auth { Owner }
 import server/db { Tx }
-import server/http { Created, SignedIn }
+import server/http { Created }
 import server/verbs { Verbs }
-import ./access
+import ./access { Customer }
 import ./calendar
 import ./catalog
 import ./changes { ChangeRow }
+import ./coupons { Code }
 import ./history { History, Refusal }
 import ./ledger
 import ./pricing { Plan }
@@ -20,27 +21,28 @@ pub fn add_routes(edit router: http.Router<Text>) {
   router.change("POST /subscriptions/:id/plan", choose_plan)
   router.change("POST /subscriptions/:id/pause", pause)
   router.change("POST /subscriptions/:id/resume", resume)
+  router.change("POST /subscriptions/:id/coupons", redeem)
 }
 
 fn offered_plan(edit tx: Tx, id: Int) -> Plan {
   catalog.find_plan(edit tx, id) else fail error.not_found("There's no such plan.")
 }
 
-data Signup is Json { plan_id: Int }
+data Signup is Json { plan_id: Int, coupon: Code? = none }
 data Subscribed is Json { id: Int, started_on: Date, renews_on: Date }
 
-fn subscribe(caller: SignedIn<Text>, edit tx: Tx, signup: Signup) -> Created<Subscribed> {
-  customer = access.as_customer(caller)
+fn subscribe(caller: Customer, edit tx: Tx, signup: Signup) -> Created<Subscribed> {
   today = calendar.today()
-  new = history.sign_up(offered_plan(edit tx, signup.plan_id), today)
-  opened = ledger.open(edit tx, customer, new)
+  var new = history.sign_up(offered_plan(edit tx, signup.plan_id), today)
+  if signup.coupon is some(code) {
+    coupon = coupons.find_by_code(edit tx, code)
+    new.redeem(coupon, today) catch refusal { fail refused(refusal) }
+  }
+
+  opened = ledger.open(edit tx, caller.owner, new)
     else fail error.conflict("You have a subscription already.", code: "already_subscribed")
 
-  Created(Subscribed {
-    id: access.account_id(caller),
-    started_on: today,
-    renews_on: opened.renews_on(),
-  })
+  Created(Subscribed { id: caller.id, started_on: today, renews_on: opened.renews_on() })
 }
 
 // ## Changes
@@ -85,24 +87,27 @@ fn request(
 
 data PlanChoice is Json { plan_id: Int }
 
-fn choose_plan(
-  caller: SignedIn<Text>,
-  edit tx: Tx,
-  id: Int,
-  choice: PlanChoice,
-) -> Created<ChangeRow> {
-  customer = access.as_subscriber(caller, id)
+fn choose_plan(caller: Customer, edit tx: Tx, id: Int, choice: PlanChoice) -> Created<ChangeRow> {
+  customer = caller.as_subscriber(id)
   plan = offered_plan(edit tx, choice.plan_id)
   request(edit tx, customer, (past, today, renewal) => past.choose_plan(plan, today, renewal))
 }
 
 data NewPause is Json { first_day: Date, last_day: Date? = none }
 
-fn pause(caller: SignedIn<Text>, edit tx: Tx, id: Int, new: NewPause) -> Created<ChangeRow> {
-  customer = access.as_subscriber(caller, id)
+fn pause(caller: Customer, edit tx: Tx, id: Int, new: NewPause) -> Created<ChangeRow> {
+  customer = caller.as_subscriber(id)
   request(edit tx, customer, (past, today, _) => past.pause(new.first_day, new.last_day, today))
 }
 
-fn resume(caller: SignedIn<Text>, edit tx: Tx, id: Int) -> Created<ChangeRow> {
-  request(edit tx, access.as_subscriber(caller, id), (past, today, _) => past.resume(today))
+fn resume(caller: Customer, edit tx: Tx, id: Int) -> Created<ChangeRow> {
+  request(edit tx, caller.as_subscriber(id), (past, today, _) => past.resume(today))
+}
+
+data Redemption is Json { code: Code }
+
+fn redeem(caller: Customer, edit tx: Tx, id: Int, wanted: Redemption) -> Created<ChangeRow> {
+  customer = caller.as_subscriber(id)
+  coupon = coupons.find_by_code(edit tx, wanted.code)
+  request(edit tx, customer, (past, today, _) => past.redeem(coupon, today))
 }
