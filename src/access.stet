@@ -177,6 +177,10 @@ pub fn subscription_of(customer: auth.Owner) -> sql.Writable<Subscriptions> {
   Subscriptions.writable(customer)
 }
 
+pub fn subscriptions_for_staff(staff: Staff<Text>) -> sql.Rows<Subscriptions> {
+  Subscriptions.whole().for_staff(staff).read_only()
+}
+
 // Everyone's, with no caller. package.stet lets only renewals.stet call this.
 pub fn subscriptions_for_job() -> owned.Whole<Subscriptions, auth.MemberMarker> {
   Subscriptions.whole()
@@ -209,7 +213,7 @@ pub fn books_of(customer: auth.Owner) -> Books {
 pub fn visible_books(user: MaybeStaff<Text>, id: Int) -> Books {
   if user.staff is some(staff) {
     return Books {
-      subscription: Subscriptions.whole().for_staff(staff).read_only().where("customer_id = {id}"),
+      subscription: subscriptions_for_staff(staff).where("customer_id = {id}"),
       changes: Changes.whole().for_staff(staff).read_only().where("customer_id = {id}"),
       invoices: Invoices.whole().for_staff(staff).read_only().where("customer_id = {id}"),
       lines: Lines.whole().for_staff(staff).read_only().where("customer_id = {id}"),

@@ -1,5 +1,6 @@
 // A subscription's history, and the terms that it gives each day. A change is only ever added to
 // the end, and where two changes disagree about a day, the later one wins.
+import json { Json }
 import time { Date }
 import ./calendar { Month }
 import ./coupon { Coupon }
@@ -172,7 +173,7 @@ pub fn History.pause(edit self, first_day: Date, last_day: Date?, today: Date) {
   @add(today, first_day, :pause(last_day))
 }
 
-pub data Pause { first_day: Date, last_day: Date? }
+pub data Pause is Json { first_day: Date, last_day: Date? }
 
 // The pauses that are running today or are still to come.
 pub fn History.pauses_ahead(self, today: Date) -> List<Pause> {

@@ -143,9 +143,9 @@ test "staff read anyone's invoices, and a customer only their own" {
   with_server(() => {
     add_plans()
     (_, bo) = (subscriber("ann", 1), subscriber("bo", 2))
-    for path in ["invoices", "invoices/1", "preview"] {
-      expect bo.get("/subscriptions/2/{path}").status() == 404
-      expect admin().get("/subscriptions/3/{path}").body == bo.get("/subscriptions/3/{path}").body
+    for path in ["", "/changes", "/invoices", "/invoices/1", "/preview"] {
+      expect bo.get("/subscriptions/2{path}").status() == 404
+      expect admin().get("/subscriptions/3{path}").body == bo.get("/subscriptions/3{path}").body
     }
   })
 }
@@ -271,6 +271,32 @@ test "paused days are credited, and resuming charges from that day" {
     skip_to("03-21")
     expect ann.post("/subscriptions/2/resume", "").status() == 201
     expect line_cents(ann.get("/subscriptions/2/preview")) == [-1000, 0, 3100]
+  })
+}
+
+test "a subscription shows today's terms, what's to come and how it got there" {
+  with_server(() => {
+    add_plans()
+    ann = subscriber("ann", 2)
+    _ = admin().post(
+      "/plans/2/prices",
+      `{"starts_on":"2027-03-02","cents":7000,"spares_before":"2027-03-02"}`,
+    )
+    _ = choose(ann, 1)
+    _ = ann.post("/subscriptions/2/pause", `{"first_day":"2027-03-20"}`)
+    skip_to("03-05")
+
+    shown = ann.get("/subscriptions/2")
+    expect shown.int_at("terms.price_cents") == 6200 and shown.json_at("keeps_old_price") == "true"
+    expect shown.int_at("plan_id") == 2 and shown.int_at("downgrades_to") == 1
+    expect shown.json_at("pauses") == `[{"first_day":"2027-03-20"}]`
+
+    listed = ann.get("/subscriptions/2/changes")
+    expect listed.text_at("items.0.kind") == "pause"
+      and listed.text_at("items.1.kind") == "downgrade"
+    expect ann.get("/subscriptions").status() == 403
+    expect admin().get("/subscriptions").json_at("items")
+      == `[{"id":2,"name":"ann","started_on":"2027-03-01"}]`
   })
 }
 

@@ -2,21 +2,88 @@
 import error
 import format { Flat }
 import json { Json }
+import sql { Row }
+import time { Date }
 import server/db { Page, Tx }
-import server/http { MaybeStaff }
+import server/http { MaybeStaff, Staff }
 import server/owned
 import server/verbs { Verbs }
-import ./access
+import ./access { Books }
+import ./calendar
+import ./changes { ChangeRow }
+import ./history { Pause }
 import ./invoice { Invoice, Line, Summary }
 import ./ledger
+import ./terms { Terms }
 
 pub fn add_routes(edit router: http.Router<Text>) {
+  router.read("GET /subscriptions", list_subscriptions)
+  router.query("GET /subscriptions/:id", show_subscription)
+  router.query("GET /subscriptions/:id/changes", list_changes)
   router.query("GET /subscriptions/:id/invoices", list_invoices)
   router.query("GET /subscriptions/:id/invoices/:number", show_invoice)
   router.query("GET /subscriptions/:id/preview", preview)
 }
 
 type Paging = owned.Wanted<100>
+
+// The books of a subscription that exists, and that this user may see.
+fn found_books(edit tx: Tx, user: MaybeStaff<Text>, id: Int) -> Books {
+  books = access.visible_books(user, id)
+  _ = error.found(tx.one<Int>("select customer_id from {books.subscription}"))
+  books
+}
+
+// ## Subscriptions
+
+data Listed is Json, Row { id: Int, name: Text, started_on: Date }
+
+fn list_subscriptions(staff: Staff<Text>, paging: Paging) -> Page<Listed> {
+  rows: sql.Rows<Listed> = """
+    select account.id, account.name, subscription.started_on
+    from {access.subscriptions_for_staff(staff)}
+    join {access.accounts_for_staff(staff)} on account.id = subscription.customer_id
+    """
+  db.page<Listed>(rows, "id", paging.page())
+}
+
+// `terms` are today's, and `downgrades_to` is the plan that's waiting for the renewal.
+data SubscriptionView is Json {
+  id: Int,
+  started_on: Date,
+  renews_on: Date,
+  plan_id: Int,
+  on_plan_since: Date,
+  keeps_old_price: Bool,
+  terms: Terms,
+  downgrades_to: Int?,
+  pauses: List<Pause>,
+}
+
+fn show_subscription(user: MaybeStaff<Text>, edit tx: Tx, id: Int) -> SubscriptionView {
+  found = error.found(ledger.load(edit tx, access.visible_books(user, id)))
+  today = found.current_day(calendar.today())
+  stay = found.history.stay_on(today)
+  next_plan = found.history.stay_on(max(today, found.renews_on())).plan
+  SubscriptionView {
+    id,
+    started_on: found.history.signup.since,
+    renews_on: found.renews_on(),
+    plan_id: stay.plan.id,
+    on_plan_since: stay.since,
+    keeps_old_price: stay.plan.price_for(stay.since, today) != stay.plan.list_price(today),
+    terms: found.history.terms_on(today),
+    downgrades_to: if next_plan.id != stay.plan.id { next_plan.id } else { none },
+    pauses: found.history.pauses_ahead(today),
+  }
+}
+
+fn list_changes(user: MaybeStaff<Text>, edit tx: Tx, id: Int, paging: Paging) -> Page<ChangeRow> {
+  books = found_books(edit tx, user, id)
+  tx.page<ChangeRow>(books.changes, "number desc", paging.page())
+}
+
+// ## Invoices
 
 data InvoiceView is Json { summary: Flat<Summary>, lines: List<Line> }
 
@@ -25,8 +92,7 @@ fn view(take shown: Invoice) -> InvoiceView {
 }
 
 fn list_invoices(user: MaybeStaff<Text>, edit tx: Tx, id: Int, paging: Paging) -> Page<Summary> {
-  books = access.visible_books(user, id)
-  _ = error.found(tx.one<Int>("select customer_id from {books.subscription}"))
+  books = found_books(edit tx, user, id)
   tx.page<Summary>(books.invoices, "number desc", paging.page())
 }
 
