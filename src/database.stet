@@ -1,5 +1,6 @@
 // The tables. `stet test` checks every statement in the program against them.
 import server/db
+import server/db_rules
 import server/idempotency_sql
 import server/jobs_sql
 
@@ -119,5 +120,59 @@ pub Migrations is db.Schema {
         create unique index redeemed_once on change (customer_id, coupon_id) where coupon_id is not null
         """,
     ),
+
+    // These check each invoice as it's saved, apart from the code that worked it out. The first two
+    // ranges stand in for `=` on the customer and the kind, which would need an extension.
+    db.step(
+      "bill_each_day_once",
+      """
+        alter table invoice_line add constraint day_billed_once exclude using gist (
+          int8range(customer_id, customer_id, '[]') with &&,
+          (case kind when 'credit' then int4range(0, 1) when 'correction' then int4range(1, 2)
+            else int4range(2, 3) end) with &&,
+          daterange(first_day, last_day, '[]') with &&)
+        """,
+    ),
+    db_rules.on_insert(
+      "credit_within_bill",
+      "invoice_line",
+      """
+        new.kind <> 'credit' or exists (
+          select 1 from invoice_line billed
+          where billed.customer_id = new.customer_id and billed.invoice_number = new.invoice_number - 1
+            and billed.kind = 'advance'
+            and billed.first_day <= new.first_day and new.last_day <= billed.last_day
+            and billed.cents + (
+              select sum(credit.cents) from invoice_line credit
+              where credit.customer_id = new.customer_id and credit.invoice_number = new.invoice_number
+                and credit.kind = 'credit' and credit.first_day between billed.first_day and billed.last_day
+            ) >= 0)
+        """,
+    ),
+    db_rules.on_insert(
+      "corrected_days_were_credited",
+      "invoice_line",
+      """
+        new.kind <> 'correction' or new.last_day - new.first_day + 1 = (
+          select sum(least(credit.last_day, new.last_day) - greatest(credit.first_day, new.first_day) + 1)
+          from invoice_line credit
+          where credit.customer_id = new.customer_id and credit.invoice_number = new.invoice_number
+            and credit.kind = 'credit'
+            and credit.first_day <= new.last_day and new.first_day <= credit.last_day)
+        """,
+    ),
+    db_rules.always(
+      "invoice_adds_up",
+      "invoice",
+      """
+        total_cents = (
+          select sum(line.cents) from invoice_line line
+          where line.customer_id = invoice.customer_id and line.invoice_number = invoice.number)
+        """,
+    ),
+    db_rules.on_update("invoice_is_final", "invoice", "false"),
+    db_rules.on_delete("invoice_is_kept", "invoice", "false"),
+    db_rules.on_update("line_is_final", "invoice_line", "false"),
+    db_rules.on_delete("line_is_kept", "invoice_line", "false"),
   ]
 }

@@ -1,5 +1,6 @@
 // These tests run the real server beside an empty database, on a simulated network and clock. The
 // clock starts on 2027-03-01, just after 09:00 UTC.
+import error
 import json
 import keys { FakeKeys }
 import sql
@@ -375,5 +376,65 @@ test "a customer can't guess at codes for long" {
     ann = subscriber("ann", 1)
     for at in 0..199 { expect redeem(ann, "guess{at}").status() == 404 }
     expect redeem(ann, "another").status() == 429
+  })
+}
+
+// ## The database's own rules
+
+data ForgedLine { kind: Text, first_day: Text, last_day: Text, cents: Int }
+
+fn forged(kind: Str, first_day: Str, last_day: Str, cents: Int) -> ForgedLine {
+  ForgedLine { kind, first_day, last_day, cents }
+}
+
+// Saves a second invoice for the first customer, behind the server's back.
+fn forge_invoice(total: Int, lines: [ForgedLine]) {
+  with db.Pool = db.new_pool(), db.Db = test_db.of_scene() {
+    db.transaction(tx => {
+      tx.execute("insert into invoice values (2, 2, '2027-04-01', {total}, 0, 0, 0)")
+      for at, line in lines {
+        tx.execute("""
+          insert into invoice_line values
+          (2, 2, {at}, {line.kind}, {on(line.first_day)}, {on(line.last_day)}, 31, '\{}', {line.cents}, '\{}', '')
+          """)
+      }
+    })
+  }
+}
+
+test "the database refuses a day that's charged twice, and a credit that's too large" {
+  with_server(() => {
+    add_plans()
+    _ = subscriber("ann", 1)
+    credit = forged("credit", "03-11", "03-31", -2100)
+    expect forge_invoice(1, [forged("advance", "03-31", "04-30", 1)]) fails error.Error { .. }
+    expect forge_invoice(0, [
+      credit,
+      forged("correction", "03-10", "03-31", 2100),
+    ]) fails error.Error { .. }
+    expect forge_invoice(-3101, [
+      credit,
+      forged("credit", "03-01", "03-10", -1001),
+    ]) fails error.Error { .. }
+    expect forge_invoice(-2101, [
+      credit,
+      forged("credit", "03-31", "03-31", -1),
+    ]) fails error.Error { .. }
+    expect forge_invoice(-1, [forged("credit", "04-01", "04-01", -1)]) fails error.Error { .. }
+    expect forge_invoice(0, [credit]) fails error.Error { .. }
+    forge_invoice(2100, [credit, forged("correction", "03-11", "03-31", 4200)])
+  })
+}
+
+test "the database refuses to change an invoice that has been issued" {
+  with_server(() => {
+    add_plans()
+    _ = subscriber("ann", 1)
+    expect send_sql("update invoice set due_cents = 0") fails error.Error { .. }
+    expect send_sql("update invoice_line set explanation = ''") fails error.Error { .. }
+    expect send_sql(
+      "with lines as (delete from invoice_line) delete from invoice"
+    ) fails error.Error { .. }
+    expect issued(1).int_at("due_cents") == 3100
   })
 }
