@@ -4,11 +4,13 @@ import error
 import json
 import keys { FakeKeys }
 import sql
+import time { Date }
 import server/db { Schema }
 import server/scenarios {
   Reply, TestClient, anonymous, as_user, becomes_true, day, kill, start, wait,
 }
 import server/test_db
+import ./model { Model, ModelCoupon, ModelPrice }
 import ./samples { on }
 
 with scenarios
@@ -39,11 +41,13 @@ fn add_plan(name: Str, tier: Int, cents: Int) -> Reply {
 }
 
 // Moves the clock to noon on a later day. Time passes quickest while the server is off.
-fn skip_to(month_and_day: Str) {
+fn skip_to_date(date: Date) {
   kill()
-  wait(on(month_and_day).start_of_day() + 12h - Clock.now())
+  wait(date.start_of_day() + 12h - Clock.now())
   start([])
 }
+
+fn skip_to(month_and_day: Str) { skip_to_date(on(month_and_day)) }
 
 // Writes to the database behind the server's back.
 fn send_sql(statement: sql.Statement) {
@@ -436,5 +440,159 @@ test "the database refuses to change an invoice that has been issued" {
       "with lines as (delete from invoice_line) delete from invoice"
     ) fails error.Error { .. }
     expect issued(1).int_at("due_cents") == 3100
+  })
+}
+
+// ## Random histories, against the model
+
+type PlanId = Int where 1 <= it <= 3
+type Days = Int where 1 <= it <= 35
+type Amount = Int where 0 <= it <= 12_000
+type Share = Int where 1 <= it <= 100
+
+type Action =
+  | pass(Days)
+  | choose(PlanId)
+  | pause(after: Days, length: Days)
+  | resume
+  | price(plan: PlanId, after: Days, cents: Amount, spares: Bool)
+  | percent_coupon(percent: Share, length: Days)
+  | cents_coupon(cents: Amount, length: Days)
+
+type Actions = List<Action> where it.size <= 24
+
+fn give_coupon(edit model: Model, ann: TestClient, coupon: ModelCoupon) {
+  code = "C{model.coupons.size}"
+  off = if coupon.percent > 0 {
+    json.object().put("percent", coupon.percent)
+  } else {
+    json.object().put("cents", coupon.cents)
+  }
+
+  _ = admin().post(
+    "/coupons",
+    json.object().put("code", code).object("off", off).put("last_day", coupon.last_day).finish(),
+  )
+  expect redeem(ann, code).status() == 201
+  model.coupons.push(coupon)
+}
+
+fn pass_days(edit model: Model, ann: TestClient, days: Int) {
+  (month, preview) = (model.month, ann.get("/subscriptions/2/preview"))
+  for _ in 0..days { model.end_day() }
+  skip_to_date(model.today)
+  if model.month > month { expect issued(month + 1).body == preview.body }
+}
+
+fn act(edit model: Model, ann: TestClient, action: Action) {
+  match action {
+    :pass(days) => pass_days(edit model, ann, days)
+    :choose(plan) => {
+      expect choose(ann, plan).status() == if model.choose(plan) { 201 } else { 409 }
+    }
+    :pause(after, length) => {
+      (first, last) = (model.in_days(after), model.in_days(after + length - 1))
+      body = json.object().put("first_day", first).put("last_day", last).finish()
+      expect ann.post("/subscriptions/2/pause", body).status() == 201
+      model.pauses.push((first, last))
+    }
+    :resume => {
+      expect ann.post("/subscriptions/2/resume", "").status()
+        == if model.resume() { 201 } else { 409 }
+    }
+    :price(plan, after, cents, spares) => {
+      price = ModelPrice {
+        plan,
+        starts_on: model.in_days(after),
+        cents,
+        spares_before: if spares { model.today } else { none },
+      }
+
+      body = json.object()
+        .put("starts_on", price.starts_on)
+        .put("cents", cents)
+        .put("spares_before", price.spares_before)
+        .finish()
+      expect admin().post("/plans/{plan}/prices", body).status()
+        == if model.publish(price) { 201 } else { 409 }
+    }
+    :percent_coupon(percent, length) => {
+      give_coupon(edit model, ann, ModelCoupon {
+        percent,
+        cents: 0,
+        last_day: model.in_days(length - 1),
+      })
+    }
+    :cents_coupon(cents, length) => {
+      give_coupon(edit model, ann, ModelCoupon {
+        percent: 0,
+        cents,
+        last_day: model.in_days(length - 1),
+      })
+    }
+  }
+}
+
+// An invoice as a client reads it.
+data SeenTerms is json.Json { tier: Int? }
+
+data SeenLine is json.Json {
+  kind: Text,
+  first_day: Date,
+  last_day: Date,
+  terms: SeenTerms,
+  cents: Int,
+  reasons: List<Text>,
+}
+
+data SeenInvoice is json.Json { due_cents: Int, credit_carried_cents: Int, lines: List<SeenLine> }
+
+// The model has to be on a renewal day, so that all of its past has been settled.
+fn expect_invoices_match(model: Model) {
+  invoices = List.filled_by(model.month, at => json.decode<SeenInvoice>(issued(at + 1).body))
+  lines = invoices.flat_map(invoice => copy invoice.lines)
+  expect lines.all(line => not line.reasons.is_empty())
+
+  // Once credits are taken off, each day is charged once, under the plan that it had.
+  for lived in model.past {
+    var standing = List<Int?>()
+    for line in lines {
+      if lived.date < line.first_day or lived.date > line.last_day { continue }
+      if line.kind == "credit" {
+        expect standing.pop() == some(line.terms.tier)
+      } else {
+        standing.push(line.terms.tier)
+      }
+    }
+
+    expect standing == [lived.plan]
+  }
+
+  for number in 1..model.month {
+    (from, to) = (model.month_start(number), model.month_start(number + 1))
+    expect lines.filter(line => from <= line.first_day < to).sum(line => line.cents)
+      == model.past.filter(lived => from <= lived.date < to).sum(lived => lived.cents)
+  }
+
+  expect invoices.sum(invoice => invoice.due_cents) - invoices[model.month - 1].credit_carried_cents
+    == lines.sum(line => line.cents)
+}
+
+test "the invoices agree with living through each day" (
+  plan: PlanId,
+  starts_on_31st: Bool,
+  actions: Actions,
+) {
+  set_time_limit(5m)
+  with_server(() => {
+    add_plans()
+    today = on(if starts_on_31st { "03-31" } else { "03-01" })
+    skip_to_date(today)
+    ann = subscriber("ann", plan)
+    var model = Model { started_on: today, today, plan, since: today }
+    for action in actions { act(edit model, ann, action) }
+
+    pass_days(edit model, ann, time.days_between(model.today, model.month_start(model.month + 2)))
+    expect_invoices_match(model)
   })
 }
