@@ -4,8 +4,11 @@ import error
 import json
 import keys { FakeKeys }
 import sql
+import tasks
 import time { Date }
+import server/access_test { Customer }
 import server/db { Schema }
+import server/request_search
 import server/scenarios {
   Reply, TestClient, anonymous, as_user, becomes_true, day, kill, start, wait,
 }
@@ -381,6 +384,125 @@ test "a customer can't guess at codes for long" {
     for at in 0..199 { expect redeem(ann, "guess{at}").status() == 404 }
     expect redeem(ann, "another").status() == 429
   })
+}
+
+// ## Races and failures
+
+test "of two signups at once, one is billed" {
+  with_server(() => {
+    add_plans()
+    ann = add_customer("ann")
+    statuses = tasks.map_index(2, _ => ann.post("/subscriptions", `{"plan_id":1}`).status())
+    expect statuses.sorted() == [201, 409]
+    expect ann.get("/subscriptions/2/invoices").int_at("items.size") == 1
+  })
+}
+
+test "changes that race each other and the renewal are all billed, once" {
+  with_server(() => {
+    add_plans()
+    _ = admin().post("/coupons", half_off)
+    ann = subscriber("ann", 1)
+    preview = ann.get("/subscriptions/2/preview")
+    skip_to("04-01")
+
+    statuses = tasks.map_index(4, at => match at {
+      0 | 1 => choose(ann, 2).status()
+      2 => redeem(ann, "half").status()
+      else => ann.post("/subscriptions/2/pause", `{"first_day":"2027-04-16"}`).status()
+    })
+
+    expect statuses.sorted() == [201, 201, 201, 409]
+    expect issued(2).body == preview.body
+    expect ann.get("/subscriptions/2/invoices").int_at("items.size") == 2
+    expect line_cents(ann.get("/subscriptions/2/preview")) == [-3100, 1033, 1034, 0, 0]
+  })
+}
+
+test "a retry doesn't change the plan twice, even if a reply is lost" {
+  with_server(() => {
+    add_plans()
+    ann = subscriber("ann", 1).with_header("idempotency-key", "k")
+    _ = simulate(only: [:lost_reply], () => choose(ann, 2))
+    expect choose(ann, 2).status() == 201
+    expect ann.get("/subscriptions/2/changes").int_at("items.size") == 1
+  })
+}
+
+test "whatever fails during a renewal, its invoice is issued once and whole" {
+  set_time_limit(5m)
+  with_server(() => {
+    add_plans()
+    ann = subscriber("ann", 1)
+    _ = choose(ann, 2)
+    preview = ann.get("/subscriptions/2/preview")
+    kill()
+    wait(on("04-01").start_of_day() - 5s - Clock.now())
+    start([])
+    wait(on("04-01").start_of_day() - 200ms - Clock.now())
+
+    simulate(() => wait(1s))
+    expect becomes_true(30m, () => ann.get("/subscriptions/2/invoices/2").end is :status(200))
+    expect issued(2).body == preview.body
+    expect ann.get("/subscriptions/2/invoices").int_at("items.size") == 2
+  })
+}
+
+// ## Every route
+
+fn with_catalog(scene: fn()) {
+  with_server(() => {
+    add_plans()
+    for code in ["half", "spare"] { _ = admin().post("/coupons", half_off.replace("half", code)) }
+    scene()
+  })
+}
+
+fn set_up_customer(name: Str) -> Customer {
+  customer = add_customer(name)
+
+  // A plan of their own puts their name on their invoices, where a leak would show it.
+  tier = Int(name.bytes[0])  // The names have different initials.
+  plan_id = add_plan("Plan for {name}", tier, 1_234_567 * tier).int_at("id")
+  _ = admin().post("/plans/{plan_id}/prices", `{"starts_on":"2027-03-21","cents":4000}`)
+  _ = admin().post("/plans/{plan_id}/prices", `{"starts_on":"2027-03-22","cents":5000}`)
+  _ = admin().delete("/plans/{plan_id}/prices/2027-03-22")
+
+  signup = customer.post("/subscriptions", json.object().put("plan_id", plan_id).finish())
+  path = "/subscriptions/{signup.int_at("id")}"
+  _ = customer.post("{path}/plan", `{"plan_id":2}`)
+  _ = customer.post("{path}/coupons", `{"code":"half"}`)
+  _ = customer.post("{path}/pause", `{"first_day":"2027-03-10"}`)
+  _ = customer.post("{path}/resume", "")
+  _ = customer.post("{path}/pause", `{"first_day":"2027-03-20"}`)
+  _ = customer.get("{path}/invoices/1")
+  _ = customer.get("{path}/changes?after={customer.get("{path}/changes?limit=1").text_at("next")}")
+  Customer {
+    people: [customer],
+    staff: [admin()],
+    staff_only: [
+      "/accounts/*",
+      "/coupons",
+      "POST /plans",
+      "/plans/:id/*",
+      "GET /subscriptions",
+    ],
+  }
+}
+
+// This finds each route by itself, and fails if one customer can see or change another's data.
+test "each route keeps customers apart" {
+  set_time_limit(5m)
+  access_test.run(with_catalog, set_up_customer, [
+    :shared("GET /plans"),
+    :shared_input("POST /subscriptions", "plan_id"),
+    :shared_input("POST /subscriptions/:id/plan", "plan_id"),
+  ])
+}
+
+test "no request gets a 500" (seed: request_search.Seed) {
+  set_time_limit(5m)
+  request_search.run(with_catalog, seed, set_up_customer)
 }
 
 // ## The database's own rules
