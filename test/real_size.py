@@ -1,0 +1,150 @@
+#!/usr/bin/env python3
+"""Runs two copies of the built server on one database, with the largest values, a long history and
+a crowd of renewals that fall due together. Old subscriptions are put in with psql."""
+import json
+import os
+import subprocess
+import time
+import urllib.error
+import urllib.request
+from concurrent.futures import ThreadPoolExecutor
+
+ADMIN = "the-admin-token-for-this-script"
+PORTS = [int(os.environ["PORT"]), int(os.environ["PORT"]) + 1]
+MOST_CENTS = 100_000_000_000
+CROWD = 1000
+
+
+def call(path, body=None, token=ADMIN, port=PORTS[0]):
+    request = urllib.request.Request(
+        f"http://127.0.0.1:{port}{path}",
+        data=None if body is None else json.dumps(body).encode(),
+        headers={"authorization": f"Bearer {token}", "content-type": "application/json"},
+    )
+    with urllib.request.urlopen(request, timeout=30) as reply:
+        return json.load(reply)
+
+
+def sql(statements):
+    command = ["psql", os.environ["DATABASE_URL"], "-qAt", "-v", "ON_ERROR_STOP=1", "-c", statements]
+    return subprocess.check_output(command, text=True).strip()
+
+
+def wait_until(what, is_done):
+    began = time.monotonic()
+    while not is_done():
+        assert time.monotonic() - began < 120, f"gave up waiting for {what}"
+        time.sleep(0.2)
+    print(f"{what}: {time.monotonic() - began:.1f} s")
+
+
+def is_up(port):
+    try:
+        return call("/plans", port=port) is not None
+    except (urllib.error.URLError, ConnectionError):
+        return False
+
+
+def add_old_subscriptions(name, count, started_on):
+    """Returns SQL that signs customers up to plan 1 on a past day, with their first invoices."""
+    customers = f"account, (select date '{started_on}' as start) s where name = '{name}'"
+    renewal = "(start + interval '1 month')"
+    terms = {"status": "active", "plan": "Basic", "tier": 1, "priced_on": "2000-01-01", "price_cents": 3100}
+    return f"""
+        insert into account (name, role) select '{name}', 'customer' from generate_series(1, {count});
+        insert into subscription select id, 1, start, {renewal} at time zone 'utc' from {customers};
+        insert into invoice select id, 1, start, 3100, 0, 3100, 0 from {customers};
+        insert into invoice_line
+        select id, 1, 0, 'advance', start, {renewal}::date - 1, {renewal}::date - start,
+          '{json.dumps(terms)}', 3100, '{{signup}}', '' from {customers};
+        """
+
+
+def first_of_month(months_ago):
+    return sql(f"select (date_trunc('month', now() at time zone 'utc') - interval '{months_ago} months')::date")
+
+
+def is_all_invoiced():
+    return sql("select count(*) from subscription where renews_at <= now()") == "0"
+
+
+def new_token(customer):
+    return call(f"/accounts/{customer}/token", {})["token"]
+
+
+def check_largest_values():
+    plan = call("/plans", {"name": "\U0001d11e" * 100, "tier": 2**63 - 1, "cents": MOST_CENTS})["id"]
+    call(f"/plans/{plan}/prices", {"starts_on": "9999-12-31", "cents": MOST_CENTS})
+    call("/coupons", {"code": "C" * 40, "off": {"percent": 1}, "last_day": "9999-12-31"})
+    customer = call("/accounts", {"name": "ann", "role": "customer"})["id"]
+    token = new_token(customer)
+    call("/subscriptions", {"plan_id": plan, "coupon": "C" * 40}, token)
+    for path in ["invoices/1", "preview"]:
+        invoice = call(f"/subscriptions/{customer}/{path}", token=token, port=PORTS[1])
+        assert invoice["due_cents"] == MOST_CENTS * 99 // 100, invoice
+
+
+def check_crowd():
+    sql(add_old_subscriptions("crowd", CROWD, first_of_month(1)))
+
+    # Some of them upgrade in the midst of it, each asking both copies at once.
+    def upgrade(customer, token, port):
+        try:
+            return call(f"/subscriptions/{customer}/plan", {"plan_id": 2}, token, port)["kind"]
+        except urllib.error.HTTPError as refusal:
+            return json.load(refusal).get("code")
+
+    customers = sql("select id from account where name = 'crowd' order by id desc limit 200").split()
+    with ThreadPoolExecutor(32) as pool:
+        tokens = list(pool.map(new_token, customers))
+        asked = [[pool.submit(upgrade, *who, port) for port in PORTS] for who in zip(customers, tokens)]
+    for pair in asked:
+        answers = [answer.result() for answer in pair]
+        assert set(answers) == {"upgrade", "same_plan"}, answers
+
+    wait_until(f"{CROWD} renewals", is_all_invoiced)
+    billed = sql("""
+        select count(*), sum(due_cents) from invoice join account on id = customer_id
+        where name = 'crowd' and number = 2""")
+    assert billed == f"{CROWD}|{CROWD * 3100}", billed
+
+
+def check_long_history():
+    """Ten years of the most changes that a month allows, and none of them invoiced yet."""
+    started_on = first_of_month(120)
+    sql(add_old_subscriptions("busy", 1, started_on) + f"""
+        insert into change (customer_id, number, kind, requested_on, first_day, last_day)
+        select id, n + 1, 'pause', month, month + 1 + n % 14 * 2, month + 1 + n % 14 * 2
+        from account, generate_series(0, 11999) n,
+          lateral (select (date '{started_on}' + n / 100 * interval '1 month')::date as month) m
+        where name = 'busy'""")
+    wait_until("ten years of invoices", is_all_invoiced)
+
+    customer = sql("select id from account where name = 'busy'")
+    token = new_token(customer)
+    began = time.monotonic()
+    assert call(f"/subscriptions/{customer}/plan", {"plan_id": 2}, token)["number"] == 12001
+    assert call(f"/subscriptions/{customer}")["plan_id"] == 2
+    assert call(f"/subscriptions/{customer}/preview")["lines"][-1]["cents"] == MOST_CENTS
+    assert len(call(f"/subscriptions/{customer}/invoices/120")["lines"]) == 29
+    for path in ["", f"/{customer}/changes", f"/{customer}/invoices"]:
+        assert len(call(f"/subscriptions{path}")["items"]) == 100
+    print(f"seven requests on that history: {time.monotonic() - began:.2f} s")
+
+
+servers = [
+    subprocess.Popen([os.environ["PROGRAM"]], env={**os.environ, "PORT": str(port), "ADMIN_TOKEN": ADMIN})
+    for port in PORTS
+]
+try:
+    wait_until("startup", lambda: all(is_up(port) for port in PORTS))
+    call("/plans", {"name": "Basic", "tier": 1, "cents": 3100})
+    sql("update price set starts_on = '2000-01-01'")
+    check_largest_values()
+    check_crowd()
+    check_long_history()
+finally:
+    for server in servers:
+        server.terminate()
+    for server in servers:
+        server.wait()
