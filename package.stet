@@ -9,4 +9,6 @@ limits src/main.stet
   only src/access may use server/tables
   only src/renewals may use src/access.subscriptions_for_job
   only src/coupons may use src/access.coupons
+  only src/ledger may use src/access.books_of, src/access.subscription_of, src/access.changes_of
+  only src/ledger may use src/access.invoices_of, src/access.lines_of
   nobody may use db.unchecked

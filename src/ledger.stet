@@ -38,6 +38,13 @@ pub fn load(edit tx: Tx, books: Books) -> Ledger? {
   }
 }
 
+// Loads a ledger in order to add to it. The customer's other writes wait until this transaction
+// ends.
+pub fn lock(edit tx: Tx, customer: Owner) -> Ledger? {
+  _ = try tx.one<Int>("select customer_id from {access.subscription_of(customer)} for update")
+  load(edit tx, access.books_of(customer))
+}
+
 // Saves a new subscription with its first invoice. Returns none if the customer has one already.
 pub fn open(edit tx: Tx, customer: Owner, history: History) -> Ledger? {
   ledger = Ledger { history, latest: invoice.next(history, none) }

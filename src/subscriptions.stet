@@ -68,7 +68,7 @@ fn request(
   customer: Owner,
   ask: fn(edit History, Date, Date) fails Refusal,
 ) -> Created<ChangeRow> {
-  var current = error.found(ledger.load(edit tx, access.books_of(customer)))
+  var current = error.found(ledger.lock(edit tx, customer))
   today = current.current_day(calendar.today())
 
   // If the job is late, the invoice that it owes still comes before this change.
