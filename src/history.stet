@@ -30,6 +30,12 @@ pub type Refusal =
   | coupon_used
 
 pub fn sign_up(plan: Plan, today: Date) -> History {
+  claim every day: Date {
+    result.stay_on(day).plan == plan
+      and result.stay_on(day).since == today
+      and not result.is_paused(day)
+  }
+
   History { signup: Stay { plan: Frozen.of(plan), since: today } }
 }
 
@@ -208,6 +214,12 @@ pub fn History.resume(edit self, today: Date) {
 // A coupon counts from today, or from its own first day if that's later.
 pub fn History.redeem(edit self, coupon: Coupon, today: Date) {
   claim succeeds == (today <= coupon.last_day and not (old self).has_redeemed(coupon))
+  claim if succeeds {
+    @changes.last() is some(added)
+      and added.effect == :redeem(coupon)
+      and added.first_day == max(today, coupon.first_day)
+  }
+
   claim every day: Date {
     @stay_on(day) == (old self).stay_on(day) and @is_paused(day) == (old self).is_paused(day)
   }
