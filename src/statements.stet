@@ -71,7 +71,8 @@ fn show_subscription(user: MaybeStaff<Text>, edit tx: Tx, id: Int) -> Subscripti
     renews_on: found.renews_on(),
     plan_id: stay.plan.id,
     on_plan_since: stay.since,
-    keeps_old_price: stay.plan.price_for(stay.since, today) != stay.plan.list_price(today),
+    keeps_old_price: stay.plan.price_for(stay.since, today).cents
+      < stay.plan.list_price(today).cents,
     terms: found.history.terms_on(today),
     downgrades_to: if next_plan.id != stay.plan.id { next_plan.id } else { none },
     pauses: found.history.pauses_ahead(today),
