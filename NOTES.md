@@ -17,3 +17,19 @@ Each is followed by what the program does for now.
 5. A customer who was allowed to keep an old price keeps it until they switch.
 6. Each month is invoiced once, and an invoice never changes after it's issued.
 7. No customer sees or changes another's subscription or invoices.
+
+## Other rules
+- A customer has one subscription. Staff can read it, but can't change it.
+- It renews on the day of the month that it started, or on the last day of a shorter month. Neither an upgrade nor a pause moves that day, and a paused month still gets an invoice.
+- An invoice is issued as its day begins. A change on that day comes after it, so a downgrade then waits a whole month.
+- The day of an upgrade is charged wholly under the new plan, and the day of a resume is charged too. Both show on the next invoice.
+- A later choice of plan replaces a waiting downgrade. A downgrade pays the price that's listed on the renewal day.
+- Pauses may overlap. A customer can change plan during one, and coupons run out during one as usual.
+- A price starts tomorrow at the earliest, apart from a plan's first. A plan has one price for a day.
+- A kept price outlasts later prices, even those that spare nobody. It gives way to the list price while that's lower.
+- A coupon counts from the day it's redeemed, or from its `first_day` if that's later. Each customer can redeem it once. Coupons don't stack, and codes ignore case.
+- A percentage is rounded to the nearest cent of the monthly price, and a half goes to the customer.
+- The first n days of a month cost their exact share, rounded down. So two stretches of the same length can differ by a cent.
+- Plans and coupons can't be edited or withdrawn.
+- Explanations are in English, and write cents as dollars.
+- A price or a discount is at most a billion dollars. A customer may make 100 changes in a billing month, and send each copy of the server 200 writes an hour.
