@@ -115,12 +115,31 @@ pub fn History.terms_in(self, month: Month) -> List<Terms> {
 }
 
 // ## Requests
-// Each adds one change, or is refused and adds none.
+
+// Each request adds one change, which starts today or later. One that's refused adds none.
+pub spec fn History.follows(self, before: History, today: Date) -> Bool {
+  @signup == before.signup
+    and @changes.last() is some(added)
+    and @changes == before.changes + [added]
+    and added.requested_on == today
+    and added.first_day >= today
+}
+
+// So no request changes what an earlier day costs.
+pub proof fn past_is_kept(before: History, after: History, today: Date, day: Date) {
+  require after.follows(before, today) and day < today
+  claim after.terms_on(day) == before.terms_on(day)
+}
 
 // Each plan has a tier of its own.
 pub fn History.choose_plan(edit self, plan: Plan, today: Date, renewal: Date) {
   require today < renewal
   spec current = (old self).stay_on(today)
+  claim if succeeds { @follows(old self, today) } else { self == old self }
+
+  // All that's refused is the plan that the customer would have at the renewal anyway.
+  claim fails
+    == (plan.tier <= current.plan.tier and plan.tier == (old self).stay_on(renewal).plan.tier)
 
   // An upgrade starts at once, and cancels any downgrade that was waiting.
   claim if plan.tier > current.plan.tier {
@@ -133,6 +152,15 @@ pub fn History.choose_plan(edit self, plan: Plan, today: Date, renewal: Date) {
   claim if plan.tier < current.plan.tier {
     @stay_on(renewal).plan.tier == plan.tier and every day: Date {
       if day < renewal { @stay_on(day) == (old self).stay_on(day) }
+    }
+  }
+
+  // The time on the lower plan counts from the renewal, so an earlier cutoff can't spare it.
+  claim if succeeds and plan.tier < current.plan.tier {
+    every day: Date {
+      if day >= renewal {
+        @stay_on(day).plan == plan and @stay_on(day).since == renewal
+      }
     }
   }
 
@@ -164,6 +192,7 @@ pub fn History.choose_plan(edit self, plan: Plan, today: Date, renewal: Date) {
 
 // Today has been used already, so a pause starts tomorrow at the earliest.
 pub fn History.pause(edit self, first_day: Date, last_day: Date?, today: Date) {
+  claim if succeeds { @follows(old self, today) } else { self == old self }
   claim succeeds == (today < first_day and first_day <= (last_day else first_day))
   claim every day: Date {
     @is_paused(day)
@@ -199,6 +228,7 @@ pub fn History.pauses_ahead(self, today: Date) -> List<Pause> {
 
 // Billing starts again today, and any pause that's still to come is called off.
 pub fn History.resume(edit self, today: Date) {
+  claim if succeeds { @follows(old self, today) } else { self == old self }
   claim if succeeds {
     every day: Date {
       @is_paused(day) == (day < today and (old self).is_paused(day))
@@ -213,6 +243,7 @@ pub fn History.resume(edit self, today: Date) {
 
 // A coupon counts from today, or from its own first day if that's later.
 pub fn History.redeem(edit self, coupon: Coupon, today: Date) {
+  claim if succeeds { @follows(old self, today) } else { self == old self }
   claim succeeds == (today <= coupon.last_day and not (old self).has_redeemed(coupon))
   claim if succeeds {
     @changes.last() is some(added)

@@ -77,3 +77,10 @@ test "each day gets its best coupon, which never takes off more than the price" 
   expect ["03-09", "03-10", "03-13"].map(day => history.cost_on(day)) == [750, 0, 750]
   expect history.terms_on(on("03-13")) is :active(deal) and deal.coupon == some("C1")
 }
+
+test "a downgrade isn't spared by a cutoff that passed while it waited" {
+  rise = Price { starts_on: on("04-10"), cents: 1500, spares_before: on("03-20") }
+  var history = sign_up(top(), on("03-01"))
+  history.choose_plan(plan(1, "Basic", 1000, [rise]), on("03-05"), on("04-01"))
+  expect history.cost_on("04-09") == 1000 and history.cost_on("04-10") == 1500
+}
