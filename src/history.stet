@@ -108,6 +108,24 @@ pub fn History.terms_on(self, day: Date) -> Terms {
   })
 }
 
+// A customer who has been spared never pays more than their old price, until a change of plan
+// starts. `choose_plan` claims that canceling a downgrade doesn't end it either.
+pub proof fn old_price_lasts_until_a_switch(history: History, at: Int, from: Date, day: Date) {
+  spec stay = history.stay_on(from)
+
+  require stay.plan.first_spares(at, stay.since) and stay.plan.prices[at].starts_on <= from <= day
+  require every change in history.changes {
+    if change.effect is :move(_, _) { change.first_day <= from or change.first_day > day }
+  }
+
+  claim if history.terms_on(day) is :active(deal) {
+    deal.price_cents == min(stay.plan.prices[at - 1].cents, stay.plan.list_price(day).cents)
+  }
+
+  prove history.stay_on(day) == stay
+  pricing.kept_price_lasts(stay.plan, at, stay.since, day)
+}
+
 pub fn History.month(self, number: Int) -> Month { calendar.month(@signup.since, number) }
 
 pub fn History.terms_in(self, month: Month) -> List<Terms> {

@@ -16,7 +16,9 @@ pub data Price is Json, Row {
 
 // `prices` is in order of date. The first is the one that the plan opened with.
 pub data Plan { id: Int, name: Text, tier: Int, prices: List<Price> }
-  where prices.size > 0 and prices[0].spares_before is none
+  where prices.size > 0
+    and prices[0].spares_before is none
+    and every at in 1..prices.size { prices[at - 1].starts_on < prices[at].starts_on }
 
 // The price for a customer who chooses the plan on `day`.
 pub fn Plan.list_price(self, day: Date) -> Price {
@@ -55,4 +57,20 @@ pub fn Plan.price_for(self, since: Date, day: Date) -> Price {
   spared_at = @prices.find_where(price => price.spares(since, day)) else return listed
   kept = @prices.get(spared_at - 1) else panic("a plan's first price spares nobody")
   if kept.cents <= listed.cents { kept } else { listed }
+}
+
+// Whether the price at `at` is the first to spare a customer who chose the plan on `since`. That
+// doesn't depend on the day, or on any later price.
+pub spec fn Plan.first_spares(self, at: Int, since: Date) -> Bool {
+  1 <= at < @prices.size
+    and (every earlier in @prices[..at] { (earlier.spares_before else since) <= since })
+    and @prices[at].spares_before is some(cutoff)
+    and since < cutoff
+}
+
+// A kept price lasts for every day after that, whatever is published or withdrawn later.
+pub proof fn kept_price_lasts(plan: Plan, at: Int, since: Date, day: Date) {
+  require plan.first_spares(at, since) and plan.prices[at].starts_on <= day
+  claim plan.price_for(since, day).cents
+    == min(plan.prices[at - 1].cents, plan.list_price(day).cents)
 }
