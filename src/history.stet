@@ -129,6 +129,11 @@ pub proof fn old_price_lasts_until_a_switch(history: History, at: Int, from: Dat
 pub fn History.month(self, number: Int) -> Month { calendar.month(@signup.since, number) }
 
 pub fn History.terms_in(self, month: Month) -> List<Terms> {
+  claim result.size == month.size
+  claim every day: Date {
+    if month.has(day) { result[month.offset(day)] == @terms_on(day) }
+  }
+
   List.filled_by(month.size, offset => @terms_on(month.day(offset)))
 }
 

@@ -1,12 +1,14 @@
 // Works out an invoice. Each one settles the month that has ended, and bills the next in advance.
+part proofs/dated_lines
+
 import json { Json }
 import sql { Row }
 import time { Date }
 import ./calendar { Month }
 import ./explanation { Reason }
 import ./history { History }
-import ./proration { MonthSize, Stretch }
-import ./settlement
+import ./proration { MonthSize, Stretch, days_cents }
+import ./settlement { Settlement }
 import ./terms { Terms }
 
 // A `credit` and a `correction` are for the month that has ended. The credit takes back what was
@@ -43,12 +45,88 @@ pub data Summary is Json, Row {
 
 pub data Invoice { summary: Summary, lines: List<Line> }
 
+// ## What the claims say of lines
+
+pub spec fn Line.covers(self, day: Date) -> Bool { @first_day <= day <= @last_day }
+
+// How many lines of one kind cover a day.
+pub spec fn covering(lines: [Line], kind: Kind, day: Date) -> Int {
+  lines.count(line => line.kind == kind and line.covers(day))
+}
+
+// Whether every line of one kind that covers a day has these terms.
+pub spec fn has_terms(lines: [Line], kind: Kind, day: Date, terms: Terms) -> Bool {
+  every line in lines {
+    if line.kind == kind and line.covers(day) { line.terms == terms }
+  }
+}
+
+// Whether a line is within a month, and its cents are just those of its days on its terms.
+pub spec fn Line.is_priced_in(self, month: Month) -> Bool {
+  (from, to) = (month.offset(@first_day), month.offset(@last_day) + 1)
+  cents = days_cents(@terms, month.size, from, to)
+  0 <= from < to <= month.size
+    and @days_in_month == month.size
+    and @cents == if @kind is :credit { -cents } else { cents }
+}
+
+pub spec fn cents_of(lines: [Line], kind: Kind) -> Int {
+  lines.sum(line => if line.kind == kind { line.cents } else { 0 })
+}
+
+// Whether `lines` settle a day that was billed once in `billed`, and turned out to have the terms
+// `used`. If those differ, it's credited once as it was billed, and charged once as it was used.
+pub spec fn settles(lines: [Line], billed: [Line], day: Date, used: Terms) -> Bool {
+  times = if has_terms(billed, :advance, day, used) { 0 } else { 1 }
+  covering(billed, :advance, day) == 1
+    and covering(lines, :credit, day) == times
+    and covering(lines, :correction, day) == times
+    and has_terms(lines, :correction, day, used)
+    and every line in lines {
+      if line.kind is :credit and line.covers(day) { has_terms(billed, :advance, day, line.terms) }
+    }
+}
+
+// ## The next invoice
+
 // The invoice that follows `previous`, or the first if that's none. It isn't told the time, so a
 // preview and the invoice itself can only differ if the history or the prices have changed.
 pub fn next(history: History, previous: Invoice?) -> Invoice uses nothing {
   spec totals = result.summary
   claim totals.number == (previous?.summary.number else 0) + 1
   claim totals.total_cents == result.lines.sum(line => line.cents)
+
+  // It's dated the first day of its month, and bills each day of that once, on that day's terms.
+  spec ahead = history.month(totals.number)
+  claim totals.date == ahead.first_day
+  claim every day: Date { covering(result.lines, :advance, day) == Int(ahead.has(day)) }
+  claim every day: Date {
+    if ahead.has(day) {
+      has_terms(result.lines, :advance, day, history.terms_on(day))
+    }
+  }
+
+  claim every line in result.lines {
+    if line.kind is :advance { line.is_priced_in(ahead) }
+  }
+
+  // Its other lines settle each day of the month before.
+  claim every line in result.lines {
+    if line.kind is not :advance {
+      previous is some(last) and line.is_priced_in(history.month(last.summary.number))
+    }
+  }
+
+  claim every day: Date {
+    if previous is some(last) and history.month(last.summary.number).has(day) {
+      settles(result.lines, last.lines, day, history.terms_on(day))
+    }
+  }
+
+  // Its credits never come to more than that month was billed.
+  claim if previous is some(last) {
+    -cents_of(result.lines, :credit) <= cents_of(last.lines, :advance)
+  }
 
   // No credit is lost or spent twice, and nothing is due while any is left.
   claim totals.credit_brought_cents == (previous?.summary.credit_carried_cents else 0)
@@ -78,42 +156,91 @@ pub fn next(history: History, previous: Invoice?) -> Invoice uses nothing {
 }
 
 fn advance_lines(history: History, month: Month, is_first: Bool) -> List<Line> {
+  claim every line in result { line.kind is :advance and line.is_priced_in(month) }
+  claim every day: Date { covering(result, :advance, day) == Int(month.has(day)) }
+  claim every day: Date {
+    if month.has(day) { has_terms(result, :advance, day, history.terms_on(day)) }
+  }
+
   days = history.terms_in(month)
-  proration.cut(days.map(terms => some(terms))).map(stretch => {
+  stretches = proration.cut(days.map(terms => some(terms)))
+  lines = stretches.map(stretch => {
     if is_first and stretch.from == 0 { return new_line(:advance, month, stretch, [:signup]) }
     var why = explanation.reasons(history.terms_on(month.day(stretch.from - 1)), stretch.terms)
     if why.is_empty() { why.push(:renewal) }
     new_line(:advance, month, stretch, why)
   })
-}
 
-fn settling_lines(history: History, previous: Invoice) -> List<Line> {
-  month = history.month(previous.summary.number)
-  billed = previous.lines.filter(line => line.kind is :advance).map(line => line.stretch_in(month))
-  used = history.terms_in(month)
-  settled = settlement.settle(billed, used)
-
-  var lines = List<Line>()
-  for credit in settled.credits {
-    var why = List<Reason>()
-    for terms in used[credit.from..credit.to] {
-      for reason in explanation.reasons(credit.terms, terms) { why.push_unique(reason) }
-    }
-
-    lines.push(new_line(:credit, month, credit, why))
-  }
-
-  for charge in settled.charges {
-    // If nothing changed from the day before, then something that was billed for didn't happen.
-    is_cut = charge.from > 0 and used[charge.from - 1] != charge.terms
-    before = if is_cut { used[charge.from - 1] } else { settlement.terms_on(billed, charge.from) }
-    lines.push(new_line(:correction, month, charge, explanation.reasons(before, charge.terms)))
-  }
-
+  proof lines_match_stretches(lines, :advance, stretches, month)
   lines
 }
 
+fn settling_lines(history: History, previous: Invoice) -> List<Line> {
+  spec ended = history.month(previous.summary.number)
+  claim every line in result { line.kind is not :advance and line.is_priced_in(ended) }
+  claim every day: Date {
+    if ended.has(day) { settles(result, previous.lines, day, history.terms_on(day)) }
+  }
+
+  claim -cents_of(result, :credit) <= cents_of(previous.lines, :advance)
+
+  month = history.month(previous.summary.number)
+  advances = previous.lines.filter(line => line.kind is :advance)
+  billed = advances.map(line => line.stretch_in(month))
+  used = history.terms_in(month)
+  settled = settlement.settle(billed, used)
+
+  credits = settled.credits.map(credit => {
+    new_line(:credit, month, credit, credit_reasons(credit.terms, used[credit.from..credit.to]))
+  })
+
+  corrections = settled.charges.map(charge => {
+    // If nothing changed from the day before, then something that was billed for didn't happen.
+    is_cut = charge.from > 0 and used[charge.from - 1] != charge.terms
+    before = if is_cut { used[charge.from - 1] } else { settlement.terms_on(billed, charge.from) }
+    new_line(:correction, month, charge, explanation.reasons(before, charge.terms))
+  })
+
+  proof lines_match_stretches(advances, :advance, billed, month)
+  proof lines_match_stretches(credits, :credit, settled.credits, month)
+  proof lines_match_stretches(corrections, :correction, settled.charges, month)
+  prove every day: Date {
+    if month.has(day) {
+      settles(credits + corrections, previous.lines, day, used[month.offset(day)])
+    }
+  } by {
+    lines_settle_as_stretches(
+      previous.lines,
+      credits,
+      corrections,
+      billed,
+      settled,
+      month,
+      day,
+      used[month.offset(day)],
+    )
+  }
+
+  credits + corrections
+}
+
+// A credit's days were billed alike, but each may have turned out differently.
+fn credit_reasons(billed: Terms, used: [Terms]) -> List<Reason> {
+  claim every reason: Reason {
+    result.has(reason) == used.any(terms => explanation.reasons(billed, terms).has(reason))
+  }
+
+  var why = List<Reason>()
+  for terms in used {
+    for reason in explanation.reasons(billed, terms) { why.push_unique(reason) }
+  }
+
+  why
+}
+
 fn new_line(kind: Kind, month: Month, stretch: Stretch, reasons: [Reason]) -> Line {
+  claim result.kind == kind and result.is_for(stretch, month)
+
   Line {
     kind,
     first_day: month.day(stretch.from),
@@ -127,6 +254,8 @@ fn new_line(kind: Kind, month: Month, stretch: Stretch, reasons: [Reason]) -> Li
 }
 
 fn Line.stretch_in(self, month: Month) -> Stretch {
+  claim if @kind is :advance { @is_for(result, month) }
+
   Stretch {
     from: month.offset(@first_day),
     to: month.offset(@last_day) + 1,

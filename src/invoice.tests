@@ -91,3 +91,16 @@ test "a pause that was billed for, and called off, is charged after all" {
   expect outline(next(past, second))
     == ["credit 11-20 0 resumed", "correction 11-20 1000 resumed", "advance 1-30 3100 renewal"]
 }
+
+test "a credit gives the reasons for all of its days" {
+  var past = history.sign_up(basic(), on("03-01"))
+  first = next(past, none)
+  past.choose_plan(pro(), on("03-11"), on("04-01"))
+  past.pause(on("03-21"), on("03-31"), on("03-11"))
+  expect outline(next(past, first)) == [
+    "credit 11-31 -2100 upgrade+paused",
+    "correction 11-20 2000 upgrade",
+    "correction 21-31 0 paused",
+    "advance 1-30 6200 resumed",
+  ]
+}

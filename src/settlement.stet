@@ -5,8 +5,26 @@ import ./terms { Terms }
 
 pub data Settlement { credits: List<Stretch>, charges: List<Stretch> }
 
-spec fn covering(stretches: [Stretch], day: Int) -> Int {
+pub spec fn covering(stretches: [Stretch], day: Int) -> Int {
   stretches.count(stretch => stretch.covers(day))
+}
+
+// Whether every stretch that covers a day has these terms.
+pub spec fn has_terms(stretches: [Stretch], day: Int, terms: Terms) -> Bool {
+  every stretch in stretches {
+    if stretch.covers(day) { stretch.terms == terms }
+  }
+}
+
+// Whether this settles a day that was billed once, and turned out to have the terms `used`.
+pub spec fn Settlement.settles(self, billed: [Stretch], day: Int, used: Terms) -> Bool {
+  billed.first_where(stretch => stretch.covers(day)) is some(was)
+    and covering(billed, day) == 1
+    and covering(@credits, day) == Int(was.terms != used)
+    and covering(@charges, day) == Int(was.terms != used)
+    and has_terms(billed, day, was.terms)
+    and has_terms(@credits, day, was.terms)
+    and has_terms(@charges, day, used)
 }
 
 spec fn part_on(stretch: Stretch, size: MonthSize, day: Int) -> Int {
@@ -59,6 +77,9 @@ pub fn settle(billed: [Stretch], used: [Terms]) -> Settlement {
       and charge.cents == days_cents(charge.terms, used.size, charge.from, charge.to)
   }
 
+  // All of that together, a day at a time.
+  claim every day, terms in used { result.settles(billed, day, terms) }
+
   // No day is credited more than it was billed, and nor is the month.
   claim every day in 0..used.size {
     cents_on(result.credits, used.size, day) <= cents_on(billed, used.size, day)
@@ -92,7 +113,12 @@ pub fn settle(billed: [Stretch], used: [Terms]) -> Settlement {
   proof total_by_days(credits, used.size)
   proof total_by_days(charges, used.size)
   proof settled_days_add_up(billed, credits, charges, used, used.size)
-  Settlement { credits, charges }
+  settled = Settlement { credits, charges }
+  prove every day, terms in used { settled.settles(billed, day, terms) } by {
+    only_one_covers(billed, day)
+  }
+
+  settled
 }
 
 // ## From days to totals
