@@ -85,6 +85,7 @@ fn History.best_coupon(self, day: Date, price: Cents) -> Coupon? {
 
 pub fn History.terms_on(self, day: Date) -> Terms {
   spec current = @stay_on(day)
+  claim never panics
   claim (result is :paused) == @is_paused(day)
   claim if result is :active(deal) {
     deal.plan == current.plan.name

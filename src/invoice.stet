@@ -1,5 +1,5 @@
 // Works out an invoice. Each one settles the month that has ended, and bills the next in advance.
-part proofs/dated_lines
+part proofs/all_invoices, proofs/dated_lines
 
 import json { Json }
 import sql { Row }

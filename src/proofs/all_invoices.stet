@@ -1,0 +1,122 @@
+// Carries what's proved of one invoice to all of a subscription's invoices.
+part of invoice
+
+// How many lines of one kind cover a day, on these terms.
+pub spec fn times(lines: [Line], kind: Kind, day: Date, terms: Terms) -> Int {
+  lines.count(line => line.kind == kind and line.covers(day) and line.terms == terms)
+}
+
+// How many times an invoice charges a day on these terms, less the times that it credits it.
+pub spec fn Invoice.times_charged(self, day: Date, terms: Terms) -> Int {
+  times(@lines, :advance, day, terms)
+    - times(@lines, :credit, day, terms)
+    + times(@lines, :correction, day, terms)
+}
+
+// No day is charged under two plans, and none is left out. Over all of the invoices, a day before
+// the latest one stands charged once on the terms that it had, and never on any others. A later day
+// has only what the latest invoice billed in advance.
+//
+// Each invoice is made from the history as it was then. All that's asked of those is that they
+// agree about the months that had been settled, as `history.past_is_kept` shows for each request.
+pub proof fn each_day_stands_charged_once(
+  histories: [History],
+  invoices: [Invoice],
+  day: Date,
+  terms: Terms,
+) {
+  require histories.size == invoices.size, invoices.size > 0
+  require every at, invoice in invoices {
+    next(histories[at], invoices.get(at - 1)) returns _
+      and invoice == next(histories[at], invoices.get(at - 1))
+  }
+
+  require every at in 1..invoices.size {
+    histories[at].signup.since == histories[at - 1].signup.since
+      and (day >= invoices[at - 1].summary.date
+        or histories[at].terms_on(day) == histories[at - 1].terms_on(day))
+  }
+
+  spec last = invoices.size - 1
+  spec is_settled = histories[last].signup.since <= day < invoices[last].summary.date
+  claim histories[last].signup.since <= invoices[last].summary.date
+  claim invoices.sum(invoice => invoice.times_charged(day, terms))
+    == Int(is_settled and terms == histories[last].terms_on(day))
+      + times(invoices[last].lines, :advance, day, terms)
+
+  if last == 0 {
+    first_invoice_settles_nothing(histories[0], invoices[0], day, terms)
+  } else {
+    each_day_stands_charged_once(histories[..last], invoices[..last], day, terms)
+    next_invoice_settles_the_last(
+      histories[last - 1],
+      invoices.get(last - 2),
+      invoices[last - 1],
+      histories[last],
+      invoices[last],
+      day,
+      terms,
+    )
+  }
+}
+
+proof fn first_invoice_settles_nothing(history: History, first: Invoice, day: Date, terms: Terms) {
+  require next(history, none) returns _ and first == next(history, none)
+  claim first.summary.date == history.signup.since
+  claim first.times_charged(day, terms) == times(first.lines, :advance, day, terms)
+}
+
+proof fn next_invoice_settles_the_last(
+  before: History,
+  earlier: Invoice?,
+  last: Invoice,
+  history: History,
+  issued: Invoice,
+  day: Date,
+  terms: Terms,
+) {
+  require next(before, earlier) returns _ and last == next(before, earlier)
+  require next(history, last) returns _ and issued == next(history, last)
+  require history.signup.since == before.signup.since
+  claim last.summary.date < issued.summary.date
+  claim times(last.lines, :advance, day, terms)
+      - times(issued.lines, :credit, day, terms)
+      + times(issued.lines, :correction, day, terms)
+    == Int(last.summary.date <= day < issued.summary.date and terms == history.terms_on(day))
+
+  spec ended = history.month(last.summary.number)
+  prove ended.has(day) == (last.summary.date <= day < issued.summary.date)
+  if ended.has(day) {
+    settled_day_stands_once(issued.lines, last.lines, day, history.terms_on(day), terms)
+  } else {
+    prove every line in last.lines { not (line.kind is :advance and line.covers(day)) }
+    prove every line in issued.lines { line.kind is :advance or not line.covers(day) }
+  }
+}
+
+proof fn settled_day_stands_once(
+  lines: [Line],
+  billed: [Line],
+  day: Date,
+  used: Terms,
+  terms: Terms,
+) {
+  require settles(lines, billed, day, used)
+  claim times(billed, :advance, day, terms)
+      - times(lines, :credit, day, terms)
+      + times(lines, :correction, day, terms)
+    == Int(terms == used)
+
+  if billed.first_where(line => line.kind is :advance and line.covers(day)) is some(was) {
+    prove has_terms(billed, :advance, day, was.terms)
+    times_on_same_terms(billed, :advance, day, was.terms, terms)
+    times_on_same_terms(lines, :credit, day, was.terms, terms)
+    times_on_same_terms(lines, :correction, day, used, terms)
+  }
+}
+
+proof fn times_on_same_terms(lines: [Line], kind: Kind, day: Date, shared: Terms, terms: Terms) {
+  require has_terms(lines, kind, day, shared)
+  claim times(lines, kind, day, terms)
+    == if terms == shared { covering(lines, kind, day) } else { 0 }
+}
