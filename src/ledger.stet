@@ -18,7 +18,12 @@ pub data Ledger { history: History, latest: Invoice }
 
 pub fn Ledger.renews_on(self) -> Date { @history.month(@latest.summary.number).renewal() }
 
-pub fn Ledger.next_invoice(self) -> Invoice { invoice.next(@history, @latest) }
+// This is both the preview, and the invoice that's issued on the renewal day.
+pub fn Ledger.next_invoice(self) -> Invoice uses nothing {
+  claim if @renews_on() returns renewal { result.summary.date == renewal }
+
+  invoice.next(@history, @latest)
+}
 
 data SubscriptionRow is Row { first_plan_id: Int, started_on: Date }
 
@@ -41,12 +46,16 @@ pub fn load(edit tx: Tx, books: Books) -> Ledger? {
 // Loads a ledger in order to add to it. The customer's other writes wait until this transaction
 // ends.
 pub fn lock(edit tx: Tx, customer: Owner) -> Ledger? {
+  claim if succeeds and result is not none { last load returned found and found == result }
+
   _ = try tx.one<Int>("select customer_id from {access.subscription_of(customer)} for update")
   load(edit tx, access.books_of(customer))
 }
 
 // Saves a new subscription with its first invoice. Returns none if the customer has one already.
 pub fn open(edit tx: Tx, customer: Owner, history: History) -> Ledger? {
+  claim before save_invoice(_, _, issued) { issued == invoice.next(history, none) }
+
   ledger = Ledger { history, latest: invoice.next(history, none) }
   _ = try tx.execute_one<Int>("""
     insert into {access.subscription_of(customer)} (first_plan_id, started_on, renews_at)
@@ -66,6 +75,10 @@ pub fn open(edit tx: Tx, customer: Owner, history: History) -> Ledger? {
 // Another copy of the server may have a clock that's a little ahead of this one. Around midnight,
 // its day wins, so that a change never reaches back into a month that has been settled.
 pub fn Ledger.current_day(self, by_clock: Date) -> Date {
+  spec last_request = @history.changes.last()?.requested_on else by_clock
+  claim result >= by_clock and result >= @latest.summary.date and result >= last_request
+  claim result == by_clock or result == @latest.summary.date or result == last_request
+
   day = max(by_clock, @latest.summary.date)
   if @history.changes.last() is some(last) { max(day, last.requested_on) } else { day }
 }
@@ -83,9 +96,30 @@ pub fn Ledger.save_last_change(self, edit tx: Tx, customer: Owner) -> ChangeRow 
 // Issues every invoice that's due by `today`. That's more than one only after a long outage.
 pub fn Ledger.catch_up(edit self, edit tx: Tx, customer: Owner, today: Date) {
   claim if succeeds { today < @renews_on() }
+  claim @history == old @history
+
+  // None is issued before its day.
+  claim before save_invoice(_, _, issued) { issued.summary.date <= today }
+  claim if old @latest.summary.date <= today { @latest.summary.date <= today }
+
+  // The first is the preview, and each of the others follows the one before it.
+  claim before save_invoice(_, _, issued) {
+    if save_invoice called {
+      last save_invoice(_, _, previous) returned _
+        and issued == invoice.next(old @history, previous)
+    } else {
+      issued == (old self).next_invoice()
+    }
+  }
 
   if today < @renews_on() { return }
   while @renews_on() <= today {
+    invariant if save_invoice called {
+      last save_invoice(_, _, previous) returned _ and previous == @latest
+    } else {
+      self == old self
+    }
+
     @latest = @next_invoice()
     save_invoice(edit tx, customer, @latest)
   }

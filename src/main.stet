@@ -13,9 +13,37 @@ import ./accounts
 import ./catalog
 import ./coupons
 import ./database
+import ./history
+import ./ledger
 import ./renewals
 import ./statements
 import ./subscriptions
+
+// These hold for every route and job, including any that's added later.
+
+// Invoices are issued from the customer's ledger just as it was loaded under their lock. The
+// preview is made from what's loaded too, so the two match unless that has changed.
+claim before ledger.Ledger.catch_up(due, _, customer, _) inside db.change, renewals.renew {
+  last ledger.lock(_, customer) returned some(found) and found == due
+}
+
+claim never uses ledger.save_invoice except [ledger.open, ledger.Ledger.catch_up]
+
+// A downgrade waits for the date of the next invoice.
+claim before history.History.choose_plan(_, _, today, renewal) inside db.change {
+  any ledger.Ledger.catch_up(current, _, _, day) returned _ {
+    day == today and renewal == current.renews_on()
+  }
+}
+
+// A change is only saved under the customer's lock, and never reaches back into a settled month.
+claim before ledger.Ledger.save_last_change(changed, _, customer) inside db.change {
+  any ledger.Ledger.catch_up(current, _, owner, today) returned _ {
+    owner == customer
+      and current.latest.summary.date <= today
+      and changed.history.follows(current.history, today)
+  }
+}
 
 fn add_routes(edit router: http.Router<Text>) {
   accounts.add_routes(edit router)

@@ -10,7 +10,7 @@ import server/access_test { Customer }
 import server/db { Schema }
 import server/request_search
 import server/scenarios {
-  Reply, TestClient, anonymous, as_user, becomes_true, day, kill, start, wait,
+  Reply, TestClient, anonymous, as_user, becomes_true, day, kill, move_clock, start, wait,
 }
 import server/test_db
 import ./model { Model, ModelCoupon, ModelPrice }
@@ -262,6 +262,34 @@ test "a change on the renewal day comes after that day's invoice, even if the jo
     expect ann.get("/subscriptions/2/invoices/2").status() == 404
     expect choose(ann, 1).text_at("first_day") == "2027-05-01"
     expect issued(2).body == preview.body
+  })
+}
+
+test "a clock that's behind can't put a change in a month that has been settled" {
+  with_server(() => {
+    add_plans()
+    ann = subscriber("ann", 2)
+    skip_to("04-01")
+    _ = issued(2)
+    move_clock(-13h)  // To this server, it's March 31 again.
+
+    expect ann.post("/subscriptions/2/pause", `{"first_day":"2027-04-01"}`).status() == 400
+    expect choose(ann, 3).text_at("first_day") == "2027-04-01"
+    expect choose(ann, 1).text_at("first_day") == "2027-05-01"
+    expect line_cents(ann.get("/subscriptions/2/preview")) == [-6200, 9300, 3100]
+  })
+}
+
+test "a clock that's behind can't put a change before the last one" {
+  with_server(() => {
+    add_plans()
+    ann = subscriber("ann", 1)
+    skip_to("03-11")
+    _ = choose(ann, 2)
+    move_clock(-13h)
+
+    expect ann.get("/subscriptions/2").int_at("plan_id") == 2
+    expect choose(ann, 3).text_at("first_day") == "2027-03-11"
   })
 }
 

@@ -104,5 +104,12 @@ fn show_invoice(user: MaybeStaff<Text>, edit tx: Tx, id: Int, number: Int) -> In
 }
 
 fn preview(user: MaybeStaff<Text>, edit tx: Tx, id: Int) -> InvoiceView {
+  claim if succeeds {
+    any ledger.load(_, _) returned some(found) {
+      result.summary.value == found.next_invoice().summary
+        and result.lines == found.next_invoice().lines
+    }
+  }
+
   view(error.found(ledger.load(edit tx, access.visible_books(user, id))).next_invoice())
 }
