@@ -13,6 +13,9 @@ import server/scenarios {
   Reply, TestClient, anonymous, as_user, becomes_true, day, kill, move_clock, start, wait,
 }
 import server/test_db
+import ./invoice { Summary }
+import ./pricing { Cents }
+import ./terms { Deal, Terms }
 import ./model { Model, ModelCoupon, ModelPrice }
 import ./samples { on }
 
@@ -535,48 +538,177 @@ test "no request gets a 500" (seed: request_search.Seed) {
 
 // ## The database's own rules
 
-data ForgedLine { kind: Text, first_day: Text, last_day: Text, cents: Int }
+// Each of these is for the first customer, who was billed $31.00 for March on Basic.
+data ForgedLine { kind: Text, first_day: Text, last_day: Text, cents: Int, price: Cents }
 
-fn forged(kind: Str, first_day: Str, last_day: Str, cents: Int) -> ForgedLine {
-  ForgedLine { kind, first_day, last_day, cents }
+fn forged(kind: Str, first_day: Str, last_day: Str, cents: Int, price: Cents = 3100) -> ForgedLine {
+  ForgedLine { kind, first_day, last_day, cents, price }
 }
 
-// Saves a second invoice for the first customer, behind the server's back.
-fn forge_invoice(total: Int, lines: [ForgedLine]) {
+fn april() -> ForgedLine { forged("advance", "04-01", "04-30", 3100) }
+
+fn line_inserts(number: Int, first_position: Int, lines: [ForgedLine]) -> List<sql.Statement> {
+  var inserts = List<sql.Statement>()
+  for at, line in lines {
+    terms = json.AsText(Terms.active(Deal {
+      plan: "Basic",
+      tier: 1,
+      priced_on: on("03-01"),
+      price_cents: line.price,
+    }))
+
+    (first_day, last_day) = (on(line.first_day), on(line.last_day))
+    days_in_month = time.days_in_month(2027, last_day.month)
+    inserts.push("""
+      insert into invoice_line values (2, {number}, {first_position + at}, {line.kind}, {first_day},
+        {last_day}, {days_in_month}, {terms}, {line.cents}, '\{}', '')
+      """)
+  }
+
+  inserts
+}
+
+// Returns why the database refused these writes, or none if it took them.
+fn refusal(statements: [sql.Statement]) -> Text? {
   with db.Pool = db.new_pool(), db.Db = test_db.of_scene() {
-    db.transaction(tx => {
-      tx.execute("insert into invoice values (2, 2, '2027-04-01', {total}, 0, 0, 0)")
-      for at, line in lines {
-        tx.execute("""
-          insert into invoice_line values
-          (2, 2, {at}, {line.kind}, {on(line.first_day)}, {on(line.last_day)}, 31, '\{}', {line.cents}, '\{}', '')
-          """)
-      }
-    })
+    db.transaction(tx => for statement in statements { tx.execute(statement) }) catch e {
+      return "{e.detail()}"
+    }
+  }
+
+  none
+}
+
+// The totals that an honest second invoice with these lines would have.
+fn totals_of(lines: [ForgedLine]) -> Summary {
+  total_cents = lines.sum(line => line.cents)
+  Summary {
+    number: 2,
+    date: on("04-01"),
+    total_cents,
+    credit_brought_cents: 0,
+    due_cents: max(total_cents, 0),
+    credit_carried_cents: max(-total_cents, 0),
   }
 }
 
-test "the database refuses a day that's charged twice, and a credit that's too large" {
+fn forge_invoice(lines: [ForgedLine], totals: Summary? = none) -> Text? {
+  row = totals else totals_of(lines)
+  header: sql.Statement = """
+    insert into invoice values (2, {row.number}, {row.date}, {row.total_cents},
+      {row.credit_brought_cents}, {row.due_cents}, {row.credit_carried_cents})
+    """
+  refusal([header] + line_inserts(row.number, 0, lines))
+}
+
+fn expect_broken(rule: Str, refused: Text?) {
+  why = refused else "it was saved"
+  expect why.contains(rule)
+}
+
+test "the database refuses a day that's charged twice or left out" {
   with_server(() => {
     add_plans()
     _ = subscriber("ann", 1)
     credit = forged("credit", "03-11", "03-31", -2100)
-    expect forge_invoice(1, [forged("advance", "03-31", "04-30", 1)]) fails error.Error { .. }
-    expect forge_invoice(0, [
+    correction = forged("correction", "03-11", "03-31", 4200, price: 6200)
+    expect_broken("day_billed_once", forge_invoice([forged("advance", "03-31", "04-30", 1)]))
+    expect_broken("day_billed_once", forge_invoice([
       credit,
-      forged("correction", "03-10", "03-31", 2100),
-    ]) fails error.Error { .. }
-    expect forge_invoice(-3101, [
+      forged("credit", "03-31", "03-31", -100),
+      correction,
+      april(),
+    ]))
+    expect_broken("corrected_days_were_credited", forge_invoice([
       credit,
-      forged("credit", "03-01", "03-10", -1001),
-    ]) fails error.Error { .. }
-    expect forge_invoice(-2101, [
+      forged("correction", "03-10", "03-31", 2200),
+      april(),
+    ]))
+    expect_broken("credited_days_are_corrected", forge_invoice([
       credit,
-      forged("credit", "03-31", "03-31", -1),
-    ]) fails error.Error { .. }
-    expect forge_invoice(-1, [forged("credit", "04-01", "04-01", -1)]) fails error.Error { .. }
-    expect forge_invoice(0, [credit]) fails error.Error { .. }
-    forge_invoice(2100, [credit, forged("correction", "03-11", "03-31", 4200)])
+      forged("correction", "03-12", "03-31", 2000),
+      april(),
+    ]))
+    expect_broken("credited_days_are_corrected", forge_invoice([credit, april()]))
+    expect_broken("whole_month_is_billed", forge_invoice([
+      forged("advance", "04-01", "04-02", 206),
+    ]))
+    expect_broken("whole_month_is_billed", forge_invoice([credit, correction]))
+    expect_broken("line_costs_its_share", forge_invoice([
+      forged("advance", "04-01", "04-29", 2996),
+      forged("advance", "05-01", "05-01", 100),
+    ]))
+    expect forge_invoice([credit, correction, april()]) is none
+  })
+}
+
+test "the database refuses a credit that isn't what was billed for its days" {
+  with_server(() => {
+    add_plans()
+    _ = subscriber("ann", 1)
+    for (rule, credits) in [
+      ("line_costs_its_share", [forged("credit", "03-31", "03-31", -3100)][..]),
+      ("line_costs_its_share", [forged("credit", "03-31", "03-31", -101)][..]),
+      ("line_costs_its_share", [forged("credit", "03-31", "03-31", -99)][..]),
+      ("credit_has_billed_terms", [forged("credit", "03-31", "03-31", -200, price: 6200)][..]),
+      (
+        "credit_within_bill",
+        [forged("credit", "03-11", "03-31", -2100), forged("credit", "03-01", "03-10", -1001)][..],
+      ),
+      ("credit_within_bill", [forged("credit", "04-01", "04-01", -1)][..]),
+    ] {
+      corrections =
+        credits.map(credit => forged("correction", credit.first_day, credit.last_day, 0, price: 0))
+      expect_broken(rule, forge_invoice(credits + corrections + [april()]))
+    }
+  })
+}
+
+test "the database refuses totals that don't follow from the lines and the invoice before" {
+  with_server(() => {
+    add_plans()
+    _ = subscriber("ann", 1)
+    honest = totals_of([april()])
+    for (rule, totals) in [
+      ("invoice_adds_up", Summary { ..honest, total_cents: 3000, due_cents: 3000 }),
+      ("due_follows_from_total", Summary { ..honest, due_cents: 3101 }),
+      ("due_follows_from_total", Summary { ..honest, due_cents: 3101, credit_carried_cents: 1 }),
+      (
+        "invoice_follows_the_last",
+        Summary { ..honest, credit_brought_cents: 100, due_cents: 3000 },
+      ),
+      ("whole_month_is_billed", Summary { ..honest, date: on("04-02") }),
+      ("invoice_pkey", Summary { ..honest, number: 1 }),
+    ] {
+      expect_broken(rule, forge_invoice([april()], totals))
+    }
+
+    may = forged("advance", "05-01", "05-31", 3100)
+    expect_broken("invoice_follows_the_last", forge_invoice([may], Summary {
+      ..honest,
+      number: 3,
+      date: on("05-01"),
+    }))
+
+    expect forge_invoice([april()]) is none
+  })
+}
+
+test "the database refuses to add to an invoice that has been issued, or to a settled month" {
+  with_server(() => {
+    add_plans()
+    _ = subscriber("ann", 1)
+    expect forge_invoice([april()]) is none
+
+    // These two leave the total as it was.
+    pair = [forged("credit", "03-31", "03-31", -100), forged("correction", "03-31", "03-31", 100)]
+    for position in [-2, 1] {
+      expect_broken("lines_leave_no_room", refusal(line_inserts(2, position, pair)))
+    }
+
+    expect_broken("change_is_in_open_month", refusal([
+      "insert into change values (2, 1, 'resume', '2027-03-31', '2027-03-31')",
+    ]))
   })
 }
 
