@@ -16,7 +16,7 @@ import server/test_db
 import ./invoice { Summary }
 import ./pricing { Cents }
 import ./terms { Deal, Terms }
-import ./model { Model, ModelCoupon, ModelPrice }
+import ./model { Model, ModelCoupon, ModelInvoice, ModelPrice, ModelTerms, Subscriber }
 import ./samples { on }
 
 with scenarios
@@ -161,9 +161,9 @@ test "staff read anyone's invoices, and a customer only their own" {
   })
 }
 
-// Waits for the job to issue one of the first customer's invoices.
-fn issued(number: Int) -> Reply {
-  path = "/subscriptions/2/invoices/{number}"
+// Waits for the job to issue an invoice, by default to the first customer.
+fn issued(number: Int, subscription: Str = "/subscriptions/2") -> Reply {
+  path = "{subscription}/invoices/{number}"
   expect becomes_true(1m, () => admin().get(path).status() == 200)
   admin().get(path)
 }
@@ -729,152 +729,253 @@ test "the database refuses to change an invoice that has been issued" {
 
 type PlanId = Int where 1 <= it <= 3
 type Days = Int where 1 <= it <= 35
+type Delay = Int where 0 <= it <= 35
+type Cutoff = Int where -70 <= it <= 35
 type Amount = Int where 0 <= it <= 12_000
 type Share = Int where 1 <= it <= 100
+type Pick = Int where 0 <= it <= 7
+type Off = percent(Share) | cents(Amount)
+
+// Days are counted from today.
+data Offer { off: Off, after: Delay, length: Days }
+data Joining { plan: PlanId, offer: Offer? }
+
+type Request =
+  | choose(PlanId)
+  | pause(after: Delay, length: Days?)
+  | resume
+  | new_coupon(Offer)
+  | old_coupon(Pick)
 
 type Action =
   | pass(Days)
-  | choose(PlanId)
-  | pause(after: Days, length: Days)
-  | resume
-  | price(plan: PlanId, after: Days, cents: Amount, spares: Bool)
-  | percent_coupon(percent: Share, length: Days)
-  | cents_coupon(cents: Amount, length: Days)
+  | ann(Request)
+  | bo(Request)
+  | price(plan: PlanId, after: Days, cents: Amount, spares_before: Cutoff?)
+  | withdraw(Pick)
 
 type Actions = List<Action> where it.size <= 24
 
-fn give_coupon(edit model: Model, ann: TestClient, coupon: ModelCoupon) {
-  code = "C{model.coupons.size}"
-  off = if coupon.percent > 0 {
-    json.object().put("percent", coupon.percent)
-  } else {
-    json.object().put("cents", coupon.cents)
+// The model, and what's needed to send the server the same requests.
+data Trial { model: Model, clients: List<TestClient>, coupons: List<ModelCoupon> = [] }
+
+fn path_of(who: Int) -> Text { "/subscriptions/{who + 2}" }
+
+fn Trial.publish_coupon(edit self, offer: Offer) -> ModelCoupon {
+  (percent, cents, off) = match offer.off {
+    :percent(share) => (Int(share), 0, json.object().put("percent", share))
+    :cents(amount) => (0, Int(amount), json.object().put("cents", amount))
   }
 
-  _ = admin().post(
-    "/coupons",
-    json.object().put("code", code).object("off", off).put("last_day", coupon.last_day).finish(),
-  )
-  expect redeem(ann, code).status() == 201
-  model.coupons.push(coupon)
+  coupon = ModelCoupon {
+    code: "C{@coupons.size}",
+    percent,
+    cents,
+    first_day: @model.in_days(offer.after),
+    last_day: @model.in_days(offer.after + offer.length - 1),
+  }
+
+  body = json.object()
+    .put("code", coupon.code)
+    .object("off", off)
+    .put("first_day", coupon.first_day)
+    .put("last_day", coupon.last_day)
+    .finish()
+  expect admin().post("/coupons", body).status() == 201
+  @coupons.push(coupon)
+  coupon
 }
 
-fn pass_days(edit model: Model, ann: TestClient, days: Int) {
-  (month, preview) = (model.month, ann.get("/subscriptions/2/preview"))
-  for _ in 0..days { model.end_day() }
-  skip_to_date(model.today)
-  if model.month > month { expect issued(month + 1).body == preview.body }
+// Ann joins first, and then Bo.
+fn Trial.join(edit self, joining: Joining) {
+  var coupons = List<ModelCoupon>()
+  if joining.offer is some(offer) { coupons.push(@publish_coupon(offer)) }
+  body = json.object().put("plan_id", joining.plan).put("coupon", coupons.first()?.code).finish()
+  expect @clients[@model.subscribers.size].post("/subscriptions", body).status() == 201
+  @model.subscribe(joining.plan, coupons)
 }
 
-fn act(edit model: Model, ann: TestClient, action: Action) {
-  match action {
-    :pass(days) => pass_days(edit model, ann, days)
+fn Trial.redeem(edit self, who: Int, coupon: ModelCoupon) {
+  body = json.object().put("code", coupon.code).finish()
+  is_taken = @model.subscribers[who].redeem(coupon, @model.today)
+  expect @clients[who].post("{path_of(who)}/coupons", body).status()
+    == if is_taken { 201 } else { 409 }
+}
+
+fn Trial.ask(edit self, who: Int, request: Request) {
+  if who >= @model.subscribers.size { return }
+  (client, path, today) = (copy @clients[who], path_of(who), @model.today)
+  match request {
     :choose(plan) => {
-      expect choose(ann, plan).status() == if model.choose(plan) { 201 } else { 409 }
+      expect client.post("{path}/plan", json.object().put("plan_id", plan).finish()).status()
+        == if @model.subscribers[who].choose(plan, today) { 201 } else { 409 }
     }
     :pause(after, length) => {
-      (first, last) = (model.in_days(after), model.in_days(after + length - 1))
+      (first, last) = (@model.in_days(after), length.map(days => @model.in_days(after + days - 1)))
       body = json.object().put("first_day", first).put("last_day", last).finish()
-      expect ann.post("/subscriptions/2/pause", body).status() == 201
-      model.pauses.push((first, last))
+      expect client.post("{path}/pause", body).status() == if after > 0 { 201 } else { 400 }
+      if after > 0 { @model.subscribers[who].pauses.push((first, last)) }
     }
     :resume => {
-      expect ann.post("/subscriptions/2/resume", "").status()
-        == if model.resume() { 201 } else { 409 }
+      expect client.post("{path}/resume", "").status()
+        == if @model.subscribers[who].resume(today) { 201 } else { 409 }
     }
-    :price(plan, after, cents, spares) => {
-      price = ModelPrice {
-        plan,
-        starts_on: model.in_days(after),
-        cents,
-        spares_before: if spares { model.today } else { none },
-      }
-
-      body = json.object()
-        .put("starts_on", price.starts_on)
-        .put("cents", cents)
-        .put("spares_before", price.spares_before)
-        .finish()
-      expect admin().post("/plans/{plan}/prices", body).status()
-        == if model.publish(price) { 201 } else { 409 }
+    :new_coupon(offer) => {
+      coupon = @publish_coupon(offer)
+      @redeem(who, coupon)
     }
-    :percent_coupon(percent, length) => {
-      give_coupon(edit model, ann, ModelCoupon {
-        percent,
-        cents: 0,
-        last_day: model.in_days(length - 1),
-      })
-    }
-    :cents_coupon(cents, length) => {
-      give_coupon(edit model, ann, ModelCoupon {
-        percent: 0,
-        cents,
-        last_day: model.in_days(length - 1),
-      })
-    }
+    :old_coupon(pick) => if not @coupons.is_empty() { @redeem(who, @coupons[pick % @coupons.size]) }
   }
 }
 
-// An invoice as a client reads it.
-data SeenTerms is json.Json { tier: Int? }
-
-data SeenLine is json.Json {
-  kind: Text,
-  first_day: Date,
-  last_day: Date,
-  terms: SeenTerms,
-  cents: Int,
-  reasons: List<Text>,
+fn Trial.publish_price(edit self, price: ModelPrice) {
+  body = json.object()
+    .put("starts_on", price.starts_on)
+    .put("cents", price.cents)
+    .put("spares_before", price.spares_before)
+    .finish()
+  expect admin().post("/plans/{price.plan}/prices", body).status()
+    == if @model.publish(price) { 201 } else { 409 }
 }
 
-data SeenInvoice is json.Json { due_cents: Int, credit_carried_cents: Int, lines: List<SeenLine> }
+// Waits for the invoices that fall due. Each customer's first has to be the same as their preview.
+fn Trial.pass_days(edit self, days: Int) {
+  months = @model.subscribers.map(subscriber => subscriber.month)
+  previews = List.filled_by(months.size, who => @clients[who].get("{path_of(who)}/preview").body)
+  for _ in 0..days { @model.end_day() }
+  skip_to_date(@model.today)
+  for who, subscriber in @model.subscribers {
+    if subscriber.month == months[who] { continue }
+    expect issued(months[who] + 1, path_of(who)).body == previews[who]
+  }
+}
 
-// The model has to be on a renewal day, so that all of its past has been settled.
-fn expect_invoices_match(model: Model) {
-  invoices = List.filled_by(model.month, at => json.decode<SeenInvoice>(issued(at + 1).body))
+fn Trial.act(edit self, action: Action) {
+  match action {
+    :pass(days) => @pass_days(days)
+    :ann(request) => @ask(0, request)
+    :bo(request) => @ask(1, request)
+    :price(plan, after, cents, spares_before) => {
+      @publish_price(ModelPrice {
+        plan,
+        starts_on: @model.in_days(after),
+        cents,
+        spares_before: spares_before.map(cutoff => @model.in_days(min(cutoff, after))),
+      })
+    }
+    :withdraw(pick) => if not @model.coming.is_empty() {
+      price = @model.coming.remove(pick % @model.coming.size)
+      expect admin().delete("/plans/{price.plan}/prices/{price.starts_on}").status() == 204
+    }
+  }
+
+  for who in 0..@model.subscribers.size {
+    preview = @clients[who].get("{path_of(who)}/preview")
+    expect json.decode<ModelInvoice>(preview.body) == @model.preview(who)
+  }
+}
+
+fn expect_invoices_match(subscriber: Subscriber, path: Str) {
+  invoices =
+    List.filled_by(subscriber.month, at => json.decode<ModelInvoice>(issued(at + 1, path).body))
+  expect invoices == subscriber.invoices
+
+  // The rest doesn't go by how the model makes invoices, but only by the days that it lived.
   lines = invoices.flat_map(invoice => copy invoice.lines)
   expect lines.all(line => not line.reasons.is_empty())
 
-  // Once credits are taken off, each day is charged once, under the plan that it had.
-  for lived in model.past {
-    var standing = List<Int?>()
+  // Once credits are taken off, each day of a settled month is charged once, on the terms it had.
+  for lived in subscriber.past {
+    if lived.date >= subscriber.month_start(subscriber.month) { break }
+    var standing = List<ModelTerms>()
     for line in lines {
       if lived.date < line.first_day or lived.date > line.last_day { continue }
       if line.kind == "credit" {
-        expect standing.pop() == some(line.terms.tier)
+        expect standing.pop() == some(line.terms)
       } else {
-        standing.push(line.terms.tier)
+        standing.push(line.terms)
       }
     }
 
-    expect standing == [lived.plan]
+    expect standing == [lived.terms]
   }
 
-  for number in 1..model.month {
-    (from, to) = (model.month_start(number), model.month_start(number + 1))
+  for number in 1..subscriber.month {
+    (from, to) = (subscriber.month_start(number), subscriber.month_start(number + 1))
     expect lines.filter(line => from <= line.first_day < to).sum(line => line.cents)
-      == model.past.filter(lived => from <= lived.date < to).sum(lived => lived.cents)
+      == subscriber.past.filter(lived => from <= lived.date < to).sum(lived => lived.cents)
   }
 
-  expect invoices.sum(invoice => invoice.due_cents) - invoices[model.month - 1].credit_carried_cents
+  expect invoices.sum(invoice => invoice.due_cents)
+      - invoices[subscriber.month - 1].credit_carried_cents
     == lines.sum(line => line.cents)
 }
 
+// Bo joins once `bo_joins_after` of the actions have been taken.
+fn try_history(start: Date, ann: Joining, bo: Joining, bo_joins_after: Int, actions: [Action]) {
+  with_server(() => {
+    add_plans()
+    listed = List.filled_by(3, at => ModelPrice {
+      plan: at + 1,
+      starts_on: on("03-01"),
+      cents: 3100 * (at + 1),
+    })
+
+    var trial = Trial {
+      model: Model { today: start, listed },
+      clients: [add_customer("ann"), add_customer("bo")],
+    }
+
+    skip_to_date(start)
+    trial.join(ann)
+    split = min(bo_joins_after, actions.size)
+    for action in actions[..split] { trial.act(action) }
+    trial.join(bo)
+    for action in actions[split..] { trial.act(action) }
+
+    trial.pass_days(62)  // This settles this month and the next.
+    for who, subscriber in trial.model.subscribers {
+      expect_invoices_match(subscriber, path_of(who))
+    }
+  })
+}
+
+table Start    | date: Str {
+  first        | "2027-03-01"
+  thirty_first | "2027-03-31"
+  leap_year    | "2028-01-30"
+}
+
 test "the invoices agree with living through each day" (
-  plan: PlanId,
-  starts_on_31st: Bool,
+  start: Start,
+  ann: Joining,
+  bo: Joining,
+  bo_joins_after: Pick,
   actions: Actions,
 ) {
   set_time_limit(5m)
-  with_server(() => {
-    add_plans()
-    today = on(if starts_on_31st { "03-31" } else { "03-01" })
-    skip_to_date(today)
-    ann = subscriber("ann", plan)
-    var model = Model { started_on: today, today, plan, since: today }
-    for action in actions { act(edit model, ann, action) }
+  try_history(Date.parse(start.date) else panic("it's a date"), ann, bo, bo_joins_after, actions)
+}
 
-    pass_days(edit model, ann, time.days_between(model.today, model.month_start(model.month + 2)))
-    expect_invoices_match(model)
-  })
+// Random histories seldom line up this much.
+test "the model agrees about kept prices, withdrawals and a downgrade that waits past a cutoff" {
+  later = Offer { off: :percent(33), after: 20, length: 35 }
+  try_history(on("03-31"), Joining { plan: 2, offer: later }, Joining { plan: 2, offer: none }, 2, [
+    :price(2, 12, 7000, 5),
+    :pass(5),
+    :price(2, 20, 5000, none),
+    :price(2, 30, 9000, 30),
+    :price(1, 35, 4000, 10),
+    :ann(:choose(1)),
+    :bo(:old_coupon(0)),
+    :ann(:old_coupon(0)),
+    :pass(26),
+    :withdraw(0),
+    :ann(:choose(3)),
+    :ann(:pause(10, none)),
+    :bo(:choose(1)),
+    :bo(:choose(2)),
+    :pass(35),
+    :ann(:resume),
+  ])
 }

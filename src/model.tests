@@ -1,48 +1,100 @@
-// A plain model of the billing rules, written from SPEC.md and README.md. It keeps no history,
-// lives through one day at a time, and calls none of the program's code. Plans are numbered from 1.
+// A plain model of the billing rules, written from SPEC.md, README.md and NOTES.md. It keeps no
+// history, lives through one day at a time, and calls none of the program's code. To see ahead, it
+// lets a copy of itself live on. Plans are numbered from 1, and customers from 0.
+import json { Json }
 import time { Date }
 
-pub data ModelPrice { plan: Int, starts_on: Date, cents: Int, spares_before: Date? }
-pub data ModelCoupon { percent: Int, cents: Int, last_day: Date }
+pub data ModelPrice { plan: Int, starts_on: Date, cents: Int, spares_before: Date? = none }
+pub data ModelCoupon { code: Text, percent: Int, cents: Int, first_day: Date, last_day: Date }
 
-// What a day turned out to be. `plan` is none if it was paused.
-pub data ModelDay { date: Date, plan: Int?, cents: Int }
+// These three are also how a client reads an invoice. A paused day has none of the terms.
+pub data ModelTerms is Json {
+  tier: Int? = none,
+  priced_on: Date? = none,
+  price_cents: Int = 0,
+  coupon: Text? = none,
+  discount_cents: Int = 0,
+}
 
-pub data Model {
+pub data ModelLine is Json {
+  kind: Text,
+  first_day: Date,
+  last_day: Date,
+  terms: ModelTerms,
+  cents: Int,
+  reasons: List<Text>,
+}
+
+pub data ModelInvoice is Json {
+  date: Date,
+  due_cents: Int,
+  credit_carried_cents: Int,
+  lines: List<ModelLine>,
+}
+
+pub data ModelDay { date: Date, terms: ModelTerms, cents: Int }
+
+// `billed` has each day so far as it was billed in advance, and `past` as it turned out.
+pub data Subscriber {
   started_on: Date,
-  today: Date,
   month: Int = 1,
   plan: Int,
   since: Date,
   waiting_plan: Int? = none,
-  list_cents: List<Int> = [0, 3100, 6200, 9300],
-  kept_cents: Int? = none,
-  prices: List<ModelPrice> = [],
-  pauses: List<(Date, Date)> = [],
+  kept: ModelPrice? = none,
+  pauses: List<(Date, Date?)> = [],
   coupons: List<ModelCoupon> = [],
+  billed: List<ModelDay> = [],
   past: List<ModelDay> = [],
+  invoices: List<ModelInvoice> = [],
+}
+
+// `listed` has today's price for each plan, and `coming` those that haven't started.
+pub data Model {
+  today: Date,
+  listed: List<ModelPrice>,
+  coming: List<ModelPrice> = [],
+  subscribers: List<Subscriber> = [],
 }
 
 pub fn Model.in_days(self, days: Int) -> Date {
   @today.plus_days(days) else panic("it's near 2027")
 }
 
-pub fn Model.month_start(self, number: Int) -> Date {
+pub fn Subscriber.month_start(self, number: Int) -> Date {
   @started_on.plus_months(number - 1) else panic("it's near 2027")
 }
 
-fn Model.switch_to(edit self, plan: Int) {
+pub fn Subscriber.renews_on(self) -> Date { @month_start(@month + 1) }
+
+// ## Requests
+// Those that return a Bool say whether the request is accepted.
+
+pub fn Model.subscribe(edit self, plan: Int, coupons: [ModelCoupon]) {
+  @subscribers.push(Subscriber { started_on: @today, plan, since: @today, coupons })
+  @issue_invoice(@subscribers.size - 1)
+}
+
+pub fn Model.publish(edit self, price: ModelPrice) -> Bool {
+  if @coming.any(other => other.plan == price.plan and other.starts_on == price.starts_on) {
+    return false
+  }
+
+  @coming.push(price)
+  true
+}
+
+fn Subscriber.switch_to(edit self, plan: Int, today: Date) {
   @plan = plan
-  @since = @today
-  @kept_cents = none
+  @since = today
+  @kept = none
   @waiting_plan = none
 }
 
-// These three return whether the request is accepted.
-pub fn Model.choose(edit self, plan: Int) -> Bool {
+pub fn Subscriber.choose(edit self, plan: Int, today: Date) -> Bool {
   if plan == (@waiting_plan else @plan) { return false }
   if plan > @plan {
-    @switch_to(plan)
+    @switch_to(plan, today)
   } else {
     @waiting_plan = if plan < @plan { plan } else { none }
   }
@@ -50,52 +102,165 @@ pub fn Model.choose(edit self, plan: Int) -> Bool {
   true
 }
 
-pub fn Model.resume(edit self) -> Bool {
-  today = @today
-  was_paused = @pauses.any(pause => pause.1 >= today)
+pub fn Subscriber.resume(edit self, today: Date) -> Bool {
+  was_paused = @pauses.any(pause => (pause.1 else today) >= today)
   @pauses.clear()
   was_paused
 }
 
-pub fn Model.publish(edit self, price: ModelPrice) -> Bool {
-  if @prices.any(other => other.plan == price.plan and other.starts_on == price.starts_on) {
-    return false
-  }
-
-  @prices.push(price)
+pub fn Subscriber.redeem(edit self, coupon: ModelCoupon, today: Date) -> Bool {
+  if coupon.last_day < today or @coupons.has(coupon) { return false }
+  @coupons.push(coupon)
   true
 }
 
-fn Model.monthly_cents(self) -> Int {
-  listed = @list_cents[@plan]
-  price = min(listed, @kept_cents else listed)
-  var lowest = price
+// ## Days
+
+fn Subscriber.terms(self, listed: ModelPrice, today: Date) -> ModelTerms {
+  if @pauses.any(pause => pause.0 <= today <= (pause.1 else today)) { return ModelTerms {} }
+  price = if @kept is some(kept) and kept.cents <= listed.cents { kept } else { listed }
+  var terms = ModelTerms { tier: @plan, priced_on: price.starts_on, price_cents: price.cents }
   for coupon in @coupons {
-    if @today > coupon.last_day { continue }
-    lowest = min(lowest, max(0, price - coupon.cents - (2 * price * coupon.percent + 100) / 200))
+    if today < coupon.first_day or today > coupon.last_day { continue }
+    off = min(price.cents, coupon.cents + (2 * price.cents * coupon.percent + 100) / 200)
+    if terms.coupon is none or off > terms.discount_cents {
+      terms = ModelTerms { ..terms, coupon: coupon.code, discount_cents: off }
+    }
   }
 
-  lowest
+  terms
+}
+
+fn Model.today_for(self, who: Int) -> ModelDay {
+  subscriber = @subscribers[who]
+  terms = subscriber.terms(@listed[subscriber.plan - 1], @today)
+  monthly = terms.price_cents - terms.discount_cents
+  size = time.days_between(subscriber.month_start(subscriber.month), subscriber.renews_on())
+  gone = time.days_between(subscriber.month_start(subscriber.month), @today)
+  ModelDay { date: @today, terms, cents: monthly * (gone + 1) / size - monthly * gone / size }
+}
+
+// Starts the downgrades and the prices that are due tomorrow.
+fn Model.pass_midnight(edit self) {
+  today = @in_days(1)
+  @today = today
+  for edit subscriber in @subscribers {
+    if today != subscriber.renews_on() { continue }
+    subscriber.month += 1
+    if subscriber.waiting_plan is some(plan) { subscriber.switch_to(plan, today) }
+  }
+
+  for price in @coming.filter(each => each.starts_on == today) {
+    for edit subscriber in @subscribers {
+      is_spared = price.spares_before is some(cutoff) and subscriber.since < cutoff
+      if is_spared and subscriber.plan == price.plan and subscriber.kept is none {
+        subscriber.kept = @listed[price.plan - 1]
+      }
+    }
+
+    @listed[price.plan - 1] = price
+  }
+
+  @coming.retain(price => price.starts_on > today)
 }
 
 pub fn Model.end_day(edit self) {
-  is_paused = @pauses.any(pause => pause.0 <= @today <= pause.1)
-  monthly = if is_paused { 0 } else { @monthly_cents() }
-  size = time.days_between(@month_start(@month), @month_start(@month + 1))
-  gone = time.days_between(@month_start(@month), @today)
-  cents = monthly * (gone + 1) / size - monthly * gone / size
-  @past.push(ModelDay { date: @today, plan: if is_paused { none } else { @plan }, cents })
+  for who in 0..@subscribers.size { @subscribers[who].past.push(@today_for(who)) }
+  @pass_midnight()
+  for who in 0..@subscribers.size {
+    if @subscribers[who].invoices.size < @subscribers[who].month { @issue_invoice(who) }
+  }
+}
 
-  @today = @in_days(1)
-  if @today == @month_start(@month + 1) {
-    @month += 1
-    if @waiting_plan is some(plan) { @switch_to(plan) }
+// ## Invoices
+
+fn differences(before: ModelTerms, after: ModelTerms) -> List<Text> {
+  if before == after { return [] }
+  was = before.tier else return ["resumed"]
+  now = after.tier else return ["paused"]
+  [
+    ("upgrade", now > was),
+    ("downgrade", now < was),
+    ("price_change", now == was and after.priced_on != before.priced_on),
+    ("coupon_ended", before.coupon is not none and after.coupon != before.coupon),
+    ("coupon_started", after.coupon is not none and after.coupon != before.coupon),
+  ]
+    .filter(reason => reason.1)
+    .map(reason => copy reason.0)
+}
+
+// Adds a day to the last line if it goes on from it, or else starts a new line.
+fn add_day(edit lines: List<ModelLine>, kind: Str, day: ModelDay, why: [Text]) {
+  cents = if kind == "credit" { -day.cents } else { day.cents }
+  if edit lines.last() is some(line)
+      and line.terms == day.terms
+      and time.days_between(line.last_day, day.date) == 1 {
+    line.last_day = day.date
+    line.cents += cents
+    if kind == "credit" {
+      for reason in why { line.reasons.push_unique(reason) }
+    }
+
+    return
   }
 
-  for price in copy @prices {
-    if price.starts_on != @today { continue }
-    is_spared = price.plan == @plan and price.spares_before is some(cutoff) and @since < cutoff
-    if is_spared and @kept_cents is none { @kept_cents = @list_cents[@plan] }
-    @list_cents[price.plan] = price.cents
+  lines.push(ModelLine {
+    kind,
+    first_day: day.date,
+    last_day: day.date,
+    terms: day.terms,
+    cents,
+    reasons: why,
+  })
+}
+
+fn Subscriber.settle_last_month(self) -> List<ModelLine> {
+  var credits = List<ModelLine>(), corrections = List<ModelLine>()
+  first_day = @month_start(@month - 1)
+  for at, used in @past {
+    billed = @billed[at]
+    if used.date < first_day or used.terms == billed.terms { continue }
+    unlike_bill = differences(billed.terms, used.terms)
+    add_day(edit credits, "credit", billed, unlike_bill)
+
+    is_new = used.date > first_day and @past[at - 1].terms != used.terms
+    why = if is_new { differences(@past[at - 1].terms, used.terms) } else { unlike_bill }
+    add_day(edit corrections, "correction", used, why)
   }
+
+  credits + corrections
+}
+
+fn Model.issue_invoice(edit self, who: Int) {
+  var ahead = copy self, advances = List<ModelLine>()
+  today = @today
+  edit subscriber = @subscribers[who]
+  settling = subscriber.settle_last_month()
+
+  var yesterday = subscriber.past.last().map(day => copy day.terms)
+  while ahead.today < subscriber.renews_on() {
+    day = ahead.today_for(who)
+    var why: List<Text> = ["signup"]
+    if yesterday is some(terms) { why = differences(terms, day.terms) }
+    add_day(edit advances, "advance", day, if why.is_empty() { ["renewal"] } else { why })
+    yesterday = day.terms
+    subscriber.billed.push(day)
+    ahead.pass_midnight()
+  }
+
+  lines = settling + advances
+  owed = lines.sum(line => line.cents) - (subscriber.invoices.last()?.credit_carried_cents else 0)
+  subscriber.invoices.push(ModelInvoice {
+    date: today,
+    due_cents: max(owed, 0),
+    credit_carried_cents: max(-owed, 0),
+    lines,
+  })
+}
+
+// The invoice that a customer will get if nobody does anything until then.
+pub fn Model.preview(self, who: Int) -> ModelInvoice {
+  var ahead = copy self
+  while ahead.today < @subscribers[who].renews_on() { ahead.end_day() }
+  ahead.subscribers[who].invoices.last() else panic("an invoice was just issued")
 }
