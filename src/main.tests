@@ -13,6 +13,7 @@ import server/scenarios {
   Reply, TestClient, anonymous, as_user, becomes_true, day, kill, move_clock, start, wait,
 }
 import server/test_db
+import server/two_worlds
 import ./invoice { Summary }
 import ./pricing { Cents }
 import ./terms { Deal, Terms }
@@ -531,9 +532,44 @@ test "each route keeps customers apart" {
   ])
 }
 
+test "nothing tells one customer whether another has subscribed" {
+  set_time_limit(5m)
+  two_worlds.run(with_catalog, worlds => {
+    (ann, bo, cy) = (add_customer("ann"), subscriber("bo", 1), add_customer("cy"))
+    _ = worlds.secretly(owner: ann, outsiders: [bo, cy, anonymous()], () => {
+      ann.post("/subscriptions", `{"plan_id":2,"coupon":"half"}`)
+    })
+  })
+}
+
+test "nothing tells one customer what another has changed, or been billed" {
+  set_time_limit(5m)
+  two_worlds.run(with_catalog, worlds => {
+    (ann, bo) = (subscriber("ann", 1), subscriber("bo", 1))
+    _ = worlds.secretly(owner: ann, outsiders: [bo, anonymous()], () => {
+      _ = redeem(ann, "half")
+      _ = ann.post("/subscriptions/2/pause", `{"first_day":"2027-03-20"}`)
+      choose(ann, 3)
+    })
+
+    move_clock(31 * day)
+    _ = (issued(2), issued(2, "/subscriptions/3"))
+    _ = bo.post("/subscriptions/3/coupons", `{"code":"half"}`)
+    for outsider in [bo, anonymous()] { _ = outsider.post("/subscriptions/2/resume", "") }
+    worlds.also_get(["/subscriptions/2/invoices/2", "/subscriptions/3/invoices/2"])
+  })
+}
+
+// A customer can only subscribe once, so the search needs some who haven't yet.
+fn set_up_with_newcomers(name: Str) -> Customer {
+  customer = set_up_customer(name)
+  newcomers = List.filled_by(3, at => add_customer("{name}{at}"))
+  Customer { ..customer, people: customer.people + newcomers }
+}
+
 test "no request gets a 500" (seed: request_search.Seed) {
   set_time_limit(5m)
-  request_search.run(with_catalog, seed, set_up_customer)
+  request_search.run(with_catalog, seed, set_up_with_newcomers)
 }
 
 // ## The database's own rules
