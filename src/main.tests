@@ -3,6 +3,7 @@
 import error
 import json
 import keys { FakeKeys }
+import sim
 import sql
 import tasks
 import time { Date }
@@ -461,8 +462,8 @@ test "a retry doesn't change the plan twice, even if a reply is lost" {
   })
 }
 
-test "whatever fails during a renewal, its invoice is issued once and whole" {
-  set_time_limit(5m)
+// Expects the invoice to be issued once and whole.
+fn renew_despite(only: [sim.FaultKind] = sim.FaultKind.all, except: [sim.FaultKind] = []) {
   with_server(() => {
     add_plans()
     ann = subscriber("ann", 1)
@@ -473,11 +474,32 @@ test "whatever fails during a renewal, its invoice is issued once and whole" {
     start([])
     wait(on("04-01").start_of_day() - 200ms - Clock.now())
 
-    simulate(() => wait(1s))
+    simulate(only, except, () => wait(1s))
     expect becomes_true(30m, () => ann.get("/subscriptions/2/invoices/2").end is :status(200))
     expect issued(2).body == preview.body
     expect ann.get("/subscriptions/2/invoices").int_at("items.size") == 2
   })
+}
+
+// A renewal has more faults than one test gets to try, so these share them out.
+test "a renewal survives a lost request" {
+  set_time_limit(5m)
+  renew_despite(only: [:lost_request])
+}
+
+test "a renewal survives a lost reply" {
+  set_time_limit(5m)
+  renew_despite(only: [:lost_reply])
+}
+
+test "a renewal survives a crash or a power loss" {
+  set_time_limit(5m)
+  renew_despite(only: [:crash, :power_loss])
+}
+
+test "a renewal survives every other fault" {
+  set_time_limit(5m)
+  renew_despite(except: [:lost_request, :lost_reply, :crash, :power_loss])
 }
 
 // ## Every route
