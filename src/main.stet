@@ -27,7 +27,11 @@ claim before ledger.Ledger.catch_up(due, _, customer, _) inside db.change, renew
   last ledger.lock(_, customer) returned some(found) and found == due
 }
 
+// There's no other way to write an invoice or a change.
 claim never uses ledger.save_invoice except [ledger.open, ledger.Ledger.catch_up]
+claim never uses access.invoices_of except [ledger.save_invoice]
+claim never uses access.lines_of except [ledger.save_invoice]
+claim never uses access.changes_of except [ledger.open, ledger.Ledger.save_last_change]
 
 // A downgrade waits for the date of the next invoice.
 claim before history.History.choose_plan(_, _, today, renewal) inside db.change {
