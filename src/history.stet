@@ -122,9 +122,6 @@ pub proof fn old_price_lasts_until_a_switch(history: History, at: Int, from: Dat
   claim if history.terms_on(day) is :active(deal) {
     deal.price_cents == min(stay.plan.prices[at - 1].cents, stay.plan.list_price(day).cents)
   }
-
-  prove history.stay_on(day) == stay
-  pricing.kept_price_lasts(stay.plan, at, stay.since, day)
 }
 
 pub fn History.month(self, number: Int) -> Month { calendar.month(@signup.since, number) }

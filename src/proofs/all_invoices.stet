@@ -44,9 +44,7 @@ pub proof fn each_day_stands_charged_once(
     == Int(is_settled and terms == histories[last].terms_on(day))
       + times(invoices[last].lines, :advance, day, terms)
 
-  if last == 0 {
-    first_invoice_settles_nothing(histories[0], invoices[0], day, terms)
-  } else {
+  if last > 0 {
     each_day_stands_charged_once(histories[..last], invoices[..last], day, terms)
     next_invoice_settles_the_last(
       histories[last - 1],
@@ -58,12 +56,6 @@ pub proof fn each_day_stands_charged_once(
       terms,
     )
   }
-}
-
-proof fn first_invoice_settles_nothing(history: History, first: Invoice, day: Date, terms: Terms) {
-  require next(history, none) returns _ and first == next(history, none)
-  claim first.summary.date == history.signup.since
-  claim first.times_charged(day, terms) == times(first.lines, :advance, day, terms)
 }
 
 proof fn next_invoice_settles_the_last(
@@ -108,7 +100,7 @@ proof fn settled_day_stands_once(
     == Int(terms == used)
 
   if billed.first_where(line => line.kind is :advance and line.covers(day)) is some(was) {
-    prove has_terms(billed, :advance, day, was.terms)
+    // The credit has the terms that were billed, and so cancels them. That leaves the correction's.
     times_on_same_terms(billed, :advance, day, was.terms, terms)
     times_on_same_terms(lines, :credit, day, was.terms, terms)
     times_on_same_terms(lines, :correction, day, used, terms)

@@ -50,8 +50,6 @@ proof fn lines_settle_as_stretches(
   lines_match_stretches(credits, :credit, settled.credits, month)
   lines_match_stretches(corrections, :correction, settled.charges, month)
   prove covering(corrections, :credit, day) == 0 and covering(credits, :correction, day) == 0
-  prove covering(credits + corrections, :credit, day) == covering(credits, :credit, day)
-  prove covering(credits + corrections, :correction, day) == covering(corrections, :correction, day)
   if billed.first_where(stretch => stretch.covers(month.offset(day))) is some(was) {
     prove has_terms(advances, :advance, day, was.terms)
     prove has_terms(credits, :credit, day, was.terms)
