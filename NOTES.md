@@ -5,6 +5,7 @@ Each is followed by what the program does for now.
 - **What makes a change an upgrade?** Staff give each plan a tier, and a higher tier is an upgrade. Prices aren't compared, since a kept price can make the smaller plan the dearer one.
 - **Does a new price wait for a customer's renewal?** No. It starts on its date, and cuts the month there.
 - **Who is a longtime customer?** Staff say, price by price: those who were on the plan before a date that they give.
+- **Which price does a customer keep if they're spared twice?** The first. So one who kept $10, paid $8 while that was the list price and is then spared a rise to $25 goes back to $10, though a newer customer keeps $8.
 - **Can a pause start today?** No, tomorrow at the earliest. Otherwise pausing each night and resuming each morning would make every day free.
 - **What if the credits come to more than the charges?** Nothing is due, and the rest is carried to the next invoice. It's never paid out.
 - **Can a customer cancel?** The spec has no cancellation, tax or payment, so neither does the program. A pause may have no end.

@@ -53,22 +53,37 @@ Money is in cents. Days are in UTC, written as `2027-03-11`, and a `last_day` is
 A list has up to 100 `items`, and takes `limit` and `after`, which is the last page's `next`. A write that repeats an `Idempotency-Key` header gets the first reply. `GET /healthz` needs no token.
 
 ## What's proved
-These are proved of the billing functions, for calls that return:
-- A month's stretches cover each day once. A stretch is within a cent of its exact share, and a whole month on the same terms costs exactly its monthly rate.
-- Once a month is settled, each of its days stands charged exactly once, on the terms that it really had. The month costs what it would have if every change had been known in advance.
-- A credit is exactly the cents that were billed for its days.
-- An upgrade starts at once, and a downgrade leaves the plan alone until the renewal date that it's given. A pause covers just the days asked for. Neither a pause nor a canceled downgrade resets a customer's time on their plan.
-- A customer whom a new price spared pays the lower of their old price and the list price. Nobody pays more than the list price.
-- A day gets the best of the coupons that count on it, and a coupon never takes off more than the price.
+These are proved for calls that return. Of the invoices that are worked out:
+- An invoice is dated the first day of its month, and bills each day of that month once, on that day's terms. There's no gap between months. A line is within a cent of its exact share, and a whole month on the same terms costs exactly its monthly rate.
+- The next invoice credits and corrects just the days whose terms turned out otherwise. Over all of a subscription's invoices, each day of a settled month then stands charged once on the terms that it really had, and never on any others.
+- A credit has the terms that its days were billed on, and is exactly their cents. An invoice's credits never come to more than the month was billed.
 - An invoice's total is the sum of its lines, and credit that's carried forward is neither lost nor spent twice.
 
+Of a customer's requests and terms:
+- An upgrade starts at once. A downgrade leaves the plan alone until the renewal, and the time on the lower plan counts from then. A pause covers just the days asked for. No request changes the terms of an earlier day.
+- Once a new price has spared a customer, they pay the lower of their old price and the list price on every day until a change of plan starts, whatever is published later. Neither a pause nor a canceled downgrade resets their time on the plan. Nobody pays more than the list price.
+- A day gets the best of the coupons that count on it, and a coupon never takes off more than the price.
+
+Of every route and job (the top of src/main.stet, and src/ledger.stet):
+- The preview and the renewal make the same invoice from the same history, prices and last invoice. No renewal is issued before its day, by the server's clock or the date of the latest change.
+- The renewal that a downgrade waits for is the date of the next invoice.
+- A renewal or a change is only saved after the call that locks the subscription, and a change is never dated before the latest invoice, even if the clock is behind.
+
+The proofs stop at the database. They don't show that rows load as they were saved, that they're the right customer's, or that the lock holds. The one about all of a subscription's invoices takes it as given that a settled day's terms never change. That's proved of customers' requests, but only tested of the prices that staff publish and withdraw.
+
 ## What's checked at run time
-Before a month is settled, its saved lines are checked to bill each day once, at the right amount. Postgres itself refuses a second invoice for a month, a day that's charged again without a credit, credits that exceed the line that billed them, a total that isn't the sum of its lines, and an update or a delete of an invoice or its lines.
+Before a month is settled, its saved lines are checked to bill each day once, at the right amount. A plan's prices are checked to be in order of date. Postgres itself refuses:
+- A second invoice for a month, one that skips a month or has the wrong date, and one that doesn't bill each day of its month once.
+- A line whose cents aren't its days' share of the rate in its terms. It doesn't know which terms a day should have.
+- A credit that isn't what was billed for its days, a credit with no correction, and a correction with no credit.
+- A total that isn't the sum of its lines, and an amount that's due, brought or carried that doesn't follow from that and the invoice before.
+- An update or a delete of an invoice or its lines, and a line that's added later.
+- A change that's dated before the latest invoice.
 
 ## What's only tested
-- That the preview matches the invoice. One function makes both, and it can't read the clock.
-- Renewal dates, turning stretches into dated lines, their reasons and wording, and saving and loading. Random histories are sent to the server, and compared with a model that lives through one day at a time.
-- Who may see and change what, and what happens in races, retries, crashes and outages.
+- Saving and loading, the JSON that's sent, when a resume is refused, and each line's reasons. Random histories of two customers are sent to the server. Every preview and invoice is compared, line by line, with a model that lives through one day at a time. The wording of an explanation only has examples.
+- Who may see and change what. Two tests also run the server with and without one customer's subscription or changes, and compare every reply to the others.
+- Races, retries, a clock that's behind, and each single fault that the simulator has for a renewal.
 - Two copies of the built server on one database, with a thousand renewals at once and a ten-year history of 12,000 changes (test/real_size.py, which needs Python and psql).
 
 NOTES.md has the open questions and the smaller rules. To read the code, start at src/invoice.stet.
