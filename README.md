@@ -55,7 +55,7 @@ A list has up to 100 `items`, and takes `limit` and `after`, which is the last p
 ## What's proved
 These are proved for calls that return. Of the invoices that are worked out:
 - An invoice is dated the first day of its month, and bills each day of that month once, on that day's terms. There's no gap between months. A line is within a cent of its exact share, and a whole month on the same terms costs exactly its monthly rate.
-- The next invoice credits and corrects just the days whose terms turned out otherwise. Over all of a subscription's invoices, each day of a settled month then stands charged once on the terms that it really had, and never on any others.
+- The next invoice credits and corrects just the days whose terms turned out otherwise. Over all of a subscription's invoices, each day of a settled month then stands charged once on the terms that it really had, and never on any others. So the month costs what it would have if every change had been known in advance.
 - A credit has the terms that its days were billed on, and is exactly their cents. An invoice's credits never come to more than the month was billed.
 - An invoice's total is the sum of its lines, and credit that's carried forward is neither lost nor spent twice.
 
@@ -65,7 +65,7 @@ Of a customer's requests and terms:
 - A day gets the best of the coupons that count on it, and a coupon never takes off more than the price.
 
 Of every route and job (the top of src/main.stet, and src/ledger.stet):
-- The preview and the renewal make the same invoice from the same history, prices and last invoice. No renewal is issued before its day, by the server's clock or the date of the latest change.
+- The preview and the renewal make the same invoice from the same history, prices and last invoice.
 - The renewal that a downgrade waits for is the date of the next invoice.
 - A renewal or a change is only saved after the call that locks the subscription, and a change is never dated before the latest invoice, even if the clock is behind.
 
@@ -83,6 +83,7 @@ Before a month is settled, its saved lines are checked to bill each day once, at
 ## What's only tested
 - Saving and loading, the JSON that's sent, when a resume is refused, and each line's reasons. Random histories of two customers are sent to the server. Every preview and invoice is compared, line by line, with a model that lives through one day at a time. The wording of an explanation only has examples.
 - Who may see and change what. Two tests also run the server with and without one customer's subscription or changes, and compare every reply to the others.
+- That the job issues each invoice, and on the right day.
 - Races, retries, a clock that's behind, and each single fault that the simulator has for a renewal.
 - Two copies of the built server on one database, with a thousand renewals at once and a ten-year history of 12,000 changes (test/real_size.py, which needs Python and psql).
 
