@@ -213,6 +213,28 @@ test "a longtime customer keeps the old price, and a newer one doesn't" {
   })
 }
 
+test "a customer who is spared a second time keeps the price that they were paying" {
+  with_server(() => {
+    add_plans()
+    ann = subscriber("ann", 1)
+    for body in [
+      `{"starts_on":"2027-03-02","cents":4000,"spares_before":"2027-03-02"}`,
+      `{"starts_on":"2027-03-10","cents":2000}`,
+      `{"starts_on":"2027-04-01","cents":5000,"spares_before":"2027-04-01"}`,
+    ] {
+      expect admin().post("/plans/1/prices", body).status() == 201
+    }
+
+    skip_to("03-31")
+    bo = subscriber("bo", 1)
+    expect ann.get("/subscriptions/2").int_at("terms.price_cents") == 2000
+
+    skip_to("04-01")
+    expect bo.get("/subscriptions/3").int_at("terms.price_cents") == 2000
+    expect ann.get("/subscriptions/2").int_at("terms.price_cents") == 2000
+  })
+}
+
 test "a price that's withdrawn after it was billed is credited as it was billed" {
   with_server(() => {
     add_plans()
