@@ -74,3 +74,17 @@ pub proof fn kept_price_lasts(plan: Plan, at: Int, since: Date, day: Date) {
   claim plan.price_for(since, day).cents
     == min(plan.prices[at - 1].cents, plan.list_price(day).cents)
 }
+
+// A price that spares a customer never raises their bill. From then on they pay no more than they
+// did on its `eve`, which is any day of the price before it.
+pub proof fn spared_never_pay_more(plan: Plan, at: Int, since: Date, eve: Date, day: Date) {
+  require 1 <= at < plan.prices.size and plan.prices[at].spares(since, day)
+  require plan.prices[at - 1].starts_on <= eve < plan.prices[at].starts_on
+  claim plan.price_for(since, day).cents <= plan.price_for(since, eve).cents
+}
+
+// Nobody pays more than someone who came to the plan after them.
+pub proof fn loyalty_never_costs_more(plan: Plan, earlier: Date, later: Date, day: Date) {
+  require earlier <= later
+  claim plan.price_for(earlier, day).cents <= plan.price_for(later, day).cents
+}
