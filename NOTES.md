@@ -5,7 +5,6 @@ Each is followed by what the program does for now.
 - **What makes a change an upgrade?** Staff give each plan a tier, and a higher tier is an upgrade. Prices aren't compared, since a kept price can make the smaller plan the dearer one.
 - **Does a new price wait for a customer's renewal?** No. It starts on its date, and cuts the month there.
 - **Who is a longtime customer?** Staff say, price by price: those who were on the plan before a date that they give.
-- **Which price does a customer keep if they're spared twice?** The first. So one who kept $10, paid $8 while that was the list price and is then spared a rise to $25 goes back to $10, though a newer customer keeps $8.
 - **Can a pause start today?** No, tomorrow at the earliest. Otherwise pausing each night and resuming each morning would make every day free.
 - **What if the credits come to more than the charges?** Nothing is due, and the rest is carried to the next invoice. It's never paid out.
 - **Can a customer cancel?** The spec has no cancellation, tax or payment, so neither does the program. A pause may have no end.
@@ -27,7 +26,7 @@ Each is followed by what the program does for now.
 - A later choice of plan replaces a waiting downgrade. A downgrade pays the price that's listed on the renewal day.
 - Pauses may overlap. A customer can change plan during one, and coupons run out during one as usual.
 - A price starts tomorrow at the earliest, apart from a plan's first. A plan has one price for a day.
-- A kept price outlasts later prices, even those that spare nobody. It gives way to the list price while that's lower.
+- A kept price outlasts later prices, even those that spare nobody. It gives way to the list price while that's lower. A customer who is spared again keeps whichever of the two they were paying.
 - A coupon counts from the day it's redeemed, or from its `first_day` if that's later. Each customer can redeem it once. Coupons don't stack, and codes ignore case.
 - A percentage is rounded to the nearest cent of the monthly price, and a half goes to the customer.
 - The first n days of a month cost their exact share, rounded down. So two stretches of the same length can differ by a cent.

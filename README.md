@@ -61,7 +61,7 @@ These are proved for calls that return. Of the invoices that are worked out:
 
 Of a customer's requests and terms:
 - An upgrade starts at once. A downgrade leaves the plan alone until the renewal, and the time on the lower plan counts from then. A pause covers just the days asked for. No request changes the terms of an earlier day.
-- Once a new price has spared a customer, they pay the lower of their old price and the list price on every day until a change of plan starts, whatever is published later. Neither a pause nor a canceled downgrade resets their time on the plan. Nobody pays more than the list price.
+- Once a new price has spared a customer, their price never goes above what it was the day before, until a change of plan starts. They pay the lowest of the list price and the old prices that they were allowed to keep. Neither a pause nor a canceled downgrade resets their time on the plan. Nobody's price is above the list price, or above that of someone who came to the plan later.
 - A day gets the best of the coupons that count on it, and a coupon never takes off more than the price.
 
 Of every route and job (the top of src/main.stet, and src/ledger.stet):

@@ -113,14 +113,22 @@ pub fn History.terms_on(self, day: Date) -> Terms {
 // starts. `choose_plan` claims that canceling a downgrade doesn't end it either.
 pub proof fn old_price_lasts_until_a_switch(history: History, at: Int, from: Date, day: Date) {
   spec stay = history.stay_on(from)
+  spec prices = stay.plan.prices
 
-  require stay.plan.first_spares(at, stay.since) and stay.plan.prices[at].starts_on <= from <= day
+  require 1 <= at < prices.size and prices[at].spares(stay.since, from) and from <= day
   require every change in history.changes {
     if change.effect is :move(_, _) { change.first_day <= from or change.first_day > day }
   }
 
-  claim if history.terms_on(day) is :active(deal) {
-    deal.price_cents == min(stay.plan.prices[at - 1].cents, stay.plan.list_price(day).cents)
+  claim if history.terms_on(day) is :active(deal) { deal.price_cents <= prices[at - 1].cents }
+
+  // They only pay less if the list price is lower, or they were allowed to keep a lower one too.
+  spec is_lowest = every other in 1..prices.size {
+    if prices[other].spares(stay.since, day) { prices[at - 1].cents <= prices[other - 1].cents }
+  }
+
+  claim if is_lowest and history.terms_on(day) is :active(deal) {
+    deal.price_cents == min(prices[at - 1].cents, stay.plan.list_price(day).cents)
   }
 }
 

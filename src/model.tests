@@ -116,9 +116,13 @@ pub fn Subscriber.redeem(edit self, coupon: ModelCoupon, today: Date) -> Bool {
 
 // ## Days
 
+fn Subscriber.pays(self, listed: ModelPrice) -> ModelPrice {
+  if @kept is some(kept) and kept.cents <= listed.cents { kept } else { listed }
+}
+
 fn Subscriber.terms(self, listed: ModelPrice, today: Date) -> ModelTerms {
   if @pauses.any(pause => pause.0 <= today <= (pause.1 else today)) { return ModelTerms {} }
-  price = if @kept is some(kept) and kept.cents <= listed.cents { kept } else { listed }
+  price = @pays(listed)
   var terms = ModelTerms { tier: @plan, priced_on: price.starts_on, price_cents: price.cents }
   for coupon in @coupons {
     if today < coupon.first_day or today > coupon.last_day { continue }
@@ -153,8 +157,8 @@ fn Model.pass_midnight(edit self) {
   for price in @coming.filter(each => each.starts_on == today) {
     for edit subscriber in @subscribers {
       is_spared = price.spares_before is some(cutoff) and subscriber.since < cutoff
-      if is_spared and subscriber.plan == price.plan and subscriber.kept is none {
-        subscriber.kept = @listed[price.plan - 1]
+      if is_spared and subscriber.plan == price.plan {
+        subscriber.kept = subscriber.pays(@listed[price.plan - 1])
       }
     }
 

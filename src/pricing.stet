@@ -33,46 +33,33 @@ pub fn Plan.list_price(self, day: Date) -> Price {
 }
 
 // Whether `price` is in force by `day`, and spares a customer who chose the plan on `since`.
-fn Price.spares(self, since: Date, day: Date) -> Bool {
+pub fn Price.spares(self, since: Date, day: Date) -> Bool {
   claim result == (@starts_on <= day and @spares_before is some(cutoff) and since < cutoff)
 
   cutoff = @spares_before else return false
   @starts_on <= day and since < cutoff
 }
 
-// The price on `day` for a customer who has been on the plan since `since`. Once a new price has
-// spared them, they keep the one before it, whatever is published later.
+// The price on `day` for a customer who has been on the plan since `since`. Each price that has
+// spared them lets them keep the one before it, whatever is published later. They pay the lowest of
+// those and the list price. Of equals it's the oldest, so that being spared doesn't cut a month.
 pub fn Plan.price_for(self, since: Date, day: Date) -> Price {
-  claim if not @prices.any(price => price.spares(since, day)) { result == @list_price(day) }
+  claim result == @list_price(day)
+    or any at in 1..@prices.size { @prices[at].spares(since, day) and result == @prices[at - 1] }
   claim every at in 1..@prices.size {
-    if @prices[at].spares(since, day) and not @prices[..at].any(price => price.spares(since, day)) {
-      result.cents == min(@prices[at - 1].cents, @list_price(day).cents)
-    }
+    if @prices[at].spares(since, day) { result.cents <= @prices[at - 1].cents }
   }
 
   // Loyalty never costs more than signing up today would.
   claim result.cents <= @list_price(day).cents
 
-  listed = @list_price(day)
-  spared_at = @prices.find_where(price => price.spares(since, day)) else return listed
-  kept = @prices.get(spared_at - 1) else panic("a plan's first price spares nobody")
-  if kept.cents <= listed.cents { kept } else { listed }
-}
+  var lowest = @list_price(day)
+  for at in reverse 1..@prices.size {
+    kept = @prices[at - 1]
+    if @prices[at].spares(since, day) and kept.cents <= lowest.cents { lowest = kept }
+  }
 
-// Whether the price at `at` is the first to spare a customer who chose the plan on `since`. That
-// doesn't depend on the day, or on any later price.
-pub spec fn Plan.first_spares(self, at: Int, since: Date) -> Bool {
-  1 <= at < @prices.size
-    and (every earlier in @prices[..at] { (earlier.spares_before else since) <= since })
-    and @prices[at].spares_before is some(cutoff)
-    and since < cutoff
-}
-
-// A kept price lasts for every day after that, whatever is published or withdrawn later.
-pub proof fn kept_price_lasts(plan: Plan, at: Int, since: Date, day: Date) {
-  require plan.first_spares(at, since) and plan.prices[at].starts_on <= day
-  claim plan.price_for(since, day).cents
-    == min(plan.prices[at - 1].cents, plan.list_price(day).cents)
+  lowest
 }
 
 // A price that spares a customer never raises their bill. From then on they pay no more than they
@@ -81,6 +68,20 @@ pub proof fn spared_never_pay_more(plan: Plan, at: Int, since: Date, eve: Date, 
   require 1 <= at < plan.prices.size and plan.prices[at].spares(since, day)
   require plan.prices[at - 1].starts_on <= eve < plan.prices[at].starts_on
   claim plan.price_for(since, day).cents <= plan.price_for(since, eve).cents
+
+  prove every later in at..plan.prices.size { eve < plan.prices[later].starts_on } by {
+    dates_are_in_order(plan, at, later)
+  }
+
+  prove plan.list_price(eve) == plan.prices[at - 1]
+}
+
+proof fn dates_are_in_order(plan: Plan, from: Int, to: Int) {
+  require 0 <= from <= to < plan.prices.size
+  decreases to - from
+  claim plan.prices[from].starts_on <= plan.prices[to].starts_on
+
+  if from < to { dates_are_in_order(plan, from, to - 1) }
 }
 
 // Nobody pays more than someone who came to the plan after them.
