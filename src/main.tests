@@ -320,6 +320,30 @@ test "a clock that's behind can't put a change before the last one" {
   })
 }
 
+test "a clock that's behind can't reprice a day that has been settled" {
+  with_server(() => {
+    add_plans()
+    _ = subscriber("ann", 1)
+    _ = admin().post("/plans/1/prices", `{"starts_on":"2027-03-31","cents":6200}`)
+    skip_to("04-01")
+    _ = issued(2)
+    move_clock(-3 * day)
+
+    expect admin().delete("/plans/1/prices/2027-03-31").status() == 409
+    expect admin().post("/plans/1/prices", `{"starts_on":"2027-03-30","cents":1}`).status() == 400
+  })
+}
+
+test "a clock that's behind can't put a price before a plan's first" {
+  with_server(() => {
+    add_plans()
+    move_clock(-2 * day)
+    early = `{"starts_on":"2027-02-28","cents":1,"spares_before":"2027-02-01"}`
+    expect admin().post("/plans/1/prices", early).status() == 400
+    expect admin().get("/plans").int_at("items.0.prices.size") == 1
+  })
+}
+
 test "paused days are credited, and resuming charges from that day" {
   with_server(() => {
     add_plans()
