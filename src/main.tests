@@ -344,6 +344,64 @@ test "a clock that's behind can't put a price before a plan's first" {
   })
 }
 
+type Lag = Int where 0 <= it <= 70
+type FromApril = Int where -45 <= it <= 10
+type PriceEdit = publish(starts: FromApril, spares: Bool) | withdraw(Pick)
+type PriceEdits = List<PriceEdit> where it.size <= 8
+
+// The days on which the first plan's prices start.
+fn price_days() -> List<Text> {
+  plans = admin().get("/plans")
+  List.filled_by(plans.int_at("items.0.prices.size"), at => {
+    plans.text_at("items.0.prices.{at}.starts_on")
+  })
+}
+
+test "whatever the clock says, staff can change just the prices of days that haven't begun" (
+  lag: Lag,
+  is_invoiced: Bool,
+  edits: PriceEdits,
+) {
+  set_time_limit(5m)
+  april = on("04-01")
+  with_server(() => {
+    add_plans()
+    var days = [on("03-01")] + ["03-10", "03-31", "04-01", "04-02"].map(on)
+    for starts_on in days[1..] {
+      _ = admin()
+        .post("/plans/1/prices", json.object().put("starts_on", starts_on).put("cents", 1).finish())
+    }
+
+    if is_invoiced { _ = subscriber("ann", 1) }
+    skip_to_date(april)
+    if is_invoiced { _ = issued(2) }
+    move_clock(-lag * day)
+    by_clock = april.plus_days(-lag) else panic("it's near 2027")
+    begun = if is_invoiced { april } else { max(by_clock, on("03-01")) }
+
+    for change in edits {
+      match change {
+        :publish(starts, spares) => {
+          starts_on = april.plus_days(starts) else panic("it's near 2027")
+          body = json.object()
+            .put("starts_on", starts_on)
+            .put("cents", 2)
+            .put("spares_before", if spares { some(starts_on) } else { none })
+          _ = admin().post("/plans/1/prices", body.finish())
+          if starts_on > begun { days.push_unique(starts_on) }
+        }
+        :withdraw(pick) => {
+          starts_on = days[pick % days.size]
+          _ = admin().delete("/plans/1/prices/{starts_on}")
+          if starts_on > begun { days.retain(other => other != starts_on) }
+        }
+      }
+
+      expect price_days() == days.sorted().map(starts_on => "{starts_on}")
+    }
+  })
+}
+
 test "paused days are credited, and resuming charges from that day" {
   with_server(() => {
     add_plans()
