@@ -15,7 +15,7 @@ Each is followed by what the program does for now.
 3. The preview matches the invoice, if nothing changes.
 4. An upgrade starts at once, and a downgrade waits for the next renewal.
 5. A customer who was allowed to keep an old price keeps it until they switch.
-6. Each month is invoiced once, and an invoice never changes after it's issued.
+6. Each month is invoiced once. An invoice never changes after it's issued, and nor does the price of a day that has been settled.
 7. No customer sees or changes another's subscription or invoices.
 
 ## Other rules
@@ -25,7 +25,7 @@ Each is followed by what the program does for now.
 - The day of an upgrade is charged wholly under the new plan, and the day of a resume is charged too. Both show on the next invoice.
 - A later choice of plan replaces a waiting downgrade. A downgrade pays the price that's listed on the renewal day.
 - Pauses may overlap. A customer can change plan during one, and coupons run out during one as usual.
-- A price starts tomorrow at the earliest, apart from a plan's first. A plan has one price for a day.
+- A price starts tomorrow at the earliest, apart from a plan's first. A plan has one price for a day. If a server's clock is behind, tomorrow is counted from anyone's latest invoice, or from the day that the plan opened.
 - A kept price outlasts later prices, even those that spare nobody. It gives way to the list price while that's lower. A customer who is spared again keeps whichever of the two they were paying.
 - A coupon counts from the day it's redeemed, or from its `first_day` if that's later. Each customer can redeem it once. Coupons don't stack, and codes ignore case.
 - A percentage is rounded to the nearest cent of the monthly price, and a half goes to the customer.

@@ -190,6 +190,10 @@ pub fn changes_of(customer: auth.Owner) -> sql.Writable<Changes> { Changes.writa
 
 pub fn invoices_of(customer: auth.Owner) -> sql.Writable<Invoices> { Invoices.writable(customer) }
 
+pub fn invoices_for_staff(staff: Staff<Text>) -> sql.Rows<Invoices> {
+  Invoices.whole().for_staff(staff).read_only()
+}
+
 pub fn lines_of(customer: auth.Owner) -> sql.Writable<Lines> { Lines.writable(customer) }
 
 // One customer's rows, to read.
@@ -215,7 +219,7 @@ pub fn visible_books(user: MaybeStaff<Text>, id: Int) -> Books {
     return Books {
       subscription: subscriptions_for_staff(staff).where("customer_id = {id}"),
       changes: Changes.whole().for_staff(staff).read_only().where("customer_id = {id}"),
-      invoices: Invoices.whole().for_staff(staff).read_only().where("customer_id = {id}"),
+      invoices: invoices_for_staff(staff).where("customer_id = {id}"),
       lines: Lines.whole().for_staff(staff).read_only().where("customer_id = {id}"),
     }
   }

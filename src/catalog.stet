@@ -69,10 +69,18 @@ fn add_plan(staff: Staff<Text>, edit tx: Tx, new: NewPlan) -> Created<PlanView> 
   Created(PlanView { id: added.id, name: added.name, tier: added.tier, prices: [price] })
 }
 
+// Today, for a plan's prices. Even if this clock is behind, a day has begun once the plan has
+// opened on it or anyone has been invoiced on it.
+fn current_day(staff: Staff<Text>, edit tx: Tx, plan_id: Int) -> Date {
+  opened_on = error.found(find_plan(edit tx, plan_id)).prices[0].starts_on
+  invoiced_on =
+    tx.one<Date>("select date from {access.invoices_for_staff(staff)} order by date desc limit 1")
+  max(calendar.today(), max(opened_on, invoiced_on else opened_on))
+}
+
 // A day that has begun keeps its price, so a new one starts tomorrow at the earliest.
 fn publish_price(staff: Staff<Text>, edit tx: Tx, id: Int, price: Price) -> Created<Price> {
-  _ = error.found(tx.find<PlanRow>(access.plans(), id))
-  if price.starts_on <= calendar.today() {
+  if price.starts_on <= current_day(staff, edit tx, id) {
     fail error.bad_request("A price has to start after today.", code: "too_early")
   }
 
@@ -91,13 +99,11 @@ fn publish_price(staff: Staff<Text>, edit tx: Tx, id: Int, price: Price) -> Crea
 }
 
 fn withdraw_price(staff: Staff<Text>, edit tx: Tx, id: Int, starts_on: Date) {
-  if starts_on <= calendar.today() {
+  if starts_on <= current_day(staff, edit tx, id) {
     fail error.conflict("Only a price that's still to come can be withdrawn.", code: "too_late")
   }
 
-  // The plan's first price always stays, even if this clock is behind the one that dated it.
-  tx.must_change("""
-    delete from {access.prices_for_staff(staff)} where plan_id = {id} and starts_on = {starts_on}
-    and starts_on > (select min(other.starts_on) from {access.prices()} other where other.plan_id = {id})
-    """)
+  tx.must_change(
+    "delete from {access.prices_for_staff(staff)} where plan_id = {id} and starts_on = {starts_on}"
+  )
 }

@@ -280,5 +280,9 @@ pub Migrations is db.Schema {
           where invoice.customer_id = new.customer_id and invoice.date > new.requested_on)
         """,
     ).ignorable(),
+    db.step(
+      "index_invoice_by_date",
+      "create index concurrently if not exists invoice_by_date on invoice (date)",
+    ),
   ]
 }

@@ -340,6 +340,7 @@ test "a clock that's behind can't put a price before a plan's first" {
     move_clock(-2 * day)
     early = `{"starts_on":"2027-02-28","cents":1,"spares_before":"2027-02-01"}`
     expect admin().post("/plans/1/prices", early).status() == 400
+    expect admin().delete("/plans/1/prices/2027-03-01").status() == 409
     expect admin().get("/plans").int_at("items.0.prices.size") == 1
   })
 }
