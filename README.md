@@ -50,7 +50,7 @@ Money is in cents. Days are in UTC, written as `2027-03-11`, and a `last_day` is
 | | `GET /subscriptions/:id/preview` | The next invoice, in the same form |
 | Anyone signed in | `GET /plans` | The plans and all of their prices |
 
-A list has up to 100 `items`, and takes `limit` and `after`, which is the last page's `next`. A write that repeats an `Idempotency-Key` header gets the first reply. `GET /healthz` needs no token.
+A list has up to 100 `items`, and takes `limit` and `after`, which is the last page's `next`. A write that repeats an `Idempotency-Key` header within a day gets the first reply, unless it asks for a token. `GET /healthz` needs no token, and doesn't ask whether the database is up.
 
 ## What's proved
 These are proved for calls that return. Of the invoices that are worked out:
