@@ -69,19 +69,7 @@ pub proof fn spared_never_pay_more(plan: Plan, at: Int, since: Date, eve: Date, 
   require plan.prices[at - 1].starts_on <= eve < plan.prices[at].starts_on
   claim plan.price_for(since, day).cents <= plan.price_for(since, eve).cents
 
-  prove every later in at..plan.prices.size { eve < plan.prices[later].starts_on } by {
-    dates_are_in_order(plan, at, later)
-  }
-
-  prove plan.list_price(eve) == plan.prices[at - 1]
-}
-
-proof fn dates_are_in_order(plan: Plan, from: Int, to: Int) {
-  require 0 <= from <= to < plan.prices.size
-  decreases to - from
-  claim plan.prices[from].starts_on <= plan.prices[to].starts_on
-
-  if from < to { dates_are_in_order(plan, from, to - 1) }
+  prove every later in at..plan.prices.size { eve < plan.prices[later].starts_on }
 }
 
 // Nobody pays more than someone who came to the plan after them.
