@@ -3,6 +3,7 @@
 import error
 import json
 import keys { FakeKeys }
+import sha256
 import sim
 import sql
 import tasks
@@ -37,11 +38,13 @@ fn with_token(name: Str, token: Str) -> TestClient {
 
 fn admin() -> TestClient { with_token("admin", admin_token) }
 
-fn add_customer(name: Str) -> TestClient {
-  body = json.object().put("name", name).put("role", "customer").finish()
+fn add_account(name: Str, role: Str) -> TestClient {
+  body = json.object().put("name", name).put("role", role).finish()
   id = admin().post("/accounts", body).int_at("id")
   with_token(name, admin().post("/accounts/{id}/token", "").text_at("token"))
 }
+
+fn add_customer(name: Str) -> TestClient { add_account(name, "customer") }
 
 fn add_plan(name: Str, tier: Int, cents: Int) -> Reply {
   admin()
@@ -73,6 +76,32 @@ test "only staff hand out tokens, and a new token ends the last one" {
     expect ann.post("/accounts/2/token", "").status() == 403
     expect admin().post("/accounts/2/token", "").status() == 201
     expect ann.post("/accounts/2/token", "").status() == 401
+  })
+}
+
+test "nobody gets a token for the admin's account" {
+  with_server(() => {
+    (_, sam) = (add_customer("Ann"), add_account("Sam", "staff"))
+    expect admin().post("/accounts/1/token", "").status() == 403
+    expect sam.post("/accounts/1/token", "").status() == 403
+    expect sam.post("/accounts/2/token", "").status() == 201
+    expect sam.post("/accounts/3/token", "").status() == 201
+  })
+}
+
+// Gives an account a token, as an older build would have for any of them.
+fn store_token(id: Int, token: Str) -> TestClient {
+  hash = sha256.sha256(token)
+  send_sql("update account set token_hash = {hash} where id = {id}")
+  with_token(token, token)
+}
+
+test "a token that was once issued for the admin's account doesn't sign in" {
+  with_server(() => {
+    _ = (add_customer("Ann"), add_account("Sam", "staff"))
+    holders = [1, 2, 3].map(id => store_token(id, "stored{id}"))
+    expect holders.map(holder => holder.get("/plans").status()) == [401, 200, 200]
+    expect admin().get("/plans").status() == 200
   })
 }
 
