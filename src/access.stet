@@ -30,6 +30,11 @@ data TokenOwner is Row { id: Int, role: Role }
 
 // The admin's token is a setting. Every other is stored, as its hash.
 pub fn sign_in(request: http.SignInRequest, admin_token: keys.Key) -> auth.SignIn<Text> {
+  // Whatever the database holds, only that setting signs in as the admin.
+  claim if result is :known(caller) and caller.caller_id == admin_id {
+    auth.verify_key(k: admin_token) returned some(_)
+  }
+
   proof = auth.verify_key("ADMIN_TOKEN", request.bearer(), admin_token) catch e {
     return auth.key_unavailable(e)
   }
