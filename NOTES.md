@@ -8,7 +8,6 @@ Each is followed by what the program does for now.
 - **Can a pause start today?** No, tomorrow at the earliest. Otherwise pausing each night and resuming each morning would make every day free.
 - **What if the credits come to more than the charges?** Nothing is due, and the rest is carried to the next invoice. It's never paid out.
 - **Can a customer cancel?** The spec has no cancellation, tax or payment, so neither does the program. A pause may have no end.
-- **Should staff be able to act as a customer?** They can, since any of them can get a new token for any account and use it. That includes the admin's account, where the token works beside ADMIN_TOKEN and outlasts a change of it. Accounts can't be listed or closed, so one that a former member of staff added is easily missed.
 - **Is the same amount, published again, a price change?** Yes, as when a sale is withdrawn and the price that ends it is left. It cuts the month, and days that were billed get a credit and an equal correction for a "price change".
 - **How much should a line's reasons say?** They compare it with the day before, or with what was billed. So the line after a pause only says "resumed", even if the plan or the price changed during it. A coupon that gives way to a better one is said to have "ended".
 - **Should the limit of 100 changes a month stop a resume or a downgrade?** It does, until the renewal. So a customer who reaches it may stay paused, or pay for one more month of the higher plan.
@@ -21,8 +20,10 @@ Each is followed by what the program does for now.
 5. A customer who was allowed to keep an old price keeps it until they switch.
 6. Each month is invoiced once. An invoice never changes after it's issued, and nor does the price of a day that has been settled.
 7. No customer sees or changes another's subscription or invoices.
+8. Only the current ADMIN_TOKEN signs in as the admin.
 
 ## Other rules
+- Any member of staff can get a new token for any account but the admin's, and so can act as a customer. Accounts can't be closed.
 - A customer has one subscription. A staff token can read it, but can't change it.
 - It renews on the day of the month that it started, or on the last day of a shorter month. Neither an upgrade nor a pause moves that day, and a paused month still gets an invoice.
 - An invoice is issued as its day begins. A change on that day comes after it, so a downgrade then waits a whole month.

@@ -32,7 +32,7 @@ Money is in cents. Days are in UTC, written as `2027-03-11`, and a `last_day` is
 | Who | Route | Body, or what it returns |
 |-|-|-|
 | Staff | `POST /accounts` | `name`, and a `role` of `customer` or `staff` |
-| | `POST /accounts/:id/token` | A new token, which ends the last one |
+| | `POST /accounts/:id/token` | A new token, which ends the last one. It's 403 for account 1, the admin, whose only token is ADMIN_TOKEN |
 | | `POST /plans` | `name`, `tier`, and `cents` a month |
 | | `POST /plans/:id/prices` | `starts_on`, `cents`, `spares_before?`. Those on the plan since before that day keep their old price |
 | | `DELETE /plans/:id/prices/:starts_on` | Withdraws a price that hasn't started |
@@ -64,7 +64,8 @@ Of a customer's requests and terms:
 - Once a new price has spared a customer, their price never goes above what it was the day before, until a change of plan starts. They pay the lowest of the list price and the old prices that they were allowed to keep. Neither a pause nor a canceled downgrade resets their time on the plan. Nobody's price is above the list price, or above that of someone who came to the plan later.
 - A day gets the best of the coupons that count on it, and a coupon never takes off more than the price.
 
-Of every route and job (the top of src/main.stet, and src/ledger.stet):
+Of every route and job (the top of src/main.stet, src/access.stet and src/ledger.stet):
+- Nobody signs in as the admin without passing the check against ADMIN_TOKEN, whatever tokens the database holds.
 - The preview and the renewal make the same invoice from the same history, prices and last invoice.
 - The renewal that a downgrade waits for is the date of the next invoice.
 - A renewal or a change is only saved after the call that locks the subscription, and a change is never dated before the latest invoice, even if the clock is behind.

@@ -105,6 +105,16 @@ test "a token that was once issued for the admin's account doesn't sign in" {
   })
 }
 
+test "a new ADMIN_TOKEN ends the last one" {
+  with_server(() => {
+    kill()
+    Keys.put("ADMIN_TOKEN", "the admin's next token".bytes)
+    start([])
+    expect admin().get("/plans").status() == 401
+    expect with_token("admin", "the admin's next token").get("/plans").status() == 200
+  })
+}
+
 // ## Plans and prices
 
 test "only staff add plans, and each has its own name and tier" {
