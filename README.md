@@ -32,6 +32,7 @@ Money is in cents. Days are in UTC, written as `2027-03-11`, and a `last_day` is
 | Who | Route | Body, or what it returns |
 |-|-|-|
 | Staff | `POST /accounts` | `name`, and a `role` of `customer` or `staff` |
+| | `GET /accounts` | Each one's `id`, `name` and `role`, by rising id |
 | | `POST /accounts/:id/token` | A new token, which ends the last one. It's 403 for account 1, the admin, whose only token is ADMIN_TOKEN |
 | | `POST /plans` | `name`, `tier`, and `cents` a month |
 | | `POST /plans/:id/prices` | `starts_on`, `cents`, `spares_before?`. Those on the plan since before that day keep their old price |

@@ -1,19 +1,27 @@
-// Staff add accounts, and hand out their tokens.
+// Staff add and list accounts, and hand out their tokens.
 import error
 import json { Json }
 import sql { Row }
 import server/auth
-import server/db { Tx }
+import server/db { Page, Tx }
 import server/http { Created, Staff }
+import server/owned
 import server/row
 import server/verbs { Verbs }
 import ./access { Role }
 
 pub fn add_routes(edit router: http.Router<Text>) {
+  router.read("GET /accounts", list_accounts)
   router.change("POST /accounts", add_account)
 
   // A token is never stored, so a retry can't be sent the same one. It gets a new one.
   router.change("POST /accounts/:id/token", replace_token, key: :ignored)
+}
+
+data Listed is Json, Row { id: Int, name: Text, role: Role }
+
+fn list_accounts(staff: Staff<Text>, paging: owned.Wanted<100>) -> Page<Listed> {
+  db.page<Listed>(access.accounts_for_staff(staff), "id", paging.page())
 }
 
 type Name = Text where 1 <= it.char_count() <= 100

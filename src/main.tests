@@ -115,6 +115,21 @@ test "a new ADMIN_TOKEN ends the last one" {
   })
 }
 
+test "only staff list the accounts, by rising id and a page at a time" {
+  with_server(() => {
+    (ann, sam) = (add_customer("Ann"), add_account("Sam", "staff"))
+    expect ann.get("/accounts").status() == 403 and anonymous().get("/accounts").status() == 401
+    expect sam.get("/accounts").json_at("items")
+      == `[{"id":1,"name":"admin","role":"staff"},{"id":2,"name":"Ann","role":"customer"},`
+        + `{"id":3,"name":"Sam","role":"staff"}]`
+
+    first = sam.get("/accounts?limit=2")
+    expect first.int_at("items.size") == 2
+    expect sam.get("/accounts?after={first.text_at("next")}").json_at("items")
+      == `[{"id":3,"name":"Sam","role":"staff"}]`
+  })
+}
+
 // ## Plans and prices
 
 test "only staff add plans, and each has its own name and tier" {

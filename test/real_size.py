@@ -109,6 +109,15 @@ def check_crowd():
     assert billed == f"{CROWD}|{CROWD * 3100}", billed
 
 
+def check_accounts():
+    pages = [call("/accounts")]
+    while pages[-1].get("next"):
+        pages.append(call(f"/accounts?after={pages[-1]['next']}"))
+    listed = [str(account["id"]) for page in pages for account in page["items"]]
+    assert listed == sql("select id from account order by id").split()
+    assert len(pages[0]["items"]) == 100
+
+
 def check_long_history():
     """Ten years of the most changes that a month allows, and none of them invoiced yet."""
     started_on = first_of_month(120)
@@ -142,6 +151,7 @@ try:
     sql("update price set starts_on = '2000-01-01'")
     check_largest_values()
     check_crowd()
+    check_accounts()
     check_long_history()
 finally:
     for server in servers:
