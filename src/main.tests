@@ -578,6 +578,98 @@ test "a customer can't guess at codes for long" {
   })
 }
 
+// ## A price that's repeated
+
+// Each line's kind, days, cents and reasons.
+fn outline(invoice: Reply) -> List<Text> {
+  json.decode<ModelInvoice>(invoice.body).lines.map(line => {
+    days = "{line.first_day} to {line.last_day}".replace("2027-", "")
+    "{line.kind} {days} {line.cents} {line.reasons.join("+")}"
+  })
+}
+
+fn price_dates(invoice: Reply) -> List<Date> {
+  json.decode<ModelInvoice>(invoice.body).lines.filter_map(line => line.terms.priced_on)
+}
+
+fn price_basic(starts_on: Str, cents: Int, spares_before: Date? = none) {
+  body = json.object()
+    .put("starts_on", on(starts_on))
+    .put("cents", cents)
+    .put("spares_before", spares_before)
+  expect admin().post("/plans/1/prices", body.finish()).status() == 201
+}
+
+test "the same amount again isn't a price change, but may spare a customer" {
+  with_server(() => {
+    add_plans()
+    ann = subscriber("ann", 1)
+    price_basic("03-11", 2000)
+    price_basic("03-21", 3100)
+    _ = admin().delete("/plans/1/prices/2027-03-11")
+    price_basic("04-11", 3100, spares_before: on("04-01"))
+    price_basic("04-21", 5000)
+
+    preview = ann.get("/subscriptions/2/preview")
+    expect outline(preview) == ["advance 04-01 to 04-30 3100 renewal"]
+    expect price_dates(preview) == [on("03-21")]
+  })
+}
+
+test "a price that's brought forward leaves alone the days that were billed at it" {
+  with_server(() => {
+    add_plans()
+    ann = subscriber("ann", 1)
+    price_basic("04-21", 6000)
+    skip_to("04-01")
+    _ = issued(2)
+    _ = admin().delete("/plans/1/prices/2027-04-21")
+    price_basic("04-11", 6000)
+    skip_to("04-26")
+    _ = choose(ann, 3)
+    skip_to("05-01")
+
+    third = issued(3)
+    expect outline(third) == [
+      "credit 04-11 to 04-20 -1033 price_change",
+      "credit 04-26 to 04-30 -1000 upgrade",
+      "correction 04-11 to 04-20 2000 price_change",
+      "correction 04-26 to 04-30 1550 upgrade",
+      "advance 05-01 to 05-31 9300 renewal",
+    ]
+    expect price_dates(third) == ["03-01", "04-21", "04-11", "03-01", "03-01"].map(on)
+    expect third.int_at("total_cents") == 10_817
+  })
+}
+
+test "a month that an older build cut at a repeated price still settles" {
+  with_server(() => {
+    add_plans()
+    ann = subscriber("ann", 1)
+    price_basic("04-21", 3100)
+    rest = ForgedLine { ..forged("advance", "04-21", "04-30", 1034), priced_on: "04-21" }
+    expect forge_invoice([forged("advance", "04-01", "04-20", 2066), rest]) is none
+    send_sql("update subscription set renews_at = {on("05-01").start_of_day()}")
+    second = issued(2)
+    expect price_dates(second) == ["03-01", "04-21"].map(on)
+    expect outline(ann.get("/subscriptions/2/preview")) == ["advance 05-01 to 05-31 3100 renewal"]
+
+    skip_to("04-11")
+    _ = admin().post("/coupons", half_off.replace("04-10", "04-25"))
+    _ = redeem(ann, "half")
+    skip_to("05-01")
+    third = issued(3)
+    expect outline(third) == [
+      "credit 04-11 to 04-20 -1033 coupon_started",
+      "credit 04-21 to 04-25 -517 coupon_started",
+      "correction 04-11 to 04-25 775 coupon_started",
+      "advance 05-01 to 05-31 3100 renewal",
+    ]
+    expect price_dates(third) == ["03-01", "04-21", "03-01", "04-21"].map(on)
+    expect issued(2).body == second.body
+  })
+}
+
 // ## Races and failures
 
 test "of two signups at once, one is billed" {
@@ -756,7 +848,14 @@ test "no request gets a 500" (seed: request_search.Seed) {
 // ## The database's own rules
 
 // Each of these is for the first customer, who was billed $31.00 for March on Basic.
-data ForgedLine { kind: Text, first_day: Text, last_day: Text, cents: Int, price: Cents }
+data ForgedLine {
+  kind: Text,
+  first_day: Text,
+  last_day: Text,
+  cents: Int,
+  price: Cents,
+  priced_on: Text = "03-01",
+}
 
 fn forged(kind: Str, first_day: Str, last_day: Str, cents: Int, price: Cents = 3100) -> ForgedLine {
   ForgedLine { kind, first_day, last_day, cents, price }
@@ -770,7 +869,7 @@ fn line_inserts(number: Int, first_position: Int, lines: [ForgedLine]) -> List<s
     terms = json.AsText(Terms.active(Deal {
       plan: "Basic",
       tier: 1,
-      priced_on: on("03-01"),
+      priced_on: on(line.priced_on),
       price_cents: line.price,
     }))
 
