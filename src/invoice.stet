@@ -61,6 +61,17 @@ pub spec fn has_terms(lines: [Line], kind: Kind, day: Date, terms: Terms) -> Boo
   }
 }
 
+// Whether no line of one kind follows straight on from another whose terms are like its own.
+pub spec fn is_cut_at_changes(lines: [Line], kind: Kind) -> Bool {
+  every a in lines {
+    every b in lines {
+      if a.kind == kind and b.kind == kind and time.days_between(a.last_day, b.first_day) == 1 {
+        not a.terms.is_like(b.terms)
+      }
+    }
+  }
+}
+
 // Whether a line is within a month, and its cents are just those of its days on its terms.
 pub spec fn Line.is_priced_in(self, month: Month) -> Bool {
   (from, to) = (month.offset(@first_day), month.offset(@last_day) + 1)
@@ -122,6 +133,15 @@ pub fn next(history: History, previous: Invoice?) -> Invoice uses nothing {
       settles(result.lines, last.lines, day, history.terms_on(day))
     }
   }
+
+  // It reports no change that didn't happen, by a credit or by cutting a charge or a correction.
+  claim every line in result.lines {
+    every day: Date {
+      if line.kind is :credit and line.covers(day) { not line.terms.is_like(history.terms_on(day)) }
+    }
+  }
+
+  claim is_cut_at_changes(result.lines, :advance) and is_cut_at_changes(result.lines, :correction)
 
   // Its credits never come to more than that month was billed.
   claim if previous is some(last) {

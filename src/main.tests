@@ -1213,7 +1213,7 @@ fn expect_invoices_match(subscriber: Subscriber, path: Str) {
       }
     }
 
-    expect standing == [lived.terms]
+    expect standing.map(terms => terms.undated()) == [lived.terms.undated()]
   }
 
   for number in 1..subscriber.month {

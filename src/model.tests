@@ -16,6 +16,8 @@ pub data ModelTerms is Json {
   discount_cents: Int = 0,
 }
 
+pub fn ModelTerms.undated(self) -> ModelTerms { ModelTerms { ..self, priced_on: none } }
+
 pub data ModelLine is Json {
   kind: Text,
   first_day: Date,
@@ -179,13 +181,13 @@ pub fn Model.end_day(edit self) {
 // ## Invoices
 
 fn differences(before: ModelTerms, after: ModelTerms) -> List<Text> {
-  if before == after { return [] }
+  if before.undated() == after.undated() { return [] }
   was = before.tier else return ["resumed"]
   now = after.tier else return ["paused"]
   [
     ("upgrade", now > was),
     ("downgrade", now < was),
-    ("price_change", now == was and after.priced_on != before.priced_on),
+    ("price_change", now == was and after.price_cents != before.price_cents),
     ("coupon_ended", before.coupon is not none and after.coupon != before.coupon),
     ("coupon_started", after.coupon is not none and after.coupon != before.coupon),
   ]
@@ -197,7 +199,7 @@ fn differences(before: ModelTerms, after: ModelTerms) -> List<Text> {
 fn add_day(edit lines: List<ModelLine>, kind: Str, day: ModelDay, why: [Text]) {
   cents = if kind == "credit" { -day.cents } else { day.cents }
   if edit lines.last() is some(line)
-      and line.terms == day.terms
+      and line.terms.undated() == day.terms.undated()
       and time.days_between(line.last_day, day.date) == 1 {
     line.last_day = day.date
     line.cents += cents
@@ -223,11 +225,11 @@ fn Subscriber.settle_last_month(self) -> List<ModelLine> {
   first_day = @month_start(@month - 1)
   for at, used in @past {
     billed = @billed[at]
-    if used.date < first_day or used.terms == billed.terms { continue }
+    if used.date < first_day or used.terms.undated() == billed.terms.undated() { continue }
     unlike_bill = differences(billed.terms, used.terms)
     add_day(edit credits, "credit", billed, unlike_bill)
 
-    is_new = used.date > first_day and @past[at - 1].terms != used.terms
+    is_new = used.date > first_day and @past[at - 1].terms.undated() != used.terms.undated()
     why = if is_new { differences(@past[at - 1].terms, used.terms) } else { unlike_bill }
     add_day(edit corrections, "correction", used, why)
   }
@@ -248,7 +250,7 @@ fn Model.issue_invoice(edit self, who: Int) {
     if yesterday is some(terms) { why = differences(terms, day.terms) }
     add_day(edit advances, "advance", day, if why.is_empty() { ["renewal"] } else { why })
     yesterday = day.terms
-    subscriber.billed.push(day)
+    subscriber.billed.push(ModelDay { ..day, terms: advances[advances.size - 1].terms })
     ahead.pass_midnight()
   }
 

@@ -20,6 +20,13 @@ pub Terms is Json {
   is_saved = true
 }
 
+// Whether these are the same apart from `priced_on`, as when an amount is published again. Only
+// terms that aren't alike count as a change.
+pub fn Terms.is_like(self, other: Terms) -> Bool {
+  :active(ours) = self else return other is :paused
+  other is :active(theirs) and Deal { ..ours, priced_on: theirs.priced_on } == theirs
+}
+
 // What a whole month on these terms would cost.
 pub fn Terms.monthly_cents(self) -> Cents {
   claim if self is :paused { result == 0 }
