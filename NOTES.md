@@ -8,7 +8,6 @@ Each is followed by what the program does for now.
 - **Can a pause start today?** No, tomorrow at the earliest. Otherwise pausing each night and resuming each morning would make every day free.
 - **What if the credits come to more than the charges?** Nothing is due, and the rest is carried to the next invoice. It's never paid out.
 - **Can a customer cancel?** The spec has no cancellation, tax or payment, so neither does the program. A pause may have no end.
-- **Is the same amount, published again, a price change?** Yes, as when a sale is withdrawn and the price that ends it is left. It cuts the month, and days that were billed get a credit and an equal correction for a "price change".
 - **How much should a line's reasons say?** They compare it with the day before, or with what was billed. So the line after a pause only says "resumed", even if the plan or the price changed during it. A coupon that gives way to a better one is said to have "ended".
 - **Should the limit of 100 changes a month stop a resume or a downgrade?** It does, until the renewal. So a customer who reaches it may stay paused, or pay for one more month of the higher plan.
 
@@ -21,6 +20,8 @@ Each is followed by what the program does for now.
 6. Each month is invoiced once. An invoice never changes after it's issued, and nor does the price of a day that has been settled.
 7. No customer sees or changes another's subscription or invoices.
 8. Only the current ADMIN_TOKEN signs in as the admin.
+9. A day is credited only if its plan, price in cents, coupon or pause turned out otherwise than billed.
+10. An invoice that an older build issued reads as it did, and its month still settles, even if it was cut at a repeated price. Where a month is cut never changes a total.
 
 ## Other rules
 - Any member of staff can get a new token for any account but the admin's, and so can act as a customer. Accounts can't be closed.
@@ -31,6 +32,7 @@ Each is followed by what the program does for now.
 - A later choice of plan replaces a waiting downgrade. A downgrade pays the price that's listed on the renewal day.
 - Pauses may overlap. A customer can change plan during one, and coupons run out during one as usual.
 - A price starts tomorrow at the earliest, apart from a plan's first. A plan has one price for a day. If a server's clock is behind, tomorrow is counted from anyone's latest invoice, or from the day that the plan opened.
+- A credit is always within one billed line. So in a month that an older build cut at a repeated price, credits are cut there too.
 - A kept price outlasts later prices, even those that spare nobody. It gives way to the list price while that's lower. A customer who is spared again keeps whichever of the two they were paying.
 - A coupon counts from the day it's redeemed, or from its `first_day` if that's later. Each customer can redeem it once. Coupons don't stack, and codes ignore case.
 - A percentage is rounded to the nearest cent of the monthly price, and a half goes to the customer.

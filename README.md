@@ -26,6 +26,8 @@ Each line has its days, terms, cents and reasons, and says them in words:
 
 > Credit of $21.00 for Basic, 2027-03-11 to 2027-03-31: 21 of 31 days at $31.00 a month. Reason: upgrade.
 
+A line's `priced_on` is the day that its price started. A charge or a correction shows that of its first day, and a credit that of the line that billed its days. The same amount, published again, isn't a change of terms: it cuts no line, and causes no credit, correction or reason. Its `spares_before` still counts.
+
 ## Routes
 Money is in cents. Days are in UTC, written as `2027-03-11`, and a `last_day` is included. A field with `?` is optional. A subscription has the id of its customer's account.
 
@@ -57,6 +59,7 @@ A list has up to 100 `items`, and takes `limit` and `after`, which is the last p
 These are proved for calls that return. Of the invoices that are worked out:
 - An invoice is dated the first day of its month, and bills each day of that month once, on that day's terms. There's no gap between months. A line is within a cent of its exact share, and a whole month on the same terms costs exactly its monthly rate.
 - The next invoice credits and corrects just the days whose terms turned out otherwise. Over all of a subscription's invoices, each day of a settled month then stands charged once on the terms that it really had, and never on any others. So the month costs what it would have if every change had been known in advance.
+- A difference in `priced_on` alone causes no credit or correction, and cuts no charge or correction. Each of those two has its first day's `priced_on`.
 - A credit has the terms that its days were billed on, and is exactly their cents. An invoice's credits never come to more than the month was billed.
 - An invoice's total is the sum of its lines, and credit that's carried forward is neither lost nor spent twice.
 

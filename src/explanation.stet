@@ -22,14 +22,14 @@ pub Reason is Row
 
 // What makes `after` differ from `before`.
 pub fn reasons(before: Terms, after: Terms) -> List<Reason> {
-  if before == after { return [] }
+  if before.is_like(after) { return [] }
   :active(was) = before else return [:resumed]
   :active(now) = after else return [:paused]
 
   var found = List<Reason>()
   if now.tier != was.tier {
     found.push(if now.tier > was.tier { :upgrade } else { :downgrade })
-  } else if now.priced_on != was.priced_on or now.price_cents != was.price_cents {
+  } else if now.price_cents != was.price_cents {
     found.push(:price_change)
   }
 

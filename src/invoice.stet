@@ -61,6 +61,12 @@ pub spec fn has_terms(lines: [Line], kind: Kind, day: Date, terms: Terms) -> Boo
   }
 }
 
+pub spec fn has_like_terms(lines: [Line], kind: Kind, day: Date, terms: Terms) -> Bool {
+  every line in lines {
+    if line.kind == kind and line.covers(day) { line.terms.is_like(terms) }
+  }
+}
+
 // Whether no line of one kind follows straight on from another whose terms are like its own.
 pub spec fn is_cut_at_changes(lines: [Line], kind: Kind) -> Bool {
   every a in lines {
@@ -88,11 +94,11 @@ pub spec fn cents_of(lines: [Line], kind: Kind) -> Int {
 // Whether `lines` settle a day that was billed once in `billed`, and turned out to have the terms
 // `used`. If those differ, it's credited once as it was billed, and charged once as it was used.
 pub spec fn settles(lines: [Line], billed: [Line], day: Date, used: Terms) -> Bool {
-  times = if has_terms(billed, :advance, day, used) { 0 } else { 1 }
+  times = if has_like_terms(billed, :advance, day, used) { 0 } else { 1 }
   covering(billed, :advance, day) == 1
     and covering(lines, :credit, day) == times
     and covering(lines, :correction, day) == times
-    and has_terms(lines, :correction, day, used)
+    and has_like_terms(lines, :correction, day, used)
     and every line in lines {
       if line.kind is :credit and line.covers(day) { has_terms(billed, :advance, day, line.terms) }
     }
@@ -113,7 +119,7 @@ pub fn next(history: History, previous: Invoice?) -> Invoice uses nothing {
   claim every day: Date { covering(result.lines, :advance, day) == Int(ahead.has(day)) }
   claim every day: Date {
     if ahead.has(day) {
-      has_terms(result.lines, :advance, day, history.terms_on(day))
+      has_like_terms(result.lines, :advance, day, history.terms_on(day))
     }
   }
 
@@ -132,6 +138,11 @@ pub fn next(history: History, previous: Invoice?) -> Invoice uses nothing {
     if previous is some(last) and history.month(last.summary.number).has(day) {
       settles(result.lines, last.lines, day, history.terms_on(day))
     }
+  }
+
+  // A charge or a correction has the very terms of its first day, including `priced_on`.
+  claim every line in result.lines {
+    if line.kind is not :credit { line.terms == history.terms_on(line.first_day) }
   }
 
   // It reports no change that didn't happen, by a credit or by cutting a charge or a correction.
@@ -179,8 +190,11 @@ fn advance_lines(history: History, month: Month, is_first: Bool) -> List<Line> {
   claim every line in result { line.kind is :advance and line.is_priced_in(month) }
   claim every day: Date { covering(result, :advance, day) == Int(month.has(day)) }
   claim every day: Date {
-    if month.has(day) { has_terms(result, :advance, day, history.terms_on(day)) }
+    if month.has(day) { has_like_terms(result, :advance, day, history.terms_on(day)) }
   }
+
+  claim every line in result { line.terms == history.terms_on(line.first_day) }
+  claim is_cut_at_changes(result, :advance)
 
   days = history.terms_in(month)
   stretches = proration.cut(days.map(terms => some(terms)))
@@ -202,6 +216,17 @@ fn settling_lines(history: History, previous: Invoice) -> List<Line> {
     if ended.has(day) { settles(result, previous.lines, day, history.terms_on(day)) }
   }
 
+  claim every line in result {
+    if line.kind is :correction { line.terms == history.terms_on(line.first_day) }
+  }
+
+  claim every line in result {
+    every day: Date {
+      if line.kind is :credit and line.covers(day) { not line.terms.is_like(history.terms_on(day)) }
+    }
+  }
+
+  claim is_cut_at_changes(result, :correction)
   claim -cents_of(result, :credit) <= cents_of(previous.lines, :advance)
 
   month = history.month(previous.summary.number)
@@ -216,7 +241,7 @@ fn settling_lines(history: History, previous: Invoice) -> List<Line> {
 
   corrections = settled.charges.map(charge => {
     // If nothing changed from the day before, then something that was billed for didn't happen.
-    is_cut = charge.from > 0 and used[charge.from - 1] != charge.terms
+    is_cut = charge.from > 0 and not used[charge.from - 1].is_like(charge.terms)
     before = if is_cut { used[charge.from - 1] } else { settlement.terms_on(billed, charge.from) }
     new_line(:correction, month, charge, explanation.reasons(before, charge.terms))
   })

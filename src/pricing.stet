@@ -42,7 +42,7 @@ pub fn Price.spares(self, since: Date, day: Date) -> Bool {
 
 // The price on `day` for a customer who has been on the plan since `since`. Each price that has
 // spared them lets them keep the one before it, whatever is published later. They pay the lowest of
-// those and the list price. Of equals it's the oldest, so that being spared doesn't cut a month.
+// those and the list price. Of equals it's the oldest.
 pub fn Plan.price_for(self, since: Date, day: Date) -> Price {
   claim result == @list_price(day)
     or any at in 1..@prices.size { @prices[at].spares(since, day) and result == @prices[at - 1] }

@@ -45,7 +45,12 @@ pub fn share(terms: Terms, size: MonthSize, from: Offset, to: Offset) -> Cents {
   monthly * to / size - monthly * from / size
 }
 
-// Returns a stretch for each run of days with the same terms. A day that's none is left out.
+fn are_alike(a: Terms?, b: Terms?) -> Bool {
+  if a is some(ours) { b is some(theirs) and ours.is_like(theirs) } else { b is none }
+}
+
+// Returns a stretch for each run of days with like terms, on those of its first day. A day that's
+// none is left out.
 pub fn cut(days: [Terms?]) -> List<Stretch> {
   require 28 <= days.size <= 31
   claim every day, terms in days {
@@ -54,26 +59,27 @@ pub fn cut(days: [Terms?]) -> List<Stretch> {
 
   claim every stretch in result {
     stretch.to <= days.size
-      and (every day in stretch.from..stretch.to { days[day] == some(stretch.terms) })
+      and days[stretch.from] == some(stretch.terms)
+      and (every day in stretch.from..stretch.to { are_alike(days[stretch.from], days[day]) })
       and stretch.cents == days_cents(stretch.terms, days.size, stretch.from, stretch.to)
   }
 
   // The month is only cut where the terms change.
   claim every stretch in result {
-    stretch.to == days.size or days[stretch.to] != some(stretch.terms)
+    stretch.to == days.size or not are_alike(days[stretch.from], days[stretch.to])
   }
 
   var stretches = List<Stretch>(), from = 0
   for to in 1..days.size + 1 {
     invariant 0 <= from < to
-    invariant every day in from..min(to, days.size) { days[day] == days[from] }
+    invariant every day in from..min(to, days.size) { are_alike(days[from], days[day]) }
     invariant to <= days.size or from == days.size
     invariant every day, terms in days {
       stretches.count(stretch => stretch.covers(day))
         == if day >= from or terms is none { 0 } else { 1 }
     }
 
-    if to < days.size and days[to] == days[from] { continue }
+    if to < days.size and are_alike(days[from], days[to]) { continue }
     if days[from] is some(terms) {
       stretches.push(Stretch { from, to, terms, cents: share(terms, days.size, from, to) })
     }

@@ -16,15 +16,21 @@ pub spec fn has_terms(stretches: [Stretch], day: Int, terms: Terms) -> Bool {
   }
 }
 
+pub spec fn has_like_terms(stretches: [Stretch], day: Int, terms: Terms) -> Bool {
+  every stretch in stretches {
+    if stretch.covers(day) { stretch.terms.is_like(terms) }
+  }
+}
+
 // Whether this settles a day that was billed once, and turned out to have the terms `used`.
 pub spec fn Settlement.settles(self, billed: [Stretch], day: Int, used: Terms) -> Bool {
   billed.first_where(stretch => stretch.covers(day)) is some(was)
     and covering(billed, day) == 1
-    and covering(@credits, day) == Int(was.terms != used)
-    and covering(@charges, day) == Int(was.terms != used)
+    and covering(@credits, day) == Int(not was.terms.is_like(used))
+    and covering(@charges, day) == Int(not was.terms.is_like(used))
     and has_terms(billed, day, was.terms)
     and has_terms(@credits, day, was.terms)
-    and has_terms(@charges, day, used)
+    and has_like_terms(@charges, day, used)
 }
 
 spec fn part_on(stretch: Stretch, size: MonthSize, day: Int) -> Int {
@@ -56,7 +62,7 @@ pub fn settle(billed: [Stretch], used: [Terms]) -> Settlement {
 
   // A day whose terms changed is credited once and charged once. Any other is left alone.
   claim every day, terms in used {
-    covering(result.credits, day) == (if terms_on(billed, day) == terms { 0 } else { 1 })
+    covering(result.credits, day) == (if terms_on(billed, day).is_like(terms) { 0 } else { 1 })
   }
 
   // No day is charged under two plans, or under none.
@@ -73,8 +79,16 @@ pub fn settle(billed: [Stretch], used: [Terms]) -> Settlement {
   // A charge is for the terms that its days really had.
   claim every charge in result.charges {
     charge.to <= used.size
-      and (every day in charge.from..charge.to { used[day] == charge.terms })
+      and charge.terms == used[charge.from]
+      and (every day in charge.from..charge.to { charge.terms.is_like(used[day]) })
       and charge.cents == days_cents(charge.terms, used.size, charge.from, charge.to)
+  }
+
+  // Charges are only cut where the terms change.
+  claim every a in result.charges {
+    every b in result.charges {
+      if a.to == b.from { not a.terms.is_like(b.terms) }
+    }
   }
 
   // All of that together, a day at a time.
@@ -93,17 +107,18 @@ pub fn settle(billed: [Stretch], used: [Terms]) -> Settlement {
       + result.charges.sum(charge => charge.cents)
     == range_list(0, used.size).sum(day => day_cents(used[day], used.size, day))
 
-  var unused = List<Terms?>(), replacements = List<Terms?>()
-  for day, terms in used {
-    was = terms_on(billed, day)
-    unused.push(if was == terms { none } else { some(was) })
-    replacements.push(if was == terms { none } else { some(terms) })
+  replacements = List.filled_by(used.size, day => {
+    if terms_on(billed, day).is_like(used[day]) { none } else { some(used[day]) }
+  })
+
+  settled = Settlement { credits: credits_for(billed, used), charges: proration.cut(replacements) }
+  prove every day in 0..used.size { settled.settles(billed, day, used[day]) } by {
+    only_one_covers(billed, day)
   }
 
-  credits = proration.cut(unused)
-  charges = proration.cut(replacements)
+  spec credits = settled.credits
+  spec charges = settled.charges
   prove every day in 0..used.size { is_settled(billed, credits, charges, used, day) } by {
-    only_one_covers(billed, day)
     cents_on_same_terms(billed, terms_on(billed, day), used.size, day)
     cents_on_same_terms(credits, terms_on(billed, day), used.size, day)
     cents_on_same_terms(charges, used[day], used.size, day)
@@ -113,12 +128,40 @@ pub fn settle(billed: [Stretch], used: [Terms]) -> Settlement {
   proof total_by_days(credits, used.size)
   proof total_by_days(charges, used.size)
   proof settled_days_add_up(billed, credits, charges, used, used.size)
-  settled = Settlement { credits, charges }
-  prove every day, terms in used { settled.settles(billed, day, terms) } by {
-    only_one_covers(billed, day)
+  settled
+}
+
+// A credit is for days of one billed stretch, and has just its terms. That goes even for two with
+// like terms, where an older build cut the month at a repeated price.
+fn credits_for(billed: [Stretch], used: [Terms]) -> List<Stretch> {
+  require 28 <= used.size <= 31
+  claim every day in 0..used.size {
+    covering(result, day) == billed.count(stretch => is_unused(stretch, used, day))
   }
 
-  settled
+  claim every credit in result {
+    credit.to <= used.size
+      and credit.cents == days_cents(credit.terms, used.size, credit.from, credit.to)
+      and billed.any(stretch => {
+        stretch.from <= credit.from and credit.to <= stretch.to and credit.terms == stretch.terms
+      })
+  }
+
+  var credits = List<Stretch>()
+  for stretch in billed {
+    unused = List.filled_by(used.size, day => {
+      if is_unused(stretch, used, day) { some(stretch.terms) } else { none }
+    })
+
+    credits.append(proration.cut(unused))
+  }
+
+  credits
+}
+
+// Whether `billed` has this day, and its terms turned out otherwise.
+fn is_unused(billed: Stretch, used: [Terms], day: Int) -> Bool {
+  billed.covers(day) and not billed.terms.is_like(used[day])
 }
 
 // ## From days to totals
@@ -154,10 +197,7 @@ proof fn only_one_covers(stretches: [Stretch], day: Int) {
 }
 
 proof fn cents_on_same_terms(stretches: [Stretch], terms: Terms, size: MonthSize, day: Int) {
-  require every stretch in stretches {
-    if stretch.covers(day) { stretch.terms == terms }
-  }
-
+  require has_like_terms(stretches, day, terms)
   claim if covering(stretches, day) == 0 { cents_on(stretches, size, day) == 0 }
   claim if covering(stretches, day) == 1 {
     cents_on(stretches, size, day) == day_cents(terms, size, day)

@@ -1,9 +1,9 @@
 // Carries what's proved of one invoice to all of a subscription's invoices.
 part of invoice
 
-// How many lines of one kind cover a day, on these terms.
+// How many lines of one kind cover a day, on terms like these.
 pub spec fn times(lines: [Line], kind: Kind, day: Date, terms: Terms) -> Int {
-  lines.count(line => line.kind == kind and line.covers(day) and line.terms == terms)
+  lines.count(line => line.kind == kind and line.covers(day) and line.terms.is_like(terms))
 }
 
 // How many times an invoice charges a day on these terms, less the times that it credits it.
@@ -41,7 +41,7 @@ pub proof fn each_day_stands_charged_once(
   spec is_settled = histories[last].signup.since <= day < invoices[last].summary.date
   claim histories[last].signup.since <= invoices[last].summary.date
   claim invoices.sum(invoice => invoice.times_charged(day, terms))
-    == Int(is_settled and terms == histories[last].terms_on(day))
+    == Int(is_settled and terms.is_like(histories[last].terms_on(day)))
       + times(invoices[last].lines, :advance, day, terms)
 
   if last > 0 {
@@ -74,7 +74,7 @@ proof fn next_invoice_settles_the_last(
   claim times(last.lines, :advance, day, terms)
       - times(issued.lines, :credit, day, terms)
       + times(issued.lines, :correction, day, terms)
-    == Int(last.summary.date <= day < issued.summary.date and terms == history.terms_on(day))
+    == Int(last.summary.date <= day < issued.summary.date and terms.is_like(history.terms_on(day)))
 
   spec ended = history.month(last.summary.number)
   prove ended.has(day) == (last.summary.date <= day < issued.summary.date)
@@ -97,7 +97,7 @@ proof fn settled_day_stands_once(
   claim times(billed, :advance, day, terms)
       - times(lines, :credit, day, terms)
       + times(lines, :correction, day, terms)
-    == Int(terms == used)
+    == Int(terms.is_like(used))
 
   if billed.first_where(line => line.kind is :advance and line.covers(day)) is some(was) {
     // The credit has the terms that were billed, and so cancels them. That leaves the correction's.
@@ -108,7 +108,7 @@ proof fn settled_day_stands_once(
 }
 
 proof fn times_on_same_terms(lines: [Line], kind: Kind, day: Date, shared: Terms, terms: Terms) {
-  require has_terms(lines, kind, day, shared)
+  require has_like_terms(lines, kind, day, shared)
   claim times(lines, kind, day, terms)
-    == if terms == shared { covering(lines, kind, day) } else { 0 }
+    == if terms.is_like(shared) { covering(lines, kind, day) } else { 0 }
 }

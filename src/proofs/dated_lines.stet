@@ -53,9 +53,9 @@ proof fn lines_settle_as_stretches(
   if billed.first_where(stretch => stretch.covers(month.offset(day))) is some(was) {
     prove has_terms(advances, :advance, day, was.terms)
     prove has_terms(credits, :credit, day, was.terms)
-    prove has_terms(corrections, :correction, day, used)
+    prove has_like_terms(corrections, :correction, day, used)
     prove covering(previous, :advance, day) == 1
     prove has_terms(previous, :advance, day, was.terms)
-    prove has_terms(previous, :advance, day, used) == (was.terms == used)
+    prove has_like_terms(previous, :advance, day, used) == was.terms.is_like(used)
   }
 }
