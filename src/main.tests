@@ -670,6 +670,95 @@ test "a month that an older build cut at a repeated price still settles" {
   })
 }
 
+// ## Reasons
+
+test "the line after a pause says that the plan changed during it" {
+  with_server(() => {
+    add_plans()
+    ann = subscriber("ann", 2)
+    _ = choose(ann, 1)
+    _ = ann.post("/subscriptions/2/pause", `{"first_day":"2027-03-20","last_day":"2027-04-10"}`)
+    skip_to("04-01")
+
+    second = issued(2)
+    expect second.int_at("total_cents") == -333
+    expect outline(second)[3..] == ["advance 04-11 to 04-30 2067 resumed+downgrade"]
+    expect second.text_at("lines.3.explanation").ends_with("Reason: resumed, downgrade.")
+  })
+}
+
+// Publishes TEN and HALF, which ends on 03-20. Ann subscribes to Basic with one of them.
+fn subscriber_with(code: Str, ten_until: Str = "12-31") -> TestClient {
+  add_plans()
+  ten = `{"code":"TEN","off":{"percent":10},"last_day":"2027-12-31"}`
+  _ = admin().post("/coupons", ten.replace("12-31", ten_until))
+  _ = admin().post("/coupons", half_off.replace("04-10", "03-20"))
+  ann = add_customer("ann")
+  _ = ann.post("/subscriptions", json.object().put("plan_id", 1).put("coupon", code).finish())
+  ann
+}
+
+test "the correction after a long pause says all that changed during it" {
+  with_server(() => {
+    ann = subscriber_with("HALF")
+    _ = ann.post("/subscriptions/2/pause", `{"first_day":"2027-03-11","last_day":"2027-06-30"}`)
+    price_basic("04-15", 6200)
+    skip_to("05-11")
+    _ = ann.post("/subscriptions/2/resume", "")
+    skip_to("06-01")
+    expect outline(issued(4)) == [
+      "credit 05-11 to 05-31 0 resumed",
+      "correction 05-11 to 05-31 4200 resumed+price_change+coupon_ended",
+      "advance 06-01 to 06-30 6200 renewal",
+    ]
+  })
+}
+
+// Ann has TEN, and redeems HALF on 03-11. This is her second invoice.
+fn after_a_better_coupon(ten_until: Str) -> Reply {
+  ann = subscriber_with("TEN", ten_until)
+  skip_to("03-11")
+  _ = redeem(ann, "HALF")
+  skip_to("04-01")
+  issued(2)
+}
+
+test "a coupon that gives way to a better one is replaced, and hasn't ended" {
+  with_server(() => {
+    second = after_a_better_coupon(ten_until: "12-31")
+    expect outline(second) == [
+      "credit 03-11 to 03-20 -900 coupon_replaced",
+      "correction 03-11 to 03-20 500 coupon_replaced",
+      "advance 04-01 to 04-30 2790 renewal",
+    ]
+    expect second.int_at("total_cents") == 2390
+    expect second.text_at("lines.0.explanation").ends_with("Reason: coupon replaced.")
+  })
+}
+
+test "a coupon that gives way on its last day is replaced too" {
+  with_server(() => {
+    expect outline(after_a_better_coupon(ten_until: "03-11")) == [
+      "credit 03-11 to 03-11 -90 coupon_replaced",
+      "credit 03-12 to 03-20 -900 coupon_started",
+      "correction 03-11 to 03-20 500 coupon_replaced",
+      "advance 04-01 to 04-30 3100 renewal",
+    ]
+  })
+}
+
+test "a coupon that gives way after its last day has ended" {
+  with_server(() => {
+    second = after_a_better_coupon(ten_until: "03-10")
+    expect outline(second) == [
+      "credit 03-11 to 03-20 -1000 coupon_started",
+      "correction 03-11 to 03-20 500 coupon_ended+coupon_started",
+      "advance 04-01 to 04-30 3100 renewal",
+    ]
+    expect second.int_at("total_cents") == 2600
+  })
+}
+
 // ## Races and failures
 
 test "of two signups at once, one is billed" {
