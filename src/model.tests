@@ -180,19 +180,30 @@ pub fn Model.end_day(edit self) {
 
 // ## Invoices
 
-fn differences(before: ModelTerms, after: ModelTerms) -> List<Text> {
+fn Subscriber.differences(self, before: ModelTerms, day: ModelDay) -> List<Text> {
+  after = day.terms
   if before.undated() == after.undated() { return [] }
   was = before.tier else return ["resumed"]
   now = after.tier else return ["paused"]
+  is_new_coupon = after.coupon is not none and after.coupon != before.coupon
+  old_coupon = @coupons.first_where(coupon => some(coupon.code) == before.coupon)
+  is_replaced = is_new_coupon and old_coupon is some(outdone) and day.date <= outdone.last_day
   [
     ("upgrade", now > was),
     ("downgrade", now < was),
     ("price_change", now == was and after.price_cents != before.price_cents),
-    ("coupon_ended", before.coupon is not none and after.coupon != before.coupon),
-    ("coupon_started", after.coupon is not none and after.coupon != before.coupon),
+    ("coupon_ended", old_coupon is some(expired) and expired.last_day < day.date),
+    ("coupon_started", is_new_coupon and not is_replaced),
+    ("coupon_replaced", is_replaced),
   ]
     .filter(reason => reason.1)
     .map(reason => copy reason.0)
+}
+
+// What has changed since the last of the `earlier` days that wasn't paused.
+fn Subscriber.since_pause(self, earlier: [ModelDay], day: ModelDay) -> List<Text> {
+  last = earlier.last_where(each => each.terms.tier is not none) else panic("signup isn't paused")
+  @differences(last.terms, day)
 }
 
 // Adds a day to the last line if it goes on from it, or else starts a new line.
@@ -226,11 +237,12 @@ fn Subscriber.settle_last_month(self) -> List<ModelLine> {
   for at, used in @past {
     billed = @billed[at]
     if used.date < first_day or used.terms.undated() == billed.terms.undated() { continue }
-    unlike_bill = differences(billed.terms, used.terms)
+    unlike_bill = @differences(billed.terms, used)
     add_day(edit credits, "credit", billed, unlike_bill)
 
     is_new = used.date > first_day and @past[at - 1].terms.undated() != used.terms.undated()
-    why = if is_new { differences(@past[at - 1].terms, used.terms) } else { unlike_bill }
+    var why = if is_new { @differences(@past[at - 1].terms, used) } else { unlike_bill }
+    if why.has("resumed") { why += @since_pause(@past[..at], used) }
     add_day(edit corrections, "correction", used, why)
   }
 
@@ -243,13 +255,14 @@ fn Model.issue_invoice(edit self, who: Int) {
   edit subscriber = @subscribers[who]
   settling = subscriber.settle_last_month()
 
-  var yesterday = subscriber.past.last().map(day => copy day.terms)
+  var earlier = copy subscriber.past
   while ahead.today < subscriber.renews_on() {
     day = ahead.today_for(who)
     var why: List<Text> = ["signup"]
-    if yesterday is some(terms) { why = differences(terms, day.terms) }
+    if earlier.last() is some(yesterday) { why = subscriber.differences(yesterday.terms, day) }
+    if why.has("resumed") { why += subscriber.since_pause(earlier, day) }
     add_day(edit advances, "advance", day, if why.is_empty() { ["renewal"] } else { why })
-    yesterday = day.terms
+    earlier.push(day)
     subscriber.billed.push(ModelDay { ..day, terms: advances[advances.size - 1].terms })
     ahead.pass_midnight()
   }
