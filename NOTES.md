@@ -8,7 +8,8 @@ Each is followed by what the program does for now.
 - **Can a pause start today?** No, tomorrow at the earliest. Otherwise pausing each night and resuming each morning would make every day free.
 - **What if the credits come to more than the charges?** Nothing is due, and the rest is carried to the next invoice. It's never paid out.
 - **Can a customer cancel?** The spec has no cancellation, tax or payment, so neither does the program. A pause may have no end.
-- **How much should a line's reasons say?** They compare it with the day before, or with what was billed. So the line after a pause only says "resumed", even if the plan or the price changed during it. A coupon that gives way to a better one is said to have "ended".
+- **What follows `resumed` if nothing has changed since the last day that wasn't paused?** Nothing. Straight after that day, the line would have had no change to report, so it doesn't add `renewal`, or how it differs from what was billed.
+- **Is a coupon that's outdone during a pause, and then runs out during it, replaced or ended?** Ended. Its `last_day` is compared with the first day of the line after the pause.
 - **Should the limit of 100 changes a month stop a resume or a downgrade?** It does, until the renewal. So a customer who reaches it may stay paused, or pay for one more month of the higher plan.
 
 ## Rules that must always hold

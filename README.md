@@ -26,6 +26,8 @@ Each line has its days, terms, cents and reasons, and says them in words:
 
 > Credit of $21.00 for Basic, 2027-03-11 to 2027-03-31: 21 of 31 days at $31.00 a month. Reason: upgrade.
 
+A line's reasons compare it with the day before, or with what was billed. A charge or a correction that says `resumed` goes on to say what has changed since the last day that wasn't paused. A coupon that gives way to another on or before its own `last_day` is `coupon_replaced`, in place of `coupon_ended` and `coupon_started`.
+
 A line's `priced_on` is the day that its price started. A charge or a correction shows that of its first day, and a credit that of the line that billed its days. The same amount, published again, isn't a change of terms: it cuts no line, and causes no credit, correction or reason. Its `spares_before` still counts.
 
 ## Routes

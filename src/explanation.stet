@@ -1,27 +1,36 @@
 // Says, in words that billing staff can pass on, why a stretch is on an invoice and what it costs.
 import json { Json }
 import sql { Row }
+import time { Date }
 import ./calendar { Month }
+import ./history { History }
 import ./proration { Stretch }
 import ./terms { Terms }
 
-pub table Reason | phrase: Str {
-  signup         | "new subscription"
-  renewal        | "renewal"
-  upgrade        | "upgrade"
-  downgrade      | "downgrade"
-  price_change   | "price change"
-  coupon_ended   | "coupon ended"
-  coupon_started | "coupon started"
-  paused         | "paused"
-  resumed        | "resumed"
+pub table Reason  | phrase: Str {
+  signup          | "new subscription"
+  renewal         | "renewal"
+  upgrade         | "upgrade"
+  downgrade       | "downgrade"
+  price_change    | "price change"
+  coupon_ended    | "coupon ended"
+  coupon_started  | "coupon started"
+  paused          | "paused"
+  resumed         | "resumed"
+  coupon_replaced | "coupon replaced"
 }
 
 pub Reason is Json
 pub Reason is Row
 
-// What makes `after` differ from `before`.
-pub fn reasons(before: Terms, after: Terms) -> List<Reason> {
+// What makes `after`, which `history` gives to `day`, differ from `before`.
+pub fn reasons(before: Terms, after: Terms, history: History, day: Date) -> List<Reason> {
+  claim result.has(:price_change)
+    == (before is :active(earlier)
+      and after is :active(later)
+      and earlier.tier == later.tier
+      and earlier.price_cents != later.price_cents)
+
   if before.is_like(after) { return [] }
   :active(was) = before else return [:resumed]
   :active(now) = after else return [:paused]
@@ -33,7 +42,12 @@ pub fn reasons(before: Terms, after: Terms) -> List<Reason> {
     found.push(:price_change)
   }
 
-  if now.coupon != was.coupon {
+  if now.coupon == was.coupon { return found }
+
+  // A coupon that still counts is only ever dropped for a better one.
+  if was.coupon is some(code) and history.has_coupon_on(day, code) {
+    found.push(:coupon_replaced)
+  } else {
     if was.coupon is not none { found.push(:coupon_ended) }
     if now.coupon is not none { found.push(:coupon_started) }
   }

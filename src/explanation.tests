@@ -1,4 +1,5 @@
-import ./samples { active, on }
+import ./coupon { Coupon }
+import ./samples { active, on, plan }
 import ./terms { Deal }
 
 fn discounted(tier: Int, code: Str) -> Terms {
@@ -12,14 +13,23 @@ fn discounted(tier: Int, code: Str) -> Terms {
   })
 }
 
+// The reasons on a day, for a customer whose coupon A lasts until 03-10.
+fn why(before: Terms, after: Terms, day: Str = "03-11") -> List<Reason> {
+  (first_day, last_day) = (on("03-01"), on("03-10"))
+  var past = history.sign_up(plan(2, "Pro", 620_000), first_day)
+  past.redeem(Coupon { id: 1, code: "A", off: :percent(50), first_day, last_day }, first_day)
+  reasons(before, after, past, on(day))
+}
+
 test "each kind of change has its reason" {
   (basic, pro) = (active(1, "Basic", 3100), active(2, "Pro", 620_000))
-  expect reasons(basic, pro) == [:upgrade] and reasons(pro, basic) == [:downgrade]
-  expect reasons(basic, :paused) == [:paused] and reasons(:paused, pro) == [:resumed]
-  expect reasons(basic, active(1, "Basic", 4000)) == [:price_change]
-  expect reasons(discounted(2, "A"), pro) == [:coupon_ended]
-  expect reasons(basic, discounted(2, "A")) == [:upgrade, :coupon_started]
-  expect reasons(discounted(2, "A"), discounted(2, "B")) == [:coupon_ended, :coupon_started]
+  expect why(basic, pro) == [:upgrade] and why(pro, basic) == [:downgrade]
+  expect why(basic, :paused) == [:paused] and why(:paused, pro) == [:resumed]
+  expect why(basic, active(1, "Basic", 4000)) == [:price_change]
+  expect why(discounted(2, "A"), pro) == [:coupon_ended]
+  expect why(basic, discounted(2, "A")) == [:upgrade, :coupon_started]
+  expect why(discounted(2, "A"), discounted(2, "B")) == [:coupon_ended, :coupon_started]
+  expect why(discounted(2, "A"), discounted(2, "B"), "03-10") == [:coupon_replaced]
 }
 
 test "an explanation has all that's needed to check the amount" {

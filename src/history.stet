@@ -60,10 +60,36 @@ pub fn History.is_paused(self, day: Date) -> Bool {
     and change.effect is :pause(_)
 }
 
+// There always is one, since a pause starts after the day that it's asked for.
+pub fn History.last_unpaused_before(self, day: Date) -> Date {
+  claim result < day and not @is_paused(result)
+  claim every between: Date {
+    if result < between < day { @is_paused(between) }
+  }
+
+  var paused_from = day
+  loop {
+    invariant paused_from <= day
+    invariant every between: Date {
+      if paused_from <= between < day { @is_paused(between) }
+    }
+
+    eve = paused_from.plus_days(-1) else panic("the year is after 1")
+    deciding = @changes.last_where(change => change.decides_pause(eve)) else return eve
+    if deciding.effect is not :pause(_) { return eve }
+    paused_from = deciding.first_day
+  }
+}
+
 // The coupon that this change redeemed, if it counts on `day`.
 fn Change.coupon_on(self, day: Date) -> Coupon? {
   :redeem(coupon) = @effect else return none
   if @first_day <= day <= coupon.last_day { coupon } else { none }
+}
+
+// Whether the coupon with this code counts on `day`, even if a better one is used.
+pub fn History.has_coupon_on(self, day: Date, code: Str) -> Bool {
+  @changes.any(change => change.coupon_on(day) is some(coupon) and coupon.code == code)
 }
 
 // Coupons don't stack. A day gets whichever takes the most off, and of equals the one that was

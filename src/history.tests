@@ -55,6 +55,18 @@ test "pauses may overlap, and resuming ends them all" {
   expect history.resume(on("03-20")) fails :not_paused
 }
 
+test "the last day that wasn't paused is found behind pauses that adjoin, in any order" {
+  var history = sign_up(basic(), on("03-01"))
+  history.pause(on("03-05"), none, on("03-01"))
+  history.resume(on("03-09"))
+  for (first, last) in [("04-01", "06-30"), ("03-10", "03-31"), ("06-15", "09-30")] {
+    history.pause(on(first), on(last), on("03-09"))
+  }
+
+  expect ["03-09", "10-01", "10-02"].map(day => history.last_unpaused_before(on(day)))
+    == ["03-04", "03-09", "10-01"].map(on)
+}
+
 fn offer(id: Int, off: Discount, first_day: Str, last_day: Str) -> Coupon {
   Coupon { id, code: "C{id}", off, first_day: on(first_day), last_day: on(last_day) }
 }

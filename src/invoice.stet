@@ -200,7 +200,8 @@ fn advance_lines(history: History, month: Month, is_first: Bool) -> List<Line> {
   stretches = proration.cut(days.map(terms => some(terms)))
   lines = stretches.map(stretch => {
     if is_first and stretch.from == 0 { return new_line(:advance, month, stretch, [:signup]) }
-    var why = explanation.reasons(history.terms_on(month.day(stretch.from - 1)), stretch.terms)
+    before = history.terms_on(month.day(stretch.from - 1))
+    var why = charge_reasons(history, month, stretch, before)
     if why.is_empty() { why.push(:renewal) }
     new_line(:advance, month, stretch, why)
   })
@@ -236,16 +237,18 @@ fn settling_lines(history: History, previous: Invoice) -> List<Line> {
   settled = settlement.settle(billed, used)
 
   credits = settled.credits.map(credit => {
-    new_line(:credit, month, credit, credit_reasons(credit.terms, used[credit.from..credit.to]))
+    new_line(:credit, month, credit, credit_reasons(history, month, credit, used))
   })
 
   corrections = settled.charges.map(charge => {
     // If nothing changed from the day before, then something that was billed for didn't happen.
     is_cut = charge.from > 0 and not used[charge.from - 1].is_like(charge.terms)
     before = if is_cut { used[charge.from - 1] } else { settlement.terms_on(billed, charge.from) }
-    new_line(:correction, month, charge, explanation.reasons(before, charge.terms))
+    new_line(:correction, month, charge, charge_reasons(history, month, charge, before))
   })
 
+  prove every line in credits { line.kind is :credit and line.is_priced_in(month) }
+  prove every line in corrections { line.kind is :correction and line.is_priced_in(month) }
   proof lines_match_stretches(advances, :advance, billed, month)
   proof lines_match_stretches(credits, :credit, settled.credits, month)
   proof lines_match_stretches(corrections, :correction, settled.charges, month)
@@ -269,15 +272,36 @@ fn settling_lines(history: History, previous: Invoice) -> List<Line> {
   credits + corrections
 }
 
+// Why a charge or a correction isn't on the terms `before`. One that resumes also says what has
+// changed since the pause began.
+fn charge_reasons(history: History, month: Month, charge: Stretch, before: Terms) -> List<Reason> {
+  first_day = month.day(charge.from)
+  why = explanation.reasons(before, charge.terms, history, first_day)
+  if not why.has(:resumed) { return why }
+
+  before_pause = history.terms_on(history.last_unpaused_before(first_day))
+  why + explanation.reasons(before_pause, charge.terms, history, first_day)
+}
+
 // A credit's days were billed alike, but each may have turned out differently.
-fn credit_reasons(billed: Terms, used: [Terms]) -> List<Reason> {
+fn credit_reasons(history: History, month: Month, credit: Stretch, used: [Terms]) -> List<Reason> {
   claim every reason: Reason {
-    result.has(reason) == used.any(terms => explanation.reasons(billed, terms).has(reason))
+    result.has(reason) == any day in credit.from..credit.to {
+      explanation.reasons(credit.terms, used[day], history, month.day(day)).has(reason)
+    }
   }
 
   var why = List<Reason>()
-  for terms in used {
-    for reason in explanation.reasons(billed, terms) { why.push_unique(reason) }
+  for day in credit.from..credit.to {
+    invariant every reason: Reason {
+      why.has(reason) == any done in credit.from..day {
+        explanation.reasons(credit.terms, used[done], history, month.day(done)).has(reason)
+      }
+    }
+
+    for reason in explanation.reasons(credit.terms, used[day], history, month.day(day)) {
+      why.push_unique(reason)
+    }
   }
 
   why

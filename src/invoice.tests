@@ -64,7 +64,7 @@ test "a credit for discounted days gives back the discounted cents" {
     "credit 11-20 0 paused",
     "credit 21-31 -1100 paused",
     "correction 11-31 0 paused",
-    "advance 1-30 3100 resumed",
+    "advance 1-30 3100 resumed+coupon_ended",
   ]
 }
 

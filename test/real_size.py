@@ -141,6 +141,25 @@ def check_long_history():
     print(f"seven requests on that history: {time.monotonic() - began:.2f} s")
 
 
+def check_long_pause():
+    """Ten years of one-day pauses end to end, among the most changes that a month allows. The line
+    after them has to look back past them all to see that the plan has changed."""
+    started_on = first_of_month(120)
+    sql(add_old_subscriptions("away", 1, started_on) + f"""
+        insert into change (customer_id, number, kind, requested_on, first_day, last_day)
+        select id, n + 1, 'pause', month, month + 1 + n % 100 % 31, month + 1 + n % 100 % 31
+        from account, generate_series(0, 12098) n,
+          lateral (select (date '{started_on}' + n / 100 * interval '1 month')::date as month) m
+        where name = 'away'""")
+    wait_until("ten years of paused invoices", is_all_invoiced)
+
+    customer = sql("select id from account where name = 'away'")
+    call(f"/subscriptions/{customer}/plan", {"plan_id": 2}, new_token(customer))
+    began = time.monotonic()
+    assert call(f"/subscriptions/{customer}/preview")["lines"][-1]["reasons"] == ["resumed", "upgrade"]
+    print(f"a preview after that pause: {time.monotonic() - began:.2f} s")
+
+
 servers = [
     subprocess.Popen([os.environ["PROGRAM"]], env={**os.environ, "PORT": str(port), "ADMIN_TOKEN": ADMIN})
     for port in PORTS
@@ -153,6 +172,7 @@ try:
     check_crowd()
     check_accounts()
     check_long_history()
+    check_long_pause()
 finally:
     for server in servers:
         server.terminate()
