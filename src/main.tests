@@ -511,6 +511,29 @@ test "a billing month has room for a hundred changes" {
   })
 }
 
+test "at the limit, a customer can still resume and downgrade" {
+  with_server(() => {
+    add_plans()
+    ann = subscriber("ann", 3)
+    march = `{"first_day":"2027-03-02","last_day":"2027-03-31"}`
+    for _ in 0..100 {
+      expect ann.post("/subscriptions/2/pause", march).status() == 201
+    }
+
+    skip_to("03-11")
+    expect ann.post("/subscriptions/2/resume", "").status() == 201
+    again = ann.post("/subscriptions/2/resume", "")
+    expect again.status() == 409 and again.text_at("code") == "not_paused"
+    for lower in [choose(ann, 2), choose(ann, 1)] {
+      expect lower.status() == 201 and lower.text_at("first_day") == "2027-04-01"
+    }
+
+    for refused in [choose(ann, 2), choose(ann, 3), ann.post("/subscriptions/2/pause", march)] {
+      expect refused.status() == 409 and refused.text_at("code") == "too_many_changes"
+    }
+  })
+}
+
 // ## Coupons
 
 const half_off: Str = `{"code":"half","off":{"percent":50},"last_day":"2027-04-10"}`
