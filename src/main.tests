@@ -534,6 +534,53 @@ test "at the limit, a customer can still resume and downgrade" {
   })
 }
 
+type ChangesSoFar = Int where 97 <= it <= 100
+type Wish = plan(PlanId) | pause | resume | coupon
+type Wishes = List<Wish> where it.size <= 12
+
+test "the limit counts every change, and refuses all but a resume or a lower plan" (
+  plan: PlanId,
+  so_far: ChangesSoFar,
+  wishes: Wishes,
+) {
+  set_time_limit(5m)
+  with_catalog(() => {
+    ann = subscriber("ann", plan)
+    send_sql("""
+      insert into change select 2, n, 'pause', '2027-03-01', '2027-03-02'
+      from generate_series(1, {Int(so_far)}::bigint) n
+      """)
+
+    var count = Int(so_far), at_renewal = plan, has_pause = true, has_coupon = false
+    for wish in wishes {
+      reply = match wish {
+        :plan(id) => choose(ann, id)
+        :pause => ann.post("/subscriptions/2/pause", `{"first_day":"2027-03-02"}`)
+        :resume => ann.post("/subscriptions/2/resume", "")
+        :coupon => redeem(ann, "half")
+      }
+
+      answer = if reply.status() == 201 { "saved" } else { reply.text_at("code") }
+      expect answer == match wish {
+        :resume => if has_pause { "saved" } else { "not_paused" }
+        :plan(id) if id < at_renewal => "saved"
+        _ if count >= 100 => "too_many_changes"
+        :plan(id) if id == at_renewal => "same_plan"
+        :coupon if has_coupon => "coupon_used"
+        else => "saved"
+      }
+
+      if answer != "saved" { continue }
+      count += 1
+      match wish {
+        :plan(id) => at_renewal = id
+        :pause | :resume => has_pause = wish is :pause
+        :coupon => has_coupon = true
+      }
+    }
+  })
+}
+
 // ## Coupons
 
 const half_off: Str = `{"code":"half","off":{"percent":50},"last_day":"2027-04-10"}`
