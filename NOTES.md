@@ -40,4 +40,5 @@ Each is followed by what the program does for now.
 - The first n days of a month cost their exact share, rounded down. So two stretches of the same length can differ by a cent.
 - Plans and coupons can't be edited or withdrawn.
 - Explanations are in English, and write cents as dollars.
-- A price or a discount is at most a billion dollars. A customer may make 100 changes in a billing month, and send each copy of the server 200 writes an hour.
+- A price or a discount is at most a billion dollars. A customer may send each copy of the server 200 writes an hour.
+- A customer may make 100 changes in a billing month. That limit never refuses a resume, or a plan whose tier is below the one that they'd have at the renewal, though both count toward it.

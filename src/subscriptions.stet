@@ -47,7 +47,8 @@ fn subscribe(caller: Customer, edit tx: Tx, signup: Signup) -> Created<Subscribe
 
 // ## Changes
 
-// This keeps a history, which is read for every invoice, to a sensible size.
+// This keeps a history, which is read for every invoice, to a sensible size. A resume and a lower
+// plan are exempt, so that it traps nobody. Pauses and tiers run out, so those can't go on forever.
 const max_changes_a_month = 100
 
 fn refused(refusal: Refusal) -> error.Error {
@@ -62,11 +63,15 @@ fn refused(refusal: Refusal) -> error.Error {
   }
 }
 
+fn never_exempt(_: History, _: Date) -> Bool { false }
+
 // Every change goes through here. `ask` is given the history, today and the next renewal.
+// `is_exempt` is given the history and that renewal, and says whether it may go over the limit.
 fn request(
   edit tx: Tx,
   customer: Owner,
   ask: fn(edit History, Date, Date) fails Refusal,
+  is_exempt: fn(History, Date) -> Bool = never_exempt,
 ) -> Created<ChangeRow> {
   var current = error.found(ledger.lock(edit tx, customer))
   today = current.current_day(calendar.today())
@@ -74,13 +79,13 @@ fn request(
   // If the job is late, the invoice that it owes still comes before this change.
   current.catch_up(edit tx, customer, today)
 
+  renewal = current.renews_on()
   this_month =
     current.history.changes.count(change => change.requested_on >= current.latest.summary.date)
-  if this_month >= max_changes_a_month {
+  if this_month >= max_changes_a_month and not is_exempt(current.history, renewal) {
     fail error.conflict("That's too many changes for one billing month.", code: "too_many_changes")
   }
 
-  renewal = current.renews_on()
   ask(edit current.history, today, renewal) catch refusal { fail refused(refusal) }
   Created(current.save_last_change(edit tx, customer))
 }
@@ -90,7 +95,12 @@ data PlanChoice is Json { plan_id: Int }
 fn choose_plan(caller: Customer, edit tx: Tx, id: Int, choice: PlanChoice) -> Created<ChangeRow> {
   customer = caller.as_subscriber(id)
   plan = offered_plan(edit tx, choice.plan_id)
-  request(edit tx, customer, (past, today, renewal) => past.choose_plan(plan, today, renewal))
+  request(
+    edit tx,
+    customer,
+    (past, today, renewal) => past.choose_plan(plan, today, renewal),
+    is_exempt: (past, renewal) => plan.tier < past.stay_on(renewal).plan.tier,
+  )
 }
 
 data NewPause is Json { first_day: Date, last_day: Date? = none }
@@ -101,7 +111,8 @@ fn pause(caller: Customer, edit tx: Tx, id: Int, new: NewPause) -> Created<Chang
 }
 
 fn resume(caller: Customer, edit tx: Tx, id: Int) -> Created<ChangeRow> {
-  request(edit tx, caller.as_subscriber(id), (past, today, _) => past.resume(today))
+  customer = caller.as_subscriber(id)
+  request(edit tx, customer, (past, today, _) => past.resume(today), is_exempt: (_, _) => true)
 }
 
 data Redemption is Json { code: Code }
