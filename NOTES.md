@@ -2,15 +2,8 @@
 
 ## Open questions about the spec
 Each is followed by what the program does for now.
-- **What makes a change an upgrade?** Staff give each plan a tier, and a higher tier is an upgrade. Prices aren't compared, since a kept price can make the smaller plan the dearer one.
-- **Does a new price wait for a customer's renewal?** No. It starts on its date, and cuts the month there.
-- **Who is a longtime customer?** Staff say, price by price: those who were on the plan before a date that they give.
-- **Can a pause start today?** No, tomorrow at the earliest. Otherwise pausing each night and resuming each morning would make every day free.
-- **What if the credits come to more than the charges?** Nothing is due, and the rest is carried to the next invoice. It's never paid out.
-- **Can a customer cancel?** The spec has no cancellation, tax or payment, so neither does the program. A pause may have no end.
 - **What follows `resumed` if nothing has changed since the last day that wasn't paused?** Nothing. Straight after that day, the line would have had no change to report, so it doesn't add `renewal`, or how it differs from what was billed.
 - **Is a coupon that's outdone during a pause, and then runs out during it, replaced or ended?** Ended. Its `last_day` is compared with the first day of the line after the pause.
-- **Should the limit of 100 changes a month stop a resume or a downgrade?** It does, until the renewal. So a customer who reaches it may stay paused, or pay for one more month of the higher plan.
 
 ## Rules that must always hold
 1. No day is charged under two plans, and no day is left out.
@@ -29,15 +22,20 @@ Each is followed by what the program does for now.
 - A customer has one subscription. A staff token can read it, but can't change it.
 - It renews on the day of the month that it started, or on the last day of a shorter month. Neither an upgrade nor a pause moves that day, and a paused month still gets an invoice.
 - An invoice is issued as its day begins. A change on that day comes after it, so a downgrade then waits a whole month.
+- Staff give each plan a tier, and a higher tier is an upgrade, whatever the prices are.
 - The day of an upgrade is charged wholly under the new plan, and the day of a resume is charged too. Both show on the next invoice.
 - A later choice of plan replaces a waiting downgrade. A downgrade pays the price that's listed on the renewal day.
+- A pause starts tomorrow at the earliest, and may have no end. There's no cancellation, tax or payment.
 - Pauses may overlap. A customer can change plan during one, and coupons run out during one as usual.
 - A price starts tomorrow at the earliest, apart from a plan's first. A plan has one price for a day. If a server's clock is behind, tomorrow is counted from anyone's latest invoice, or from the day that the plan opened.
-- A credit is always within one billed line. So in a month that an older build cut at a repeated price, credits are cut there too.
-- A kept price outlasts later prices, even those that spare nobody. It gives way to the list price while that's lower. A customer who is spared again keeps whichever of the two they were paying.
+- A new price starts on its date, and doesn't wait for a customer's renewal.
+- Staff say who is a longtime customer, price by price: those who were on the plan before a date that they give.
+- A kept price outlasts later prices, even those that spare nobody. It gives way to the list price while that's lower. A customer who is spared again keeps whichever of the two they were paying. Months that were settled at the higher one aren't refunded.
 - A coupon counts from the day it's redeemed, or from its `first_day` if that's later. Each customer can redeem it once. Coupons don't stack, and codes ignore case.
 - A percentage is rounded to the nearest cent of the monthly price, and a half goes to the customer.
 - The first n days of a month cost their exact share, rounded down. So two stretches of the same length can differ by a cent.
+- A credit is always within one billed line. So in a month that an older build cut at a repeated price, credits are cut there too.
+- If the credits come to more than the charges, nothing is due, and the rest is carried to the next invoice. It's never paid out.
 - Plans and coupons can't be edited or withdrawn.
 - Explanations are in English, and write cents as dollars.
 - A price or a discount is at most a billion dollars. A customer may send each copy of the server 200 writes an hour.
