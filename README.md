@@ -88,11 +88,13 @@ Before a month is settled, its saved lines are checked to bill each day once, at
 - A change that's dated before the latest invoice.
 
 ## What's only tested
-- Saving and loading, the JSON that's sent, when a resume is refused, and each line's reasons. Random histories of two customers are sent to the server. Every preview and invoice is compared, line by line, with a model that lives through one day at a time. The wording of an explanation only has examples.
+- Saving and loading, the JSON that's sent, when a resume is refused, and each line's reasons. Random histories of two customers are sent to the server. Every preview and invoice is compared, line by line, with a model that lives through one day at a time. Many more histories, with repeated prices and overlapping coupons and pauses, are compared with it without the server. The wording of an explanation only has examples.
 - Who may see and change what. Two tests also run the server with and without one customer's subscription or changes, and compare every reply to the others.
+- What the limit of 100 changes a month refuses, and what it lets through.
+- That Postgres takes the invoice that settles a month which an older build cut at a repeated price.
 - That the job issues each invoice, and on the right day.
 - That staff can't change the price of a day that has begun, however far the clock is behind.
 - Races, retries, a clock that's behind, and each single fault that the simulator has for a renewal.
-- Two copies of the built server on one database, with a thousand renewals at once and a ten-year history of 12,000 changes (test/real_size.py, which needs Python and psql).
+- Two copies of the built server on one database, with a thousand renewals at once, a ten-year history of 12,000 changes and a ten-year pause (test/real_size.py, which needs Python and psql).
 
 NOTES.md has the open questions and the smaller rules. To read the code, start at src/invoice.stet.
