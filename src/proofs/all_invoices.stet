@@ -100,9 +100,11 @@ proof fn settled_day_stands_once(
     == Int(terms.is_like(used))
 
   if billed.first_where(line => line.kind is :advance and line.covers(day)) is some(was) {
-    // The credit has the terms that were billed, and so cancels them. That leaves the correction's.
+    // The credit has the terms that were billed, and so cancels them.
     times_on_same_terms(billed, :advance, day, was.terms, terms)
     times_on_same_terms(lines, :credit, day, was.terms, terms)
+
+    // That leaves the correction's.
     times_on_same_terms(lines, :correction, day, used, terms)
   }
 }
