@@ -23,6 +23,16 @@ pub Terms is Json {
 // Whether these are the same apart from `priced_on`, as when an amount is published again. Only
 // terms that aren't alike count as a change.
 pub fn Terms.is_like(self, other: Terms) -> Bool {
+  claim if self is :paused or other is :paused { result == (self == other) }
+  claim if self is :active(a) and other is :active(b) {
+    result
+      == (a.plan == b.plan
+        and a.tier == b.tier
+        and a.price_cents == b.price_cents
+        and a.coupon == b.coupon
+        and a.discount_cents == b.discount_cents)
+  }
+
   :active(ours) = self else return other is :paused
   other is :active(theirs) and Deal { ..ours, priced_on: theirs.priced_on } == theirs
 }
