@@ -2,31 +2,39 @@
 
 ## Open questions about the spec
 Each is followed by what the program does for now.
-- **What follows `resumed` if nothing has changed since the last day that wasn't paused?** Nothing. Straight after that day, the line would have had no change to report, so it doesn't add `renewal`, or how it differs from what was billed.
-- **Is a coupon that's outdone during a pause, and then runs out during it, replaced or ended?** Ended. Its `last_day` is compared with the first day of the line after the pause.
+- **Does a subscription that has ended show `keeps_old_price`?** It shows false, since no kept price outlasts the ending. Its `plan_id` and `on_plan_since` are those of its last day.
+- **Which refusal comes first, if several apply to a change?** Another customer's subscription, or an unknown plan or coupon (404), then a customer's `last_day` (403), then `ended`, then `too_many_changes`, and then the rest. So at the limit, a customer who tries to call off staff's cancellation gets `too_many_changes`.
 
 ## Rules that must always hold
 1. No day is charged under two plans, and no day is left out.
 2. A credit never exceeds the cents that were billed for those days.
 3. The preview matches the invoice, if nothing changes.
 4. An upgrade starts at once, and a downgrade waits for the next renewal.
-5. A customer who was allowed to keep an old price keeps it until they switch.
+5. A customer who was allowed to keep an old price keeps it until they switch, or their subscription ends.
 6. Each month is invoiced once. An invoice never changes after it's issued, and nor does the price of a day that has been settled.
 7. No customer sees or changes another's subscription or invoices.
 8. Only the current ADMIN_TOKEN signs in as the admin.
-9. A day is credited only if its plan, price in cents, coupon or pause turned out otherwise than billed.
+9. A day is credited only if its plan, price in cents, coupon, pause or cancellation turned out otherwise than billed.
 10. An invoice that an older build issued reads as it did, and its month still settles, even if it was cut at a repeated price. Where a month is cut never changes a total.
+11. Once a subscription has ended, all that was due less all that was refunded is exactly what its days of service cost, on the terms that they really had.
+12. Each ending has exactly one final invoice, which matches its preview if nothing changes. None follows until the customer comes back.
+13. No day is paid for twice, however often a customer leaves and returns.
 
 ## Other rules
 - Any member of staff can get a new token for any account but the admin's, and so can act as a customer. Accounts can't be closed.
-- A customer has one subscription. A staff token can read it, but can't change it.
+- A customer has one subscription. A staff token can read it, cancel it and reinstate it, but can't make any other change.
 - It renews on the day of the month that it started, or on the last day of a shorter month. Neither an upgrade nor a pause moves that day, and a paused month still gets an invoice.
 - An invoice is issued as its day begins. A change on that day comes after it, so a downgrade then waits a whole month.
 - Staff give each plan a tier, and a higher tier is an upgrade, whatever the prices are.
 - The day of an upgrade is charged wholly under the new plan, and the day of a resume is charged too. Both show on the next invoice.
 - A later choice of plan replaces a waiting downgrade. A downgrade pays the price that's listed on the renewal day.
-- A pause starts tomorrow at the earliest, and may have no end. There's no cancellation, tax or payment.
+- A pause starts tomorrow at the earliest, and may have no end. There's no tax or payment.
 - Pauses may overlap. A customer can change plan during one, and coupons run out during one as usual.
+- If nothing has changed since the last day that wasn't paused, the line after a pause says only `resumed`.
+- After a pause, a coupon's `last_day` is compared with the first day of the resumed line. So one that was outdone during the pause, and then ran out during it, has ended.
+- A cancellation that staff have replaced is staff's, so the customer can't call it off. If staff give no `last_day`, it's the day before the next renewal, whatever it was.
+- A downgrade or a pause that would start after the last day is still accepted, and is shown until the subscription ends.
+- A subscription has ended once its last day is over, even if its final invoice is late. A customer who comes back then gets that invoice first.
 - A price starts tomorrow at the earliest, apart from a plan's first. A plan has one price for a day. If a server's clock is behind, tomorrow is counted from anyone's latest invoice, or from the day that the plan opened.
 - A new price starts on its date, and doesn't wait for a customer's renewal.
 - Staff say who is a longtime customer, price by price: those who were on the plan before a date that they give.
@@ -35,8 +43,8 @@ Each is followed by what the program does for now.
 - A percentage is rounded to the nearest cent of the monthly price, and a half goes to the customer.
 - The first n days of a month cost their exact share, rounded down. So two stretches of the same length can differ by a cent.
 - A credit is always within one billed line. So in a month that an older build cut at a repeated price, credits are cut there too.
-- If the credits come to more than the charges, nothing is due, and the rest is carried to the next invoice. It's never paid out.
+- If the credits come to more than the charges, nothing is due, and the rest is carried to the next invoice. Only a final invoice refunds it.
 - Plans and coupons can't be edited or withdrawn.
 - Explanations are in English, and write cents as dollars.
-- A price or a discount is at most a billion dollars. A customer may send each copy of the server 200 writes an hour.
+- A price or a discount is at most a billion dollars. A customer may send each copy of the server 200 writes an hour, including cancellations and reinstatements.
 - A customer may make 100 changes in a billing month. That limit never refuses a resume, or a plan whose tier is below the one that they'd have at the renewal, though both count toward it.
