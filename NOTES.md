@@ -3,7 +3,7 @@
 ## Open questions about the spec
 Each is followed by what the program does for now.
 - **Does a subscription that has ended show `keeps_old_price`?** It shows false, since no kept price outlasts the ending. Its `plan_id` and `on_plan_since` are those of its last day.
-- **Which refusal comes first, if several apply to a change?** Another customer's subscription, or an unknown plan or coupon (404), then a customer's `last_day` (403), then `ended`, then `too_many_changes`, and then the rest. So at the limit, a customer who tries to call off staff's cancellation gets `too_many_changes`.
+- **Which refusal comes first, if several apply to a change?** Another customer's subscription, or an unknown plan or coupon (404), then `ended`, then `too_many_changes`, and then the rest. So at the limit, a customer who tries to call off staff's cancellation gets `too_many_changes`.
 
 ## Rules that must always hold
 1. No day is charged under two plans, and no day is left out.

@@ -6,10 +6,10 @@ import server/db { Tx }
 import ./access { Books }
 import ./catalog
 import ./coupons
-import ./history { Change, Effect, Move, Stay }
+import ./history { Cancellation, Change, Effect, Move, Stay }
 import ./pricing { Plan }
 
-pub type Kind = upgrade | downgrade | keep | pause | resume | redeem
+pub type Kind = upgrade | downgrade | keep | pause | resume | redeem | cancel | reinstate
 pub Kind is Json
 pub Kind is Row
 
@@ -23,6 +23,7 @@ pub data ChangeRow is Json, Row {
   plan_id: Int? = none,
   on_plan_since: Date? = none,
   coupon_id: Int? = none,
+  by: Int? = none,
 }
 
 table kind_of(move: Move) -> Kind {
@@ -49,6 +50,8 @@ pub fn to_row(number: Int, change: Change) -> ChangeRow {
     :pause(last_day) => ChangeRow { ..row, kind: :pause, last_day }
     :resume => row
     :redeem(coupon) => ChangeRow { ..row, kind: :redeem, coupon_id: coupon.id }
+    :cancel(Cancellation { last_day, by }) => ChangeRow { ..row, kind: :cancel, last_day, by }
+    :reinstate(by) => ChangeRow { ..row, kind: :reinstate, by }
   }
 }
 
@@ -78,6 +81,11 @@ pub fn load(edit tx: Tx, books: Books) -> List<Change> {
         id = row.coupon_id else panic("a redemption has a coupon")
         :redeem(redeemed.get(id) else panic("a foreign key keeps the coupon"))
       }
+      :cancel => :cancel(Cancellation {
+        last_day: row.last_day else panic("a cancellation has a last day"),
+        by: row.by else panic("a cancellation says who asked"),
+      })
+      :reinstate => :reinstate(row.by else panic("a reinstatement says who asked"))
     }
 
     Change { requested_on: row.requested_on, first_day: row.first_day, effect }

@@ -284,5 +284,16 @@ pub Migrations is db.Schema {
       "index_invoice_by_date",
       "create index concurrently if not exists invoice_by_date on invoice (date)",
     ),
+
+    // An older build can't read a history that has a cancellation, so it must not start.
+    db.step(
+      "add_change_by",
+      """
+        alter table change
+          add by bigint,
+          add check ((kind in ('cancel', 'reinstate')) = (by is not null)),
+          add check (kind <> 'cancel' or last_day is not null)
+        """,
+    ).block_rollback(),
   ]
 }

@@ -18,6 +18,8 @@ pub table Reason  | phrase: Str {
   paused          | "paused"
   resumed         | "resumed"
   coupon_replaced | "coupon replaced"
+  canceled        | "canceled"
+  reinstated      | "reinstated"
 }
 
 pub Reason is Json
@@ -30,8 +32,12 @@ pub fn reasons(before: Terms, after: Terms, history: History, day: Date) -> List
       and after is :active(later)
       and earlier.tier == later.tier
       and earlier.price_cents != later.price_cents)
+  claim if before is not :canceled and after is :canceled { result == [:canceled] }
+  claim if before is :canceled and after is not :canceled { result == [:reinstated] }
 
   if before.is_like(after) { return [] }
+  if after is :canceled { return [:canceled] }
+  if before is :canceled { return [:reinstated] }
   :active(was) = before else return [:resumed]
   :active(now) = after else return [:paused]
 
@@ -63,7 +69,11 @@ fn dollars(cents: Int) -> Text { "${Usd.units(cents).text().with_commas()}" }
 fn describe(month: Month, stretch: Stretch) -> Text {
   dates = "{month.day(stretch.from)} to {month.day(stretch.to - 1)}"
   days = "{stretch.to - stretch.from} of {month.size} days"
-  :active(deal) = stretch.terms else return "a pause, {dates}: {days} at no charge"
+  deal = match stretch.terms {
+    :paused => return "a pause, {dates}: {days} at no charge"
+    :canceled => return "no service, {dates}: {days} at no charge"
+    :active(deal) => deal
+  }
 
   text = "{deal.plan}, {dates}: {days} at {dollars(stretch.terms.monthly_cents())} a month"
   code = deal.coupon else return text

@@ -25,6 +25,7 @@ test "each kind of change has its reason" {
   (basic, pro) = (active(1, "Basic", 3100), active(2, "Pro", 620_000))
   expect why(basic, pro) == [:upgrade] and why(pro, basic) == [:downgrade]
   expect why(basic, :paused) == [:paused] and why(:paused, pro) == [:resumed]
+  expect why(:paused, :canceled) == [:canceled] and why(:canceled, :paused) == [:reinstated]
   expect why(basic, active(1, "Basic", 4000)) == [:price_change]
   expect why(discounted(2, "A"), pro) == [:coupon_ended]
   expect why(basic, discounted(2, "A")) == [:upgrade, :coupon_started]

@@ -14,8 +14,17 @@ pub data Stay { plan: Frozen<Plan>, since: Date }
 // `keep` cancels a downgrade that was waiting.
 pub type Move = upgrade | downgrade | keep
 
+// `last_day` is the last day of service, and `by` is the id of the account that asked.
+pub data Cancellation { last_day: Date, by: Int }
+
 // A pause has its last day, or none if it has no end. A `resume` ends all of the pauses before it.
-pub type Effect = move(Move, Stay) | pause(Date?) | resume | redeem(Coupon)
+pub type Effect =
+  | move(Move, Stay)
+  | pause(Date?)
+  | resume
+  | redeem(Coupon)
+  | cancel(Cancellation)
+  | reinstate(by: Int)
 
 pub data Change { requested_on: Date, first_day: Date, effect: Effect }
 
@@ -28,6 +37,11 @@ pub type Refusal =
   | not_paused
   | coupon_expired
   | coupon_used
+  | last_day_is_for_staff
+  | last_day_too_early
+  | already_canceled
+  | not_canceled
+  | canceled_by_staff
 
 pub fn sign_up(plan: Plan, today: Date) -> History {
   claim every day: Date {
@@ -41,6 +55,17 @@ pub fn sign_up(plan: Plan, today: Date) -> History {
 
 // ## A day's terms
 
+// The latest cancellation, unless it has been called off.
+fn History.cancellation(self) -> Cancellation? {
+  latest = try @changes.last_where(change => change.effect is :cancel(_) | :reinstate(_))
+  if latest.effect is :cancel(cancellation) { cancellation } else { none }
+}
+
+// The last day of service, if the subscription has been canceled.
+pub fn History.last_day(self) -> Date? { @cancellation()?.last_day }
+
+pub fn History.has_ended(self, day: Date) -> Bool { @last_day() is some(last) and last < day }
+
 pub fn History.stay_on(self, day: Date) -> Stay {
   latest = @changes.last_where(change => change.first_day <= day and change.effect is :move(_, _))
   if latest is some(change) and change.effect is :move(_, stay) { stay } else { @signup }
@@ -51,7 +76,7 @@ fn Change.decides_pause(self, day: Date) -> Bool {
   @first_day <= day and match @effect {
     :pause(last_day) => day <= (last_day else day)
     :resume => true
-    :move(_, _) | :redeem(_) => false
+    :move(_, _) | :redeem(_) | :cancel(_) | :reinstate(_) => false
   }
 }
 
@@ -112,7 +137,8 @@ fn History.best_coupon(self, day: Date, price: Cents) -> Coupon? {
 pub fn History.terms_on(self, day: Date) -> Terms {
   spec current = @stay_on(day)
   claim never panics
-  claim (result is :paused) == @is_paused(day)
+  claim (result is :canceled) == (@last_day() is some(last) and day > last)
+  claim (result is :paused) == (@is_paused(day) and not @has_ended(day))
   claim if result is :active(deal) {
     deal.plan == current.plan.name
       and deal.tier == current.plan.tier
@@ -121,6 +147,7 @@ pub fn History.terms_on(self, day: Date) -> Terms {
         == (@best_coupon(day, deal.price_cents).map(best => best.off.of(deal.price_cents)) else 0)
   }
 
+  if @has_ended(day) { return :canceled }
   if @is_paused(day) { return :paused }
   stay = @stay_on(day)
   price = stay.plan.price_for(stay.since, day)
@@ -171,13 +198,15 @@ pub fn History.terms_in(self, month: Month) -> List<Terms> {
 
 // ## Requests
 
-// Each request adds one change, which starts today or later. One that's refused adds none.
+// Each request adds one change, which starts today or later. One that's refused adds none. A last
+// day is only set or moved while both the old one and the new one are today or later.
 pub spec fn History.follows(self, before: History, today: Date) -> Bool {
   @signup == before.signup
     and @changes.last() is some(added)
     and @changes == before.changes + [added]
     and added.requested_on == today
     and added.first_day >= today
+    and (@last_day() == before.last_day() or not (before.has_ended(today) or @has_ended(today)))
 }
 
 // So no request changes what an earlier day costs.
@@ -274,7 +303,7 @@ pub fn History.pauses_ahead(self, today: Date) -> List<Pause> {
         pauses.push(Pause { first_day: change.first_day, last_day })
       }
       :resume => pauses.clear()
-      :move(_, _) | :redeem(_) => {}
+      :move(_, _) | :redeem(_) | :cancel(_) | :reinstate(_) => {}
     }
   }
 
@@ -317,6 +346,49 @@ pub fn History.redeem(edit self, coupon: Coupon, today: Date) {
 
 fn History.has_redeemed(self, coupon: Coupon) -> Bool {
   @changes.any(change => change.effect is :redeem(other) and other.id == coupon.id)
+}
+
+// The account that asks to cancel or to reinstate. Unless it's staff, it's the subscriber's own.
+pub data Asker { id: Int, is_staff: Bool }
+
+// Service ends on the day before the renewal, unless staff give a `last_day`.
+pub fn History.cancel(edit self, asker: Asker, last_day: Date?, today: Date, renewal: Date) {
+  require today < renewal and not @has_ended(today)
+  claim if succeeds { @follows(old self, today) } else { self == old self }
+  claim succeeds
+    == if asker.is_staff {
+      today <= (last_day else today)
+    } else {
+      last_day is none and (old self).last_day() is none
+    }
+
+  claim if succeeds {
+    @cancellation()?.by == some(asker.id) and every day: Date {
+      @has_ended(day) == if last_day is some(last) { day > last } else { day >= renewal }
+    }
+  }
+
+  if not asker.is_staff {
+    if last_day is not none { fail Refusal.last_day_is_for_staff }
+    if @cancellation() is not none { fail Refusal.already_canceled }
+  }
+
+  eve = renewal.plus_days(-1) else panic("it's after today")
+  cancellation = Cancellation { last_day: last_day else eve, by: asker.id }
+  if cancellation.last_day < today { fail Refusal.last_day_too_early }
+  @add(today, today, :cancel(cancellation))
+}
+
+// Calls off the cancellation that's waiting.
+pub fn History.reinstate(edit self, asker: Asker, today: Date) {
+  require not @has_ended(today)
+  claim if succeeds { @follows(old self, today) and @last_day() is none } else { self == old self }
+  claim succeeds
+    == ((old self).cancellation() is some(waiting) and (asker.is_staff or waiting.by == asker.id))
+
+  cancellation = @cancellation() else fail Refusal.not_canceled
+  if not asker.is_staff and cancellation.by != asker.id { fail Refusal.canceled_by_staff }
+  @add(today, today, :reinstate(asker.id))
 }
 
 fn History.add(edit self, today: Date, first_day: Date, take effect: Effect) {

@@ -1,6 +1,6 @@
 import ./coupon { Discount }
 import ./pricing { Price }
-import ./samples { on, plan }
+import ./samples { by_customer, by_staff, on, plan }
 
 fn basic() -> Plan { plan(1, "Basic", 1000) }
 fn top() -> Plan { plan(3, "Top", 9000) }
@@ -95,4 +95,28 @@ test "a downgrade isn't spared by a cutoff that passed while it waited" {
   var history = sign_up(top(), on("03-01"))
   history.choose_plan(plan(1, "Basic", 1000, [rise]), on("03-05"), on("04-01"))
   expect history.cost_on("04-09") == 1000 and history.cost_on("04-10") == 1500
+}
+
+test "the days after the last are canceled, even if they're paused" {
+  var history = sign_up(basic(), on("03-01"))
+  history.pause(on("03-10"), none, on("03-01"))
+  history.cancel(by_customer, none, on("03-05"), on("04-01"))
+  expect history.terms_on(on("03-31")) is :paused and history.terms_on(on("04-01")) is :canceled
+
+  expect history.cancel(by_staff, on("03-04"), on("03-05"), on("04-01")) fails :last_day_too_early
+  history.cancel(by_staff, on("03-05"), on("03-05"), on("04-01"))
+  expect history.cost_on("03-05") == 1000 and history.terms_on(on("03-06")) is :canceled
+  expect history.reinstate(by_customer, on("03-05")) fails :canceled_by_staff
+}
+
+test "a cancellation that's called off costs no kept price, coupon, pause or waiting downgrade" {
+  var history = sign_up(pro(), on("02-01"))
+  history.redeem(offer(1, :percent(25), "03-01", "03-15"), on("03-01"))
+  history.pause(on("03-20"), on("03-25"), on("03-01"))
+  history.choose_plan(basic(), on("03-01"), on("04-01"))
+  history.cancel(by_staff, on("03-10"), on("03-05"), on("04-01"))
+  history.reinstate(by_staff, on("03-10"))
+  expect ["03-15", "03-16", "03-20", "04-01"].map(day => history.cost_on(day))
+    == [1500, 2000, 0, 1000]
+  expect history.reinstate(by_staff, on("03-10")) fails :not_canceled
 }

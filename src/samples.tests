@@ -1,5 +1,6 @@
 // Values that several test files use.
 import time { Date }
+import ./history { Asker }
 import ./pricing { Cents, Plan, Price }
 import ./terms { Deal, Terms }
 
@@ -15,3 +16,6 @@ pub fn plan(tier: Int, name: Str, cents: Cents, later: List<Price> = []) -> Plan
 pub fn active(tier: Int, name: Str, price_cents: Cents) -> Terms {
   :active(Deal { plan: name, tier, priced_on: on("01-01"), price_cents })
 }
+
+pub const by_staff = Asker { id: 1, is_staff: true }
+pub const by_customer = Asker { id: 2, is_staff: false }

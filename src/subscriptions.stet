@@ -60,6 +60,12 @@ fn refused(refusal: Refusal) -> error.Error {
     :not_paused => error.conflict("No pause is running or still to come.", code: "not_paused")
     :coupon_expired => error.conflict("That coupon has expired.", code: "coupon_expired")
     :coupon_used => error.conflict("You've redeemed that coupon already.", code: "coupon_used")
+    :last_day_is_for_staff => error.forbidden("Only staff can choose the last day.")
+    :last_day_too_early => error.bad_request("last_day can't be before today.", code: "too_early")
+    :already_canceled =>
+      error.conflict("A cancellation is waiting already.", code: "already_canceled")
+    :not_canceled => error.conflict("No cancellation is waiting.", code: "not_canceled")
+    :canceled_by_staff => error.forbidden("Only staff can call off a cancellation by staff.")
   }
 }
 

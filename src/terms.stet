@@ -13,7 +13,7 @@ pub data Deal {
   discount_cents: Cents = 0,
 } where discount_cents <= price_cents
 
-pub type Terms = paused | active(Deal)
+pub type Terms = paused | active(Deal) | canceled
 
 pub Terms is Json {
   tag = :member("status")
@@ -23,7 +23,7 @@ pub Terms is Json {
 // Whether these are the same apart from `priced_on`, as when an amount is published again. Only
 // terms that aren't alike count as a change.
 pub fn Terms.is_like(self, other: Terms) -> Bool {
-  claim if self is :paused or other is :paused { result == (self == other) }
+  claim if self is not :active(_) or other is not :active(_) { result == (self == other) }
   claim if self is :active(a) and other is :active(b) {
     result
       == (a.plan == b.plan
@@ -33,17 +33,17 @@ pub fn Terms.is_like(self, other: Terms) -> Bool {
         and a.discount_cents == b.discount_cents)
   }
 
-  :active(ours) = self else return other is :paused
+  :active(ours) = self else return self == other
   other is :active(theirs) and Deal { ..ours, priced_on: theirs.priced_on } == theirs
 }
 
 // What a whole month on these terms would cost.
 pub fn Terms.monthly_cents(self) -> Cents {
-  claim if self is :paused { result == 0 }
+  claim if self is :paused | :canceled { result == 0 }
   claim if self is :active(deal) { result + deal.discount_cents == deal.price_cents }
 
   match self {
-    :paused => 0
+    :paused | :canceled => 0
     :active(deal) => deal.price_cents - deal.discount_cents
   }
 }
