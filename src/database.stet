@@ -295,5 +295,14 @@ pub Migrations is db.Schema {
           add check (kind <> 'cancel' or last_day is not null)
         """,
     ).block_rollback(),
+    db.step(
+      "add_final_invoice",
+      """
+        alter table invoice
+          add final boolean not null default false,
+          add refund_cents bigint check (refund_cents >= 0),
+          add check (final = (refund_cents is not null))
+        """,
+    ),
   ]
 }

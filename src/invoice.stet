@@ -33,15 +33,20 @@ pub data Line is Json {
   explanation: Text,
 }
 
-// Credit that an invoice can't use up is carried to the next one.
-pub data Summary is Json, Row {
+// Credit that an invoice can't use up is carried to the next one. A final invoice refunds it
+// instead, and only that has `refund_cents`.
+pub data Summary is Row {
   number: Int,
   date: Date,
   total_cents: Int,
   credit_brought_cents: Size,
   due_cents: Size,
   credit_carried_cents: Size,
+  final: Bool = false,
+  refund_cents: Size? = none,
 }
+
+pub Summary is Json { omits_defaults = true }
 
 pub data Invoice { summary: Summary, lines: List<Line> }
 
@@ -106,6 +111,19 @@ pub spec fn settles(lines: [Line], billed: [Line], day: Date, used: Terms) -> Bo
 
 // ## The next invoice
 
+// The date of the invoice that bills a month, or of the final one if service ends before that.
+pub fn date_for(history: History, month: Month) -> Date {
+  claim every day: Date {
+    (result <= day) == (month.first_day <= day or history.has_ended(day))
+  }
+
+  if history.last_day() is some(last) and last < month.first_day {
+    last.plus_days(1) else panic("the month starts later")
+  } else {
+    month.first_day
+  }
+}
+
 // The invoice that follows `previous`, or the first if that's none. It isn't told the time, so a
 // preview and the invoice itself can only differ if the history or the prices have changed.
 pub fn next(history: History, previous: Invoice?) -> Invoice uses nothing {
@@ -113,10 +131,22 @@ pub fn next(history: History, previous: Invoice?) -> Invoice uses nothing {
   claim totals.number == (previous?.summary.number else 0) + 1
   claim totals.total_cents == result.lines.sum(line => line.cents)
 
-  // It's dated the first day of its month, and bills each day of that once, on that day's terms.
+  // If service ends before its month, it's final. It's then dated the day after the last, and bills
+  // nothing ahead.
   spec ahead = history.month(totals.number)
-  claim totals.date == ahead.first_day
-  claim every day: Date { covering(result.lines, :advance, day) == Int(ahead.has(day)) }
+  claim totals.final == history.has_ended(ahead.first_day)
+  claim if totals.final {
+    history.last_day() is some(last_day)
+      and time.days_between(last_day, totals.date) == 1
+      and result.lines.all(line => line.kind is not :advance)
+  }
+
+  // Any other is dated the first day of its month, and bills each day of that once, on its terms.
+  claim totals.final or totals.date == ahead.first_day
+  claim every day: Date {
+    covering(result.lines, :advance, day) == Int(ahead.has(day) and not totals.final)
+  }
+
   claim every day: Date {
     if ahead.has(day) {
       has_like_terms(result.lines, :advance, day, history.terms_on(day))
@@ -161,26 +191,36 @@ pub fn next(history: History, previous: Invoice?) -> Invoice uses nothing {
 
   // No credit is lost or spent twice, and nothing is due while any is left.
   claim totals.credit_brought_cents == (previous?.summary.credit_carried_cents else 0)
-  claim totals.due_cents - totals.credit_carried_cents
-    == totals.total_cents - totals.credit_brought_cents
-  claim totals.due_cents == 0 or totals.credit_carried_cents == 0
+  spec left = totals.credit_carried_cents + (totals.refund_cents else 0)
+  claim totals.due_cents - left == totals.total_cents - totals.credit_brought_cents
+  claim totals.due_cents == 0 or left == 0
+
+  // A final invoice refunds all that's left, and no other refunds any.
+  claim totals.final == (totals.refund_cents is not none)
+  claim if totals.final { totals.credit_carried_cents == 0 }
 
   number = (previous?.summary.number else 0) + 1
   month = history.month(number)
+  final = history.has_ended(month.first_day)
   var lines = List<Line>()
   if previous is some(last) { lines = settling_lines(history, last) }
-  lines.append(advance_lines(history, month, is_first: previous is none))
+  if not final {
+    lines.append(advance_lines(history, month, is_first: previous is none))
+  }
 
   total_cents = lines.sum(line => line.cents)
   credit_brought_cents = previous?.summary.credit_carried_cents else 0
   balance = total_cents - credit_brought_cents
+  credit_left = max(-balance, 0)
   summary = Summary {
     number,
-    date: month.first_day,
+    date: date_for(history, month),
     total_cents,
     credit_brought_cents,
     due_cents: max(balance, 0),
-    credit_carried_cents: max(-balance, 0),
+    credit_carried_cents: if final { 0 } else { credit_left },
+    final,
+    refund_cents: if final { credit_left } else { none },
   }
 
   Invoice { summary, lines }

@@ -1,6 +1,6 @@
 import ./coupon { Coupon }
 import ./pricing { Plan, Price }
-import ./samples { on, plan }
+import ./samples { by_staff, on, plan }
 
 fn basic() -> Plan { plan(1, "Basic", 3100) }
 fn pro() -> Plan { plan(2, "Pro", 6200) }
@@ -103,4 +103,24 @@ test "a credit gives the reasons for all of its days" {
     "correction 21-31 0 paused",
     "advance 1-30 6200 resumed",
   ]
+}
+
+test "a final invoice settles the open month, bills nothing ahead and refunds what's left" {
+  var past = history.sign_up(basic(), on("03-01"))
+  first = next(past, none)
+  past.cancel(by_staff, on("03-10"), on("03-10"), on("04-01"))
+  second = next(past, first)
+  expect outline(second) == ["credit 11-31 -2100 canceled", "correction 11-31 0 canceled"]
+  expect second.summary.final and second.summary.date == on("03-11")
+  expect second.summary.refund_cents == some(2100) and second.summary.credit_carried_cents == 0
+}
+
+test "renewals go on through the last day, however far off it is" {
+  var past = history.sign_up(basic(), on("03-01"))
+  first = next(past, none)
+  for (last_day, final) in [("2027-03-31", true), ("2027-04-01", false), ("9999-12-31", false)] {
+    past.cancel(by_staff, Date.parse(last_day), on("03-01"), on("04-01"))
+    second = next(past, first).summary
+    expect second.date == on("04-01") and second.final == final
+  }
 }
