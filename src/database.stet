@@ -304,5 +304,141 @@ pub Migrations is db.Schema {
           add check (final = (refund_cents is not null))
         """,
     ),
+
+    // A final invoice refunds its credit, bills no month and may have no lines. These replace the
+    // rules that would refuse it, and say the same as they did of any other invoice.
+    db.step(
+      "refund_follows_from_total",
+      """
+        alter table invoice
+          drop constraint due_follows_from_total,
+          add constraint due_follows_from_total check (
+            due_cents = greatest(total_cents - credit_brought_cents, 0)
+            and credit_carried_cents + coalesce(refund_cents, 0) = greatest(credit_brought_cents - total_cents, 0)
+            and (not final or credit_carried_cents = 0))
+        """,
+    ),
+    db_rules.drop("invoice_adds_up"),
+    db_rules.always(
+      "invoice_adds_up_2",
+      "invoice",
+      """
+        total_cents = (
+          select coalesce(sum(line.cents), 0) from invoice_line line
+          where line.customer_id = invoice.customer_id and line.invoice_number = invoice.number)
+        """,
+    ),
+    db_rules.drop("whole_month_is_billed"),
+    db_rules.on_insert(
+      "whole_month_is_billed_2",
+      "invoice",
+      """
+        new.final or exists (
+          select 1 from subscription s
+          where s.customer_id = new.customer_id
+            and new.date = (s.started_on + (new.number - 1) * interval '1 month')::date
+            and (s.started_on + new.number * interval '1 month')::date - new.date = (
+              select sum(line.last_day - line.first_day + 1) from invoice_line line
+              where line.customer_id = new.customer_id and line.invoice_number = new.number
+                and line.kind = 'advance'))
+        """,
+    ),
+    db_rules.drop("credited_days_are_corrected"),
+    db_rules.on_insert(
+      "credited_days_are_corrected_2",
+      "invoice",
+      """
+        0 = (
+          select coalesce(sum((line.last_day - line.first_day + 1)
+            * case line.kind when 'credit' then -1 when 'correction' then 1 else 0 end), 0)
+          from invoice_line line
+          where line.customer_id = new.customer_id and line.invoice_number = new.number)
+        """,
+    ),
+
+    // With no month to end them, it takes a count to show that a final invoice has all its lines.
+    db.step(
+      "add_line_count",
+      "alter table invoice add line_count bigint, add check (not final or line_count is not null)",
+    ),
+    db_rules.on_insert(
+      "final_invoice_bills_nothing_ahead",
+      "invoice",
+      """
+        not new.final or new.line_count = (
+          select count(*) from invoice_line line
+          where line.customer_id = new.customer_id and line.invoice_number = new.number
+            and line.kind <> 'advance')
+        """,
+    ),
+
+    // It's dated the day after the last, which is in the month that the invoice before it billed.
+    db_rules.on_insert(
+      "final_invoice_follows_last_day",
+      "invoice",
+      """
+        not new.final or (
+          new.date - 1 = (
+            select change.last_day from change
+            where change.customer_id = new.customer_id and change.kind in ('cancel', 'reinstate')
+            order by change.number desc limit 1)
+          and exists (
+            select 1 from invoice_line billed
+            where billed.customer_id = new.customer_id and billed.invoice_number = new.number - 1
+              and billed.kind = 'advance' and new.date - 1 between billed.first_day and billed.last_day))
+        """,
+    ),
+
+    // Once credits are taken off, no day from its date on stands charged on any terms but canceled.
+    db_rules.on_insert(
+      "no_day_is_paid_after_the_last",
+      "invoice",
+      """
+        not new.final or 0 = (
+          select coalesce(sum((line.last_day - greatest(line.first_day, new.date) + 1)
+            * case line.kind when 'credit' then -1 else 1 end), 0)
+          from invoice_line line
+          where line.customer_id = new.customer_id and line.invoice_number in (new.number - 1, new.number)
+            and line.last_day >= new.date and line.terms ->> 'status' <> 'canceled')
+        """,
+    ),
+
+    // A final invoice has no month for a line to be in.
+    db_rules.drop("line_costs_its_share"),
+    db_rules.on_insert(
+      "line_costs_its_share_2",
+      "invoice_line",
+      """
+        exists (
+          select 1 from invoice billing
+          join subscription s on s.customer_id = billing.customer_id
+          cross join (
+            select coalesce((new.terms ->> 'price_cents')::bigint, 0)
+              - coalesce((new.terms ->> 'discount_cents')::bigint, 0) as cents) rate
+          where billing.customer_id = new.customer_id and not billing.final
+            and billing.number = new.invoice_number - case new.kind when 'advance' then 0 else 1 end
+            and new.days_in_month = (s.started_on + billing.number * interval '1 month')::date - billing.date
+            and billing.date <= new.first_day and new.last_day - billing.date < new.days_in_month
+            and abs(new.cents) = rate.cents * (new.last_day + 1 - billing.date) / new.days_in_month
+              - rate.cents * (new.first_day - billing.date) / new.days_in_month)
+        """,
+    ),
+    db_rules.drop("lines_leave_no_room"),
+    db_rules.on_insert(
+      "lines_leave_no_room_2",
+      "invoice_line",
+      """
+        exists (
+          select 1 from invoice
+          where invoice.customer_id = new.customer_id and invoice.number = new.invoice_number
+            and case when invoice.final then new.position between 0 and invoice.line_count - 1 else exists (
+              select 1 from invoice_line closing
+              where closing.customer_id = new.customer_id and closing.invoice_number = new.invoice_number
+                and closing.kind = 'advance' and new.position between 0 and closing.position
+                and closing.position + 1 = (
+                  select count(*) from invoice_line line
+                  where line.customer_id = new.customer_id and line.invoice_number = new.invoice_number)) end)
+        """,
+    ),
   ]
 }

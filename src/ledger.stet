@@ -129,6 +129,8 @@ pub fn Ledger.catch_up(edit self, edit tx: Tx, customer: Owner, today: Date) {
   )
 }
 
+data InvoiceRow is Row { summary: Summary, line_count: Int }
+
 data LineRow is Row {
   invoice_number: Int,
   position: Int,
@@ -178,6 +180,10 @@ fn save_invoice(edit tx: Tx, customer: Owner, issued: Invoice) {
     })
   }
 
-  tx.insert(access.invoices_of(customer), issued.summary)
+  tx.insert(access.invoices_of(customer), InvoiceRow {
+    summary: issued.summary,
+    line_count: rows.size,
+  })
+
   _ = tx.insert_all(access.lines_of(customer), rows)
 }

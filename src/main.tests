@@ -1014,6 +1014,7 @@ data ForgedLine {
   cents: Int,
   price: Cents,
   priced_on: Text = "03-01",
+  is_canceled: Bool = false,
 }
 
 fn forged(kind: Str, first_day: Str, last_day: Str, cents: Int, price: Cents = 3100) -> ForgedLine {
@@ -1025,13 +1026,8 @@ fn april() -> ForgedLine { forged("advance", "04-01", "04-30", 3100) }
 fn line_inserts(number: Int, first_position: Int, lines: [ForgedLine]) -> List<sql.Statement> {
   var inserts = List<sql.Statement>()
   for at, line in lines {
-    terms = json.AsText(Terms.active(Deal {
-      plan: "Basic",
-      tier: 1,
-      priced_on: on(line.priced_on),
-      price_cents: line.price,
-    }))
-
+    deal = Deal { plan: "Basic", tier: 1, priced_on: on(line.priced_on), price_cents: line.price }
+    terms = json.AsText(if line.is_canceled { Terms.canceled } else { Terms.active(deal) })
     (first_day, last_day) = (on(line.first_day), on(line.last_day))
     days_in_month = time.days_in_month(2027, last_day.month)
     inserts.push("""
@@ -1071,7 +1067,8 @@ fn forge_invoice(lines: [ForgedLine], totals: Summary? = none) -> Text? {
   row = totals else totals_of(lines)
   header: sql.Statement = """
     insert into invoice values (2, {row.number}, {row.date}, {row.total_cents},
-      {row.credit_brought_cents}, {row.due_cents}, {row.credit_carried_cents})
+      {row.credit_brought_cents}, {row.due_cents}, {row.credit_carried_cents},
+      {row.final}, {row.refund_cents}, {lines.size})
     """
   refusal([header] + line_inserts(row.number, 0, lines))
 }
@@ -1181,9 +1178,77 @@ test "the database refuses to add to an invoice that has been issued, or to a se
       expect_broken("lines_leave_no_room", refusal(line_inserts(2, position, pair)))
     }
 
+    extra_day = forged("advance", "05-01", "05-01", 0, price: 0)
+    expect_broken("line_costs_its_share", refusal(line_inserts(2, 1, [extra_day])))
     expect_broken("change_is_in_open_month", refusal([
       "insert into change values (2, 1, 'resume', '2027-03-31', '2027-03-31')",
     ]))
+  })
+}
+
+// The lines of a final invoice that takes back March from this day on.
+fn canceling_from(first_day: Str) -> List<ForgedLine> {
+  [
+    forged("credit", first_day, "03-31", -100 * (32 - on(first_day).day)),
+    ForgedLine { ..forged("correction", first_day, "03-31", 0), is_canceled: true },
+  ]
+}
+
+fn final_totals(date: Str, lines: [ForgedLine]) -> Summary {
+  usual = totals_of(lines)
+  Summary {
+    ..usual,
+    date: on(date),
+    credit_carried_cents: 0,
+    final: true,
+    refund_cents: usual.credit_carried_cents,
+  }
+}
+
+fn forge_final(date: Str, lines: [ForgedLine]) -> Text? {
+  forge_invoice(lines, final_totals(date, lines))
+}
+
+fn forge_cancellation(last_day: Str) {
+  send_sql("""
+    insert into change (customer_id, number, kind, requested_on, first_day, last_day, by)
+    values (2, 1, 'cancel', '2027-03-01', '2027-03-01', {on(last_day)}, 1)
+    """)
+}
+
+test "the database refuses a final invoice with the wrong date, days or refund" {
+  with_server(() => {
+    add_plans()
+    _ = subscriber("ann", 1)
+    lines = canceling_from("03-11")
+    expect_broken("final_invoice_follows_last_day", forge_final("03-11", lines))
+
+    forge_cancellation("03-10")
+    expect_broken("final_invoice_follows_last_day", forge_final("03-12", canceling_from("03-12")))
+    expect_broken("no_day_is_paid_after_the_last", forge_final("03-11", canceling_from("03-12")))
+    expect_broken("no_day_is_paid_after_the_last", forge_final("03-11", []))
+    expect_broken("final_invoice_bills_nothing_ahead", forge_final("03-11", lines + [april()]))
+
+    honest = final_totals("03-11", lines)
+    for totals in [
+      Summary { ..honest, refund_cents: 2101 },
+      Summary { ..honest, refund_cents: 2000, credit_carried_cents: 100 },
+    ] {
+      expect_broken("due_follows_from_total", forge_invoice(lines, totals))
+    }
+
+    expect forge_final("03-11", lines) is none
+  })
+}
+
+test "the database refuses to add to a final invoice that has no lines" {
+  with_server(() => {
+    add_plans()
+    _ = subscriber("ann", 1)
+    forge_cancellation("03-31")
+    expect forge_final("04-01", []) is none
+    pair = [forged("credit", "03-31", "03-31", -100), forged("correction", "03-31", "03-31", 100)]
+    expect_broken("lines_leave_no_room", refusal(line_inserts(2, 0, pair)))
   })
 }
 
