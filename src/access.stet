@@ -14,6 +14,7 @@ import server/row_ids { Id }
 import server/tables
 import server/verbs
 import ./coupon { Percent }
+import ./history { Asker }
 import ./pricing { Cents, Price }
 
 // ## Callers
@@ -56,7 +57,8 @@ fn account_id(caller: SignedIn<Text>) -> Int {
   caller.id.to_int() else panic("sign_in gives an account's id")
 }
 
-// Staff can read every subscription, but only a customer can have one or change it.
+// Staff can read or cancel any subscription, but only a customer can have one or make other
+// changes.
 pub check Customer { pub readonly id: Int, pub readonly owner: auth.Owner }
 
 // Refused requests count too, so that a customer can't find coupons by guessing at their codes.
@@ -77,6 +79,32 @@ pub Customer is verbs.Caller<Text> {
 pub fn Customer.as_subscriber(self, id: Int) -> auth.Owner {
   if id != @id { fail error.not_found() }
   @owner
+}
+
+// Whoever may cancel or reinstate: staff, or a customer for their own subscription.
+pub check CustomerOrStaff { user: MaybeStaff<Text> }
+
+pub CustomerOrStaff is verbs.Caller<Text> {
+  checks = []
+
+  fn enter(by: MaybeStaff<Text>, _: http.Request) {
+    if by.staff is none { rate.enforce(customer_writes, by.caller.id) }
+  }
+
+  fn admit(take by: MaybeStaff<Text>, _: (), edit _: verbs.NoDatabase) -> CustomerOrStaff {
+    CustomerOrStaff { user: by }
+  }
+}
+
+pub fn CustomerOrStaff.asker(self) -> Asker {
+  Asker { id: account_id(@user.caller), is_staff: @user.staff is not none }
+}
+
+// The owner of the subscription with this id. To a customer, anyone else's is a 404.
+pub fn CustomerOrStaff.for_subscriber(self, id: Int) -> auth.Owner {
+  if @user.staff is some(staff) { return http.owner_for(staff, "{id}") }
+  if id != account_id(@user.caller) { fail error.not_found() }
+  @user.caller.owner()
 }
 
 // ## Tables

@@ -440,5 +440,8 @@ pub Migrations is db.Schema {
                   where line.customer_id = new.customer_id and line.invoice_number = new.invoice_number)) end)
         """,
     ),
+
+    // It's when the next invoice is due, and none follows a final one.
+    db.step("allow_no_renewal", "alter table subscription alter renews_at drop not null"),
   ]
 }

@@ -111,16 +111,16 @@ pub spec fn settles(lines: [Line], billed: [Line], day: Date, used: Terms) -> Bo
 
 // ## The next invoice
 
-// The date of the invoice that bills a month, or of the final one if service ends before that.
-pub fn date_for(history: History, month: Month) -> Date {
+// The date of the invoice for a renewal, or of the final one if service ends before that.
+pub fn date_for(history: History, renewal: Date) -> Date {
   claim every day: Date {
-    (result <= day) == (month.first_day <= day or history.has_ended(day))
+    (result <= day) == (renewal <= day or history.has_ended(day))
   }
 
-  if history.last_day() is some(last) and last < month.first_day {
-    last.plus_days(1) else panic("the month starts later")
+  if history.last_day() is some(last) and last < renewal {
+    last.plus_days(1) else panic("the renewal is later")
   } else {
-    month.first_day
+    renewal
   }
 }
 
@@ -214,7 +214,7 @@ pub fn next(history: History, previous: Invoice?) -> Invoice uses nothing {
   credit_left = max(-balance, 0)
   summary = Summary {
     number,
-    date: date_for(history, month),
+    date: date_for(history, month.first_day),
     total_cents,
     credit_brought_cents,
     due_cents: max(balance, 0),

@@ -16,11 +16,26 @@ import ./terms { Terms }
 // All that the next invoice depends on.
 pub data Ledger { history: History, latest: Invoice }
 
+// The day after the open month, whether or not service lasts that long.
 pub fn Ledger.renews_on(self) -> Date { @history.month(@latest.summary.number).renewal() }
 
-// This is both the preview, and the invoice that's issued on the renewal day.
+// That's the renewal, or the day after the last if that's sooner. None follows a final invoice.
+pub fn Ledger.next_invoice_on(self) -> Date? {
+  if @latest.summary.final { none } else { invoice.date_for(@history, @renews_on()) }
+}
+
+// It has once its last day is over, even if the job hasn't issued the final invoice yet.
+pub fn Ledger.has_ended(self, today: Date) -> Bool {
+  @latest.summary.final or @history.has_ended(today)
+}
+
+// When the job next has work to do.
+fn Ledger.due_at(self) -> Moment? { @next_invoice_on().map(day => day.start_of_day()) }
+
+// This is both the preview, and the invoice that's issued when its day comes.
 pub fn Ledger.next_invoice(self) -> Invoice uses nothing {
-  claim if @renews_on() returns renewal { result.summary.date == renewal }
+  require not @latest.summary.final
+  claim if @next_invoice_on() returns day { day == some(result.summary.date) }
 
   invoice.next(@history, @latest)
 }
@@ -59,7 +74,7 @@ pub fn open(edit tx: Tx, customer: Owner, history: History) -> Ledger? {
   ledger = Ledger { history, latest: invoice.next(history, none) }
   _ = try tx.execute_one<Int>("""
     insert into {access.subscription_of(customer)} (first_plan_id, started_on, renews_at)
-    values ({history.signup.plan.id}, {history.signup.since}, {ledger.renews_on().start_of_day()})
+    values ({history.signup.plan.id}, {history.signup.since}, {ledger.due_at()})
     on conflict (customer_id) do nothing returning customer_id
     """)
   for at, change in history.changes {
@@ -88,32 +103,44 @@ pub fn Ledger.save_last_change(self, edit tx: Tx, customer: Owner) -> ChangeRow 
   change = @history.changes.last() else panic("a request that succeeds adds a change")
   row = changes.to_row(@history.changes.size, change)
   tx.insert(access.changes_of(customer), row)
+  if change.effect is :cancel(_) | :reinstate(_) { @save_schedule(edit tx, customer) }
   row
+}
+
+fn Ledger.save_schedule(self, edit tx: Tx, customer: Owner) {
+  tx.must_change("update {access.subscription_of(customer)} set renews_at = {@due_at()}")
 }
 
 // ## Invoices
 
+fn Ledger.is_due(self, today: Date) -> Bool { @next_invoice_on() is some(day) and day <= today }
+
 // Issues every invoice that's due by `today`. That's more than one only after a long outage.
 pub fn Ledger.catch_up(edit self, edit tx: Tx, customer: Owner, today: Date) {
-  claim if succeeds { today < @renews_on() }
   claim @history == old @history
+
+  // A subscription that has ended gets its final invoice. Any other is billed up to a later day.
+  claim if succeeds { @latest.summary.final == (old self).has_ended(today) }
+  claim if succeeds and not @latest.summary.final { today < @renews_on() }
 
   // None is issued before its day.
   claim before save_invoice(_, _, issued) { issued.summary.date <= today }
   claim if old @latest.summary.date <= today { @latest.summary.date <= today }
 
-  // The first is the preview, and each of the others follows the one before it.
+  // The first is the preview, and each of the others follows the one before it. None follows a
+  // final one.
   claim before save_invoice(_, _, issued) {
     if save_invoice called {
       last save_invoice(_, _, previous) returned _
+        and not previous.summary.final
         and issued == invoice.next(old @history, previous)
     } else {
-      issued == (old self).next_invoice()
+      not (old self).latest.summary.final and issued == (old self).next_invoice()
     }
   }
 
-  if today < @renews_on() { return }
-  while @renews_on() <= today {
+  if not @is_due(today) { return }
+  while @is_due(today) {
     invariant if save_invoice called {
       last save_invoice(_, _, previous) returned _ and previous == @latest
     } else {
@@ -124,9 +151,7 @@ pub fn Ledger.catch_up(edit self, edit tx: Tx, customer: Owner, today: Date) {
     save_invoice(edit tx, customer, @latest)
   }
 
-  tx.must_change(
-    "update {access.subscription_of(customer)} set renews_at = {@renews_on().start_of_day()}"
-  )
+  @save_schedule(edit tx, customer)
 }
 
 data InvoiceRow is Row { summary: Summary, line_count: Int }

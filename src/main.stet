@@ -33,7 +33,7 @@ claim never uses access.invoices_of except [ledger.save_invoice]
 claim never uses access.lines_of except [ledger.save_invoice]
 claim never uses access.changes_of except [ledger.open, ledger.Ledger.save_last_change]
 
-// A downgrade waits for the date of the next invoice.
+// A downgrade waits for the day after the open month.
 claim before history.History.choose_plan(_, _, today, renewal) inside db.change {
   any ledger.Ledger.catch_up(current, _, _, day) returned _ {
     day == today and renewal == current.renews_on()

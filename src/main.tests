@@ -829,6 +829,222 @@ test "a coupon that gives way after its last day has ended" {
   })
 }
 
+// ## Canceling
+
+fn cancel(client: TestClient, last_day: Str? = none) -> Reply {
+  body = if last_day is some(last) {
+    json.object().put("last_day", on(last))
+  } else {
+    json.object()
+  }
+
+  client.post("/subscriptions/2/cancel", body.finish())
+}
+
+fn reinstate(client: TestClient) -> Reply { client.post("/subscriptions/2/reinstate", "") }
+
+// As in "409 ended".
+fn problem(reply: Reply) -> Text { "{reply.status()} {reply.text_at("code")}" }
+
+// A final invoice's date and amounts.
+fn closing(invoice: Reply) -> Text {
+  expect invoice.json_at("final") == "true" and invoice.int_at("credit_carried_cents") == 0
+  amounts = ["total", "credit_brought", "due", "refund"].map(name => {
+    "{name} {invoice.int_at("{name}_cents")}"
+  })
+
+  "{invoice.text_at("date")}: {amounts.join(", ")}"
+}
+
+test "a customer who cancels is served until the renewal, and then gets one final invoice" {
+  with_server(() => {
+    add_plans()
+    ann = subscriber("ann", 2)
+    _ = choose(ann, 1)
+    expect cancel(ann, "03-31").status() == 403
+    canceled = cancel(ann)
+    expect canceled.status() == 201
+    expect canceled.body
+      == `{"number":2,"kind":"cancel","requested_on":"2027-03-01","first_day":"2027-03-01",`
+        + `"last_day":"2027-03-31","by":2}`
+    expect problem(cancel(ann)) == "409 already_canceled"
+    expect problem(ann.post("/subscriptions", `{"plan_id":1}`)) == "409 already_subscribed"
+
+    skip_to("04-01")
+    expect closing(issued(2)) == "2027-04-01: total 0, credit_brought 0, due 0, refund 0"
+    expect outline(issued(2)).is_empty()
+    for refused in [
+      ann.get("/subscriptions/2/preview"),
+      reinstate(ann),
+      choose(ann, 3),
+      cancel(admin()),
+    ] {
+      expect problem(refused) == "409 ended"
+    }
+
+    skip_to("06-01")
+    wait(5s)
+    expect ann.get("/subscriptions/2/invoices/3").status() == 404
+  })
+}
+
+test "staff can end service today, and the days after it are refunded" {
+  with_server(() => {
+    ann = subscriber_with("TEN")
+    skip_to("03-10")
+    expect problem(cancel(admin(), "03-09")) == "400 too_early"
+    expect cancel(admin(), "03-10").int_at("by") == 1
+    expect reinstate(ann).status() == 403
+    preview = ann.get("/subscriptions/2/preview")
+
+    skip_to("03-11")
+    expect issued(2).body == preview.body
+    expect outline(preview)
+      == ["credit 03-11 to 03-31 -1890 canceled", "correction 03-11 to 03-31 0 canceled"]
+    expect closing(preview) == "2027-03-11: total -1890, credit_brought 0, due 0, refund 1890"
+  })
+}
+
+test "an upgrade doesn't call a cancellation off, and what's owed for it is due" {
+  with_server(() => {
+    add_plans()
+    ann = subscriber("ann", 1)
+    _ = cancel(admin(), "03-20")
+    skip_to("03-06")
+    _ = choose(ann, 3)
+    skip_to("03-21")
+
+    second = issued(2)
+    expect closing(second) == "2027-03-21: total 1900, credit_brought 0, due 1900, refund 0"
+    expect outline(second) == [
+      "credit 03-06 to 03-31 -2600 upgrade+canceled",
+      "correction 03-06 to 03-20 4500 upgrade",
+      "correction 03-21 to 03-31 0 canceled",
+    ]
+    expect second.text_at("lines.2.explanation")
+      == "Corrected charge of $0.00 for no service, 2027-03-21 to 2027-03-31: 11 of 31 days at no"
+        + " charge. Reason: canceled."
+  })
+}
+
+test "the credit that an endless pause carried is refunded" {
+  with_server(() => {
+    add_plans()
+    ann = subscriber("ann", 2)
+    _ = ann.post("/subscriptions/2/pause", `{"first_day":"2027-03-11"}`)
+    skip_to("04-05")
+    expect issued(2).int_at("credit_carried_cents") == 4200
+    expect cancel(ann).text_at("last_day") == "2027-04-30"
+    expect cancel(admin(), "04-10").status() == 201
+    expect reinstate(ann).status() == 403
+
+    skip_to("04-11")
+    expect outline(issued(3))
+      == ["credit 04-11 to 04-30 0 canceled", "correction 04-11 to 04-30 0 canceled"]
+    expect closing(issued(3)) == "2027-04-11: total 0, credit_brought 4200, due 0, refund 4200"
+  })
+}
+
+test "days that were billed as canceled are charged at the kept price once it's called off" {
+  with_server(() => {
+    add_plans()
+    _ = subscriber("ann", 1)
+    price_basic("03-15", 5000, spares_before: on("03-15"))
+    _ = cancel(admin(), "04-10")
+    skip_to("04-10")
+    second = issued(2)
+    expect not second.contains("final") and not second.contains("refund_cents")
+    expect outline(second)
+      == ["advance 04-01 to 04-10 1033 renewal", "advance 04-11 to 04-30 0 canceled"]
+    expect reinstate(admin()).body
+      == `{"number":2,"kind":"reinstate","requested_on":"2027-04-10","first_day":"2027-04-10","by":1}`
+    expect problem(reinstate(admin())) == "409 not_canceled"
+
+    skip_to("05-01")
+    third = issued(3)
+    expect third.text_at("date") == "2027-05-01" and third.int_at("total_cents") == 5167
+    expect outline(third) == [
+      "credit 04-11 to 04-30 0 reinstated",
+      "correction 04-11 to 04-30 2067 reinstated",
+      "advance 05-01 to 05-31 3100 renewal",
+    ]
+  })
+}
+
+test "a last day that's a renewal day is billed, on the plan that was waiting" {
+  with_server(() => {
+    add_plans()
+    ann = subscriber("ann", 2)
+    _ = cancel(admin(), "03-20")
+    expect choose(ann, 1).text_at("first_day") == "2027-04-01"
+    _ = cancel(admin(), "04-01")
+
+    skip_to("04-02")
+    expect outline(issued(2))
+      == ["advance 04-01 to 04-01 103 downgrade", "advance 04-02 to 04-30 0 canceled"]
+    expect closing(issued(3)) == "2027-04-02: total 0, credit_brought 0, due 0, refund 0"
+    expect outline(issued(3)).is_empty()
+  })
+}
+
+test "at the limit a customer can cancel, and only staff can call it off" {
+  with_server(() => {
+    add_plans()
+    (ann, bo) = (subscriber("ann", 1), subscriber("bo", 1))
+    for _ in 0..100 {
+      _ = ann.post("/subscriptions/2/pause", `{"first_day":"2027-03-30","last_day":"2027-03-31"}`)
+    }
+
+    expect cancel(ann).status() == 201
+    expect problem(reinstate(ann)) == "409 too_many_changes"
+    expect reinstate(bo).status() == 404
+    expect reinstate(admin()).status() == 201 and choose(admin(), 2).status() == 403
+    expect cancel(bo).status() == 404 and cancel(bo, "03-31").status() == 404
+    expect admin().post("/subscriptions/1/cancel", `{}`).status() == 404
+  })
+}
+
+test "staff's cancellations count toward the monthly limit, but not toward an hourly one" {
+  with_server(() => {
+    add_plans()
+    ann = subscriber("ann", 1)
+    for _ in 0..201 { expect cancel(admin()).status() == 201 }
+    for _ in 0..199 { expect problem(choose(ann, 2)) == "409 too_many_changes" }
+    expect cancel(ann).status() == 429
+  })
+}
+
+test "a cancellation needs no body, and a customer can call off their own" {
+  with_server(() => {
+    add_plans()
+    ann = subscriber("ann", 1)
+    preview = ann.get("/subscriptions/2/preview")
+    expect ann.post("/subscriptions/2/cancel", "").status() == 201
+    expect reinstate(ann).int_at("by") == 2
+    skip_to("04-01")
+    expect issued(2).body == preview.body
+  })
+}
+
+test "neither a late job nor a clock that's behind keeps a subscription from having ended" {
+  with_server(() => {
+    add_plans()
+    ann = subscriber("ann", 1)
+    _ = cancel(admin(), "03-10")
+    is_job_late = each(true, false)
+    if is_job_late { send_sql("update subscription set renews_at = '2028-01-01'") }
+    skip_to("03-11")
+    if not is_job_late {
+      _ = issued(2)
+      move_clock(-13h)
+    }
+
+    for refused in [ann.get("/subscriptions/2/preview"), reinstate(admin())] {
+      expect problem(refused) == "409 ended"
+    }
+  })
+}
+
 // ## Races and failures
 
 test "of two signups at once, one is billed" {
@@ -939,6 +1155,8 @@ fn set_up_customer(name: Str) -> Customer {
   _ = customer.post("{path}/pause", `{"first_day":"2027-03-10"}`)
   _ = customer.post("{path}/resume", "")
   _ = customer.post("{path}/pause", `{"first_day":"2027-03-20"}`)
+  _ = customer.post("{path}/cancel", `{}`)
+  _ = customer.post("{path}/reinstate", "")
   _ = customer.get("{path}/invoices/1")
   _ = customer.get("{path}/changes?after={customer.get("{path}/changes?limit=1").text_at("next")}")
   Customer {

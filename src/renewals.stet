@@ -1,4 +1,4 @@
-// Issues each invoice as its renewal day begins. One copy of the server takes each subscription.
+// Issues each invoice as its day begins. One copy of the server takes each subscription.
 import server/auth { Owner }
 import server/db { Tx }
 import server/jobs_sql

@@ -14,6 +14,7 @@ import ./changes { ChangeRow }
 import ./history { Pause }
 import ./invoice { Invoice, Line, Summary }
 import ./ledger
+import ./subscriptions
 import ./terms { Terms }
 
 pub fn add_routes(edit router: http.Router<Text>) {
@@ -111,5 +112,7 @@ fn preview(user: MaybeStaff<Text>, edit tx: Tx, id: Int) -> InvoiceView {
     }
   }
 
-  view(error.found(ledger.load(edit tx, access.visible_books(user, id))).next_invoice())
+  current = error.found(ledger.load(edit tx, access.visible_books(user, id)))
+  if current.has_ended(current.current_day(calendar.today())) { fail subscriptions.ended() }
+  view(current.next_invoice())
 }

@@ -1,5 +1,5 @@
-// The routes by which a customer subscribes, and asks for changes. A subscription has the id of its
-// customer's account.
+// The routes by which a customer subscribes and asks for changes, and by which they or staff
+// cancel. A subscription has the id of its customer's account.
 import error
 import json { Json }
 import time { Date }
@@ -7,7 +7,7 @@ import server/auth { Owner }
 import server/db { Tx }
 import server/http { Created }
 import server/verbs { Verbs }
-import ./access { Customer }
+import ./access { Customer, CustomerOrStaff }
 import ./calendar
 import ./catalog
 import ./changes { ChangeRow }
@@ -22,6 +22,8 @@ pub fn add_routes(edit router: http.Router<Text>) {
   router.change("POST /subscriptions/:id/pause", pause)
   router.change("POST /subscriptions/:id/resume", resume)
   router.change("POST /subscriptions/:id/coupons", redeem)
+  router.change("POST /subscriptions/:id/cancel", cancel)
+  router.change("POST /subscriptions/:id/reinstate", reinstate)
 }
 
 fn offered_plan(edit tx: Tx, id: Int) -> Plan {
@@ -47,8 +49,9 @@ fn subscribe(caller: Customer, edit tx: Tx, signup: Signup) -> Created<Subscribe
 
 // ## Changes
 
-// This keeps a history, which is read for every invoice, to a sensible size. A resume and a lower
-// plan are exempt, so that it traps nobody. Pauses and tiers run out, so those can't go on forever.
+// This keeps a history, which is read for every invoice, to a sensible size. A resume, a lower
+// plan and a cancellation are exempt, so that it traps nobody, and so are staff. A customer can't
+// repeat those forever without a change that isn't exempt.
 const max_changes_a_month = 100
 
 fn refused(refusal: Refusal) -> error.Error {
@@ -69,6 +72,9 @@ fn refused(refusal: Refusal) -> error.Error {
   }
 }
 
+// The answer to a change or a preview, once the last day is over.
+pub fn ended() -> error.Error { error.conflict("The subscription has ended.", code: "ended") }
+
 fn never_exempt(_: History, _: Date) -> Bool { false }
 
 // Every change goes through here. `ask` is given the history, today and the next renewal.
@@ -81,6 +87,7 @@ fn request(
 ) -> Created<ChangeRow> {
   var current = error.found(ledger.lock(edit tx, customer))
   today = current.current_day(calendar.today())
+  if current.has_ended(today) { fail ended() }
 
   // If the job is late, the invoice that it owes still comes before this change.
   current.catch_up(edit tx, customer, today)
@@ -127,4 +134,34 @@ fn redeem(caller: Customer, edit tx: Tx, id: Int, wanted: Redemption) -> Created
   customer = caller.as_subscriber(id)
   coupon = coupons.find_by_code(edit tx, wanted.code)
   request(edit tx, customer, (past, today, _) => past.redeem(coupon, today))
+}
+
+data NewCancellation is Json { last_day: Date? = none }
+
+// With no `last_day` to give, the body may be left out, as it is for a resume.
+fn cancel(
+  caller: CustomerOrStaff,
+  edit tx: Tx,
+  id: Int,
+  body: http.Later<http.Body>,
+  new: http.Later<NewCancellation>,
+) -> Created<ChangeRow> {
+  customer = caller.for_subscriber(id)
+  last_day = if body.read().bytes.is_empty() { none } else { new.read().last_day }
+  request(
+    edit tx,
+    customer,
+    (past, today, renewal) => past.cancel(caller.asker(), last_day, today, renewal),
+    is_exempt: (_, _) => true,
+  )
+}
+
+fn reinstate(caller: CustomerOrStaff, edit tx: Tx, id: Int) -> Created<ChangeRow> {
+  asker = caller.asker()
+  request(
+    edit tx,
+    caller.for_subscriber(id),
+    (past, today, _) => past.reinstate(asker, today),
+    is_exempt: (_, _) => asker.is_staff,
+  )
 }
