@@ -443,5 +443,8 @@ pub Migrations is db.Schema {
 
     // It's when the next invoice is due, and none follows a final one.
     db.step("allow_no_renewal", "alter table subscription alter renews_at drop not null"),
+
+    // This is a copy of what the changes say, for the staff's list.
+    db.step("add_subscription_last_day", "alter table subscription add last_day date"),
   ]
 }

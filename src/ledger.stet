@@ -108,7 +108,10 @@ pub fn Ledger.save_last_change(self, edit tx: Tx, customer: Owner) -> ChangeRow 
 }
 
 fn Ledger.save_schedule(self, edit tx: Tx, customer: Owner) {
-  tx.must_change("update {access.subscription_of(customer)} set renews_at = {@due_at()}")
+  last_day = @history.last_day()
+  tx.must_change(
+    "update {access.subscription_of(customer)} set renews_at = {@due_at()}, last_day = {last_day}"
+  )
 }
 
 // ## Invoices

@@ -873,6 +873,9 @@ test "a customer who cancels is served until the renewal, and then gets one fina
     skip_to("04-01")
     expect closing(issued(2)) == "2027-04-01: total 0, credit_brought 0, due 0, refund 0"
     expect outline(issued(2)).is_empty()
+    shown = ann.get("/subscriptions/2")
+    expect shown.int_at("plan_id") == 2 and shown.json_at("terms") == `{"status":"canceled"}`
+    expect not shown.contains("renews_on")
     for refused in [
       ann.get("/subscriptions/2/preview"),
       reinstate(ann),
@@ -1045,6 +1048,41 @@ test "neither a late job nor a clock that's behind keeps a subscription from hav
   })
 }
 
+test "a canceled subscription shows its last day, and once it has ended, nothing that was to come" {
+  with_server(() => {
+    add_plans()
+    ann = subscriber("ann", 2)
+    _ = admin().post(
+      "/plans/2/prices",
+      `{"starts_on":"2027-03-02","cents":7000,"spares_before":"2027-03-02"}`,
+    )
+    _ = choose(ann, 1)
+    _ = ann.post("/subscriptions/2/pause", `{"first_day":"2027-03-20"}`)
+    for (last_day, renews) in [("04-01", true), ("03-31", false)] {
+      _ = cancel(admin(), last_day)
+      shown = ann.get("/subscriptions/2")
+      expect shown.text_at("last_day") == "2027-{last_day}"
+        and shown.contains("renews_on") == renews
+      expect shown.int_at("downgrades_to") == 1 and shown.int_at("pauses.size") == 1
+    }
+
+    _ = reinstate(admin())
+    for path in ["/subscriptions", "/subscriptions/2"] {
+      expect not admin().get(path).contains("last_day")
+    }
+
+    _ = cancel(ann)
+    skip_to("04-05")
+    expect ann.get("/subscriptions/2").body
+      == `{"id":2,"started_on":"2027-03-01","last_day":"2027-03-31","plan_id":2,`
+        + `"on_plan_since":"2027-03-01","keeps_old_price":false,"terms":{"status":"canceled"},`
+        + `"pauses":[]}`
+    expect admin().get("/subscriptions").json_at("items")
+      == `[{"id":2,"name":"ann","started_on":"2027-03-01","last_day":"2027-03-31"}]`
+    expect ann.get("/subscriptions/2/changes").int_at("items.size") == 6
+  })
+}
+
 // ## Races and failures
 
 test "of two signups at once, one is billed" {
@@ -1157,6 +1195,7 @@ fn set_up_customer(name: Str) -> Customer {
   _ = customer.post("{path}/pause", `{"first_day":"2027-03-20"}`)
   _ = customer.post("{path}/cancel", `{}`)
   _ = customer.post("{path}/reinstate", "")
+  _ = customer.post("{path}/cancel", `{}`)
   _ = customer.get("{path}/invoices/1")
   _ = customer.get("{path}/changes?after={customer.get("{path}/changes?limit=1").text_at("next")}")
   Customer {

@@ -37,22 +37,24 @@ fn found_books(edit tx: Tx, user: MaybeStaff<Text>, id: Int) -> Books {
 
 // ## Subscriptions
 
-data Listed is Json, Row { id: Int, name: Text, started_on: Date }
+data Listed is Json, Row { id: Int, name: Text, started_on: Date, last_day: Date? }
 
 fn list_subscriptions(staff: Staff<Text>, paging: Paging) -> Page<Listed> {
   rows: sql.Rows<Listed> = """
-    select account.id, account.name, subscription.started_on
+    select account.id, account.name, subscription.started_on, subscription.last_day
     from {access.subscriptions_for_staff(staff)}
     join {access.accounts_for_staff(staff)} on account.id = subscription.customer_id
     """
   db.page<Listed>(rows, "id", paging.page())
 }
 
-// `terms` are today's, and `downgrades_to` is the plan that's waiting for the renewal.
+// `terms` are today's, and `downgrades_to` is the plan that's waiting for the renewal. One that has
+// ended has the plan of its last day.
 data SubscriptionView is Json {
   id: Int,
   started_on: Date,
-  renews_on: Date,
+  renews_on: Date?,
+  last_day: Date?,
   plan_id: Int,
   on_plan_since: Date,
   keeps_old_price: Bool,
@@ -64,19 +66,23 @@ data SubscriptionView is Json {
 fn show_subscription(user: MaybeStaff<Text>, edit tx: Tx, id: Int) -> SubscriptionView {
   found = error.found(ledger.load(edit tx, access.visible_books(user, id)))
   today = found.current_day(calendar.today())
-  stay = found.history.stay_on(today)
+  last_day = found.history.last_day()
+  is_running = not found.has_ended(today)
+  will_renew = is_running and not found.has_ended(found.renews_on())
+  stay = found.history.stay_on(min(today, last_day else today))
   next_plan = found.history.stay_on(max(today, found.renews_on())).plan
   SubscriptionView {
     id,
     started_on: found.history.signup.since,
-    renews_on: found.renews_on(),
+    renews_on: if will_renew { found.renews_on() } else { none },
+    last_day,
     plan_id: stay.plan.id,
     on_plan_since: stay.since,
-    keeps_old_price: stay.plan.price_for(stay.since, today).cents
-      < stay.plan.list_price(today).cents,
+    keeps_old_price: is_running
+      and stay.plan.price_for(stay.since, today).cents < stay.plan.list_price(today).cents,
     terms: found.history.terms_on(today),
-    downgrades_to: if next_plan.id != stay.plan.id { next_plan.id } else { none },
-    pauses: found.history.pauses_ahead(today),
+    downgrades_to: if is_running and next_plan.id != stay.plan.id { next_plan.id } else { none },
+    pauses: if is_running { found.history.pauses_ahead(today) } else { [] },
   }
 }
 
