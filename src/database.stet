@@ -446,5 +446,9 @@ pub Migrations is db.Schema {
 
     // This is a copy of what the changes say, for the staff's list.
     db.step("add_subscription_last_day", "alter table subscription add last_day date"),
+    db.step(
+      "index_refunds",
+      "create index concurrently if not exists refund_by_date on invoice (date, customer_id) where refund_cents > 0",
+    ),
   ]
 }

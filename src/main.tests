@@ -876,6 +876,7 @@ test "a customer who cancels is served until the renewal, and then gets one fina
     shown = ann.get("/subscriptions/2")
     expect shown.int_at("plan_id") == 2 and shown.json_at("terms") == `{"status":"canceled"}`
     expect not shown.contains("renews_on")
+    expect admin().get("/refunds").json_at("items") == "[]"
     for refused in [
       ann.get("/subscriptions/2/preview"),
       reinstate(ann),
@@ -905,6 +906,9 @@ test "staff can end service today, and the days after it are refunded" {
     expect outline(preview)
       == ["credit 03-11 to 03-31 -1890 canceled", "correction 03-11 to 03-31 0 canceled"]
     expect closing(preview) == "2027-03-11: total -1890, credit_brought 0, due 0, refund 1890"
+    expect admin().get("/refunds").json_at("items")
+      == `[{"subscription_id":2,"number":2,"date":"2027-03-11","refund_cents":1890}]`
+    expect ann.get("/refunds").status() == 403
   })
 }
 
@@ -1083,6 +1087,24 @@ test "a canceled subscription shows its last day, and once it has ended, nothing
   })
 }
 
+test "refunds are listed newest first, then by falling id, and a page at a time" {
+  with_server(() => {
+    add_plans()
+    for who, last_day in ["03-11", "03-10", "03-11", "03-10"] {
+      _ = subscriber("c{who}", 1)
+      _ = admin()
+        .post("{path_of(who)}/cancel", json.object().put("last_day", on(last_day)).finish())
+    }
+
+    skip_to("03-12")
+    for who in 0..4 { _ = issued(2, path_of(who)) }
+    first = admin().get("/refunds?limit=3")
+    expect List.filled_by(3, at => first.int_at("items.{at}.subscription_id")) == [4, 2, 5]
+    expect admin().get("/refunds?after={first.text_at("next")}").json_at("items")
+      == `[{"subscription_id":3,"number":2,"date":"2027-03-11","refund_cents":2100}]`
+  })
+}
+
 // ## Races and failures
 
 test "of two signups at once, one is billed" {
@@ -1207,6 +1229,7 @@ fn set_up_customer(name: Str) -> Customer {
       "POST /plans",
       "/plans/:id/*",
       "GET /subscriptions",
+      "/refunds",
     ],
   }
 }

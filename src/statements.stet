@@ -24,6 +24,7 @@ pub fn add_routes(edit router: http.Router<Text>) {
   router.query("GET /subscriptions/:id/invoices", list_invoices)
   router.query("GET /subscriptions/:id/invoices/:number", show_invoice)
   router.query("GET /subscriptions/:id/preview", preview)
+  router.read("GET /refunds", list_refunds)
 }
 
 type Paging = owned.Wanted<100>
@@ -121,4 +122,17 @@ fn preview(user: MaybeStaff<Text>, edit tx: Tx, id: Int) -> InvoiceView {
   current = error.found(ledger.load(edit tx, access.visible_books(user, id)))
   if current.has_ended(current.current_day(calendar.today())) { fail subscriptions.ended() }
   view(current.next_invoice())
+}
+
+// ## Refunds
+
+data Refund is Json, Row { subscription_id: Int, number: Int, date: Date, refund_cents: Int }
+
+// A customer has at least a day of service between two endings, so no two refunds tie.
+fn list_refunds(staff: Staff<Text>, paging: Paging) -> Page<Refund> {
+  rows: sql.Rows<Refund> = """
+    select customer_id as subscription_id, number, date, refund_cents
+    from {access.invoices_for_staff(staff)} where refund_cents > 0
+    """
+  db.page<Refund>(rows, "date desc, subscription_id desc", paging.page())
 }
