@@ -63,8 +63,17 @@ fn ChangeRow.stay(self, plans: Map<Int, Frozen<Plan>>) -> Stay {
   }
 }
 
-pub fn load(edit tx: Tx, books: Books) -> List<Change> {
-  rows = tx.all<ChangeRow>("select * from {books.changes} order by number")
+// The coupons that were redeemed by the changes up to this number.
+pub fn redeemed_ids(edit tx: Tx, books: Books, up_to: Int) -> List<Int> {
+  if up_to == 0 { return [] }
+  tx.all<Int>(
+    "select coupon_id from {books.changes} where coupon_id is not null and number <= {up_to}"
+  )
+}
+
+// The changes after this number.
+pub fn load(edit tx: Tx, books: Books, after: Int) -> List<Change> {
+  rows = tx.all<ChangeRow>("select * from {books.changes} where number > {after} order by number")
   plan_ids = Set.of(rows.filter_map(row => row.plan_id)).keys()
   plans = Map.of(catalog.find_plans(edit tx, plan_ids), plan => (plan.id, Frozen.of(plan)))
   coupon_ids = rows.filter_map(row => row.coupon_id)

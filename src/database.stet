@@ -328,16 +328,22 @@ pub Migrations is db.Schema {
           where line.customer_id = invoice.customer_id and line.invoice_number = invoice.number)
         """,
     ),
+
+    // Months are counted from the first invoice since the last ending. The subscription's row won't
+    // do, since one transaction may issue late invoices and then sign the customer up again.
     db_rules.drop("whole_month_is_billed"),
     db_rules.on_insert(
       "whole_month_is_billed_2",
       "invoice",
       """
         new.final or exists (
-          select 1 from subscription s
-          where s.customer_id = new.customer_id
-            and new.date = (s.started_on + (new.number - 1) * interval '1 month')::date
-            and (s.started_on + new.number * interval '1 month')::date - new.date = (
+          select 1 from invoice signup
+          where signup.customer_id = new.customer_id
+            and signup.number = 1 + (
+              select coalesce(max(ending.number), 0) from invoice ending
+              where ending.customer_id = new.customer_id and ending.final and ending.number < new.number)
+            and new.date = (signup.date + (new.number - signup.number) * interval '1 month')::date
+            and (signup.date + (new.number - signup.number + 1) * interval '1 month')::date - new.date = (
               select sum(line.last_day - line.first_day + 1) from invoice_line line
               where line.customer_id = new.customer_id and line.invoice_number = new.number
                 and line.kind = 'advance'))
@@ -411,13 +417,17 @@ pub Migrations is db.Schema {
       """
         exists (
           select 1 from invoice billing
-          join subscription s on s.customer_id = billing.customer_id
+          join invoice signup on signup.customer_id = billing.customer_id
           cross join (
             select coalesce((new.terms ->> 'price_cents')::bigint, 0)
               - coalesce((new.terms ->> 'discount_cents')::bigint, 0) as cents) rate
           where billing.customer_id = new.customer_id and not billing.final
             and billing.number = new.invoice_number - case new.kind when 'advance' then 0 else 1 end
-            and new.days_in_month = (s.started_on + billing.number * interval '1 month')::date - billing.date
+            and signup.number = 1 + (
+              select coalesce(max(ending.number), 0) from invoice ending
+              where ending.customer_id = new.customer_id and ending.final and ending.number < new.invoice_number)
+            and new.days_in_month
+              = (signup.date + (billing.number - signup.number + 1) * interval '1 month')::date - billing.date
             and billing.date <= new.first_day and new.last_day - billing.date < new.days_in_month
             and abs(new.cents) = rate.cents * (new.last_day + 1 - billing.date) / new.days_in_month
               - rate.cents * (new.first_day - billing.date) / new.days_in_month)
@@ -449,6 +459,51 @@ pub Migrations is db.Schema {
     db.step(
       "index_refunds",
       "create index concurrently if not exists refund_by_date on invoice (date, customer_id) where refund_cents > 0",
+    ),
+
+    // A subscription's row is about its latest signup. These count what came before that.
+    db.step(
+      "add_coming_back",
+      """
+        alter table subscription
+          add invoices_before bigint not null default 0 check (invoices_before >= 0),
+          add changes_before bigint not null default 0 check (changes_before >= 0)
+        """,
+    ),
+    db_rules.on_insert(
+      "only_a_signup_follows_an_ending",
+      "invoice",
+      """
+        exists (
+          select 1 from invoice previous
+          where previous.customer_id = new.customer_id and previous.number = new.number - 1
+            and not previous.final)
+        or exists (
+          select 1 from subscription s
+          where s.customer_id = new.customer_id and s.invoices_before = new.number - 1
+            and s.started_on = new.date)
+        and not exists (
+          select 1 from invoice previous
+          where previous.customer_id = new.customer_id and previous.number = new.number - 1
+            and previous.date > new.date)
+        """,
+    ),
+
+    // Someone who comes back within their old month is billed again for days that were canceled, so
+    // this now compares only one invoice's lines. The rules above keep each line within its month,
+    // and let two months overlap only on days that a final invoice left canceled.
+    db.step(
+      "bill_canceled_days_again",
+      """
+        alter table invoice_line
+          drop constraint day_billed_once,
+          add constraint day_billed_once exclude using gist (
+            int8range(customer_id, customer_id, '[]') with &&,
+            int8range(invoice_number, invoice_number, '[]') with &&,
+            (case kind when 'credit' then int4range(0, 1) when 'correction' then int4range(1, 2)
+              else int4range(2, 3) end) with &&,
+            daterange(first_day, last_day, '[]') with &&)
+        """,
     ),
   ]
 }

@@ -28,7 +28,12 @@ pub type Effect =
 
 pub data Change { requested_on: Date, first_day: Date, effect: Effect }
 
-pub data History { signup: Stay, changes: List<Change> = [] }
+// All that's left of a customer's subscription from before they last came back: how many invoices
+// and changes it had, since their numbers carry on, and the coupons that were redeemed.
+pub data Earlier { invoices: Size = 0, changes: Size = 0, coupon_ids: List<Int> = [] }
+
+// It goes back to the latest signup.
+pub data History { signup: Stay, changes: List<Change> = [], earlier: Earlier = Earlier {} }
 
 pub type Refusal =
   | same_plan
@@ -52,6 +57,25 @@ pub fn sign_up(plan: Plan, today: Date) -> History {
 
   History { signup: Stay { plan: Frozen.of(plan), since: today } }
 }
+
+// Starts afresh once this has ended. `invoices` is the number of its final invoice.
+pub fn History.sign_up_again(self, plan: Plan, today: Date, invoices: Size) -> History {
+  claim result == History { ..sign_up(plan, today), earlier: result.earlier }
+  claim result.earlier.invoices == invoices and result.change_count() == @change_count()
+  claim every coupon: Coupon { result.has_redeemed(coupon) == @has_redeemed(coupon) }
+
+  coupon_ids = @earlier.coupon_ids + @changes.filter_map(change => change.coupon_id())
+  History {
+    ..sign_up(plan, today),
+    earlier: Earlier { invoices, changes: @change_count(), coupon_ids },
+  }
+}
+
+fn Change.coupon_id(self) -> Int? {
+  if @effect is :redeem(coupon) { coupon.id } else { none }
+}
+
+pub fn History.change_count(self) -> Int { @earlier.changes + @changes.size }
 
 // ## A day's terms
 
@@ -185,7 +209,10 @@ pub proof fn old_price_lasts_until_a_switch(history: History, at: Int, from: Dat
   }
 }
 
-pub fn History.month(self, number: Int) -> Month { calendar.month(@signup.since, number) }
+// The month that's billed by the invoice with this number.
+pub fn History.month(self, number: Int) -> Month {
+  calendar.month(@signup.since, number - @earlier.invoices)
+}
 
 pub fn History.terms_in(self, month: Month) -> List<Terms> {
   claim result.size == month.size
@@ -202,6 +229,7 @@ pub fn History.terms_in(self, month: Month) -> List<Terms> {
 // day is only set or moved while both the old one and the new one are today or later.
 pub spec fn History.follows(self, before: History, today: Date) -> Bool {
   @signup == before.signup
+    and @earlier == before.earlier
     and @changes.last() is some(added)
     and @changes == before.changes + [added]
     and added.requested_on == today
@@ -345,7 +373,8 @@ pub fn History.redeem(edit self, coupon: Coupon, today: Date) {
 }
 
 fn History.has_redeemed(self, coupon: Coupon) -> Bool {
-  @changes.any(change => change.effect is :redeem(other) and other.id == coupon.id)
+  @earlier.coupon_ids.has(coupon.id)
+    or @changes.any(change => change.coupon_id() == some(coupon.id))
 }
 
 // The account that asks to cancel or to reinstate. Unless it's staff, it's the subscriber's own.

@@ -124,11 +124,11 @@ pub fn date_for(history: History, renewal: Date) -> Date {
   }
 }
 
-// The invoice that follows `previous`, or the first if that's none. It isn't told the time, so a
-// preview and the invoice itself can only differ if the history or the prices have changed.
+// The invoice that follows `previous`, or a signup's first if that's none. It isn't told the time,
+// so a preview and the invoice itself can only differ if the history or the prices have changed.
 pub fn next(history: History, previous: Invoice?) -> Invoice uses nothing {
   spec totals = result.summary
-  claim totals.number == (previous?.summary.number else 0) + 1
+  claim totals.number == (previous?.summary.number else history.earlier.invoices) + 1
   claim totals.total_cents == result.lines.sum(line => line.cents)
 
   // If service ends before its month, it's final. It's then dated the day after the last, and bills
@@ -199,7 +199,7 @@ pub fn next(history: History, previous: Invoice?) -> Invoice uses nothing {
   claim totals.final == (totals.refund_cents is not none)
   claim if totals.final { totals.credit_carried_cents == 0 }
 
-  number = (previous?.summary.number else 0) + 1
+  number = (previous?.summary.number else history.earlier.invoices) + 1
   month = history.month(number)
   final = history.has_ended(month.first_day)
   var lines = List<Line>()

@@ -8,7 +8,7 @@ import ./access { Books }
 import ./catalog
 import ./changes { ChangeRow }
 import ./explanation { Reason }
-import ./history { History }
+import ./history { Earlier, History }
 import ./invoice { Invoice, Kind, Line, Summary }
 import ./proration { MonthSize }
 import ./terms { Terms }
@@ -40,7 +40,12 @@ pub fn Ledger.next_invoice(self) -> Invoice uses nothing {
   invoice.next(@history, @latest)
 }
 
-data SubscriptionRow is Row { first_plan_id: Int, started_on: Date }
+data SubscriptionRow is Row {
+  first_plan_id: Int,
+  started_on: Date,
+  invoices_before: Size,
+  changes_before: Size,
+}
 
 // This is none if there's no subscription in these books.
 pub fn load(edit tx: Tx, books: Books) -> Ledger? {
@@ -52,7 +57,12 @@ pub fn load(edit tx: Tx, books: Books) -> Ledger? {
   Ledger {
     history: History {
       ..history.sign_up(plan, row.started_on),
-      changes: changes.load(edit tx, books),
+      changes: changes.load(edit tx, books, after: row.changes_before),
+      earlier: Earlier {
+        invoices: row.invoices_before,
+        changes: row.changes_before,
+        coupon_ids: changes.redeemed_ids(edit tx, books, up_to: row.changes_before),
+      },
     },
     latest: with_lines(edit tx, books, summary),
   }
@@ -67,18 +77,29 @@ pub fn lock(edit tx: Tx, customer: Owner) -> Ledger? {
   load(edit tx, access.books_of(customer))
 }
 
-// Saves a new subscription with its first invoice. Returns none if the customer has one already.
+// Saves a signup with its first invoice. Returns none if the customer has a subscription already,
+// and this history isn't one that follows its ending.
 pub fn open(edit tx: Tx, customer: Owner, history: History) -> Ledger? {
   claim before save_invoice(_, _, issued) { issued == invoice.next(history, none) }
 
   ledger = Ledger { history, latest: invoice.next(history, none) }
-  _ = try tx.execute_one<Int>("""
-    insert into {access.subscription_of(customer)} (first_plan_id, started_on, renews_at)
-    values ({history.signup.plan.id}, {history.signup.since}, {ledger.due_at()})
-    on conflict (customer_id) do nothing returning customer_id
-    """)
+  (plan_id, started_on, earlier) = (history.signup.plan.id, history.signup.since, history.earlier)
+  if earlier.invoices == 0 {
+    _ = try tx.execute_one<Int>("""
+      insert into {access.subscription_of(customer)} (first_plan_id, started_on, renews_at)
+      values ({plan_id}, {started_on}, {ledger.due_at()})
+      on conflict (customer_id) do nothing returning customer_id
+      """)
+  } else {
+    tx.must_change("""
+      update {access.subscription_of(customer)}
+      set first_plan_id = {plan_id}, started_on = {started_on}, renews_at = {ledger.due_at()},
+        last_day = null, invoices_before = {earlier.invoices}, changes_before = {earlier.changes}
+      """)
+  }
+
   for at, change in history.changes {
-    tx.insert(access.changes_of(customer), changes.to_row(at + 1, change))
+    tx.insert(access.changes_of(customer), changes.to_row(earlier.changes + at + 1, change))
   }
 
   save_invoice(edit tx, customer, ledger.latest)
@@ -101,7 +122,7 @@ pub fn Ledger.current_day(self, by_clock: Date) -> Date {
 // Saves the change that a request has just added to the history.
 pub fn Ledger.save_last_change(self, edit tx: Tx, customer: Owner) -> ChangeRow {
   change = @history.changes.last() else panic("a request that succeeds adds a change")
-  row = changes.to_row(@history.changes.size, change)
+  row = changes.to_row(@history.change_count(), change)
   tx.insert(access.changes_of(customer), row)
   if change.effect is :cancel(_) | :reinstate(_) { @save_schedule(edit tx, customer) }
   row

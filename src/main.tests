@@ -1105,7 +1105,91 @@ test "refunds are listed newest first, then by falling id, and a page at a time"
   })
 }
 
+// ## Coming back
+
+fn subscribe_to_basic(customer: TestClient, coupon: Str? = none) -> Reply {
+  customer.post("/subscriptions", json.object().put("plan_id", 1).put("coupon", coupon).finish())
+}
+
+test "a customer who comes back within their old month starts afresh" {
+  with_server(() => {
+    ann = subscriber_with("TEN")
+    _ = ann.post("/subscriptions/2/pause", `{"first_day":"2027-03-20","last_day":"2027-04-30"}`)
+    price_basic("03-05", 6200, spares_before: on("03-05"))
+    _ = cancel(admin(), "03-10")
+    skip_to("03-15")
+    expect issued(2).int_at("refund_cents") == 1890
+    expect problem(subscribe_to_basic(ann, "TEN")) == "409 coupon_used"
+    expect subscribe_to_basic(ann).body
+      == `{"id":2,"started_on":"2027-03-15","renews_on":"2027-04-15"}`
+    expect issued(3).int_at("credit_brought_cents") == 0
+    expect outline(issued(3)) == ["advance 03-15 to 04-14 6200 signup"]
+    expect problem(redeem(ann, "TEN")) == "409 coupon_used"
+    expect problem(reinstate(admin())) == "409 not_canceled"
+    expect admin().get("/subscriptions").json_at("items")
+      == `[{"id":2,"name":"ann","started_on":"2027-03-15"}]`
+
+    skip_to("03-25")
+    expect choose(ann, 3).int_at("number") == 4
+    skip_to("04-15")
+    fourth = issued(4)
+    expect fourth.text_at("date") == "2027-04-15" and fourth.int_at("total_cents") == 11_400
+    expect outline(fourth) == [
+      "credit 03-25 to 04-14 -4200 upgrade",
+      "correction 03-25 to 04-14 6300 upgrade",
+      "advance 04-15 to 05-14 9300 renewal",
+    ]
+    for list in ["invoices", "changes"] {
+      expect ann.get("/subscriptions/2/{list}").int_at("items.size") == 4
+    }
+  })
+}
+
+test "coming back first issues the invoices that a late job owes, and starts the count again" {
+  with_catalog(() => {
+    ann = subscriber("ann", 1)
+    for _ in 0..100 { _ = cancel(admin(), "04-10") }
+    send_sql("update subscription set renews_at = '2028-01-01'")  // This holds the job off.
+    skip_to("04-11")
+    expect subscribe_to_basic(ann).status() == 201
+    expect [2, 3, 4].map(number => issued(number).text_at("date"))
+      == ["2027-04-01", "2027-04-11", "2027-04-11"]
+    expect issued(3).json_at("final") == "true"
+    expect choose(ann, 2).int_at("number") == 101
+  })
+}
+
+test "a clock that's behind can't bring a customer back on a day that they've paid for" {
+  with_server(() => {
+    add_plans()
+    ann = subscriber("ann", 1)
+    _ = cancel(admin(), "03-10")
+    skip_to("03-11")
+    _ = issued(2)
+    move_clock(-13h)
+    expect subscribe_to_basic(ann).text_at("started_on") == "2027-03-11"
+  })
+}
+
 // ## Races and failures
+
+test "of two returns that race each other and the final invoice, one is billed" {
+  with_server(() => {
+    add_plans()
+    ann = subscriber("ann", 1)
+    expect tasks.map_index(2, _ => cancel(ann).status()).sorted() == [201, 409]
+    preview = ann.get("/subscriptions/2/preview")
+    skip_to("04-01")
+
+    statuses = tasks.map_index(3, at => {
+      if at == 1 { reinstate(admin()).status() } else { subscribe_to_basic(ann).status() }
+    })
+
+    expect statuses.sorted() == [201, 409, 409] and statuses[1] == 409
+    expect issued(2).body == preview.body
+    expect ann.get("/subscriptions/2/invoices").int_at("items.size") == 3
+  })
+}
 
 test "of two signups at once, one is billed" {
   with_server(() => {
@@ -1272,7 +1356,7 @@ test "nothing tells one customer what another has changed, or been billed" {
   })
 }
 
-// A customer can only subscribe once, so the search needs some who haven't yet.
+// A subscriber can't subscribe again, so the search needs some customers who haven't yet.
 fn set_up_with_newcomers(name: Str) -> Customer {
   customer = set_up_customer(name)
   newcomers = List.filled_by(3, at => add_customer("{name}{at}"))
@@ -1364,7 +1448,10 @@ test "the database refuses a day that's charged twice or left out" {
     _ = subscriber("ann", 1)
     credit = forged("credit", "03-11", "03-31", -2100)
     correction = forged("correction", "03-11", "03-31", 4200, price: 6200)
-    expect_broken("day_billed_once", forge_invoice([forged("advance", "03-31", "04-30", 1)]))
+    expect_broken("whole_month_is_billed", forge_invoice([forged("advance", "03-31", "04-30", 1)]))
+    expect_broken("line_costs_its_share", forge_invoice([
+      forged("advance", "03-31", "04-29", 0, price: 0),
+    ]))
     expect_broken("day_billed_once", forge_invoice([
       credit,
       forged("credit", "03-31", "03-31", -100),
@@ -1521,7 +1608,7 @@ test "the database refuses a final invoice with the wrong date, days or refund" 
   })
 }
 
-test "the database refuses to add to a final invoice that has no lines" {
+test "the database refuses to add to a final invoice, or to renew after it" {
   with_server(() => {
     add_plans()
     _ = subscriber("ann", 1)
@@ -1529,6 +1616,17 @@ test "the database refuses to add to a final invoice that has no lines" {
     expect forge_final("04-01", []) is none
     pair = [forged("credit", "03-31", "03-31", -100), forged("correction", "03-31", "03-31", 100)]
     expect_broken("lines_leave_no_room", refusal(line_inserts(2, 0, pair)))
+
+    third = Summary { ..totals_of([april()]), number: 3 }
+    expect_broken("only_a_signup_follows_an_ending", forge_invoice([april()], third))
+
+    // Nor can a signup start on a day that was served.
+    send_sql("update subscription set started_on = '2027-03-01', invoices_before = 2")
+    march = forged("advance", "03-01", "03-31", 3100)
+    expect_broken("only_a_signup_follows_an_ending", forge_invoice([march], Summary {
+      ..third,
+      date: on("03-01"),
+    }))
   })
 }
 

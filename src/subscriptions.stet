@@ -33,9 +33,23 @@ fn offered_plan(edit tx: Tx, id: Int) -> Plan {
 data Signup is Json { plan_id: Int, coupon: Code? = none }
 data Subscribed is Json { id: Int, started_on: Date, renews_on: Date }
 
+// The history that a signup begins. If the customer's subscription has ended, it follows on from
+// that.
+fn new_history(edit tx: Tx, customer: Owner, plan: Plan) -> History {
+  by_clock = calendar.today()
+  var current = ledger.lock(edit tx, customer) else return history.sign_up(plan, by_clock)
+  today = current.current_day(by_clock)
+  if not current.has_ended(today) { return history.sign_up(plan, by_clock) }  // `open` refuses it.
+
+  // If the job is late, the final invoice still comes first.
+  current.catch_up(edit tx, customer, today)
+  current.history.sign_up_again(plan, today, invoices: current.latest.summary.number)
+}
+
 fn subscribe(caller: Customer, edit tx: Tx, signup: Signup) -> Created<Subscribed> {
-  today = calendar.today()
-  var new = history.sign_up(offered_plan(edit tx, signup.plan_id), today)
+  plan = offered_plan(edit tx, signup.plan_id)
+  var new = new_history(edit tx, caller.owner, plan)
+  today = new.signup.since
   if signup.coupon is some(code) {
     coupon = coupons.find_by_code(edit tx, code)
     new.redeem(coupon, today) catch refusal { fail refused(refusal) }
