@@ -8,7 +8,7 @@ import ./invoice
 import ./ledger { Ledger }
 import ./model { Model, ModelCoupon, ModelLine, ModelPrice }
 import ./pricing { Plan, Price }
-import ./samples { on, plan }
+import ./samples { by_staff, on, plan }
 
 type OneOrTwo = Int where 1 <= it <= 2
 type Soon = Int where 1 <= it <= 12
@@ -22,6 +22,8 @@ type Step =
   | coupon(quarters_off: OneOrTwo, after: Soon?, length: Days)
   | price(plan: OneOrTwo, after: Days, dollars_a_day: OneOrTwo, spares: Bool)
   | withdraw
+  | cancel(days_left: Days?)
+  | reinstate
 
 type Steps = List<Step> where 8 <= it.size <= 24
 
@@ -48,12 +50,19 @@ fn reload(edit past: History, plans: [Plan]) {
   }
 }
 
+// A customer who has left comes back as the step ends, so that there's always a next invoice.
+fn Trial.come_back(edit self) {
+  expect @ledger.latest.summary.final
+  past = @ledger.history.sign_up_again(@plans[0], @model.today, @ledger.latest.summary.number)
+  @ledger = Ledger { history: past, latest: invoice.next(past, none) }
+}
+
 fn Trial.take_step(edit self, step: Step) {
   today = @model.today
   match step {
     :pass(days) => for _ in 0..days {
       @model.end_day()
-      if @model.today == @ledger.renews_on() { @ledger.latest = @ledger.next_invoice() }
+      if @ledger.next_invoice_on() == some(@model.today) { @ledger.latest = @ledger.next_invoice() }
     }
     :choose(id) => if @model.subscribers[0].choose(id, today) {
       @ledger.history.choose_plan(@plans[id - 1], today, @ledger.renews_on())
@@ -65,7 +74,7 @@ fn Trial.take_step(edit self, step: Step) {
     }
     :resume => if @model.subscribers[0].resume(today) { @ledger.history.resume(today) }
     :coupon(quarters_off, after, length) => {
-      id = @ledger.history.changes.size
+      id = @ledger.history.change_count()
       (code, percent, delay) = ("C{id}", 25 * quarters_off, after else 0)
       (first_day, last_day) = (@model.in_days(delay), @model.in_days(delay + length - 1))
       @model.subscribers[0].coupons.push(ModelCoupon {
@@ -91,7 +100,17 @@ fn Trial.take_step(edit self, step: Step) {
     :withdraw => if @model.coming.pop() is some(gone) {
       @plans[gone.plan - 1].prices.retain(price => price.starts_on != gone.starts_on)
     }
+    :cancel(days_left) => {
+      last_day = days_left.map(days => @model.in_days(days - 1))
+      expect @model.subscribers[0].cancel(true, last_day, today)
+      @ledger.history.cancel(by_staff, last_day, today, @ledger.renews_on())
+    }
+    :reinstate => if @model.subscribers[0].reinstate(true, today) {
+      @ledger.history.reinstate(by_staff, today)
+    }
   }
+
+  if @model.come_back(0, 1, none) { @come_back() }
 
   reload(edit @ledger.history, @plans)
 }

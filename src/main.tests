@@ -1664,6 +1664,10 @@ type Request =
   | resume
   | new_coupon(Offer)
   | old_coupon(Pick)
+  | cancel
+  | staff_cancel(after: Delay?)
+  | reinstate(is_staff: Bool)
+  | come_back(plan: PlanId, coupon: Pick?)
 
 type Action =
   | pass(Days)
@@ -1674,8 +1678,14 @@ type Action =
 
 type Actions = List<Action> where it.size <= 24
 
-// The model, and what's needed to send the server the same requests.
-data Trial { model: Model, clients: List<TestClient>, coupons: List<ModelCoupon> = [] }
+// The model, and what's needed to send the server the same requests. `invoices_before` has how many
+// each customer had when they last came back.
+data Trial {
+  model: Model,
+  clients: List<TestClient>,
+  coupons: List<ModelCoupon> = [],
+  invoices_before: List<Int> = [0, 0],
+}
 
 fn path_of(who: Int) -> Text { "/subscriptions/{who + 2}" }
 
@@ -1731,8 +1741,16 @@ fn Trial.ask(edit self, who: Int, request: Request) {
     :pause(after, length) => {
       (first, last) = (@model.in_days(after), length.map(days => @model.in_days(after + days - 1)))
       body = json.object().put("first_day", first).put("last_day", last).finish()
-      expect client.post("{path}/pause", body).status() == if after > 0 { 201 } else { 400 }
-      if after > 0 { @model.subscribers[who].pauses.push((first, last)) }
+      status = if @model.subscribers[who].is_gone(today) {
+        409
+      } else if after > 0 {
+        201
+      } else {
+        400
+      }
+
+      expect client.post("{path}/pause", body).status() == status
+      if status == 201 { @model.subscribers[who].pauses.push((first, last)) }
     }
     :resume => {
       expect client.post("{path}/resume", "").status()
@@ -1743,7 +1761,34 @@ fn Trial.ask(edit self, who: Int, request: Request) {
       @redeem(who, coupon)
     }
     :old_coupon(pick) => if not @coupons.is_empty() { @redeem(who, @coupons[pick % @coupons.size]) }
+    :cancel => {
+      expect client.post("{path}/cancel", `{}`).status()
+        == if @model.subscribers[who].cancel(false, none, today) { 201 } else { 409 }
+    }
+    :staff_cancel(after) => {
+      last_day = after.map(days => @model.in_days(days))
+      body = json.object().put("last_day", last_day).finish()
+      expect admin().post("{path}/cancel", body).status()
+        == if @model.subscribers[who].cancel(true, last_day, today) { 201 } else { 409 }
+    }
+    :reinstate(is_staff) => {
+      sender = if is_staff { admin() } else { client }
+      expect (sender.post("{path}/reinstate", "").status() == 201)
+        == @model.subscribers[who].reinstate(is_staff, today)
+    }
+    :come_back(plan, pick) =>
+      @come_back(who, plan, if pick is some(at) { @coupons.get(at) } else { none })
   }
+}
+
+fn Trial.come_back(edit self, who: Int, plan: Int, coupon: ModelCoupon?) {
+  was = copy @model.subscribers[who]
+  body = json.object().put("plan_id", plan).put("coupon", coupon?.code).finish()
+  is_taken = @model.come_back(who, plan, coupon)
+  expect @clients[who].post("/subscriptions", body).status() == if is_taken { 201 } else { 409 }
+  if not is_taken { return }
+  expect_invoices_match(was, path_of(who), @invoices_before[who])
+  @invoices_before[who] += was.invoices.size
 }
 
 fn Trial.publish_price(edit self, price: ModelPrice) {
@@ -1758,13 +1803,13 @@ fn Trial.publish_price(edit self, price: ModelPrice) {
 
 // Waits for the invoices that fall due. Each customer's first has to be the same as their preview.
 fn Trial.pass_days(edit self, days: Int) {
-  months = @model.subscribers.map(subscriber => subscriber.month)
-  previews = List.filled_by(months.size, who => @clients[who].get("{path_of(who)}/preview").body)
+  counts = @model.subscribers.map(subscriber => subscriber.invoices.size)
+  previews = List.filled_by(counts.size, who => @clients[who].get("{path_of(who)}/preview").body)
   for _ in 0..days { @model.end_day() }
   skip_to_date(@model.today)
   for who, subscriber in @model.subscribers {
-    if subscriber.month == months[who] { continue }
-    expect issued(months[who] + 1, path_of(who)).body == previews[who]
+    if subscriber.invoices.size == counts[who] { continue }
+    expect issued(@invoices_before[who] + counts[who] + 1, path_of(who)).body == previews[who]
   }
 }
 
@@ -1789,13 +1834,19 @@ fn Trial.act(edit self, action: Action) {
 
   for who in 0..@model.subscribers.size {
     preview = @clients[who].get("{path_of(who)}/preview")
-    expect json.decode<ModelInvoice>(preview.body) == @model.preview(who)
+    if @model.subscribers[who].is_gone(@model.today) {
+      expect problem(preview) == "409 ended"
+    } else {
+      expect json.decode<ModelInvoice>(preview.body) == @model.preview(who)
+    }
   }
 }
 
-fn expect_invoices_match(subscriber: Subscriber, path: Str) {
-  invoices =
-    List.filled_by(subscriber.month, at => json.decode<ModelInvoice>(issued(at + 1, path).body))
+fn expect_invoices_match(subscriber: Subscriber, path: Str, invoices_before: Int) {
+  invoices = List.filled_by(subscriber.invoices.size, at => {
+    json.decode<ModelInvoice>(issued(invoices_before + at + 1, path).body)
+  })
+
   expect invoices == subscriber.invoices
 
   // The rest doesn't go by how the model makes invoices, but only by the days that it lived.
@@ -1804,7 +1855,7 @@ fn expect_invoices_match(subscriber: Subscriber, path: Str) {
 
   // Once credits are taken off, each day of a settled month is charged once, on the terms it had.
   for lived in subscriber.past {
-    if lived.date >= subscriber.month_start(subscriber.month) { break }
+    if lived.date >= invoices[invoices.size - 1].date { break }
     var standing = List<ModelTerms>()
     for line in lines {
       if lived.date < line.first_day or lived.date > line.last_day { continue }
@@ -1824,9 +1875,10 @@ fn expect_invoices_match(subscriber: Subscriber, path: Str) {
       == subscriber.past.filter(lived => from <= lived.date < to).sum(lived => lived.cents)
   }
 
-  expect invoices.sum(invoice => invoice.due_cents)
-      - invoices[subscriber.month - 1].credit_carried_cents
-    == lines.sum(line => line.cents)
+  latest = invoices[invoices.size - 1]
+  paid = invoices.sum(invoice => invoice.due_cents - (invoice.refund_cents else 0))
+  expect paid - latest.credit_carried_cents == lines.sum(line => line.cents)
+  if latest.final is not none { expect paid == subscriber.past.sum(lived => lived.cents) }
 }
 
 // Bo joins once `bo_joins_after` of the actions have been taken.
@@ -1853,7 +1905,9 @@ fn try_history(start: Date, ann: Joining, bo: Joining, bo_joins_after: Int, acti
 
     trial.pass_days(62)  // This settles this month and the next.
     for who, subscriber in trial.model.subscribers {
-      expect_invoices_match(subscriber, path_of(who))
+      expect_invoices_match(subscriber, path_of(who), trial.invoices_before[who])
+      expect admin().get("{path_of(who)}/invoices").int_at("items.size")
+        == trial.invoices_before[who] + subscriber.invoices.size
     }
   })
 }
@@ -1895,5 +1949,30 @@ test "the model agrees about kept prices, withdrawals and a downgrade that waits
     :bo(:choose(2)),
     :pass(35),
     :ann(:resume),
+  ])
+}
+
+test "the model agrees about a customer who leaves and comes back three times in a month" {
+  third = Offer { off: :percent(33), after: 0, length: 35 }
+  try_history(on("03-31"), Joining { plan: 2, offer: third }, Joining { plan: 1, offer: none }, 0, [
+    :ann(:staff_cancel(0)),
+    :bo(:cancel),
+    :pass(1),
+    :ann(:come_back(1, 0)),
+    :ann(:come_back(1, none)),
+    :ann(:choose(3)),
+    :ann(:staff_cancel(0)),
+    :pass(1),
+    :ann(:come_back(2, none)),
+    :ann(:pause(2, none)),
+    :ann(:staff_cancel(5)),
+    :pass(9),
+    :ann(:come_back(3, 0)),
+    :ann(:come_back(3, none)),
+    :ann(:pause(33, 10)),
+    :ann(:staff_cancel(35)),
+    :pass(31),
+    :ann(:reinstate(true)),
+    :bo(:come_back(2, none)),
   ])
 }

@@ -7,8 +7,9 @@ import time { Date }
 pub data ModelPrice { plan: Int, starts_on: Date, cents: Int, spares_before: Date? = none }
 pub data ModelCoupon { code: Text, percent: Int, cents: Int, first_day: Date, last_day: Date }
 
-// These three are also how a client reads an invoice. A paused day has none of the terms.
+// These three are also how a client reads an invoice. A day that isn't active has only a status.
 pub data ModelTerms is Json {
+  status: Text,
   tier: Int? = none,
   priced_on: Date? = none,
   price_cents: Int = 0,
@@ -31,12 +32,15 @@ pub data ModelInvoice is Json {
   date: Date,
   due_cents: Int,
   credit_carried_cents: Int,
+  final: Bool? = none,
+  refund_cents: Int? = none,
   lines: List<ModelLine>,
 }
 
 pub data ModelDay { date: Date, terms: ModelTerms, cents: Int }
 
-// `billed` has each day so far as it was billed in advance, and `past` as it turned out.
+// `billed` has each day so far as it was billed in advance, and `past` as it turned out. A customer
+// who comes back is a new Subscriber, whose `spent` coupons are those that they had before.
 pub data Subscriber {
   started_on: Date,
   month: Int = 1,
@@ -46,6 +50,9 @@ pub data Subscriber {
   kept: ModelPrice? = none,
   pauses: List<(Date, Date?)> = [],
   coupons: List<ModelCoupon> = [],
+  spent: List<ModelCoupon> = [],
+  last_day: Date? = none,
+  is_canceled_by_staff: Bool = false,
   billed: List<ModelDay> = [],
   past: List<ModelDay> = [],
   invoices: List<ModelInvoice> = [],
@@ -69,12 +76,24 @@ pub fn Subscriber.month_start(self, number: Int) -> Date {
 
 pub fn Subscriber.renews_on(self) -> Date { @month_start(@month + 1) }
 
+pub fn Subscriber.is_gone(self, today: Date) -> Bool { today > (@last_day else today) }
+
 // ## Requests
 // Those that return a Bool say whether the request is accepted.
 
 pub fn Model.subscribe(edit self, plan: Int, coupons: [ModelCoupon]) {
   @subscribers.push(Subscriber { started_on: @today, plan, since: @today, coupons })
   @issue_invoice(@subscribers.size - 1)
+}
+
+pub fn Model.come_back(edit self, who: Int, plan: Int, coupon: ModelCoupon?) -> Bool {
+  was = @subscribers[who]
+  var fresh = Subscriber { started_on: @today, plan, since: @today, spent: was.spent + was.coupons }
+  if not was.is_gone(@today) { return false }
+  if coupon is some(wanted) and not fresh.redeem(wanted, @today) { return false }
+  @subscribers[who] = fresh
+  @issue_invoice(who)
+  true
 }
 
 pub fn Model.publish(edit self, price: ModelPrice) -> Bool {
@@ -94,7 +113,7 @@ fn Subscriber.switch_to(edit self, plan: Int, today: Date) {
 }
 
 pub fn Subscriber.choose(edit self, plan: Int, today: Date) -> Bool {
-  if plan == (@waiting_plan else @plan) { return false }
+  if @is_gone(today) or plan == (@waiting_plan else @plan) { return false }
   if plan > @plan {
     @switch_to(plan, today)
   } else {
@@ -105,14 +124,29 @@ pub fn Subscriber.choose(edit self, plan: Int, today: Date) -> Bool {
 }
 
 pub fn Subscriber.resume(edit self, today: Date) -> Bool {
+  if @is_gone(today) { return false }
   was_paused = @pauses.any(pause => (pause.1 else today) >= today)
   @pauses.clear()
   was_paused
 }
 
 pub fn Subscriber.redeem(edit self, coupon: ModelCoupon, today: Date) -> Bool {
-  if coupon.last_day < today or @coupons.has(coupon) { return false }
+  if @is_gone(today) or coupon.last_day < today or (@spent + @coupons).has(coupon) { return false }
   @coupons.push(coupon)
+  true
+}
+
+pub fn Subscriber.cancel(edit self, is_staff: Bool, last_day: Date?, today: Date) -> Bool {
+  if @is_gone(today) or (@last_day is not none and not is_staff) { return false }
+  @last_day = last_day else @renews_on().plus_days(-1)
+  @is_canceled_by_staff = is_staff
+  true
+}
+
+pub fn Subscriber.reinstate(edit self, is_staff: Bool, today: Date) -> Bool {
+  if @is_gone(today) or @last_day is none { return false }
+  if @is_canceled_by_staff and not is_staff { return false }
+  @last_day = none
   true
 }
 
@@ -123,9 +157,19 @@ fn Subscriber.pays(self, listed: ModelPrice) -> ModelPrice {
 }
 
 fn Subscriber.terms(self, listed: ModelPrice, today: Date) -> ModelTerms {
-  if @pauses.any(pause => pause.0 <= today <= (pause.1 else today)) { return ModelTerms {} }
+  if @is_gone(today) { return ModelTerms { status: "canceled" } }
+  if @pauses.any(pause => pause.0 <= today <= (pause.1 else today)) {
+    return ModelTerms { status: "paused" }
+  }
+
   price = @pays(listed)
-  var terms = ModelTerms { tier: @plan, priced_on: price.starts_on, price_cents: price.cents }
+  var terms = ModelTerms {
+    status: "active",
+    tier: @plan,
+    priced_on: price.starts_on,
+    price_cents: price.cents,
+  }
+
   for coupon in @coupons {
     if today < coupon.first_day or today > coupon.last_day { continue }
     off = min(price.cents, coupon.cents + (2 * price.cents * coupon.percent + 100) / 200)
@@ -151,7 +195,7 @@ fn Model.pass_midnight(edit self) {
   today = @in_days(1)
   @today = today
   for edit subscriber in @subscribers {
-    if today != subscriber.renews_on() { continue }
+    if today != subscriber.renews_on() or subscriber.is_gone(today) { continue }
     subscriber.month += 1
     if subscriber.waiting_plan is some(plan) { subscriber.switch_to(plan, today) }
   }
@@ -171,9 +215,12 @@ fn Model.pass_midnight(edit self) {
 }
 
 pub fn Model.end_day(edit self) {
-  for who in 0..@subscribers.size { @subscribers[who].past.push(@today_for(who)) }
+  everyone = List.filled_by(@subscribers.size, who => who)
+  served = everyone.filter(who => not @subscribers[who].is_gone(@today))
+  for who in served { @subscribers[who].past.push(@today_for(who)) }
   @pass_midnight()
-  for who in 0..@subscribers.size {
+  for who in served {
+    if @subscribers[who].is_gone(@today) { @subscribers[who].issue_final_invoice(@today) }
     if @subscribers[who].invoices.size < @subscribers[who].month { @issue_invoice(who) }
   }
 }
@@ -183,6 +230,8 @@ pub fn Model.end_day(edit self) {
 fn Subscriber.differences(self, before: ModelTerms, day: ModelDay) -> List<Text> {
   after = day.terms
   if before.undated() == after.undated() { return [] }
+  if after.status == "canceled" { return ["canceled"] }
+  if before.status == "canceled" { return ["reinstated"] }
   was = before.tier else return ["resumed"]
   now = after.tier else return ["paused"]
   is_new_coupon = after.coupon is not none and after.coupon != before.coupon
@@ -231,18 +280,19 @@ fn add_day(edit lines: List<ModelLine>, kind: Str, day: ModelDay, why: [Text]) {
   })
 }
 
-fn Subscriber.settle_last_month(self) -> List<ModelLine> {
+// `days` has each day since the signup as it turned out, to the end of this month.
+fn Subscriber.settle(self, month: Int, days: [ModelDay]) -> List<ModelLine> {
   var credits = List<ModelLine>(), corrections = List<ModelLine>()
-  first_day = @month_start(@month - 1)
-  for at, used in @past {
+  first_day = @month_start(month)
+  for at, used in days {
     billed = @billed[at]
     if used.date < first_day or used.terms.undated() == billed.terms.undated() { continue }
     unlike_bill = @differences(billed.terms, used)
     add_day(edit credits, "credit", billed, unlike_bill)
 
-    is_new = used.date > first_day and @past[at - 1].terms.undated() != used.terms.undated()
-    var why = if is_new { @differences(@past[at - 1].terms, used) } else { unlike_bill }
-    if why.has("resumed") { why += @since_pause(@past[..at], used) }
+    is_new = used.date > first_day and days[at - 1].terms.undated() != used.terms.undated()
+    var why = if is_new { @differences(days[at - 1].terms, used) } else { unlike_bill }
+    if why.has("resumed") { why += @since_pause(days[..at], used) }
     add_day(edit corrections, "correction", used, why)
   }
 
@@ -253,7 +303,7 @@ fn Model.issue_invoice(edit self, who: Int) {
   var ahead = copy self, advances = List<ModelLine>()
   today = @today
   edit subscriber = @subscribers[who]
-  settling = subscriber.settle_last_month()
+  settling = subscriber.settle(subscriber.month - 1, subscriber.past)
 
   var earlier = copy subscriber.past
   while ahead.today < subscriber.renews_on() {
@@ -277,9 +327,28 @@ fn Model.issue_invoice(edit self, who: Int) {
   })
 }
 
+fn Subscriber.issue_final_invoice(edit self, today: Date) {
+  unserved = @billed[@past.size..].map(day => {
+    ModelDay { date: day.date, terms: ModelTerms { status: "canceled" }, cents: 0 }
+  })
+
+  lines = @settle(@month, @past + unserved)
+  owed = lines.sum(line => line.cents) - (@invoices.last()?.credit_carried_cents else 0)
+  @invoices.push(ModelInvoice {
+    date: today,
+    due_cents: max(owed, 0),
+    credit_carried_cents: 0,
+    final: true,
+    refund_cents: max(-owed, 0),
+    lines,
+  })
+}
+
 // The invoice that a customer will get if nobody does anything until then.
 pub fn Model.preview(self, who: Int) -> ModelInvoice {
+  require not @subscribers[who].is_gone(@today)
+
   var ahead = copy self
-  while ahead.today < @subscribers[who].renews_on() { ahead.end_day() }
+  while ahead.subscribers[who].invoices.size == @subscribers[who].invoices.size { ahead.end_day() }
   ahead.subscribers[who].invoices.last() else panic("an invoice was just issued")
 }
