@@ -309,6 +309,24 @@ fn settling_lines(history: History, previous: Invoice) -> List<Line> {
     )
   }
 
+  prove every day: Date {
+    if month.has(day) {
+      every line in credits + corrections {
+        if line.kind is :credit and line.covers(day) {
+          not line.terms.is_like(used[month.offset(day)])
+        }
+      }
+    }
+  } by {
+    only_changed_days_are_credited(
+      credits + corrections,
+      previous.lines,
+      day,
+      used[month.offset(day)],
+    )
+  }
+
+  proof lines_are_cut_as_stretches(corrections, :correction, settled.charges, month)
   credits + corrections
 }
 

@@ -40,12 +40,24 @@ claim before history.History.choose_plan(_, _, today, renewal) inside db.change 
   }
 }
 
-// A change is only saved under the customer's lock, and never reaches back into a settled month.
+// A change is only saved under the customer's lock, never reaches back into a settled month, and
+// never follows an ending.
 claim before ledger.Ledger.save_last_change(changed, _, customer) inside db.change {
   any ledger.Ledger.catch_up(current, _, owner, today) returned _ {
     owner == customer
       and current.latest.summary.date <= today
+      and not current.has_ended(today)
       and changed.history.follows(current.history, today)
+  }
+}
+
+// A customer only comes back once they've had their final invoice, and no sooner than its date.
+claim before ledger.open(_, customer, new) inside db.change {
+  new.earlier.invoices == 0 or any ledger.Ledger.catch_up(ended, _, owner, _) returned _ {
+    owner == customer
+      and ended.latest.summary.final
+      and ended.latest.summary.date <= new.signup.since
+      and ended.latest.summary.number == new.earlier.invoices
   }
 }
 

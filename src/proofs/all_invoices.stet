@@ -1,4 +1,4 @@
-// Carries what's proved of one invoice to all of a subscription's invoices.
+// Carries what's proved of one invoice to all of those since a signup.
 part of invoice
 
 // How many lines of one kind cover a day, on terms like these.
@@ -13,8 +13,8 @@ pub spec fn Invoice.times_charged(self, day: Date, terms: Terms) -> Int {
     + times(@lines, :correction, day, terms)
 }
 
-// No day is charged under two plans, and none is left out. Over all of the invoices, a day before
-// the latest one stands charged once on the terms that it had, and never on any others. A later day
+// No day is charged under two plans, and none is left out. Over all of the invoices, a day of a
+// settled month stands charged once on the terms that it had, and never on any others. A later day
 // has only what the latest invoice billed in advance.
 //
 // Each invoice is made from the history as it was then. All that's asked of those is that they
@@ -32,14 +32,17 @@ pub proof fn each_day_stands_charged_once(
   }
 
   require every at in 1..invoices.size {
-    histories[at].signup.since == histories[at - 1].signup.since
+    not invoices[at - 1].summary.final
+      and histories[at].signup.since == histories[at - 1].signup.since
+      and histories[at].earlier.invoices == histories[at - 1].earlier.invoices
       and (day >= invoices[at - 1].summary.date
         or histories[at].terms_on(day) == histories[at - 1].terms_on(day))
   }
 
   spec last = invoices.size - 1
-  spec is_settled = histories[last].signup.since <= day < invoices[last].summary.date
-  claim histories[last].signup.since <= invoices[last].summary.date
+  spec unsettled_from = histories[last].month(invoices[last].summary.number).first_day
+  spec is_settled = histories[last].signup.since <= day < unsettled_from
+  claim histories[last].signup.since <= unsettled_from
   claim invoices.sum(invoice => invoice.times_charged(day, terms))
     == Int(is_settled and terms.is_like(histories[last].terms_on(day)))
       + times(invoices[last].lines, :advance, day, terms)
@@ -70,14 +73,17 @@ proof fn next_invoice_settles_the_last(
   require next(before, earlier) returns _ and last == next(before, earlier)
   require next(history, last) returns _ and issued == next(history, last)
   require history.signup.since == before.signup.since
-  claim last.summary.date < issued.summary.date
+  require history.earlier.invoices == before.earlier.invoices and not last.summary.final
+
+  spec renewal = history.month(issued.summary.number).first_day
+  claim last.summary.date < renewal
   claim times(last.lines, :advance, day, terms)
       - times(issued.lines, :credit, day, terms)
       + times(issued.lines, :correction, day, terms)
-    == Int(last.summary.date <= day < issued.summary.date and terms.is_like(history.terms_on(day)))
+    == Int(last.summary.date <= day < renewal and terms.is_like(history.terms_on(day)))
 
   spec ended = history.month(last.summary.number)
-  prove ended.has(day) == (last.summary.date <= day < issued.summary.date)
+  prove ended.has(day) == (last.summary.date <= day < renewal)
   if ended.has(day) {
     settled_day_stands_once(issued.lines, last.lines, day, history.terms_on(day), terms)
   } else {

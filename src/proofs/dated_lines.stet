@@ -27,6 +27,24 @@ proof fn lines_match_stretches(lines: [Line], kind: Kind, stretches: [Stretch], 
   }
 }
 
+proof fn lines_are_cut_as_stretches(lines: [Line], kind: Kind, stretches: [Stretch], month: Month) {
+  require are_for(lines, kind, stretches, month)
+  require every a in stretches {
+    every b in stretches {
+      if a.to == b.from { not a.terms.is_like(b.terms) }
+    }
+  }
+
+  claim is_cut_at_changes(lines, kind)
+}
+
+proof fn only_changed_days_are_credited(lines: [Line], billed: [Line], day: Date, used: Terms) {
+  require settles(lines, billed, day, used)
+  claim every line in lines {
+    if line.kind is :credit and line.covers(day) { not line.terms.is_like(used) }
+  }
+}
+
 proof fn lines_settle_as_stretches(
   previous: [Line],
   credits: [Line],
