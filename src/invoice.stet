@@ -1,5 +1,5 @@
 // Works out an invoice. Each one settles the month that has ended, and bills the next in advance.
-part proofs/all_invoices, proofs/dated_lines
+part proofs/all_invoices, proofs/all_payments, proofs/dated_lines
 
 import json { Json }
 import sql { Row }
@@ -7,7 +7,7 @@ import time { Date }
 import ./calendar { Month }
 import ./explanation { Reason }
 import ./history { History }
-import ./proration { MonthSize, Stretch, days_cents }
+import ./proration { MonthSize, Stretch, days_cents, month_cents }
 import ./settlement { Settlement }
 import ./terms { Terms }
 
@@ -189,6 +189,15 @@ pub fn next(history: History, previous: Invoice?) -> Invoice uses nothing {
     -cents_of(result.lines, :credit) <= cents_of(last.lines, :advance)
   }
 
+  // Apart from what it bills ahead, its total is what that month cost, less what it was billed.
+  spec settling_cents = totals.total_cents - cents_of(result.lines, :advance)
+  claim if previous is none { settling_cents == 0 }
+  claim if previous is some(last) {
+    settling_cents
+      == month_cents(history.terms_in(history.month(last.summary.number)))
+        - cents_of(last.lines, :advance)
+  }
+
   // No credit is lost or spent twice, and nothing is due while any is left.
   claim totals.credit_brought_cents == (previous?.summary.credit_carried_cents else 0)
   spec left = totals.credit_carried_cents + (totals.refund_cents else 0)
@@ -204,11 +213,13 @@ pub fn next(history: History, previous: Invoice?) -> Invoice uses nothing {
   final = history.has_ended(month.first_day)
   var lines = List<Line>()
   if previous is some(last) { lines = settling_lines(history, last) }
+  spec settling = lines
   if not final {
     lines.append(advance_lines(history, month, is_first: previous is none))
   }
 
   total_cents = lines.sum(line => line.cents)
+  prove total_cents - cents_of(lines, :advance) == settling.sum(line => line.cents)
   credit_brought_cents = previous?.summary.credit_carried_cents else 0
   balance = total_cents - credit_brought_cents
   credit_left = max(-balance, 0)
@@ -235,6 +246,7 @@ fn advance_lines(history: History, month: Month, is_first: Bool) -> List<Line> {
 
   claim every line in result { line.terms == history.terms_on(line.first_day) }
   claim is_cut_at_changes(result, :advance)
+  claim cents_of(result, :advance) == result.sum(line => line.cents)
 
   days = history.terms_in(month)
   stretches = proration.cut(days.map(terms => some(terms)))
@@ -269,6 +281,9 @@ fn settling_lines(history: History, previous: Invoice) -> List<Line> {
 
   claim is_cut_at_changes(result, :correction)
   claim -cents_of(result, :credit) <= cents_of(previous.lines, :advance)
+  claim cents_of(result, :advance) == 0
+  claim result.sum(line => line.cents)
+    == month_cents(history.terms_in(ended)) - cents_of(previous.lines, :advance)
 
   month = history.month(previous.summary.number)
   advances = previous.lines.filter(line => line.kind is :advance)

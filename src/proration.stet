@@ -15,12 +15,19 @@ pub fn Stretch.covers(self, day: Int) -> Bool { @from <= day < @to }
 // however a month is cut and cut again, no cent is made or lost.
 pub spec fn day_cents(terms: Terms, size: MonthSize, day: Int) -> Int {
   claim result >= 0
+  claim if terms is :canceled { result == 0 }
 
   terms.monthly_cents() * (day + 1) / size - terms.monthly_cents() * day / size
 }
 
 pub spec fn days_cents(terms: Terms, size: MonthSize, from: Int, to: Int) -> Int {
   range_list(from, to).sum(day => day_cents(terms, size, day))
+}
+
+// What a month costs, given the terms of each of its days.
+pub spec fn month_cents(days: [Terms]) -> Int {
+  if days.size < 28 or days.size > 31 { return 0 }
+  range_list(0, days.size).sum(day => day_cents(days[day], days.size, day))
 }
 
 proof fn days_add_up(terms: Terms, size: MonthSize, from: Int, to: Int) {

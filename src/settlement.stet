@@ -1,6 +1,6 @@
 // A month is billed in advance, on the terms that are known then. When it's over, each day whose
 // terms turned out otherwise is credited as it was billed, and charged as it was used.
-import ./proration { MonthSize, Stretch, day_cents, days_cents }
+import ./proration { MonthSize, Stretch, day_cents, days_cents, month_cents }
 import ./terms { Terms }
 
 pub data Settlement { credits: List<Stretch>, charges: List<Stretch> }
@@ -105,7 +105,7 @@ pub fn settle(billed: [Stretch], used: [Terms]) -> Settlement {
   claim billed.sum(stretch => stretch.cents)
       - result.credits.sum(credit => credit.cents)
       + result.charges.sum(charge => charge.cents)
-    == range_list(0, used.size).sum(day => day_cents(used[day], used.size, day))
+    == month_cents(used)
 
   replacements = List.filled_by(used.size, day => {
     if terms_on(billed, day).is_like(used[day]) { none } else { some(used[day]) }

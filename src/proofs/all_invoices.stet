@@ -47,6 +47,15 @@ pub proof fn each_day_stands_charged_once(
     == Int(is_settled and terms.is_like(histories[last].terms_on(day)))
       + times(invoices[last].lines, :advance, day, terms)
 
+  // After an ending, only days of service stand charged. A return starts no sooner than the final
+  // invoice's date (src/main.stet), so no day is paid for twice.
+  claim if invoices[last].summary.final and terms is not :canceled {
+    invoices.sum(invoice => invoice.times_charged(day, terms)) == Int(
+      histories[last].signup.since <= day < invoices[last].summary.date
+        and terms.is_like(histories[last].terms_on(day))
+    )
+  }
+
   if last > 0 {
     each_day_stands_charged_once(histories[..last], invoices[..last], day, terms)
     next_invoice_settles_the_last(

@@ -19,6 +19,7 @@ proof fn lines_match_stretches(lines: [Line], kind: Kind, stretches: [Stretch], 
     covering(lines, kind, day) == stretches.count(stretch => stretch.covers(month.offset(day)))
   }
 
+  claim cents_of(lines, kind) == lines.sum(line => line.cents)
   claim cents_of(lines, kind)
     == (if kind is :credit { -1 } else { 1 }) * stretches.sum(stretch => stretch.cents)
 
