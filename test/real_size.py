@@ -1,6 +1,7 @@
 #!/usr/bin/env python3
 """Runs two copies of the built server on one database, with the largest values, a long history and
-a crowd of renewals that fall due together. Old subscriptions are put in with psql."""
+crowds of renewals and endings that fall due together.
+Old subscriptions are put in with psql."""
 import json
 import os
 import subprocess
@@ -109,10 +110,15 @@ def check_crowd():
     assert billed == f"{CROWD}|{CROWD * 3100}", billed
 
 
-def check_accounts():
-    pages = [call("/accounts")]
+def all_pages(path):
+    pages = [call(path)]
     while pages[-1].get("next"):
-        pages.append(call(f"/accounts?after={pages[-1]['next']}"))
+        pages.append(call(f"{path}?after={pages[-1]['next']}"))
+    return pages
+
+
+def check_accounts():
+    pages = all_pages("/accounts")
     listed = [str(account["id"]) for page in pages for account in page["items"]]
     assert listed == sql("select id from account order by id").split()
     assert len(pages[0]["items"]) == 100
@@ -160,6 +166,52 @@ def check_long_pause():
     print(f"a preview after that pause: {time.monotonic() - began:.2f} s")
 
 
+def check_long_history_ends():
+    customer = sql("select id from account where name = 'busy'")
+    path = f"/subscriptions/{customer}"
+    began = time.monotonic()
+    call(f"{path}/cancel", {"last_day": "9999-12-31"})
+    assert call(path)["last_day"] == "9999-12-31" and "final" not in call(f"{path}/preview")
+    call(f"{path}/reinstate", {})
+    call(f"{path}/cancel", {})
+    assert call(f"{path}/preview")["final"]
+    print(f"six requests to cancel the long history: {time.monotonic() - began:.2f} s")
+
+
+def check_leavers():
+    """A crowd who had ten days of service. Some come back as it's invoiced, asking both copies at once."""
+    started_on = first_of_month(1)
+    leavers = "(select id from account where name = 'leaver')"
+    sql(add_old_subscriptions("leaver", CROWD, started_on) + f"""
+        update subscription set last_day = started_on + 9, renews_at = (started_on + 10)::timestamp at time zone 'utc'
+        where customer_id in {leavers};
+        insert into change (customer_id, number, kind, requested_on, first_day, last_day, by)
+        select customer_id, 1, 'cancel', started_on, started_on, last_day, 1
+        from subscription where customer_id in {leavers}""")
+
+    def come_back(token, port):
+        try:
+            call("/subscriptions", {"plan_id": 1}, token, port)
+            return "subscribed"
+        except urllib.error.HTTPError as refusal:
+            return json.load(refusal).get("code")
+
+    customers = sql(f"{leavers} order by id desc").split()
+    with ThreadPoolExecutor(32) as pool:
+        tokens = list(pool.map(new_token, customers[:200]))
+        asked = [[pool.submit(come_back, token, port) for port in PORTS] for token in tokens]
+    for pair in asked:
+        answers = [answer.result() for answer in pair]
+        assert set(answers) == {"subscribed", "already_subscribed"}, answers
+
+    wait_until(f"{CROWD} endings", is_all_invoiced)
+    days = int(sql(f"select (date '{started_on}' + interval '1 month')::date - date '{started_on}'"))
+    refunds = [refund for page in all_pages("/refunds") for refund in page["items"]]
+    assert [str(refund["subscription_id"]) for refund in refunds] == customers
+    assert {refund["refund_cents"] for refund in refunds} == {3100 - 3100 * 10 // days}
+    assert sql(f"select count(*) from invoice where customer_id in {leavers}") == str(2 * CROWD + 200)
+
+
 servers = [
     subprocess.Popen([os.environ["PROGRAM"]], env={**os.environ, "PORT": str(port), "ADMIN_TOKEN": ADMIN})
     for port in PORTS
@@ -173,6 +225,8 @@ try:
     check_accounts()
     check_long_history()
     check_long_pause()
+    check_long_history_ends()
+    check_leavers()
 finally:
     for server in servers:
         server.terminate()
