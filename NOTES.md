@@ -11,7 +11,7 @@ Each is followed by what the program does for now.
 3. The preview matches the invoice, if nothing changes.
 4. An upgrade starts at once, and a downgrade waits for the next renewal.
 5. A customer who was allowed to keep an old price keeps it until they switch, or their subscription ends.
-6. Each month is invoiced once. An invoice never changes after it's issued, and nor does the price of a day that has been settled.
+6. Each month since a signup is billed once. An invoice never changes after it's issued, and nor does the price of a day that has been settled.
 7. No customer sees or changes another's subscription or invoices.
 8. Only the current ADMIN_TOKEN signs in as the admin.
 9. A day is credited only if its plan, price in cents, coupon, pause or cancellation turned out otherwise than billed.

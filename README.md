@@ -4,6 +4,8 @@ A subscription billing service, over HTTP and on Postgres. It turns a history of
 
 Each invoice bills a month in advance, cut into stretches with constant terms. It also settles the month before: days whose terms turned out otherwise get a `credit` for what was billed, and a `correction` for what was used.
 
+A customer can cancel. Once their last day is over, a final invoice settles the open month and refunds any credit that's left, and they can subscribe again.
+
 ## Running it
 Postgres 14 or later has to be installed. With no DATABASE_URL, this starts a development database. HOST, PORT and HOSTS say where the server listens and which names it answers to.
 
@@ -30,6 +32,13 @@ A line's reasons compare it with the day before, or with what was billed. A char
 
 A line's `priced_on` is the day that its price started. A charge or a correction shows that of its first day, and a credit that of the line that billed its days. The same amount, published again, isn't a change of terms: it cuts no line, and causes no credit, correction or reason. Its `spares_before` still counts.
 
+## Leaving and coming back
+Days after a cancellation's `last_day` have the terms `{"status": "canceled"}`, and are billed as paused days are. A change to those terms has only the reason `canceled`, and a change from them only `reinstated`. Renewals and other changes go on through the last day.
+
+As the next day begins, the subscription has ended, and gets an invoice that bills nothing ahead. Only that one has `"final": true` and `refund_cents`. Refunds are paid elsewhere. The preview and every change then get 409 `ended`, and the subscription shows its last day's plan.
+
+Subscribing again starts afresh that day, with a new renewal day. The id stays, invoice and change numbers carry on, and a coupon that was redeemed before stays used.
+
 ## Routes
 Money is in cents. Days are in UTC, written as `2027-03-11`, and a `last_day` is included. A field with `?` is optional. A subscription has the id of its customer's account.
 
@@ -42,14 +51,17 @@ Money is in cents. Days are in UTC, written as `2027-03-11`, and a `last_day` is
 | | `POST /plans/:id/prices` | `starts_on`, `cents`, `spares_before?`. Those on the plan since before that day keep their old price |
 | | `DELETE /plans/:id/prices/:starts_on` | Withdraws a price that hasn't started |
 | | `POST /coupons` | `code`, `off` as `{"percent": 25}` or `{"cents": 500}` a month, `first_day?`, `last_day` |
-| | `GET /coupons`, `GET /subscriptions` | All of them |
-| A customer | `POST /subscriptions` | `plan_id`, `coupon?`. Issues the first invoice |
+| | `GET /coupons`, `GET /subscriptions` | All of them. A canceled subscription has its `last_day` |
+| | `GET /refunds` | The `subscription_id`, `number`, `date` and `refund_cents` of each invoice that refunds more than 0, newest first and then by falling id |
+| A customer | `POST /subscriptions` | `plan_id`, `coupon?`. Issues the first invoice. It works again once the subscription has ended |
 | | `POST /subscriptions/:id/plan` | `plan_id`. Choosing the current plan cancels a waiting downgrade |
 | | `POST /subscriptions/:id/pause` | `first_day`, `last_day?` |
 | | `POST /subscriptions/:id/resume` | Ends the pause, and calls off any that are still to come |
 | | `POST /subscriptions/:id/coupons` | `code` |
-| That customer, or staff | `GET /subscriptions/:id` | Today's terms, and any waiting downgrade or pauses |
-| | `GET /subscriptions/:id/changes` | The history, newest first |
+| That customer, or staff | `GET /subscriptions/:id` | Today's terms, and any waiting downgrade, pauses or `last_day`. It has `renews_on` if a renewal is coming |
+| | `POST /subscriptions/:id/cancel` | Ends service on the day before the next renewal. Only staff can give a `last_day?`, which is today or later, or replace a cancellation that's waiting |
+| | `POST /subscriptions/:id/reinstate` | Calls the cancellation off. A customer can only call off their own |
+| | `GET /subscriptions/:id/changes` | The history, newest first. A `cancel` or a `reinstate` has `by`, the id of the account that asked |
 | | `GET /subscriptions/:id/invoices` | Each invoice's totals, newest first |
 | | `GET /subscriptions/:id/invoices/:number` | One invoice, with its lines |
 | | `GET /subscriptions/:id/preview` | The next invoice, in the same form |
@@ -59,42 +71,51 @@ A list has up to 100 `items`, and takes `limit` and `after`, which is the last p
 
 ## What's proved
 These are proved for calls that return. Of the invoices that are worked out:
-- An invoice is dated the first day of its month, and bills each day of that month once, on that day's terms. There's no gap between months. A line is within a cent of its exact share, and a whole month on the same terms costs exactly its monthly rate.
-- The next invoice credits and corrects just the days whose terms turned out otherwise. Over all of a subscription's invoices, each day of a settled month then stands charged once on the terms that it really had, and never on any others. So the month costs what it would have if every change had been known in advance.
+- An invoice is final just if service ends before its month. It's then dated the day after the last, bills nothing ahead and refunds all the credit that's left.
+- Any other is dated the first day of its month, and bills each day of that month once, on that day's terms. There's no gap between months. A line is within a cent of its exact share, and a whole month on the same terms costs exactly its monthly rate.
+- The next invoice credits and corrects just the days whose terms turned out otherwise. Over all of the invoices since a signup, each day of a settled month then stands charged once on the terms that it really had, and never on any others. So the month costs what it would have if every change had been known in advance.
 - A difference in `priced_on` alone causes no credit or correction, and cuts no charge or correction. Each of those two has its first day's `priced_on`.
 - A credit has the terms that its days were billed on, and is exactly their cents. An invoice's credits never come to more than the month was billed.
 - An invoice's total is the sum of its lines, and credit that's carried forward is neither lost nor spent twice.
+- From a signup to its final invoice, all that was due less all that was refunded is what its days cost, on the terms that they had when they were settled. Canceled days cost nothing, and only days of service stand charged on any other terms.
 
 Of a customer's requests and terms:
 - An upgrade starts at once. A downgrade leaves the plan alone until the renewal, and the time on the lower plan counts from then. A pause covers just the days asked for. No request changes the terms of an earlier day.
-- Once a new price has spared a customer, their price never goes above what it was the day before, until a change of plan starts. They pay the lowest of the list price and the old prices that they were allowed to keep. Neither a pause nor a canceled downgrade resets their time on the plan. Nobody's price is above the list price, or above that of someone who came to the plan later.
+- Once a new price has spared a customer, their price never goes above what it was the day before, until a change of plan starts or the subscription ends. They pay the lowest of the list price and the old prices that they were allowed to keep. Neither a pause nor a canceled downgrade resets their time on the plan. Nobody's price is above the list price, or above that of someone who came to the plan later.
+- Just the days after the last are canceled. Only staff can choose the last day, replace a cancellation or call off someone else's. Telling who is staff is only tested.
+- A customer who comes back has no earlier time on a plan, pause, coupon, downgrade or cancellation, and can't redeem a coupon again.
 - A day gets the best of the coupons that count on it, and a coupon never takes off more than the price.
 
 Of every route and job (the top of src/main.stet, src/access.stet and src/ledger.stet):
 - Nobody signs in as the admin without passing the check against ADMIN_TOKEN, whatever tokens the database holds.
 - The preview and the renewal make the same invoice from the same history, prices and last invoice.
-- The renewal that a downgrade waits for is the date of the next invoice.
+- The renewal that a downgrade waits for is the day after the open month.
+- Bringing an ended subscription up to date issues its final invoice, and none after that. No change is saved once it has ended.
+- A customer only comes back after their final invoice, and no sooner than its date. So their new months cover none of their earlier days of service.
 - A renewal or a change is only saved after the call that locks the subscription, and a change is never dated before the latest invoice, even if the clock is behind.
 
-The proofs stop at the database. They don't show that rows load as they were saved, that they're the right customer's, or that the lock holds. The one about all of a subscription's invoices takes it as given that a settled day's terms never change. That's proved of customers' requests, but only tested of the prices that staff publish and withdraw.
+The proofs stop at the database. They don't show that rows load as they were saved, that they're the right customer's, or that the lock holds. The one about which days stand charged takes it as given that a settled day's terms never change. That's proved of customers' requests, but only tested of the prices that staff publish and withdraw.
 
 ## What's checked at run time
 Before a month is settled, its saved lines are checked to bill each day once, at the right amount. A plan's prices are checked to be in order of date. Postgres itself refuses:
-- A second invoice for a month, one that skips a month or has the wrong date, and one that doesn't bill each day of its month once.
+- A second invoice for a month, one that skips a month or has the wrong date, and one that doesn't bill each day of its month once, unless it's final.
+- A final invoice that isn't dated the day after the last, bills ahead, or leaves a later day charged. Any invoice after it but a new signup's, which can't be dated earlier.
 - A line whose cents aren't its days' share of the rate in its terms. It doesn't know which terms a day should have.
 - A credit that isn't what was billed for its days, a credit with no correction, and a correction with no credit.
-- A total that isn't the sum of its lines, and an amount that's due, brought or carried that doesn't follow from that and the invoice before.
+- A total that isn't the sum of its lines, and an amount that's due, brought, carried or refunded that doesn't follow from that and the invoice before.
 - An update or a delete of an invoice or its lines, and a line that's added later.
 - A change that's dated before the latest invoice.
 
 ## What's only tested
-- Saving and loading, the JSON that's sent, when a resume is refused, and each line's reasons. Random histories of two customers are sent to the server. Every preview and invoice is compared, line by line, with a model that lives through one day at a time. Many more histories, with repeated prices and overlapping coupons and pauses, are compared with it without the server. The wording of an explanation only has examples.
+- Saving and loading, the JSON that's sent, when a resume is refused, and each line's reasons. Random histories of two customers, who may leave and come back, are sent to the server. Every preview and invoice is compared, line by line, with a model that lives through one day at a time. Many more histories, with repeated prices and overlapping coupons and pauses, are compared with it without the server. The wording of an explanation only has examples.
 - Who may see and change what. Two tests also run the server with and without one customer's subscription or changes, and compare every reply to the others.
 - What the limit of 100 changes a month refuses, and what it lets through.
 - That Postgres takes the invoice that settles a month which an older build cut at a repeated price.
+- What a canceled subscription shows, and the list of refunds.
+- That a reinstatement costs no kept price, coupon, pause or waiting downgrade.
 - That the job issues each invoice, and on the right day.
 - That staff can't change the price of a day that has begun, however far the clock is behind.
 - Races, retries, a clock that's behind, and each single fault that the simulator has for a renewal.
-- Two copies of the built server on one database, with a thousand renewals at once, a ten-year history of 12,000 changes and a ten-year pause (test/real_size.py, which needs Python and psql).
+- Two copies of the built server on one database, with a thousand renewals or endings at once, a ten-year history of 12,000 changes and a ten-year pause (test/real_size.py, which needs Python and psql).
 
 NOTES.md has the open questions and the smaller rules. To read the code, start at src/invoice.stet.
