@@ -165,6 +165,7 @@ pub fn Ledger.catch_up(edit self, edit tx: Tx, customer: Owner, today: Date) {
 
   if not @is_due(today) { return }
   while @is_due(today) {
+    // Issuing a final invoice only records an ending that has already happened.
     invariant @history == old @history and @has_ended(today) == (old self).has_ended(today)
     invariant if save_invoice called {
       last save_invoice(_, _, previous) returned _ and previous == @latest

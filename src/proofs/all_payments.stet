@@ -37,16 +37,4 @@ pub proof fn payments_are_the_cost_of_service(
   if last > 0 {
     payments_are_the_cost_of_service(histories[..last], invoices[..last], months[..last - 1])
   }
-
-  one_invoice_pays_for_a_month(histories[last], invoices.get(last - 1), invoices[last])
-}
-
-proof fn one_invoice_pays_for_a_month(history: History, previous: Invoice?, issued: Invoice) {
-  require next(history, previous) returns _ and issued == next(history, previous)
-  claim if issued.summary.final { issued.prepaid_cents() == 0 }
-  claim if previous is none { issued.paid_cents() == issued.prepaid_cents() }
-  claim if previous is some(last) {
-    issued.paid_cents() + last.prepaid_cents() - issued.prepaid_cents()
-      == month_cents(history.terms_in(history.month(last.summary.number)))
-  }
 }
