@@ -2,8 +2,8 @@
 
 ## Open questions about the spec
 Each is followed by what the program does for now.
-- **Does a subscription that has ended show `keeps_old_price`?** It shows false, since no kept price outlasts the ending. Its `plan_id` and `on_plan_since` are those of its last day.
-- **Which refusal comes first, if several apply to a change?** Another customer's subscription, or an unknown plan or coupon (404), then `ended`, then `too_many_changes`, and then the rest. So at the limit, a customer who tries to call off staff's cancellation gets `too_many_changes`.
+- **When an expired coupon gets a new last day, does someone who had redeemed it get the days in between?** They get those in their open month, even ones that have passed. Days of a settled month keep their price (rule 6), and aren't credited.
+- **Is an expired coupon's own last day "the same day again", or "a day before today"?** It's 400 `too_early`. Nothing changes either way.
 
 ## Rules that must always hold
 1. No day is charged under two plans, and no day is left out.
@@ -19,6 +19,8 @@ Each is followed by what the program does for now.
 11. Once a subscription has ended, all that was due less all that was refunded is exactly what its days of service cost, on the terms that they really had.
 12. Each ending has exactly one final invoice, which matches its preview if nothing changes. None follows until the customer comes back.
 13. No day is paid for twice, however often a customer leaves and returns.
+14. Once a month is settled, no day of it that's after a coupon's last day has that coupon's discount.
+15. Moving a coupon's last day changes nothing for a customer who never redeems that coupon.
 
 ## Other rules
 - Any member of staff can get a new token for any account but the admin's, and so can act as a customer. Accounts can't be closed.
@@ -35,16 +37,20 @@ Each is followed by what the program does for now.
 - A cancellation that staff have replaced is staff's, so the customer can't call it off. If staff give no `last_day`, it's the day before the next renewal, whatever it was.
 - A downgrade or a pause that would start after the last day is still accepted, and is shown until the subscription ends.
 - A subscription has ended once its last day is over, even if its final invoice is late. A customer who comes back then gets that invoice first.
+- A subscription that has ended shows `keeps_old_price` as false. Its `plan_id` and `on_plan_since` are those of its last day.
+- If several refusals apply to a change, the first is for another customer's subscription, or an unknown plan or coupon (404), then `ended`, then `too_many_changes`, and then the rest. So at the limit, a customer who tries to call off staff's cancellation gets `too_many_changes`.
 - A price starts tomorrow at the earliest, apart from a plan's first. A plan has one price for a day. If a server's clock is behind, tomorrow is counted from anyone's latest invoice, or from the day that the plan opened.
 - A new price starts on its date, and doesn't wait for a customer's renewal.
 - Staff say who is a longtime customer, price by price: those who were on the plan before a date that they give.
 - A kept price outlasts later prices, even those that spare nobody. It gives way to the list price while that's lower. A customer who is spared again keeps whichever of the two they were paying. Months that were settled at the higher one aren't refunded.
 - A coupon counts from the day it's redeemed, or from its `first_day` if that's later. Each customer can redeem it once. Coupons don't stack, and codes ignore case.
+- A move of a coupon's last day comes after every invoice that's due by then, even one that's issued late. So it never changes the final invoice of a subscription that has ended, and a customer who comes back doesn't get the coupon again.
+- If a server's clock is behind, a move takes today to be the date of anyone's latest invoice, or of that coupon's latest move.
 - A percentage is rounded to the nearest cent of the monthly price, and a half goes to the customer.
 - The first n days of a month cost their exact share, rounded down. So two stretches of the same length can differ by a cent.
 - A credit is always within one billed line. So in a month that an older build cut at a repeated price, credits are cut there too.
 - If the credits come to more than the charges, nothing is due, and the rest is carried to the next invoice. Only a final invoice refunds it.
-- Plans and coupons can't be edited or withdrawn.
+- Plans and coupons can't be edited or withdrawn, apart from a coupon's last day.
 - Explanations are in English, and write cents as dollars.
 - A price or a discount is at most a billion dollars. A customer may send each copy of the server 200 writes an hour, including cancellations and reinstatements.
 - A customer may make 100 changes in a billing month. That limit never refuses a resume, or a plan whose tier is below the one that they'd have at the renewal, though both count toward it.
