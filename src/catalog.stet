@@ -69,13 +69,18 @@ fn add_plan(staff: Staff<Text>, edit tx: Tx, new: NewPlan) -> Created<PlanView> 
   Created(PlanView { id: added.id, name: added.name, tier: added.tier, prices: [price] })
 }
 
-// Today, for a plan's prices. Even if this clock is behind, a day has begun once the plan has
-// opened on it or anyone has been invoiced on it.
-fn current_day(staff: Staff<Text>, edit tx: Tx, plan_id: Int) -> Date {
-  opened_on = error.found(find_plan(edit tx, plan_id)).prices[0].starts_on
+// Today. Even if this clock is behind, a day has begun once anyone has been invoiced on it.
+pub fn latest_day_begun(staff: Staff<Text>, edit tx: Tx) -> Date {
   invoiced_on =
     tx.one<Date>("select date from {access.invoices_for_staff(staff)} order by date desc limit 1")
-  max(calendar.today(), max(opened_on, invoiced_on else opened_on))
+  by_clock = calendar.today()
+  max(by_clock, invoiced_on else by_clock)
+}
+
+// Today, for a plan's prices. The day that the plan opened has begun too.
+fn current_day(staff: Staff<Text>, edit tx: Tx, plan_id: Int) -> Date {
+  opened_on = error.found(find_plan(edit tx, plan_id)).prices[0].starts_on
+  max(opened_on, latest_day_begun(staff, edit tx))
 }
 
 // A day that has begun keeps its price, so a new one starts tomorrow at the earliest.

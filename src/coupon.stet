@@ -9,6 +9,14 @@ pub Discount is Json
 
 pub data Coupon { id: Int, code: Text, off: Discount, first_day: Date, last_day: Date }
 
+pub type MoveRefusal = too_early | ends_first
+
+pub fn Coupon.move_last_day(edit self, last_day: Date, today: Date) {
+  if last_day < today { fail MoveRefusal.too_early }
+  if last_day < @first_day { fail MoveRefusal.ends_first }
+  @last_day = last_day
+}
+
 // A coupon can make a month free, but never pays the customer. A percentage is rounded to the
 // nearest cent, and a half goes to the customer.
 pub fn Discount.of(self, price: Cents) -> Cents {

@@ -1,4 +1,5 @@
-// Staff publish coupons. A customer can't list them, and has to be told a code.
+// Staff publish coupons, and move their last days. A customer can't list them, and has to be told a
+// code.
 import error
 import json { Json }
 import time { Date }
@@ -9,10 +10,12 @@ import server/row_ids { Id }
 import server/verbs { Verbs }
 import ./access { CouponRow, Coupons }
 import ./calendar
+import ./catalog
 import ./coupon { Coupon, Discount }
 
 pub fn add_routes(edit router: http.Router<Text>) {
   router.change("POST /coupons", publish)
+  router.change("POST /coupons/:id/last_day", move_last_day)
   router.query("GET /coupons", list)
 }
 
@@ -86,6 +89,26 @@ fn publish(staff: Staff<Text>, edit tx: Tx, new: NewCoupon) -> Created<CouponVie
     """)
     else fail error.conflict("Another coupon has that code.", code: "coupon_exists")
   Created(view(added))
+}
+
+data NewLastDay is Json { last_day: Date }
+
+// A history is loaded with its coupons as they are now, so no customer's rows have to change.
+fn move_last_day(staff: Staff<Text>, edit tx: Tx, id: Id<Coupons>, new: NewLastDay) -> CouponView {
+  rows = access.coupons_for_staff(staff)
+  row = error.found(tx.find_for_update<CouponRow>(rows, id))
+  today = catalog.latest_day_begun(staff, edit tx)
+  var moved = from_row(row)
+  moved.move_last_day(new.last_day, today) catch refusal {
+    fail match refusal {
+      :too_early => error.bad_request("last_day can't be before today.", code: "too_early")
+      :ends_first => error.bad_request("last_day can't be before first_day.", code: "bad_days")
+    }
+  }
+
+  saved = CouponRow { ..row, last_day: moved.last_day }
+  tx.save(rows, row, saved)
+  view(saved)
 }
 
 fn list(staff: Staff<Text>, edit tx: Tx, paging: owned.Wanted<100>) -> Page<CouponView> {

@@ -757,8 +757,9 @@ test "the line after a pause says that the plan changed during it" {
   })
 }
 
-// Publishes TEN and HALF, which ends on 03-20. Ann subscribes to Basic with one of them.
-fn subscriber_with(code: Str, ten_until: Str = "12-31") -> TestClient {
+// Publishes TEN and HALF, which ends on 03-20. Ann subscribes to Basic with one of them, or
+// neither.
+fn subscriber_with(code: Str?, ten_until: Str = "12-31") -> TestClient {
   add_plans()
   ten = `{"code":"TEN","off":{"percent":10},"last_day":"2027-12-31"}`
   _ = admin().post("/coupons", ten.replace("12-31", ten_until))
@@ -1171,6 +1172,155 @@ test "a clock that's behind can't bring a customer back on a day that they've pa
   })
 }
 
+// ## Moving a coupon's last day
+
+// The ids of the coupons that `subscriber_with` publishes.
+const ten_id = 1
+const half_id = 2
+
+fn move_coupon(id: Int, last_day: Str) -> Reply {
+  admin().post("/coupons/{id}/last_day", json.object().put("last_day", on(last_day)).finish())
+}
+
+test "a coupon that's cut short ends for those who have it, and can't be redeemed after that" {
+  with_server(() => {
+    ann = subscriber_with("TEN")
+    skip_to("03-10")
+    moved = move_coupon(ten_id, "03-10")
+    expect moved.status() == 200
+    expect moved.body
+      == `{"id":1,"code":"TEN","off":{"percent":10},"first_day":"2027-03-01","last_day":"2027-03-10"}`
+    expect admin().get("/coupons").json_at("items.0") == moved.body
+    expect ann.get("/subscriptions/2/changes").int_at("items.size") == 1
+    preview = ann.get("/subscriptions/2/preview")
+    expect preview.int_at("total_cents") == 3310
+    expect outline(preview) == [
+      "credit 03-11 to 03-31 -1890 coupon_ended",
+      "correction 03-11 to 03-31 2100 coupon_ended",
+      "advance 04-01 to 04-30 3100 renewal",
+    ]
+
+    skip_to("03-11")
+    expect problem(subscribe_to_basic(add_customer("bo"), "TEN")) == "409 coupon_expired"
+    skip_to("04-01")
+    expect issued(2).body == preview.body
+  })
+}
+
+test "a coupon that's extended lasts longer for those who have it" {
+  with_server(() => {
+    ann = subscriber_with("HALF")
+    skip_to("03-20")
+    _ = move_coupon(half_id, "04-10")
+    expect problem(redeem(ann, "HALF")) == "409 coupon_used"
+    skip_to("04-01")
+    expect issued(2).int_at("total_cents") == 2033
+    expect outline(issued(2)) == [
+      "credit 03-21 to 03-31 -1100 coupon_started",
+      "correction 03-21 to 03-31 550 coupon_started",
+      "advance 04-01 to 04-10 516 renewal",
+      "advance 04-11 to 04-30 2067 coupon_ended",
+    ]
+  })
+}
+
+test "when the better coupon is cut short, the other one counts again" {
+  with_server(() => {
+    ann = subscriber_with("TEN")
+    skip_to("03-05")
+    _ = redeem(ann, "HALF")
+    _ = move_coupon(half_id, "03-14")
+    preview = ann.get("/subscriptions/2/preview")
+    expect preview.int_at("total_cents") == 2390
+    expect outline(preview) == [
+      "credit 03-05 to 03-14 -900 coupon_replaced",
+      "correction 03-05 to 03-14 500 coupon_replaced",
+      "advance 04-01 to 04-30 2790 renewal",
+    ]
+  })
+}
+
+test "a last day that's moved and moved back leaves no mark on the invoice" {
+  with_server(() => {
+    _ = subscriber_with("TEN")
+    _ = move_coupon(ten_id, "03-15")
+    skip_to("03-15")
+    for _ in 0..2 { expect move_coupon(ten_id, "12-31").status() == 200 }
+    skip_to("04-01")
+    expect outline(issued(2)) == ["advance 04-01 to 04-30 2790 renewal"]
+  })
+}
+
+test "a coupon that has expired can be run again" {
+  with_server(() => {
+    ann = subscriber_with(none)
+    skip_to("04-11")
+    expect problem(redeem(ann, "HALF")) == "409 coupon_expired"
+    _ = move_coupon(half_id, "04-20")
+    redeemed = redeem(ann, "HALF")
+    expect redeemed.status() == 201 and redeemed.text_at("first_day") == "2027-04-11"
+    skip_to("05-01")
+    expect issued(3).int_at("total_cents") == 2584
+    expect outline(issued(3)) == [
+      "credit 04-11 to 04-20 -1033 coupon_started",
+      "correction 04-11 to 04-20 517 coupon_started",
+      "advance 05-01 to 05-31 3100 renewal",
+    ]
+  })
+}
+
+test "a final invoice settles a coupon that was cut short" {
+  with_server(() => {
+    _ = subscriber_with("TEN")
+    _ = cancel(admin(), "03-20")
+    _ = move_coupon(ten_id, "03-10")
+    skip_to("03-21")
+    expect closing(issued(2)) == "2027-03-21: total -890, credit_brought 0, due 0, refund 890"
+    expect outline(issued(2)) == [
+      "credit 03-11 to 03-31 -1890 coupon_ended+canceled",
+      "correction 03-11 to 03-20 1000 coupon_ended",
+      "correction 03-21 to 03-31 0 canceled",
+    ]
+  })
+}
+
+test "only staff move a last day, and not to before today or the coupon's first day" {
+  with_server(() => {
+    ann = subscriber_with(none)
+    skip_to("03-10")
+    _ = admin().post(
+      "/coupons",
+      `{"code":"MAY","off":{"cents":100},"first_day":"2027-05-01","last_day":"2027-05-31"}`,
+    )
+    expect problem(move_coupon(3, "03-09")) == "400 too_early"
+    expect problem(move_coupon(3, "04-30")) == "400 bad_days"
+    expect move_coupon(3, "05-01").status() == 200
+    for body in [`{}`, `{"last_day":"2027-05-02","first_day":"2027-04-01"}`] {
+      expect admin().post("/coupons/3/last_day", body).status() == 400
+    }
+
+    expect move_coupon(99, "05-01").status() == 404
+    expect ann.post("/coupons/3/last_day", `{"last_day":"2027-05-02"}`).status() == 403
+    listed = admin().get("/coupons")
+    expect List.filled_by(3, at => listed.text_at("items.{at}.last_day"))
+      == ["2027-12-31", "2027-03-20", "2027-05-01"]
+
+    skip_to("03-21")
+    expect problem(move_coupon(half_id, "03-20")) == "400 too_early"
+  })
+}
+
+test "a clock that's behind can't end a coupon on a day that has been settled" {
+  with_server(() => {
+    _ = subscriber_with("TEN")
+    skip_to("04-01")
+    _ = issued(2)
+    move_clock(-3 * day)
+    expect problem(move_coupon(ten_id, "03-30")) == "400 too_early"
+    expect move_coupon(ten_id, "04-01").status() == 200
+  })
+}
+
 // ## Races and failures
 
 test "of two returns that race each other and the final invoice, one is billed" {
@@ -1291,6 +1441,7 @@ fn set_up_customer(name: Str) -> Customer {
   _ = admin().post("/plans/{plan_id}/prices", `{"starts_on":"2027-03-21","cents":4000}`)
   _ = admin().post("/plans/{plan_id}/prices", `{"starts_on":"2027-03-22","cents":5000}`)
   _ = admin().delete("/plans/{plan_id}/prices/2027-03-22")
+  _ = move_coupon(1, "04-20")
 
   signup = customer.post("/subscriptions", json.object().put("plan_id", plan_id).finish())
   path = "/subscriptions/{signup.int_at("id")}"
@@ -1309,7 +1460,7 @@ fn set_up_customer(name: Str) -> Customer {
     staff: [admin()],
     staff_only: [
       "/accounts/*",
-      "/coupons",
+      "/coupons/*",
       "POST /plans",
       "/plans/:id/*",
       "GET /subscriptions",
