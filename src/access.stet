@@ -13,7 +13,7 @@ import server/rate
 import server/row_ids { Id }
 import server/tables
 import server/verbs
-import ./coupon { Percent }
+import ./coupon { LastDayMove, Percent }
 import ./history { Asker }
 import ./pricing { Cents, Price }
 
@@ -162,6 +162,7 @@ pub data CouponRow is Row {
   cents_off: Cents?,
   first_day: Date,
   last_day: Date,
+  moves: json.AsText<List<LastDayMove>>,
 }
 
 Coupons is tables.Unowned {

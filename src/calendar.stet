@@ -18,6 +18,18 @@ pub fn month(started_on: Date, number: Int) -> Month {
   Month { first_day, size: time.days_between(first_day, renewal) }
 }
 
+// The number of the month that a day is in.
+fn month_number(started_on: Date, day: Date) -> Int {
+  months = (day.year - started_on.year) * 12 + day.month - started_on.month
+  renewal_day = min(started_on.day, time.days_in_month(day.year, day.month))
+  if day.day < renewal_day { months } else { months + 1 }
+}
+
+// Whether a renewal has come since `day`. It settles that month, even if its invoice is late.
+pub fn is_settled(started_on: Date, day: Date, today: Date) -> Bool {
+  day < today and month_number(started_on, day) < month_number(started_on, today)
+}
+
 pub fn Month.day(self, offset: Int) -> Date {
   claim @offset(result) == offset
 

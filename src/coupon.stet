@@ -1,20 +1,46 @@
 // Coupons, which take something off a plan's monthly price for a range of days.
 import json { Json }
 import time { Date }
+import ./calendar
 import ./pricing { Cents }
 
 pub type Percent = Int where 1 <= it <= 100
 pub type Discount = percent(Percent) | cents(Cents)
 pub Discount is Json
 
-pub data Coupon { id: Int, code: Text, off: Discount, first_day: Date, last_day: Date }
+// A day on which staff moved a coupon's last day, and what that was when the day began.
+pub data LastDayMove { moved_on: Date, old_last_day: Date }
+pub LastDayMove is Json { is_saved = true }
+
+pub data Coupon {
+  id: Int,
+  code: Text,
+  off: Discount,
+  first_day: Date,
+  last_day: Date,
+  moves: List<LastDayMove> = [],  // In order of date, with at most one for a day.
+}
 
 pub type MoveRefusal = too_early | ends_first
 
 pub fn Coupon.move_last_day(edit self, last_day: Date, today: Date) {
+  require @moves.all(move => move.moved_on <= today)
+
   if last_day < today { fail MoveRefusal.too_early }
   if last_day < @first_day { fail MoveRefusal.ends_first }
+  if last_day != @last_day and not @moves.any(move => move.moved_on == today) {
+    @moves.push(LastDayMove { moved_on: today, old_last_day: @last_day })
+  }
+
   @last_day = last_day
+}
+
+// Whether `day` was after the coupon's last when its month was settled, for a subscription with
+// this start. Running the coupon again can't change that day's price.
+pub fn Coupon.was_settled_without(self, day: Date, started_on: Date) -> Bool {
+  @moves.any(move => {
+    move.old_last_day < day and calendar.is_settled(started_on, day, today: move.moved_on)
+  })
 }
 
 // A coupon can make a month free, but never pays the customer. A percentage is rounded to the

@@ -31,7 +31,14 @@ fn from_row(row: CouponRow) -> Coupon {
     :cents(row.cents_off else panic("a check gives each coupon one kind of discount"))
   }
 
-  Coupon { id: row.id.value, code: row.code, off, first_day: row.first_day, last_day: row.last_day }
+  Coupon {
+    id: row.id.value,
+    code: row.code,
+    off,
+    first_day: row.first_day,
+    last_day: row.last_day,
+    moves: row.moves.value,
+  }
 }
 
 pub fn find_all(edit tx: Tx, ids: [Int]) -> List<Coupon> {
@@ -97,8 +104,9 @@ data NewLastDay is Json { last_day: Date }
 fn move_last_day(staff: Staff<Text>, edit tx: Tx, id: Id<Coupons>, new: NewLastDay) -> CouponView {
   rows = access.coupons_for_staff(staff)
   row = error.found(tx.find_for_update<CouponRow>(rows, id))
-  today = catalog.latest_day_begun(staff, edit tx)
   var moved = from_row(row)
+  begun = catalog.latest_day_begun(staff, edit tx)
+  today = max(begun, moved.moves.last()?.moved_on else begun)
   moved.move_last_day(new.last_day, today) catch refusal {
     fail match refusal {
       :too_early => error.bad_request("last_day can't be before today.", code: "too_early")
@@ -106,7 +114,7 @@ fn move_last_day(staff: Staff<Text>, edit tx: Tx, id: Id<Coupons>, new: NewLastD
     }
   }
 
-  saved = CouponRow { ..row, last_day: moved.last_day }
+  saved = CouponRow { ..row, last_day: moved.last_day, moves: json.AsText(moved.moves) }
   tx.save(rows, row, saved)
   view(saved)
 }

@@ -505,5 +505,9 @@ pub Migrations is db.Schema {
             daterange(first_day, last_day, '[]') with &&)
         """,
     ),
+
+    // An older build would apply a coupon's new last day to months that have been settled.
+    db.step("add_coupon_moves", "alter table coupon add moves jsonb not null default '[]'")
+      .block_rollback(),
   ]
 }

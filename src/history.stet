@@ -131,14 +131,17 @@ pub fn History.last_unpaused_before(self, day: Date) -> Date {
 }
 
 // The coupon that this change redeemed, if it counts on `day`.
-fn Change.coupon_on(self, day: Date) -> Coupon? {
+fn Change.coupon_on(self, day: Date, started_on: Date) -> Coupon? {
   :redeem(coupon) = @effect else return none
-  if @first_day <= day <= coupon.last_day { coupon } else { none }
+  counts = @first_day <= day <= coupon.last_day and not coupon.was_settled_without(day, started_on)
+  if counts { coupon } else { none }
 }
 
 // Whether the coupon with this code counts on `day`, even if a better one is used.
 pub fn History.has_coupon_on(self, day: Date, code: Str) -> Bool {
-  @changes.any(change => change.coupon_on(day) is some(coupon) and coupon.code == code)
+  @changes.any(
+    change => change.coupon_on(day, @signup.since) is some(coupon) and coupon.code == code
+  )
 }
 
 // Coupons don't stack. A day gets whichever takes the most off, and of equals the one that was
@@ -150,12 +153,16 @@ fn History.best_coupon(self, day: Date, price: Cents) -> Coupon? {
   }
 
   claim every change in @changes {
-    if change.effect is :redeem(coupon) and change.first_day <= day <= coupon.last_day {
+    if change.effect is :redeem(coupon)
+        and change.first_day <= day <= coupon.last_day
+        and not coupon.was_settled_without(day, @signup.since) {
       result is some(best) and best.off.of(price) >= coupon.off.of(price)
     }
   }
 
-  @changes.filter_map(change => change.coupon_on(day)).min_by(coupon => -coupon.off.of(price))
+  @changes
+    .filter_map(change => change.coupon_on(day, @signup.since))
+    .min_by(coupon => -coupon.off.of(price))
 }
 
 pub fn History.terms_on(self, day: Date) -> Terms {

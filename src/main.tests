@@ -1321,6 +1321,49 @@ test "a clock that's behind can't end a coupon on a day that has been settled" {
   })
 }
 
+test "a clock that's behind can't put a move before the last one" {
+  with_server(() => {
+    _ = subscriber_with("TEN")
+    skip_to("03-11")
+    _ = (move_coupon(ten_id, "03-25"), move_coupon(half_id, "03-20"))
+    move_clock(-13h)
+    expect problem(move_coupon(ten_id, "03-10")) == "400 too_early"
+    expect move_coupon(half_id, "03-10").status() == 200  // The same day again wasn't a move.
+  })
+}
+
+test "running a coupon again reprices the open month of someone who had it, and no settled one" {
+  with_server(() => {
+    ann = subscriber_with("HALF")
+    skip_to("04-11")
+    second = issued(2)
+    _ = move_coupon(half_id, "04-20")
+    expect problem(redeem(ann, "HALF")) == "409 coupon_used"
+    skip_to("05-01")
+    expect outline(issued(3)) == [
+      "credit 04-01 to 04-20 -2066 coupon_started",
+      "correction 04-01 to 04-20 1033 coupon_started",
+      "advance 05-01 to 05-31 3100 renewal",
+    ]
+    expect issued(2).body == second.body
+  })
+}
+
+test "the line after a pause is compared with a settled day as it was settled" {
+  with_server(() => {
+    ann = subscriber_with("HALF")
+    _ = ann.post("/subscriptions/2/pause", `{"first_day":"2027-03-25","last_day":"2027-04-15"}`)
+    skip_to("04-11")
+    _ = issued(2)
+    for last_day in ["04-12", "05-31"] { _ = move_coupon(half_id, last_day) }
+    expect outline(ann.get("/subscriptions/2/preview")) == [
+      "credit 04-16 to 04-30 -1550 coupon_started",
+      "correction 04-16 to 04-30 775 resumed+coupon_started",
+      "advance 05-01 to 05-31 1550 renewal",
+    ]
+  })
+}
+
 // ## Races and failures
 
 test "of two returns that race each other and the final invoice, one is billed" {
