@@ -35,6 +35,15 @@ pub fn Coupon.move_last_day(edit self, last_day: Date, today: Date) {
   @last_day = last_day
 }
 
+// The coupon as it was when `day` began.
+pub fn Coupon.as_of(self, day: Date) -> Coupon {
+  Coupon {
+    ..self,
+    last_day: @moves.first_where(move => move.moved_on >= day)?.old_last_day else @last_day,
+    moves: @moves.filter(move => move.moved_on < day),
+  }
+}
+
 // Whether `day` was after the coupon's last when its month was settled, for a subscription with
 // this start. Running the coupon again can't change that day's price.
 pub fn Coupon.was_settled_without(self, day: Date, started_on: Date) -> Bool {

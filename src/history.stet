@@ -77,6 +77,16 @@ fn Change.coupon_id(self) -> Int? {
 
 pub fn History.change_count(self) -> Int { @earlier.changes + @changes.size }
 
+fn Change.with_coupon_as_of(self, day: Date) -> Change {
+  :redeem(coupon) = @effect else return self
+  Change { ..self, effect: :redeem(coupon.as_of(day)) }
+}
+
+// Leaves out the moves of a coupon's last day that staff have made since `day` began.
+pub fn History.with_coupons_as_of(self, day: Date) -> History {
+  History { ..self, changes: @changes.map(change => change.with_coupon_as_of(day)) }
+}
+
 // ## A day's terms
 
 // The latest cancellation, unless it has been called off.

@@ -32,12 +32,15 @@ pub fn Ledger.has_ended(self, today: Date) -> Bool {
 // When the job next has work to do.
 fn Ledger.due_at(self) -> Moment? { @next_invoice_on().map(day => day.start_of_day()) }
 
-// This is both the preview, and the invoice that's issued when its day comes.
+// This is both the preview, and the invoice that's issued when its day comes. If the job is late,
+// it still comes before any move of a coupon's last day that has been made since then.
 pub fn Ledger.next_invoice(self) -> Invoice uses nothing {
   require not @latest.summary.final
   claim if @next_invoice_on() returns day { day == some(result.summary.date) }
+  claim result == invoice.next(@history.with_coupons_as_of(result.summary.date), @latest)
 
-  invoice.next(@history, @latest)
+  date = invoice.date_for(@history, @renews_on())
+  invoice.next(@history.with_coupons_as_of(date), @latest)
 }
 
 data SubscriptionRow is Row {
@@ -157,7 +160,7 @@ pub fn Ledger.catch_up(edit self, edit tx: Tx, customer: Owner, today: Date) {
     if save_invoice called {
       last save_invoice(_, _, previous) returned _
         and not previous.summary.final
-        and issued == invoice.next(old @history, previous)
+        and issued == Ledger { history: old @history, latest: previous }.next_invoice()
     } else {
       not (old self).latest.summary.final and issued == (old self).next_invoice()
     }

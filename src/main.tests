@@ -1364,6 +1364,37 @@ test "the line after a pause is compared with a settled day as it was settled" {
   })
 }
 
+test "a move on the renewal day comes after that day's invoice, even if the job is late" {
+  with_server(() => {
+    ann = subscriber_with("HALF")
+    preview = ann.get("/subscriptions/2/preview")
+    send_sql("update subscription set renews_at = '2028-01-01'")  // This holds the job off.
+    skip_to("04-01")
+    _ = move_coupon(half_id, "04-10")
+    _ = cancel(ann)  // This issues the invoice.
+    expect issued(2).body == preview.body
+    expect outline(ann.get("/subscriptions/2/preview")) == [
+      "credit 04-01 to 04-10 -1033 coupon_started",
+      "correction 04-01 to 04-10 516 coupon_started",
+    ]
+  })
+}
+
+test "a coupon that's run again does nothing for a subscription that has ended, or for a return" {
+  with_server(() => {
+    ann = subscriber_with("HALF")
+    _ = cancel(admin(), "03-25")
+    preview = ann.get("/subscriptions/2/preview")
+    send_sql("update subscription set renews_at = '2028-01-01'")  // This holds the job off.
+    skip_to("03-26")
+    _ = move_coupon(half_id, "04-30")
+    expect problem(subscribe_to_basic(ann, "HALF")) == "409 coupon_used"
+    _ = subscribe_to_basic(ann)
+    expect issued(2).body == preview.body
+    expect outline(issued(3)) == ["advance 03-26 to 04-25 3100 signup"]
+  })
+}
+
 // ## Races and failures
 
 test "of two returns that race each other and the final invoice, one is billed" {
