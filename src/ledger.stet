@@ -7,6 +7,7 @@ import server/db { Tx }
 import ./access { Books }
 import ./catalog
 import ./changes { ChangeRow }
+import ./coupons
 import ./explanation { Reason }
 import ./history { Earlier, History }
 import ./invoice { Invoice, Kind, Line, Summary }
@@ -71,12 +72,13 @@ pub fn load(edit tx: Tx, books: Books) -> Ledger? {
   }
 }
 
-// Loads a ledger in order to add to it. The customer's other writes wait until this transaction
-// ends.
+// Loads a ledger in order to add to it. The customer's other writes, and any move of a coupon's
+// last day, wait until this transaction ends.
 pub fn lock(edit tx: Tx, customer: Owner) -> Ledger? {
   claim if succeeds and result is not none { last load returned found and found == result }
 
   _ = try tx.one<Int>("select customer_id from {access.subscription_of(customer)} for update")
+  coupons.hold_off_moves(edit tx)
   load(edit tx, access.books_of(customer))
 }
 

@@ -1446,6 +1446,55 @@ test "changes that race each other and the renewal are all billed, once" {
   })
 }
 
+test "a move that races a renewal waits for it, and so can't reach into the month that it settles" {
+  with_server(() => {
+    ann = subscriber_with("HALF")
+    preview = ann.get("/subscriptions/2/preview")
+    send_sql("update subscription set renews_at = '2028-01-01'")  // This holds the job off.
+    skip_to("04-01")
+
+    // Ann's request works out her invoice, but is kept from saving it until after the move is sent.
+    _ = tasks.map_index(3, turn => {
+      wait(turn * 500ms)
+      match turn {
+        0 => hold_up_invoices(2s)
+        1 => expect choose(ann, 2).status() == 201
+        else => {
+          move_clock(-13h)  // To this server, it's March 31 again.
+          expect problem(move_coupon(half_id, "03-31")) == "400 too_early"
+        }
+      }
+    })
+
+    expect issued(2).body == preview.body
+  })
+}
+
+fn hold_up_invoices(time_held: Duration) {
+  with db.Pool = db.new_pool(), db.Db = test_db.of_scene() {
+    db.transaction_no_retry(tx => {
+      _ = tx.execute_and_count("lock table invoice in share mode")
+      wait(time_held)
+    })
+  }
+}
+
+test "of two moves that race each other and a redemption, the one that stands is billed" {
+  with_server(() => {
+    ann = subscriber_with(none)
+    statuses = tasks.map_index(3, at => match at {
+      0 => move_coupon(half_id, "03-10").status()
+      1 => redeem(ann, "HALF").status()
+      else => move_coupon(half_id, "03-25").status()
+    })
+
+    expect statuses == [200, 201, 200]
+    last_day = admin().get("/coupons").text_at("items.1.last_day")
+    expect last_day is "2027-03-10" | "2027-03-25"
+    expect ann.get("/subscriptions/2/preview").text_at("lines.1.last_day") == last_day
+  })
+}
+
 test "a retry doesn't change the plan twice, even if a reply is lost" {
   with_server(() => {
     add_plans()
