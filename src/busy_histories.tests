@@ -13,6 +13,7 @@ import ./samples { by_staff, on, plan }
 type OneOrTwo = Int where 1 <= it <= 2
 type Soon = Int where 1 <= it <= 12
 type Days = Int where 1 <= it <= 45
+type Pick = Int where 0 <= it <= 3
 
 type Step =
   | pass(Days)
@@ -20,6 +21,7 @@ type Step =
   | pause(after: Soon, length: Days?)
   | resume
   | coupon(quarters_off: OneOrTwo, after: Soon?, length: Days)
+  | move_coupon(Pick, days_left: Days)
   | price(plan: OneOrTwo, after: Days, dollars_a_day: OneOrTwo, spares: Bool)
   | withdraw
   | cancel(days_left: Days?)
@@ -57,6 +59,19 @@ fn Trial.come_back(edit self) {
   @ledger = Ledger { history: past, latest: invoice.next(past, none) }
 }
 
+// Moves the last day of one of the coupons that the customer has, if there are any.
+fn Trial.move_coupon(edit self, pick: Int, last_day: Date) {
+  held = copy @model.subscribers[0].coupons
+  if held.is_empty() { return }
+  picked = held[pick % held.size]
+  if not @model.move_last_day(picked, last_day) { return }
+  for edit change in @ledger.history.changes {
+    if edit change.effect is :redeem(coupon) and coupon.code == picked.code {
+      coupon.move_last_day(last_day, @model.today)
+    }
+  }
+}
+
 fn Trial.take_step(edit self, step: Step) {
   today = @model.today
   match step {
@@ -90,6 +105,7 @@ fn Trial.take_step(edit self, step: Step) {
         today,
       )
     }
+    :move_coupon(pick, days_left) => @move_coupon(pick, @model.in_days(days_left - 1))
     :price(id, after, dollars_a_day, spares) => {
       (starts_on, cents) = (@model.in_days(after), 3100 * dollars_a_day)
       spares_before: Date? = if spares { starts_on } else { none }

@@ -1949,6 +1949,7 @@ type Action =
   | bo(Request)
   | price(plan: PlanId, after: Days, cents: Amount, spares_before: Cutoff?)
   | withdraw(Pick)
+  | move_coupon(Pick, after: Delay)
 
 type Actions = List<Action> where it.size <= 24
 
@@ -2075,6 +2076,14 @@ fn Trial.publish_price(edit self, price: ModelPrice) {
     == if @model.publish(price) { 201 } else { 409 }
 }
 
+fn Trial.move_coupon(edit self, at: Int, last_day: Date) {
+  is_taken = @model.move_last_day(@coupons[at], last_day)
+  body = json.object().put("last_day", last_day).finish()
+  expect admin().post("/coupons/{at + 1}/last_day", body).status()
+    == if is_taken { 200 } else { 400 }
+  if is_taken { @coupons[at].last_day = last_day }
+}
+
 // Waits for the invoices that fall due. Each customer's first has to be the same as their preview.
 fn Trial.pass_days(edit self, days: Int) {
   counts = @model.subscribers.map(subscriber => subscriber.invoices.size)
@@ -2103,6 +2112,9 @@ fn Trial.act(edit self, action: Action) {
     :withdraw(pick) => if not @model.coming.is_empty() {
       price = @model.coming.remove(pick % @model.coming.size)
       expect admin().delete("/plans/{price.plan}/prices/{price.starts_on}").status() == 204
+    }
+    :move_coupon(pick, after) => if not @coupons.is_empty() {
+      @move_coupon(pick % @coupons.size, @model.in_days(after))
     }
   }
 
@@ -2248,5 +2260,27 @@ test "the model agrees about a customer who leaves and comes back three times in
     :pass(31),
     :ann(:reinstate(true)),
     :bo(:come_back(2, none)),
+  ])
+}
+
+test "the model agrees about a coupon that's cut short and run again, for customers out of step" {
+  half = Offer { off: :percent(50), after: 0, length: 35 }
+  try_history(on("03-31"), Joining { plan: 2, offer: half }, Joining { plan: 1, offer: none }, 2, [
+    :move_coupon(0, 12),
+    :pass(10),
+    :bo(:old_coupon(0)),
+    :ann(:new_coupon(Offer { off: :percent(10), after: 0, length: 30 })),
+    :ann(:pause(15, 30)),
+    :pass(25),
+    :move_coupon(0, 0),  // Ann's month has been settled since it ran out, and Bo's hasn't.
+    :pass(14),
+    :move_coupon(0, 35),
+    :move_coupon(0, 9),
+    :bo(:staff_cancel(12)),
+    :pass(13),
+    :move_coupon(0, 20),
+    :bo(:come_back(1, 0)),
+    :bo(:come_back(1, none)),
+    :move_coupon(1, 35),
   ])
 }

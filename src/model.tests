@@ -40,7 +40,8 @@ pub data ModelInvoice is Json {
 pub data ModelDay { date: Date, terms: ModelTerms, cents: Int }
 
 // `billed` has each day so far as it was billed in advance, and `past` as it turned out. A customer
-// who comes back is a new Subscriber, whose `spent` coupons are those that they had before.
+// who comes back is a new Subscriber, whose `spent` coupons are those that they had before. Each of
+// their `coupons` has the first day that it counts for them.
 pub data Subscriber {
   started_on: Date,
   month: Int = 1,
@@ -131,8 +132,26 @@ pub fn Subscriber.resume(edit self, today: Date) -> Bool {
 }
 
 pub fn Subscriber.redeem(edit self, coupon: ModelCoupon, today: Date) -> Bool {
-  if @is_gone(today) or coupon.last_day < today or (@spent + @coupons).has(coupon) { return false }
-  @coupons.push(coupon)
+  if @is_gone(today) or coupon.last_day < today { return false }
+  if (@spent + @coupons).any(used => used.code == coupon.code) { return false }
+  @coupons.push(ModelCoupon { ..coupon, first_day: max(coupon.first_day, today) })
+  true
+}
+
+// The new last day applies to the whole of the open month, including days that have been lived.
+pub fn Model.move_last_day(edit self, coupon: ModelCoupon, last_day: Date) -> Bool {
+  today = @today
+  if last_day < today or last_day < coupon.first_day { return false }
+  for edit subscriber in @subscribers {
+    if subscriber.is_gone(today) { continue }
+    edit held = subscriber.coupons.first_where(each => each.code == coupon.code) else continue
+    held.last_day = last_day
+    subscriber.past = subscriber.past.map(lived => {
+      is_open = lived.date >= subscriber.month_start(subscriber.month)
+      if is_open { subscriber.live(lived.date, lived.terms) } else { copy lived }
+    })
+  }
+
   true
 }
 
@@ -156,6 +175,7 @@ fn Subscriber.pays(self, listed: ModelPrice) -> ModelPrice {
   if @kept is some(kept) and kept.cents <= listed.cents { kept } else { listed }
 }
 
+// The terms of a day, before any coupon.
 fn Subscriber.terms(self, listed: ModelPrice, today: Date) -> ModelTerms {
   if @is_gone(today) { return ModelTerms { status: "canceled" } }
   if @pauses.any(pause => pause.0 <= today <= (pause.1 else today)) {
@@ -163,31 +183,30 @@ fn Subscriber.terms(self, listed: ModelPrice, today: Date) -> ModelTerms {
   }
 
   price = @pays(listed)
-  var terms = ModelTerms {
-    status: "active",
-    tier: @plan,
-    priced_on: price.starts_on,
-    price_cents: price.cents,
-  }
+  ModelTerms { status: "active", tier: @plan, priced_on: price.starts_on, price_cents: price.cents }
+}
 
+// A day of the open month, on these terms but with the best coupon that counts on it.
+fn Subscriber.live(self, date: Date, base: ModelTerms) -> ModelDay {
+  var terms = ModelTerms { ..base, coupon: none, discount_cents: 0 }
+  price = terms.price_cents
   for coupon in @coupons {
-    if today < coupon.first_day or today > coupon.last_day { continue }
-    off = min(price.cents, coupon.cents + (2 * price.cents * coupon.percent + 100) / 200)
+    if terms.status != "active" or date < coupon.first_day or date > coupon.last_day { continue }
+    off = min(price, coupon.cents + (2 * price * coupon.percent + 100) / 200)
     if terms.coupon is none or off > terms.discount_cents {
       terms = ModelTerms { ..terms, coupon: coupon.code, discount_cents: off }
     }
   }
 
-  terms
+  monthly = price - terms.discount_cents
+  size = time.days_between(@month_start(@month), @renews_on())
+  gone = time.days_between(@month_start(@month), date)
+  ModelDay { date, terms, cents: monthly * (gone + 1) / size - monthly * gone / size }
 }
 
 fn Model.today_for(self, who: Int) -> ModelDay {
   subscriber = @subscribers[who]
-  terms = subscriber.terms(@listed[subscriber.plan - 1], @today)
-  monthly = terms.price_cents - terms.discount_cents
-  size = time.days_between(subscriber.month_start(subscriber.month), subscriber.renews_on())
-  gone = time.days_between(subscriber.month_start(subscriber.month), @today)
-  ModelDay { date: @today, terms, cents: monthly * (gone + 1) / size - monthly * gone / size }
+  subscriber.live(@today, subscriber.terms(@listed[subscriber.plan - 1], @today))
 }
 
 // Starts the downgrades and the prices that are due tomorrow.
