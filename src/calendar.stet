@@ -49,6 +49,13 @@ pub fn Month.renewal(self) -> Date {
   @day(@size)
 }
 
+// A day is settled from the renewal that ends its month.
+pub proof fn renewal_settles_a_month(started_on: Date, number: Int, day: Date, today: Date) {
+  claim if month(started_on, number) returns billed and billed.has(day) {
+    is_settled(started_on, day, today) == (billed.renewal() <= today)
+  }
+}
+
 // There's no gap between months, and no day is in two of them.
 pub proof fn months_adjoin(started_on: Date, number: Int) {
   claim if month(started_on, 1) returns first { first.first_day == started_on }

@@ -23,8 +23,40 @@ pub data Coupon {
 
 pub type MoveRefusal = too_early | ends_first
 
+// Whether no move was made after `today`, or after the last day that the coupon has now.
+fn Coupon.was_last_moved_by(self, today: Date) -> Bool {
+  @moves.all(move => move.moved_on <= today and move.moved_on <= @last_day)
+}
+
 pub fn Coupon.move_last_day(edit self, last_day: Date, today: Date) {
-  require @moves.all(move => move.moved_on <= today)
+  require @was_last_moved_by(today)
+  claim @was_last_moved_by(today)
+  claim succeeds == (today <= last_day and (old @first_day) <= last_day)
+  claim if succeeds { self == Coupon { ..old self, last_day, moves: @moves } }
+  claim if fails or last_day == old @last_day { self == old self }
+
+  // A day that has had the discount never ends up after the last day.
+  claim every day: Date {
+    if day <= today and day <= old @last_day { day <= @last_day }
+  }
+
+  // Whenever a subscription started, the move gives no day of a settled month the coupon, and takes
+  // it from none. Every other day goes by the new last day alone.
+  claim every started_on: Date {
+    every day: Date {
+      @lasts_to(day, started_on)
+        == if calendar.is_settled(started_on, day, today) {
+          (old self).lasts_to(day, started_on)
+        } else {
+          day <= @last_day
+        }
+    }
+  }
+
+  // An invoice that's due by today doesn't see the move, and a later one does.
+  claim every date: Date {
+    @as_of(date) == if date <= today { (old self).as_of(date) } else { self }
+  }
 
   if last_day < today { fail MoveRefusal.too_early }
   if last_day < @first_day { fail MoveRefusal.ends_first }
@@ -44,10 +76,13 @@ pub fn Coupon.as_of(self, day: Date) -> Coupon {
   }
 }
 
-// Whether `day` was after the coupon's last when its month was settled, for a subscription with
-// this start. Running the coupon again can't change that day's price.
-pub fn Coupon.was_settled_without(self, day: Date, started_on: Date) -> Bool {
-  @moves.any(move => {
+// Whether the coupon hasn't run out by `day`, for a subscription with this start. If it had when
+// that day's month was settled, running it again can't change the day's price.
+pub fn Coupon.lasts_to(self, day: Date, started_on: Date) -> Bool {
+  claim if result { day <= @last_day }
+  claim if @moves.is_empty() { result == (day <= @last_day) }
+
+  day <= @last_day and not @moves.any(move => {
     move.old_last_day < day and calendar.is_settled(started_on, day, today: move.moved_on)
   })
 }

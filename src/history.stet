@@ -84,6 +84,18 @@ fn Change.with_coupon_as_of(self, day: Date) -> Change {
 
 // Leaves out the moves of a coupon's last day that staff have made since `day` began.
 pub fn History.with_coupons_as_of(self, day: Date) -> History {
+  claim result.signup == @signup and result.earlier == @earlier and result.last_day() == @last_day()
+
+  // It leaves out nothing else.
+  claim result.changes.size == @changes.size
+  claim every at, change in @changes {
+    if change.effect is :redeem(coupon) {
+      result.changes[at] == Change { ..change, effect: :redeem(coupon.as_of(day)) }
+    } else {
+      result.changes[at] == change
+    }
+  }
+
   History { ..self, changes: @changes.map(change => change.with_coupon_as_of(day)) }
 }
 
@@ -143,8 +155,7 @@ pub fn History.last_unpaused_before(self, day: Date) -> Date {
 // The coupon that this change redeemed, if it counts on `day`.
 fn Change.coupon_on(self, day: Date, started_on: Date) -> Coupon? {
   :redeem(coupon) = @effect else return none
-  counts = @first_day <= day <= coupon.last_day and not coupon.was_settled_without(day, started_on)
-  if counts { coupon } else { none }
+  if @first_day <= day and coupon.lasts_to(day, started_on) { coupon } else { none }
 }
 
 // Whether the coupon with this code counts on `day`, even if a better one is used.
@@ -159,13 +170,14 @@ pub fn History.has_coupon_on(self, day: Date, code: Str) -> Bool {
 fn History.best_coupon(self, day: Date, price: Cents) -> Coupon? {
   claim if result is some(best) {
     day <= best.last_day
+      and best.lasts_to(day, @signup.since)
       and @changes.any(change => change.effect == :redeem(best) and change.first_day <= day)
   }
 
   claim every change in @changes {
     if change.effect is :redeem(coupon)
-        and change.first_day <= day <= coupon.last_day
-        and not coupon.was_settled_without(day, @signup.since) {
+        and change.first_day <= day
+        and coupon.lasts_to(day, @signup.since) {
       result is some(best) and best.off.of(price) >= coupon.off.of(price)
     }
   }
@@ -186,6 +198,15 @@ pub fn History.terms_on(self, day: Date) -> Terms {
       and deal.price_cents == current.plan.price_for(current.since, day).cents
       and deal.discount_cents
         == (@best_coupon(day, deal.price_cents).map(best => best.off.of(deal.price_cents)) else 0)
+  }
+
+  // No day after a coupon's last has its discount.
+  claim if result is :active(deal) and (deal.coupon is not none or deal.discount_cents > 0) {
+    any change in @changes {
+      change.effect is :redeem(coupon)
+        and deal.coupon == some(coupon.code)
+        and day <= coupon.last_day
+    }
   }
 
   if @has_ended(day) { return :canceled }

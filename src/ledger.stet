@@ -38,6 +38,7 @@ fn Ledger.due_at(self) -> Moment? { @next_invoice_on().map(day => day.start_of_d
 pub fn Ledger.next_invoice(self) -> Invoice uses nothing {
   require not @latest.summary.final
   claim if @next_invoice_on() returns day { day == some(result.summary.date) }
+  claim if @renews_on() returns renewal { result.summary.final == @history.has_ended(renewal) }
   claim result == invoice.next(@history.with_coupons_as_of(result.summary.date), @latest)
 
   date = invoice.date_for(@history, @renews_on())
@@ -76,6 +77,7 @@ pub fn load(edit tx: Tx, books: Books) -> Ledger? {
 // last day, wait until this transaction ends.
 pub fn lock(edit tx: Tx, customer: Owner) -> Ledger? {
   claim if succeeds and result is not none { last load returned found and found == result }
+  claim before load(_, _) { coupons.hold_off_moves called }
 
   _ = try tx.one<Int>("select customer_id from {access.subscription_of(customer)} for update")
   coupons.hold_off_moves(edit tx)
