@@ -1395,6 +1395,43 @@ test "a coupon that's run again does nothing for a subscription that has ended, 
   })
 }
 
+test "a move changes nothing for a customer who has another coupon, or none" {
+  with_server(() => {
+    _ = subscriber_with("TEN")
+    _ = subscriber("bo", 1)
+    skip_to("03-10")
+    before = [2, 3].map(all_shown_for)
+    for last_day in ["03-10", "12-31"] {
+      expect move_coupon(half_id, last_day).status() == 200
+      expect [2, 3].map(all_shown_for) == before
+    }
+
+    skip_to("04-01")
+    expect outline(issued(2)) == ["advance 04-01 to 04-30 2790 renewal"]
+    expect outline(issued(2, "/subscriptions/3")) == ["advance 04-01 to 04-30 3100 renewal"]
+  })
+}
+
+fn all_shown_for(id: Int) -> List<Text> {
+  ["", "/changes", "/invoices", "/invoices/1", "/preview"].map(path => {
+    admin().get("/subscriptions/{id}{path}").body
+  })
+}
+
+test "a coupon that an older build saved can be moved" {
+  with_server(() => {
+    add_plans()
+    send_sql("""
+      insert into coupon (code, cents_off, first_day, last_day)
+      values ('OLD', 3100, '2026-01-01', '2026-01-31')
+      """)
+    expect move_coupon(1, "03-10").text_at("first_day") == "2026-01-01"
+    _ = subscribe_to_basic(add_customer("ann"), "OLD")
+    expect outline(issued(1))
+      == ["advance 03-01 to 03-10 0 signup", "advance 03-11 to 03-31 2100 coupon_ended"]
+  })
+}
+
 // ## Races and failures
 
 test "of two returns that race each other and the final invoice, one is billed" {

@@ -1,6 +1,6 @@
 #!/usr/bin/env python3
 """Runs two copies of the built server on one database, with the largest values, a long history and
-crowds of renewals and endings that fall due together.
+crowds of renewals and endings that fall due together, and staff who move coupons meanwhile.
 Old subscriptions are put in with psql."""
 import json
 import os
@@ -212,6 +212,68 @@ def check_leavers():
     assert sql(f"select count(*) from invoice where customer_id in {leavers}") == str(2 * CROWD + 200)
 
 
+def check_moves_among_renewals():
+    """A crowd whose coupon ran out after ten days. Staff run it again as they renew, on both copies."""
+    started_on = first_of_month(1)
+    crowd = "(select id from account where name = 'saver')"
+    coupon = sql(f"""
+        insert into coupon (code, percent_off, first_day, last_day)
+        values ('HALF', 50, '{started_on}', date '{started_on}' + 9) returning id""")
+    sql(add_old_subscriptions("saver", CROWD, started_on) + f"""
+        insert into change (customer_id, number, kind, requested_on, first_day, coupon_id)
+        select id, 1, 'redeem', '{started_on}', '{started_on}', {coupon} from {crowd} savers""")
+
+    waits = []
+
+    def move_and_look():
+        for port, last_day in zip(PORTS, ["9999-12-30", "9999-12-31"]):
+            began = time.monotonic()
+            assert call(f"/coupons/{coupon}/last_day", {"last_day": last_day}, port=port)["last_day"] == last_day
+            waits.append(time.monotonic() - began)
+        return is_all_invoiced()
+
+    wait_until(f"{CROWD} renewals among moves", move_and_look)
+    print(f"the slowest of {len(waits)} moves: {max(waits):.2f} s")
+
+    # Those invoices were due before any move. The next ones take half off both months.
+    days = int(sql(f"select (date '{started_on}' + interval '1 month')::date - date '{started_on}'"))
+    billed = sql(f"select count(*), due_cents from invoice where number = 2 and customer_id in {crowd} group by 2")
+    assert billed == f"{CROWD}|{3100 - 3100 * 10 // days + 1550 * 10 // days}", billed
+    preview = call(f"/subscriptions/{sql(f'{crowd} limit 1')}/preview")
+    assert [line["cents"] for line in preview["lines"]] == [-3100, 1550, 1550], preview
+
+
+def check_long_coupon():
+    """Ten years of the most coupons that a month allows, of which the first and best was extended
+    each day by a day. None of it has been invoiced yet."""
+    started_on = first_of_month(120)
+    sql(add_old_subscriptions("collector", 1, started_on) + f"""
+        insert into coupon (code, percent_off, first_day, last_day)
+        select 'MANY' || n, 10, month, month + 60
+        from generate_series(0, 11999) n,
+          lateral (select (date '{started_on}' + n / 100 * interval '1 month')::date as month) m;
+        update coupon set percent_off = 50, last_day = today, moves = (
+            select jsonb_agg(jsonb_build_object('moved_on', first_day + n, 'old_last_day', first_day + n) order by n)
+            from generate_series(0, today - first_day - 1) n)
+        from (select (now() at time zone 'utc')::date as today) t where code = 'MANY0';
+        insert into change (customer_id, number, kind, requested_on, first_day, coupon_id)
+        select account.id, substr(code, 5)::int + 1, 'redeem', first_day, first_day, coupon.id
+        from account, coupon where name = 'collector' and code like 'MANY%'""")
+    wait_until("ten years of invoices with coupons", is_all_invoiced)
+
+    customer = sql("select id from account where name = 'collector'")
+    coupon = sql("select id from coupon where code = 'MANY0'")
+    began = time.monotonic()
+    call(f"/coupons/{coupon}/last_day", {"last_day": "9999-12-31"})
+    assert len(call("/coupons")["items"]) == 100
+    assert call(f"/subscriptions/{customer}/preview")["lines"][-1]["cents"] == 1550
+    print(f"a move, a list and a preview after all those: {time.monotonic() - began:.2f} s")
+
+    # Each month was billed on what was known as it began, and has been settled at half price.
+    settled = sql(f"select sum(cents) from invoice_line where customer_id = {customer} and first_day < '{first_of_month(0)}'")
+    assert settled == str(120 * 1550), settled
+
+
 servers = [
     subprocess.Popen([os.environ["PROGRAM"]], env={**os.environ, "PORT": str(port), "ADMIN_TOKEN": ADMIN})
     for port in PORTS
@@ -227,6 +289,8 @@ try:
     check_long_pause()
     check_long_history_ends()
     check_leavers()
+    check_moves_among_renewals()
+    check_long_coupon()
 finally:
     for server in servers:
         server.terminate()
