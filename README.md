@@ -39,6 +39,11 @@ As the next day begins, the subscription has ended, and gets an invoice that bil
 
 Subscribing again starts afresh that day, with a new renewal day. The id stays, invoice and change numbers carry on, and a coupon that was redeemed before stays used.
 
+## Moving a coupon's last day
+Staff can cut a coupon short, extend it, or run it again once it has expired. The new day applies to those who have redeemed it already, and each customer still redeems it only once. Days of their open month that were billed otherwise are credited and corrected on the next invoice, and the preview shows that at once. A month that has been settled stays as it was.
+
+A move isn't one of a customer's changes, so it isn't in their list and doesn't count toward their limit.
+
 ## Routes
 Money is in cents. Days are in UTC, written as `2027-03-11`, and a `last_day` is included. A field with `?` is optional. A subscription has the id of its customer's account.
 
@@ -51,6 +56,7 @@ Money is in cents. Days are in UTC, written as `2027-03-11`, and a `last_day` is
 | | `POST /plans/:id/prices` | `starts_on`, `cents`, `spares_before?`. Those on the plan since before that day keep their old price |
 | | `DELETE /plans/:id/prices/:starts_on` | Withdraws a price that hasn't started |
 | | `POST /coupons` | `code`, `off` as `{"percent": 25}` or `{"cents": 500}` a month, `first_day?`, `last_day` |
+| | `POST /coupons/:id/last_day` | `last_day`. Returns the coupon. A day before today is 400 `too_early`, and any other before its `first_day` is 400 `bad_days` |
 | | `GET /coupons`, `GET /subscriptions` | All of them. A canceled subscription has its `last_day` |
 | | `GET /refunds` | The `subscription_id`, `number`, `date` and `refund_cents` of each invoice that refunds more than 0, newest first and then by falling id |
 | A customer | `POST /subscriptions` | `plan_id`, `coupon?`. Issues the first invoice. It works again once the subscription has ended |
@@ -84,7 +90,13 @@ Of a customer's requests and terms:
 - Once a new price has spared a customer, their price never goes above what it was the day before, until a change of plan starts or the subscription ends. They pay the lowest of the list price and the old prices that they were allowed to keep. Neither a pause nor a canceled downgrade resets their time on the plan. Nobody's price is above the list price, or above that of someone who came to the plan later.
 - Just the days after the last are canceled. Only staff can choose the last day, replace a cancellation or call off someone else's. Telling who is staff is only tested.
 - A customer who comes back has no earlier time on a plan, pause, coupon, downgrade or cancellation, and can't redeem a coupon again.
-- A day gets the best of the coupons that count on it, and a coupon never takes off more than the price.
+- A day gets the best of the coupons that count on it, and a coupon never takes off more than the price. No day after a coupon's last day gets its discount.
+
+Of moving a coupon's last day:
+- Just a day before today or before the coupon's first day is refused. A refusal or the same day again changes nothing, and no move changes the coupon's code, discount or first day.
+- A day that has begun, and that the coupon lasted to, never ends up after its last day.
+- Whenever a subscription started, the coupon lasts to the same days of its settled months as before. For every other day, only the new last day counts.
+- A renewal or a final invoice that's due by the day of the move is worked out from the coupon as it was, and a later one from the coupon as it is.
 
 Of every route and job (the top of src/main.stet, src/access.stet and src/ledger.stet):
 - Nobody signs in as the admin without passing the check against ADMIN_TOKEN, whatever tokens the database holds.
@@ -94,7 +106,7 @@ Of every route and job (the top of src/main.stet, src/access.stet and src/ledger
 - A customer only comes back after their final invoice, and no sooner than its date. So their new months cover none of their earlier days of service.
 - A renewal or a change is only saved after the call that locks the subscription, and a change is never dated before the latest invoice, even if the clock is behind.
 
-The proofs stop at the database. They don't show that rows load as they were saved, that they're the right customer's, or that the lock holds. The one about which days stand charged takes it as given that a settled day's terms never change. That's proved of customers' requests, but only tested of the prices that staff publish and withdraw.
+The proofs stop at the database. They don't show that rows load as they were saved, that they're the right customer's, or that the lock holds. The one about which days stand charged takes it as given that a settled day's terms never change. That's proved of customers' requests, but only tested of the prices that staff publish and withdraw. Of a move, it's proved for the coupon that's moved, and only tested for the terms as a whole.
 
 ## What's checked at run time
 Before a month is settled, its saved lines are checked to bill each day once, at the right amount. A plan's prices are checked to be in order of date. Postgres itself refuses:
@@ -107,7 +119,7 @@ Before a month is settled, its saved lines are checked to bill each day once, at
 - A change that's dated before the latest invoice.
 
 ## What's only tested
-- Saving and loading, the JSON that's sent, when a resume is refused, and each line's reasons. Random histories of two customers, who may leave and come back, are sent to the server. Every preview and invoice is compared, line by line, with a model that lives through one day at a time. Many more histories, with repeated prices and overlapping coupons and pauses, are compared with it without the server. The wording of an explanation only has examples.
+- Saving and loading, the JSON that's sent, when a resume is refused, and each line's reasons. Random histories of two customers, who may leave and come back while staff move their coupons, are sent to the server. Every preview and invoice is compared, line by line, with a model that lives through one day at a time. Many more histories, with repeated prices and overlapping coupons and pauses, are compared with it without the server. The wording of an explanation only has examples.
 - Who may see and change what. Two tests also run the server with and without one customer's subscription or changes, and compare every reply to the others.
 - What the limit of 100 changes a month refuses, and what it lets through.
 - That Postgres takes the invoice that settles a month which an older build cut at a repeated price.
@@ -115,7 +127,8 @@ Before a month is settled, its saved lines are checked to bill each day once, at
 - That a reinstatement costs no kept price, coupon, pause or waiting downgrade.
 - That the job issues each invoice, and on the right day.
 - That staff can't change the price of a day that has begun, however far the clock is behind.
+- Which day a move takes to be today, that it takes turns with a renewal, and that it changes nothing for a customer who never redeems the coupon.
 - Races, retries, a clock that's behind, and each single fault that the simulator has for a renewal.
-- Two copies of the built server on one database, with a thousand renewals or endings at once, a ten-year history of 12,000 changes and a ten-year pause (test/real_size.py, which needs Python and psql).
+- Two copies of the built server on one database, with a thousand renewals or endings at once, a ten-year history of 12,000 changes, a ten-year pause and a coupon that was moved daily for ten years (test/real_size.py, which needs Python and psql).
 
 NOTES.md has the open questions and the smaller rules. To read the code, start at src/invoice.stet.
