@@ -76,37 +76,42 @@ Money is in cents. Days are in UTC, written as `2027-03-11`, and a `last_day` is
 A list has up to 100 `items`, and takes `limit` and `after`, which is the last page's `next`. A write that repeats an `Idempotency-Key` header within a day gets the first reply, unless it asks for a token. `GET /healthz` needs no token, and doesn't ask whether the database is up.
 
 ## What's proved
-These are proved for calls that return. Of the invoices that are worked out:
-- An invoice is final just if service ends before its month. It's then dated the day after the last, bills nothing ahead and refunds all the credit that's left.
-- Any other is dated the first day of its month, and bills each day of that month once, on that day's terms. There's no gap between months. A line is within a cent of its exact share, and a whole month on the same terms costs exactly its monthly rate.
+The proofs are about the answers that are given, and don't rule out a request that fails. A customer's open month is the one that their latest invoice billed ahead, and the next invoice settles it.
+
+Of invoices:
+- An invoice is final if, and only if, service ends before the month that it would bill. It's then dated the day after service ends, bills nothing ahead and refunds all the credit that's left.
+- Any other is dated the first day of its month, and bills each day of that month once, on the terms that are known then. There's no gap between months. A line is within a cent of its exact share, and a whole month on the same terms costs exactly its monthly rate.
 - The next invoice credits and corrects just the days whose terms turned out otherwise. Over all of the invoices since a signup, each day of a settled month then stands charged once on the terms that it really had, and never on any others. So the month costs what it would have if every change had been known in advance.
-- A difference in `priced_on` alone causes no credit or correction, and cuts no charge or correction. Each of those two has its first day's `priced_on`.
+- Terms that differ only in the day that their price started (`priced_on`) count as the same. That causes no credit or correction, and splits no charge or correction. A charge or a correction shows its first day's `priced_on`.
 - A credit has the terms that its days were billed on, and is exactly their cents. An invoice's credits never come to more than the month was billed.
 - An invoice's total is the sum of its lines, and credit that's carried forward is neither lost nor spent twice.
 - From a signup to its final invoice, all that was due less all that was refunded is what its days cost, on the terms that they had when they were settled. Canceled days cost nothing, and only days of service stand charged on any other terms.
 
 Of a customer's requests and terms:
 - An upgrade starts at once. A downgrade leaves the plan alone until the renewal, and the time on the lower plan counts from then. A pause covers just the days asked for. No request changes the terms of an earlier day.
-- Once a new price has spared a customer, their price never goes above what it was the day before, until a change of plan starts or the subscription ends. They pay the lowest of the list price and the old prices that they were allowed to keep. Neither a pause nor a canceled downgrade resets their time on the plan. Nobody's price is above the list price, or above that of someone who came to the plan later.
-- Just the days after the last are canceled. Only staff can choose the last day, replace a cancellation or call off someone else's. Telling who is staff is only tested.
+- Once a new price has spared a customer, their price never goes above what it was the day before, until a change of plan starts or the subscription ends. They pay the lowest of the list price and the old prices that they were allowed to keep. Neither a pause nor a canceled downgrade resets their time on the plan. Nobody's price is above the list price, or above that of someone who came to the plan later. These are prices before any coupon.
+- Every day after the last day of service is canceled, and no other is. Only staff can choose the last day, replace a cancellation or call off someone else's. Telling who is staff is only tested.
 - A customer who comes back has no earlier time on a plan, pause, coupon, downgrade or cancellation, and can't redeem a coupon again.
 - A day gets the best of the coupons that count on it, and a coupon never takes off more than the price. No day after a coupon's last day gets its discount.
 
 Of moving a coupon's last day:
-- Just a day before today or before the coupon's first day is refused. A refusal or the same day again changes nothing, and no move changes the coupon's code, discount or first day.
-- A day that has begun, and that the coupon lasted to, never ends up after its last day.
-- Whenever a subscription started, the coupon lasts to the same days of its settled months as before. For every other day, only the new last day counts.
+- A new last day is refused if, and only if, it's before today or before the coupon's first day. A refused move changes nothing, and nor does the same day again. No move changes the coupon's code, discount or first day.
+- A move never takes the coupon away from today or an earlier day.
+- A move doesn't add the coupon to a month that a renewal has settled, whatever the customer's renewal day. In the open month and later ones, the coupon runs to its new last day.
 - A renewal or a final invoice that's due by the day of the move is worked out from the coupon as it was, and a later one from the coupon as it is.
 
 Of every route and job (the top of src/main.stet, src/access.stet and src/ledger.stet):
 - Nobody signs in as the admin without passing the check against ADMIN_TOKEN, whatever tokens the database holds.
-- The preview and the renewal make the same invoice from the same history, prices and last invoice.
+- The preview and the renewal make the same invoice from the same history, prices, coupons and last invoice.
 - The renewal that a downgrade waits for is the day after the open month.
 - Bringing an ended subscription up to date issues its final invoice, and none after that. No change is saved once it has ended.
 - A customer only comes back after their final invoice, and no sooner than its date. So their new months cover none of their earlier days of service.
 - A renewal or a change is only saved after the call that locks the subscription, and a change is never dated before the latest invoice, even if the clock is behind.
 
-The proofs stop at the database. They don't show that rows load as they were saved, that they're the right customer's, or that the lock holds. The one about which days stand charged takes it as given that a settled day's terms never change. That's proved of customers' requests, but only tested of the prices that staff publish and withdraw. Of a move, it's proved for the coupon that's moved, and only tested for the terms as a whole.
+The proofs leave three gaps:
+- **Requests and the clock.** It's only tested that a route hands these rules the plan, coupon and days that were asked for, and saves a move as it was worked out. "Today" is the day that the server takes it to be, which can be wrong if its clock is.
+- **The database.** It's only tested that rows load as they were saved, that they're the right customer's, and that the locks hold.
+- **Settled days.** Charging each day on the terms that it really had depends on those terms never changing once the day is settled. It's proved that a customer's request can't change them, and that a move can't add its coupon to a month that a renewal has settled, or take it from one. For prices that staff publish or withdraw it's only tested, and there's a known bug: a server whose clock is over a day behind can change a day's price while that day is being settled (REVIEWS.md).
 
 ## What's checked at run time
 Before a month is settled, its saved lines are checked to bill each day once, at the right amount. A plan's prices are checked to be in order of date. Postgres itself refuses:
@@ -126,7 +131,7 @@ Before a month is settled, its saved lines are checked to bill each day once, at
 - What a canceled subscription shows, and the list of refunds.
 - That a reinstatement costs no kept price, coupon, pause or waiting downgrade.
 - That the job issues each invoice, and on the right day.
-- That staff can't change the price of a day that has begun, however far the clock is behind.
+- That staff can't change the price of a day that has begun. If the clock is behind, that only covers days up to anyone's latest saved invoice, and the day that the plan opened.
 - Which day a move takes to be today, that it takes turns with a renewal, and that it changes nothing for a customer who never redeems the coupon.
 - Races, retries, a clock that's behind, and each single fault that the simulator has for a renewal.
 - Two copies of the built server on one database, with a thousand renewals or endings at once, a ten-year history of 12,000 changes, a ten-year pause and a coupon that was moved daily for ten years (test/real_size.py, which needs Python and psql).
