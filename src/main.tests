@@ -662,12 +662,19 @@ fn price_dates(invoice: Reply) -> List<Date> {
   json.decode<ModelInvoice>(invoice.body).lines.filter_map(line => line.terms.priced_on)
 }
 
-fn price_basic(starts_on: Str, cents: Int, spares_before: Date? = none) {
+// These are for Basic.
+fn publish_price(starts_on: Str, cents: Int, spares_before: Date? = none) -> Reply {
   body = json.object()
     .put("starts_on", on(starts_on))
     .put("cents", cents)
     .put("spares_before", spares_before)
-  expect admin().post("/plans/1/prices", body.finish()).status() == 201
+  admin().post("/plans/1/prices", body.finish())
+}
+
+fn withdraw_price(starts_on: Str) -> Reply { admin().delete("/plans/1/prices/{on(starts_on)}") }
+
+fn price_basic(starts_on: Str, cents: Int, spares_before: Date? = none) {
+  expect publish_price(starts_on, cents, spares_before).status() == 201
 }
 
 test "the same amount again isn't a price change, but may spare a customer" {
@@ -1514,6 +1521,40 @@ fn hold_up_invoices(time_held: Duration) {
       wait(time_held)
     })
   }
+}
+
+// `issue` works out an invoice, but is kept from saving it until after the clock has been set back
+// and staff's request has been sent. Returns the reply to that.
+fn race_an_invoice(issue: fn(), lag: Duration, send: fn() -> Reply) -> Reply {
+  replies = tasks.map_index(3, turn => {
+    wait(turn * 500ms)
+    if turn == 0 { hold_up_invoices(2s) }
+    if turn == 1 { issue() }
+    if turn < 2 { return none }
+    move_clock(-lag)
+    some(send())
+  })
+
+  replies[2] else panic("the last turn sends it")
+}
+
+test "a price can't be withdrawn or published for a day that's being settled" {
+  with_server(() => {
+    add_plans()
+    ann = subscriber("ann", 1)
+    is_withdrawal = each(true, false)
+    if is_withdrawal { price_basic("03-31", 49_900) }
+    send_sql("update subscription set renews_at = '2028-01-01'")  // This holds the job off.
+    skip_to("04-01")
+
+    reply = race_an_invoice(() => expect choose(ann, 2).status() == 201, 37h, () => {
+      if is_withdrawal { withdraw_price("03-31") } else { publish_price("03-31", 6200) }
+    })
+
+    expect (reply.status(), issued(2).int_at("total_cents"))
+      == if is_withdrawal { (409, 51_410) } else { (400, 3100) }
+    expect reply.text_at("code") == if is_withdrawal { "too_late" } else { "too_early" }
+  })
 }
 
 test "of two moves that race each other and a redemption, the one that stands is billed" {
