@@ -69,6 +69,21 @@ fn add_plan(staff: Staff<Text>, edit tx: Tx, new: NewPlan) -> Created<PlanView> 
   Created(PlanView { id: added.id, name: added.name, tier: added.tier, prices: [price] })
 }
 
+// ## Taking turns with invoices
+
+// The key of an advisory lock on all prices and coupons. Staff take it alone to change one, and
+// customers' writes and renewals share it. So a change is either saved before an invoice is worked
+// out, or finds that invoice saved.
+const lock_key = 0x636f75706f6e73
+
+pub fn lock(edit tx: Tx) { tx.execute("select pg_advisory_xact_lock({lock_key})") }
+
+// Waits for any change that staff have under way, and has later ones wait until this transaction
+// ends.
+pub fn hold_still(edit tx: Tx) {
+  tx.execute("select pg_advisory_xact_lock_shared({lock_key})")
+}
+
 // Today. Even if this clock is behind, a day has begun once anyone has been invoiced on it.
 pub fn latest_day_begun(staff: Staff<Text>, edit tx: Tx) -> Date {
   invoiced_on =
@@ -76,6 +91,8 @@ pub fn latest_day_begun(staff: Staff<Text>, edit tx: Tx) -> Date {
   by_clock = calendar.today()
   max(by_clock, invoiced_on else by_clock)
 }
+
+// ## Changing prices
 
 // Today, for a plan's prices. The day that the plan opened has begun too.
 fn current_day(staff: Staff<Text>, edit tx: Tx, plan_id: Int) -> Date {

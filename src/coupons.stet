@@ -105,20 +105,11 @@ fn list(staff: Staff<Text>, edit tx: Tx, paging: owned.Wanted<100>) -> Page<Coup
 
 // ## Moving a last day
 
-// The key of an advisory lock, which a move takes alone and customers' writes share. So a move is
-// either saved before an invoice is worked out, or finds that invoice saved.
-const moves_lock = 0x636f75706f6e73
-
-// Waits for any move that's under way, and has later ones wait until this transaction ends.
-pub fn hold_off_moves(edit tx: Tx) {
-  tx.execute("select pg_advisory_xact_lock_shared({moves_lock})")
-}
-
 data NewLastDay is Json { last_day: Date }
 
 // A history is loaded with its coupons as they are now, so no customer's rows have to change.
 fn move_last_day(staff: Staff<Text>, edit tx: Tx, id: Id<Coupons>, new: NewLastDay) -> CouponView {
-  tx.execute("select pg_advisory_xact_lock({moves_lock})")
+  catalog.lock(edit tx)
   rows = access.coupons_for_staff(staff)
   row = error.found(tx.find<CouponRow>(rows, id))
   var moved = from_row(row)

@@ -7,7 +7,6 @@ import server/db { Tx }
 import ./access { Books }
 import ./catalog
 import ./changes { ChangeRow }
-import ./coupons
 import ./explanation { Reason }
 import ./history { Earlier, History }
 import ./invoice { Invoice, Kind, Line, Summary }
@@ -77,10 +76,10 @@ pub fn load(edit tx: Tx, books: Books) -> Ledger? {
 // last day, wait until this transaction ends.
 pub fn lock(edit tx: Tx, customer: Owner) -> Ledger? {
   claim if succeeds and result is not none { last load returned found and found == result }
-  claim before load(_, _) { coupons.hold_off_moves called }
+  claim before load(_, _) { catalog.hold_still called }
 
   _ = try tx.one<Int>("select customer_id from {access.subscription_of(customer)} for update")
-  coupons.hold_off_moves(edit tx)
+  catalog.hold_still(edit tx)
   load(edit tx, access.books_of(customer))
 }
 

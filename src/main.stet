@@ -33,6 +33,14 @@ claim never uses access.invoices_of except [ledger.save_invoice]
 claim never uses access.lines_of except [ledger.save_invoice]
 claim never uses access.changes_of except [ledger.open, ledger.Ledger.save_last_change]
 
+// Staff take turns with invoices, both to see which days have begun and to change a price. Nobody
+// can have a plan that's only being added.
+claim before catalog.latest_day_begun(_, _) inside db.change { catalog.lock called }
+
+claim before access.prices_for_staff(_) inside db.change {
+  catalog.lock called or access.plans_for_staff called
+}
+
 // A downgrade waits for the day after the open month.
 claim before history.History.choose_plan(_, _, today, renewal) inside db.change {
   any ledger.Ledger.catch_up(current, _, _, day) returned _ {

@@ -17,7 +17,7 @@ import server/scenarios {
 import server/test_db
 import server/two_worlds
 import ./invoice { Summary }
-import ./pricing { Cents }
+import ./pricing { Cents, Price }
 import ./terms { Deal, Terms }
 import ./model { Model, ModelCoupon, ModelInvoice, ModelPrice, ModelTerms, Subscriber }
 import ./samples { on }
@@ -1554,6 +1554,62 @@ test "a price can't be withdrawn or published for a day that's being settled" {
     expect (reply.status(), issued(2).int_at("total_cents"))
       == if is_withdrawal { (409, 51_410) } else { (400, 3100) }
     expect reply.text_at("code") == if is_withdrawal { "too_late" } else { "too_early" }
+  })
+}
+
+// Each of these has an invoice worked out on 04-01.
+type Issuer = job | change | signup | comeback
+type HoursBehind = Int where 0 <= it <= 960
+type MarchDay = Int where 2 <= it <= 32
+
+fn march(number: MarchDay) -> Text {
+  if number == 32 { "04-01" } else { "03-{number.zero_pad(2)}" }
+}
+
+fn Issuer.ask(self, customer: TestClient) {
+  match self {
+    :job => {}
+    :change => expect cancel(customer).status() == 201
+    :signup | :comeback => expect subscribe_to_basic(customer).status() == 201
+  }
+}
+
+test "whatever races an invoice, each day up to its date stands charged at its listed price" (
+  issuer: Issuer,
+  lag: HoursBehind,
+  starts: MarchDay,
+  is_withdrawal: Bool,
+) {
+  set_time_limit(5m)
+  with_server(() => {
+    add_plans()
+    ann = if issuer is :signup { add_customer("ann") } else { subscriber("ann", 1) }
+    if is_withdrawal { price_basic(march(starts), 6200) }
+    if issuer is :comeback { _ = cancel(ann) }
+    if issuer is not :job { send_sql("update subscription set renews_at = '2028-01-01'") }
+    kill()
+    wait(on("04-01").start_of_day() - 5s - Clock.now())
+    start([])
+    wait(on("04-01").start_of_day() - 300ms - Clock.now())
+
+    _ = race_an_invoice(() => issuer.ask(ann), lag * 1h, () => {
+      if is_withdrawal { withdraw_price(march(starts)) } else { publish_price(march(starts), 6200) }
+    })
+
+    count = match issuer {
+      :signup => 1
+      :job | :change => 2
+      :comeback => 3
+    }
+
+    lines =
+      List.filled_by(count, at => json.decode<ModelInvoice>(issued(at + 1).body).lines).join([])
+    prices = json.decode<List<Price>>(admin().get("/plans").json_at("items.0.prices"))
+    for number in (if issuer is :signup { 32 } else { 2 })..=32 {
+      date = on(march(number))
+      charge = lines.last_where(line => line.first_day <= date <= line.last_day)
+      expect charge?.terms.price_cents == prices.last_where(price => price.starts_on <= date)?.cents
+    }
   })
 }
 

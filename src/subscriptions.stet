@@ -47,6 +47,10 @@ fn new_history(edit tx: Tx, customer: Owner, plan: Plan) -> History {
 }
 
 fn subscribe(caller: Customer, edit tx: Tx, signup: Signup) -> Created<Subscribed> {
+  // The first invoice takes its turn with staff, as any other does.
+  claim before catalog.find_plans(_, _) { catalog.hold_still called }
+  claim before coupons.find_by_code(_, _) { catalog.hold_still called }
+
   plan = offered_plan(edit tx, signup.plan_id)
   var new = new_history(edit tx, caller.owner, plan)
   today = new.signup.since
