@@ -11,7 +11,7 @@ Each is followed by what the program does for now.
 3. The preview matches the invoice, if nothing changes.
 4. An upgrade starts at once, and a downgrade waits for the next renewal.
 5. A customer who was allowed to keep an old price keeps it until they switch, or their subscription ends.
-6. Each month since a signup is billed once. An invoice never changes after it's issued, and nor does the price of a day that has been settled.
+6. Each month since a signup is billed once. An invoice never changes after it's issued, and nor does the price of a day that has been settled, however far behind a server's clock is.
 7. No customer sees or changes another's subscription or invoices.
 8. Only the current ADMIN_TOKEN signs in as the admin.
 9. A day is credited only if its plan, price in cents, coupon, pause or cancellation turned out otherwise than billed.
@@ -39,7 +39,7 @@ Each is followed by what the program does for now.
 - A subscription has ended once its last day is over, even if its final invoice is late. A customer who comes back then gets that invoice first.
 - A subscription that has ended shows `keeps_old_price` as false. Its `plan_id` and `on_plan_since` are those of its last day.
 - If several refusals apply to a change, the first is for another customer's subscription, or an unknown plan or coupon (404), then `ended`, then `too_many_changes`, and then the rest. So at the limit, a customer who tries to call off staff's cancellation gets `too_many_changes`.
-- A price starts tomorrow at the earliest, apart from a plan's first. A plan has one price for a day. If a server's clock is behind, tomorrow is counted from anyone's latest invoice, or from the day that the plan opened.
+- A price starts tomorrow at the earliest, apart from a plan's first. A plan has one price for a day. If a server's clock is behind, tomorrow is counted from anyone's latest invoice, even one that's still being issued, or from the day that the plan opened.
 - A new price starts on its date, and doesn't wait for a customer's renewal.
 - Staff say who is a longtime customer, price by price: those who were on the plan before a date that they give.
 - A kept price outlasts later prices, even those that spare nobody. It gives way to the list price while that's lower. A customer who is spared again keeps whichever of the two they were paying. Months that were settled at the higher one aren't refunded.

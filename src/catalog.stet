@@ -94,15 +94,18 @@ pub fn latest_day_begun(staff: Staff<Text>, edit tx: Tx) -> Date {
 
 // ## Changing prices
 
-// Today, for a plan's prices. The day that the plan opened has begun too.
-fn current_day(staff: Staff<Text>, edit tx: Tx, plan_id: Int) -> Date {
+// Takes the lock, and returns today for a plan's prices. The day that the plan opened has begun
+// too.
+fn lock_prices(staff: Staff<Text>, edit tx: Tx, plan_id: Int) -> Date {
+  lock(edit tx)
   opened_on = error.found(find_plan(edit tx, plan_id)).prices[0].starts_on
   max(opened_on, latest_day_begun(staff, edit tx))
 }
 
 // A day that has begun keeps its price, so a new one starts tomorrow at the earliest.
 fn publish_price(staff: Staff<Text>, edit tx: Tx, id: Int, price: Price) -> Created<Price> {
-  if price.starts_on <= current_day(staff, edit tx, id) {
+  today = lock_prices(staff, edit tx, id)
+  if price.starts_on <= today {
     fail error.bad_request("A price has to start after today.", code: "too_early")
   }
 
@@ -121,7 +124,8 @@ fn publish_price(staff: Staff<Text>, edit tx: Tx, id: Int, price: Price) -> Crea
 }
 
 fn withdraw_price(staff: Staff<Text>, edit tx: Tx, id: Int, starts_on: Date) {
-  if starts_on <= current_day(staff, edit tx, id) {
+  today = lock_prices(staff, edit tx, id)
+  if starts_on <= today {
     fail error.conflict("Only a price that's still to come can be withdrawn.", code: "too_late")
   }
 

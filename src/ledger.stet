@@ -72,14 +72,15 @@ pub fn load(edit tx: Tx, books: Books) -> Ledger? {
   }
 }
 
-// Loads a ledger in order to add to it. The customer's other writes, and any move of a coupon's
-// last day, wait until this transaction ends.
+// Loads a ledger in order to add to it. The customer's other writes wait until this transaction
+// ends. So does any change to a price or a coupon, even if there's no ledger yet.
 pub fn lock(edit tx: Tx, customer: Owner) -> Ledger? {
   claim if succeeds and result is not none { last load returned found and found == result }
   claim before load(_, _) { catalog.hold_still called }
 
-  _ = try tx.one<Int>("select customer_id from {access.subscription_of(customer)} for update")
+  locked = tx.one<Int>("select customer_id from {access.subscription_of(customer)} for update")
   catalog.hold_still(edit tx)
+  _ = try locked
   load(edit tx, access.books_of(customer))
 }
 

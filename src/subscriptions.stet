@@ -35,9 +35,11 @@ data Subscribed is Json { id: Int, started_on: Date, renews_on: Date }
 
 // The history that a signup begins. If the customer's subscription has ended, it follows on from
 // that.
-fn new_history(edit tx: Tx, customer: Owner, plan: Plan) -> History {
+fn new_history(edit tx: Tx, customer: Owner, plan_id: Int) -> History {
   by_clock = calendar.today()
-  var current = ledger.lock(edit tx, customer) else return history.sign_up(plan, by_clock)
+  found = ledger.lock(edit tx, customer)
+  plan = offered_plan(edit tx, plan_id)
+  var current = found else return history.sign_up(plan, by_clock)
   today = current.current_day(by_clock)
   if not current.has_ended(today) { return history.sign_up(plan, by_clock) }  // `open` refuses it.
 
@@ -51,8 +53,7 @@ fn subscribe(caller: Customer, edit tx: Tx, signup: Signup) -> Created<Subscribe
   claim before catalog.find_plans(_, _) { catalog.hold_still called }
   claim before coupons.find_by_code(_, _) { catalog.hold_still called }
 
-  plan = offered_plan(edit tx, signup.plan_id)
-  var new = new_history(edit tx, caller.owner, plan)
+  var new = new_history(edit tx, caller.owner, signup.plan_id)
   today = new.signup.since
   if signup.coupon is some(code) {
     coupon = coupons.find_by_code(edit tx, code)
