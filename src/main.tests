@@ -747,6 +747,73 @@ test "a month that an older build cut at a repeated price still settles" {
   })
 }
 
+// ## Sales and cuts
+
+// Basic goes up to $40, and those who were on it before April are spared.
+fn publish_rise(starts_on: Str = "04-01") -> Reply { publish_price(starts_on, 4000, on("04-01")) }
+
+test "a sale can't be ended by a price that would let a customer keep it" {
+  with_server(() => {
+    add_plans()
+    _ = subscriber("ann", 1)
+    expect publish_rise().status() == 201
+    price_basic("05-10", 500)
+    refused = publish_rise("05-13")
+    expect refused.status() == 409 and refused.text_at("code") == "spares_after_cut"
+    price_basic("05-13", 4000)
+
+    skip_to("06-01")
+    expect issued(3).int_at("total_cents") == 2848 and issued(4).int_at("total_cents") == 3100
+    expect outline(issued(3)) == [
+      "advance 05-01 to 05-09 900 renewal",
+      "advance 05-10 to 05-12 48 price_change",
+      "advance 05-13 to 05-31 1900 price_change",
+    ]
+  })
+}
+
+test "a sale can't be put just before a price that spares, or left there by a withdrawal" {
+  with_server(() => {
+    add_plans()
+    ann = subscriber("ann", 1)
+    _ = publish_rise()
+    refused = publish_price("03-10", 500)
+    expect refused.status() == 409 and refused.text_at("code") == "spares_after_cut"
+    price_basic("03-13", 3100)
+    price_basic("03-10", 500)
+    expect problem(withdraw_price("03-13")) == "409 spares_after_cut"
+
+    preview = ann.get("/subscriptions/2/preview")
+    expect preview.int_at("total_cents") == 2848
+    expect outline(preview) == [
+      "credit 03-10 to 03-12 -300 price_change",
+      "correction 03-10 to 03-12 48 price_change",
+      "advance 04-01 to 04-30 3100 renewal",
+    ]
+    expect withdraw_price("03-10").status() == 204 and withdraw_price("03-13").status() == 204
+  })
+}
+
+test "a lasting cut can be kept, once its amount has been published again" {
+  with_server(() => {
+    add_plans()
+    ann = subscriber("ann", 1)
+    price_basic("03-10", 2000)
+    refused = publish_rise()
+    expect refused.status() == 409 and refused.text_at("code") == "spares_after_cut"
+    price_basic("03-31", 2000)
+    expect publish_rise().status() == 201
+
+    preview = ann.get("/subscriptions/2/preview")
+    expect preview.int_at("total_cents") == 1220
+    expect outline(preview) == [
+      "credit 03-10 to 03-31 -2200 price_change",
+      "correction 03-10 to 03-31 1420 price_change",
+      "advance 04-01 to 04-30 2000 renewal",
+    ]
+  })
+}
+
 // ## Reasons
 
 test "the line after a pause says that the plan changed during it" {
