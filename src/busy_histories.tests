@@ -1,5 +1,6 @@
 // Compares invoices with the model, on histories that have so few amounts and plans, and such short
 // waits, that prices repeat and coupons and pauses overlap. With no server, many can be tried.
+// Their prices may spare after a cut, as those that an older build took still do.
 import json
 import time { Date }
 import ./coupon { Coupon }
@@ -109,7 +110,7 @@ fn Trial.take_step(edit self, step: Step) {
     :price(id, after, dollars_a_day, spares) => {
       (starts_on, cents) = (@model.in_days(after), 3100 * dollars_a_day)
       spares_before: Date? = if spares { starts_on } else { none }
-      if not @model.publish(ModelPrice { plan: id, starts_on, cents, spares_before }) { return }
+      if not @model.add_price(ModelPrice { plan: id, starts_on, cents, spares_before }) { return }
       prices = @plans[id - 1].prices + [Price { starts_on, cents, spares_before }]
       @plans[id - 1].prices = prices.sorted_by(price => price.starts_on)
     }

@@ -749,6 +749,11 @@ test "a month that an older build cut at a repeated price still settles" {
 
 // ## Sales and cuts
 
+// Gives Basic a price, as an older build would have whatever came before it.
+fn store_price(starts_on: Date, cents: Int, spares_before: Date?) {
+  send_sql("insert into price values (1, {starts_on}, {cents}, {spares_before})")
+}
+
 // Basic goes up to $40, and those who were on it before April are spared.
 fn publish_rise(starts_on: Str = "04-01") -> Reply { publish_price(starts_on, 4000, on("04-01")) }
 
@@ -2267,14 +2272,27 @@ fn Trial.come_back(edit self, who: Int, plan: Int, coupon: ModelCoupon?) {
   @invoices_before[who] += was.invoices.size
 }
 
+// "saved", or the refusal's code.
+fn outcome(reply: Reply, success: Int) -> Text {
+  if reply.status() == success { return "saved" }
+  expect reply.status() == 409
+  reply.text_at("code")
+}
+
 fn Trial.publish_price(edit self, price: ModelPrice) {
   body = json.object()
     .put("starts_on", price.starts_on)
     .put("cents", price.cents)
     .put("spares_before", price.spares_before)
     .finish()
-  expect admin().post("/plans/{price.plan}/prices", body).status()
-    == if @model.publish(price) { 201 } else { 409 }
+  expect outcome(admin().post("/plans/{price.plan}/prices", body), 201) == @model.publish(price)
+}
+
+fn Trial.withdraw_price(edit self, pick: Int) {
+  if @model.coming.is_empty() { return }
+  price = @model.coming[pick % @model.coming.size]
+  expect outcome(admin().delete("/plans/{price.plan}/prices/{price.starts_on}"), 204)
+    == @model.withdraw(price)
 }
 
 fn Trial.move_coupon(edit self, at: Int, last_day: Date) {
@@ -2310,10 +2328,7 @@ fn Trial.act(edit self, action: Action) {
         spares_before: spares_before.map(cutoff => @model.in_days(min(cutoff, after))),
       })
     }
-    :withdraw(pick) => if not @model.coming.is_empty() {
-      price = @model.coming.remove(pick % @model.coming.size)
-      expect admin().delete("/plans/{price.plan}/prices/{price.starts_on}").status() == 204
-    }
+    :withdraw(pick) => @withdraw_price(pick)
     :move_coupon(pick, after) => if not @coupons.is_empty() {
       @move_coupon(pick % @coupons.size, @model.in_days(after))
     }
@@ -2416,6 +2431,54 @@ test "the invoices agree with living through each day" (
   try_history(Date.parse(start.date) else panic("it's a date"), ann, bo, bo_joins_after, actions)
 }
 
+// These have so few days and amounts that they often land next to each other.
+data NearPrice { after: Pick, tens_of_dollars: PlanId, spares: Bool }
+type NearEdit = publish(NearPrice) | withdraw(Pick)
+type NearPrices = List<NearPrice> where it.size <= 5
+type NearEdits = List<NearEdit> where 4 <= it.size <= 16
+
+fn NearPrice.in_model(self, model: Model) -> ModelPrice {
+  starts_on = model.in_days(@after + 1)
+  spares_before: Date? = if @spares { starts_on } else { none }
+  ModelPrice { plan: 1, starts_on, cents: 1000 * @tens_of_dollars, spares_before }
+}
+
+test "staff can make any change of price but one that would let a customer newly keep a cut" (
+  older: NearPrices,
+  edits: NearEdits,
+) {
+  set_time_limit(5m)
+  with_server(() => {
+    _ = add_plan("Basic", 1, 2000)
+    ann = subscriber("ann", 1)
+    opening = ModelPrice { plan: 1, starts_on: on("03-01"), cents: 2000 }
+    var trial = Trial { model: Model { today: on("03-01"), listed: [opening] }, clients: [] }
+    for near in older {
+      price = near.in_model(trial.model)
+      if trial.model.add_price(price) {
+        store_price(price.starts_on, price.cents, price.spares_before)
+      }
+    }
+
+    older_cuts = trial.model.spared_cuts().map(pair => pair.0)
+    for change in edits {
+      match change {
+        :publish(near) => trial.publish_price(near.in_model(trial.model))
+        :withdraw(pick) => trial.withdraw_price(pick)
+      }
+
+      expect price_days() == trial.model.prices().map(price => "{price.starts_on}")
+    }
+
+    // Whatever a higher price then leaves her paying isn't a cut, unless she could keep it before.
+    trial.publish_price(ModelPrice { plan: 1, starts_on: on("04-01"), cents: 9000 })
+    priced_on = price_dates(ann.get("/subscriptions/2/preview")).last()
+    paid = trial.model.prices().first_where(price => some(price.starts_on) == priced_on)
+      else panic("she pays one of the plan's prices")
+    expect not trial.model.is_cut(paid) or older_cuts.has(paid)
+  })
+}
+
 // Random histories seldom line up this much.
 test "the model agrees about kept prices, withdrawals and a downgrade that waits past a cutoff" {
   later = Offer { off: :percent(33), after: 20, length: 35 }
@@ -2423,6 +2486,7 @@ test "the model agrees about kept prices, withdrawals and a downgrade that waits
     :price(2, 12, 7000, 5),
     :pass(5),
     :price(2, 20, 5000, none),
+    :price(2, 21, 5000, none),
     :price(2, 30, 9000, 30),
     :price(1, 35, 4000, 10),
     :ann(:choose(1)),

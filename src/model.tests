@@ -59,11 +59,13 @@ pub data Subscriber {
   invoices: List<ModelInvoice> = [],
 }
 
-// `listed` has today's price for each plan, and `coming` those that haven't started.
+// `listed` has today's price for each plan, `coming` those that haven't started, and `replaced`
+// those that are over.
 pub data Model {
   today: Date,
   listed: List<ModelPrice>,
   coming: List<ModelPrice> = [],
+  replaced: List<ModelPrice> = [],
   subscribers: List<Subscriber> = [],
 }
 
@@ -97,13 +99,51 @@ pub fn Model.come_back(edit self, who: Int, plan: Int, coupon: ModelCoupon?) -> 
   true
 }
 
-pub fn Model.publish(edit self, price: ModelPrice) -> Bool {
+// Publishes a price as an older build did, even if that lets a customer keep a cut.
+pub fn Model.add_price(edit self, price: ModelPrice) -> Bool {
   if @coming.any(other => other.plan == price.plan and other.starts_on == price.starts_on) {
     return false
   }
 
   @coming.push(price)
   true
+}
+
+// These two return "saved", or the refusal's code.
+pub fn Model.publish(edit self, price: ModelPrice) -> Text {
+  var changed = copy self
+  if changed.add_price(price) { @take_prices(changed) } else { "price_exists" }
+}
+
+pub fn Model.withdraw(edit self, price: ModelPrice) -> Text {
+  @take_prices(Model { ..self, coming: @coming.filter(other => other != price) })
+}
+
+fn Model.take_prices(edit self, changed: Model) -> Text {
+  pairs = @spared_cuts()
+  if changed.spared_cuts().any(pair => not pairs.has(pair)) { return "spares_after_cut" }
+  @coming = changed.coming
+  "saved"
+}
+
+pub fn Model.prices(self) -> List<ModelPrice> {
+  (@replaced + @listed + @coming).sorted_by(price => price.starts_on)
+}
+
+fn Model.just_before(self, price: ModelPrice) -> ModelPrice? {
+  @prices().last_where(other => other.plan == price.plan and other.starts_on < price.starts_on)
+}
+
+pub fn Model.is_cut(self, price: ModelPrice) -> Bool {
+  @just_before(price) is some(earlier) and price.cents < earlier.cents
+}
+
+// Each cut that's followed directly by a price with `spares_before`, and that price.
+pub fn Model.spared_cuts(self) -> List<(ModelPrice, ModelPrice)> {
+  @prices().filter_map(price => {
+    cut = try @just_before(price)
+    if price.spares_before is not none and @is_cut(cut) { (cut, price) } else { none }
+  })
 }
 
 fn Subscriber.switch_to(edit self, plan: Int, today: Date) {
@@ -227,6 +267,7 @@ fn Model.pass_midnight(edit self) {
       }
     }
 
+    @replaced.push(@listed[price.plan - 1])
     @listed[price.plan - 1] = price
   }
 
