@@ -21,6 +21,7 @@ Each is followed by what the program does for now.
 13. No day is paid for twice, however often a customer leaves and returns.
 14. Once a month is settled, no day of it that's after a coupon's last day has that coupon's discount.
 15. Moving a coupon's last day changes nothing for a customer who never redeems that coupon.
+16. No change of price newly leaves a cut followed directly by a price with `spares_before`.
 
 ## Other rules
 - Any member of staff can get a new token for any account but the admin's, and so can act as a customer. Accounts can't be closed.
@@ -43,6 +44,7 @@ Each is followed by what the program does for now.
 - A new price starts on its date, and doesn't wait for a customer's renewal.
 - Staff say who is a longtime customer, price by price: those who were on the plan before a date that they give.
 - A kept price outlasts later prices, even those that spare nobody. It gives way to the list price while that's lower. A customer who is spared again keeps whichever of the two they were paying. Months that were settled at the higher one aren't refunded.
+- A cut and the price that spares after it are an old pair only while both stay. Putting another price in place of either makes a new pair, and so does bringing back one that was broken up.
 - A coupon counts from the day it's redeemed, or from its `first_day` if that's later. Each customer can redeem it once. Coupons don't stack, and codes ignore case.
 - A move of a coupon's last day comes after every invoice that's due by then, even one that's issued late. So it never changes the final invoice of a subscription that has ended, and a customer who comes back doesn't get the coupon again.
 - If a server's clock is behind, a move takes today to be the date of anyone's latest invoice, or of that coupon's latest move.

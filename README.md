@@ -32,6 +32,19 @@ A line's reasons compare it with the day before, or with what was billed. A char
 
 A line's `priced_on` is the day that its price started. A charge or a correction shows that of its first day, and a credit that of the line that billed its days. The same amount, published again, isn't a change of terms: it cuts no line, and causes no credit, correction or reason. Its `spares_before` still counts.
 
+## Sales and cuts
+A cut is a price that's lower than the plan's price just before it, by date. A price with `spares_before` lets customers keep the one before it for good, and nobody can tell a sale from a lasting cut. So publishing or withdrawing a price is 409 `spares_after_cut`, and changes nothing, if it would newly leave a cut followed directly by a price with `spares_before`. Any other refusal comes first.
+
+- **To end a sale,** publish the usual price again without `spares_before`. Those who had kept an old price go back to it. If a price that spares is still to come, publish the sale's end first, and then the sale. To call both off, withdraw the sale first.
+- **To let customers keep a lasting cut,** publish its amount again before the rise.
+
+The refusal only looks at a sale's last price. So a price that spares straight after one of these sales is taken, and customers keep the sale's price:
+- A sale whose amount was published again, or that went up in steps, such as $5 and then $10.
+- A sale that the plan opened with.
+- A sale that's no lower than the price before it, such as $35 between $31 and $40.
+
+Pairs that an older build took stay as they are, and block nothing else.
+
 ## Leaving and coming back
 Days after a cancellation's `last_day` have the terms `{"status": "canceled"}`, and are billed as paused days are. A change to those terms has only the reason `canceled`, and a change from them only `reinstated`. Renewals and other changes go on through the last day.
 

@@ -94,42 +94,59 @@ pub fn latest_day_begun(staff: Staff<Text>, edit tx: Tx) -> Date {
 
 // ## Changing prices
 
-// Takes the lock, and returns today for a plan's prices. The day that the plan opened has begun
-// too.
-fn lock_prices(staff: Staff<Text>, edit tx: Tx, plan_id: Int) -> Date {
+// Every change to a plan's prices goes through here. `change` is given today, and writes the rows.
+fn change_prices(
+  staff: Staff<Text>,
+  edit tx: Tx,
+  id: Int,
+  change: fn(edit Tx, Date) fails error.Error,
+) {
   lock(edit tx)
-  opened_on = error.found(find_plan(edit tx, plan_id)).prices[0].starts_on
-  max(opened_on, latest_day_begun(staff, edit tx))
+  before = error.found(find_plan(edit tx, id))
+
+  // The day that the plan opened has begun too.
+  today = max(before.prices[0].starts_on, latest_day_begun(staff, edit tx))
+  change(edit tx, today)
+
+  after = find_plan(edit tx, id) else panic("a plan is never removed")
+  if after.newly_spares_after_cut(before) {
+    fail error.conflict(
+      "A price with spares_before would come straight after a cut, so customers would keep the cut.",
+      code: "spares_after_cut",
+    )
+  }
 }
 
 // A day that has begun keeps its price, so a new one starts tomorrow at the earliest.
 fn publish_price(staff: Staff<Text>, edit tx: Tx, id: Int, price: Price) -> Created<Price> {
-  today = lock_prices(staff, edit tx, id)
-  if price.starts_on <= today {
-    fail error.bad_request("A price has to start after today.", code: "too_early")
-  }
+  change_prices(staff, edit tx, id, (same, today) => {
+    if price.starts_on <= today {
+      fail error.bad_request("A price has to start after today.", code: "too_early")
+    }
 
-  if price.spares_before is some(cutoff) and cutoff > price.starts_on {
-    fail error.bad_request("spares_before can't be after starts_on.", code: "bad_cutoff")
-  }
+    if price.spares_before is some(cutoff) and cutoff > price.starts_on {
+      fail error.bad_request("spares_before can't be after starts_on.", code: "bad_cutoff")
+    }
 
-  Created(
-    tx.execute_one<Price>("""
+    _ = same.execute_one<Price>("""
       insert into {access.prices_for_staff(staff)} (plan_id, starts_on, cents, spares_before)
       values ({id}, {price.starts_on}, {price.cents}, {price.spares_before})
       on conflict do nothing returning *
       """)
       else fail error.conflict("The plan has a price for that day.", code: "price_exists")
-  )
+  })
+
+  Created(price)
 }
 
 fn withdraw_price(staff: Staff<Text>, edit tx: Tx, id: Int, starts_on: Date) {
-  today = lock_prices(staff, edit tx, id)
-  if starts_on <= today {
-    fail error.conflict("Only a price that's still to come can be withdrawn.", code: "too_late")
-  }
+  change_prices(staff, edit tx, id, (same, today) => {
+    if starts_on <= today {
+      fail error.conflict("Only a price that's still to come can be withdrawn.", code: "too_late")
+    }
 
-  tx.must_change(
-    "delete from {access.prices_for_staff(staff)} where plan_id = {id} and starts_on = {starts_on}"
-  )
+    same.must_change(
+      "delete from {access.prices_for_staff(staff)} where plan_id = {id} and starts_on = {starts_on}"
+    )
+  })
 }

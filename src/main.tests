@@ -271,13 +271,9 @@ test "a customer who is spared a second time keeps the price that they were payi
   with_server(() => {
     add_plans()
     ann = subscriber("ann", 1)
-    for body in [
-      `{"starts_on":"2027-03-02","cents":4000,"spares_before":"2027-03-02"}`,
-      `{"starts_on":"2027-03-10","cents":2000}`,
-      `{"starts_on":"2027-04-01","cents":5000,"spares_before":"2027-04-01"}`,
-    ] {
-      expect admin().post("/plans/1/prices", body).status() == 201
-    }
+    price_basic("03-02", 4000, spares_before: on("03-02"))
+    price_basic("03-10", 2000)
+    store_price(on("04-01"), 5000, spares_before: on("04-01"))
 
     skip_to("03-31")
     bo = subscriber("bo", 1)
@@ -420,7 +416,7 @@ test "whatever the clock says, staff can change just the prices of days that hav
   set_time_limit(5m)
   april = on("04-01")
   with_server(() => {
-    add_plans()
+    _ = add_plan("Basic", 1, 1)  // Every amount is the same, so that none is a cut.
     var days = [on("03-01")] + ["03-10", "03-31", "04-01", "04-02"].map(on)
     for starts_on in days[1..] {
       _ = admin()
@@ -440,7 +436,7 @@ test "whatever the clock says, staff can change just the prices of days that hav
           starts_on = april.plus_days(starts) else panic("it's near 2027")
           body = json.object()
             .put("starts_on", starts_on)
-            .put("cents", 2)
+            .put("cents", 1)
             .put("spares_before", if spares { some(starts_on) } else { none })
           _ = admin().post("/plans/1/prices", body.finish())
           if starts_on > begun { days.push_unique(starts_on) }
@@ -763,8 +759,7 @@ test "a sale can't be ended by a price that would let a customer keep it" {
     _ = subscriber("ann", 1)
     expect publish_rise().status() == 201
     price_basic("05-10", 500)
-    refused = publish_rise("05-13")
-    expect refused.status() == 409 and refused.text_at("code") == "spares_after_cut"
+    expect problem(publish_rise("05-13")) == "409 spares_after_cut"
     price_basic("05-13", 4000)
 
     skip_to("06-01")
@@ -782,8 +777,7 @@ test "a sale can't be put just before a price that spares, or left there by a wi
     add_plans()
     ann = subscriber("ann", 1)
     _ = publish_rise()
-    refused = publish_price("03-10", 500)
-    expect refused.status() == 409 and refused.text_at("code") == "spares_after_cut"
+    expect problem(publish_price("03-10", 500)) == "409 spares_after_cut"
     price_basic("03-13", 3100)
     price_basic("03-10", 500)
     expect problem(withdraw_price("03-13")) == "409 spares_after_cut"
@@ -804,8 +798,7 @@ test "a lasting cut can be kept, once its amount has been published again" {
     add_plans()
     ann = subscriber("ann", 1)
     price_basic("03-10", 2000)
-    refused = publish_rise()
-    expect refused.status() == 409 and refused.text_at("code") == "spares_after_cut"
+    expect problem(publish_rise()) == "409 spares_after_cut"
     price_basic("03-31", 2000)
     expect publish_rise().status() == 201
 
@@ -816,6 +809,33 @@ test "a lasting cut can be kept, once its amount has been published again" {
       "correction 03-10 to 03-31 1420 price_change",
       "advance 04-01 to 04-30 2000 renewal",
     ]
+  })
+}
+
+test "a price can't turn the one after it into a cut that's kept, and other refusals come first" {
+  with_server(() => {
+    add_plans()
+    price_basic("03-20", 3100)
+    _ = publish_rise()
+    expect problem(publish_price("03-10", 3200)) == "409 spares_after_cut"
+    expect problem(publish_price("03-01", 3200)) == "400 too_early"
+    expect problem(publish_price("03-25", 500, on("03-26"))) == "400 bad_cutoff"
+    expect problem(publish_price("03-20", 500)) == "409 price_exists"
+    expect price_days() == ["2027-03-01", "2027-03-20", "2027-04-01"]
+  })
+}
+
+test "a cut that could be kept already blocks nothing, but can't be swapped for another" {
+  with_server(() => {
+    add_plans()
+    price_basic("03-10", 500)
+    store_price(on("04-01"), 4000, spares_before: on("04-01"))
+    price_basic("03-05", 3500)
+    price_basic("05-01", 5000, spares_before: on("05-01"))
+    expect withdraw_price("03-05").status() == 204
+    expect problem(publish_price("03-20", 400)) == "409 spares_after_cut"
+    expect problem(withdraw_price("04-01")) == "409 spares_after_cut"
+    expect withdraw_price("03-10").status() == 204
   })
 }
 
@@ -1595,6 +1615,17 @@ fn hold_up_invoices(time_held: Duration) {
   }
 }
 
+test "of a sale and a price that spares, sent at once, one is refused" {
+  with_server(() => {
+    add_plans()
+    answers = tasks.map_index(2, at => {
+      outcome(if at == 0 { publish_price("03-10", 500) } else { publish_rise() }, 201)
+    })
+
+    expect answers.sorted() == ["saved", "spares_after_cut"]
+  })
+}
+
 // `issue` works out an invoice, but is kept from saving it until after the clock has been set back
 // and staff's request has been sent. Returns the reply to that.
 fn race_an_invoice(issue: fn(), lag: Duration, send: fn() -> Reply) -> Reply {
@@ -1767,7 +1798,10 @@ fn set_up_customer(name: Str) -> Customer {
   // A plan of their own puts their name on their invoices, where a leak would show it.
   tier = Int(name.bytes[0])  // The names have different initials.
   plan_id = add_plan("Plan for {name}", tier, 1_234_567 * tier).int_at("id")
-  _ = admin().post("/plans/{plan_id}/prices", `{"starts_on":"2027-03-21","cents":4000}`)
+  _ = admin().post(
+    "/plans/{plan_id}/prices",
+    `{"starts_on":"2027-03-21","cents":4000,"spares_before":"2027-03-01"}`,
+  )
   _ = admin().post("/plans/{plan_id}/prices", `{"starts_on":"2027-03-22","cents":5000}`)
   _ = admin().delete("/plans/{plan_id}/prices/2027-03-22")
   _ = move_coupon(1, "04-20")

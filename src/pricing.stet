@@ -77,3 +77,61 @@ pub proof fn loyalty_never_costs_more(plan: Plan, earlier: Date, later: Date, da
   require earlier <= later
   claim plan.price_for(earlier, day).cents <= plan.price_for(later, day).cents
 }
+
+// ## Cuts
+// A cut is a price that's lower than the one before it. It may be only a sale, and a price that
+// spares straight after it would let customers keep it for good.
+
+spec fn Plan.is_cut(self, at: Int) -> Bool {
+  1 <= at < @prices.size and @prices[at].cents < @prices[at - 1].cents
+}
+
+// Whether `cut` is a cut, and is followed directly by `next`, which spares.
+spec fn Plan.spares_after(self, cut: Price, next: Price) -> Bool {
+  next.spares_before is not none and any at in 2..@prices.size {
+    @is_cut(at - 1) and @prices[at - 1] == cut and @prices[at] == next
+  }
+}
+
+// Each cut that's followed directly by a price that spares, with that price.
+fn Plan.spared_cuts(self) -> Set<(Price, Price)> {
+  claim every cut: Price {
+    every next: Price { result.has((cut, next)) == @spares_after(cut, next) }
+  }
+
+  var pairs = Set<(Price, Price)>()
+  for at in 2..@prices.size {
+    invariant every pair in pairs { @spares_after(pair.0, pair.1) }
+    invariant every done in 2..at {
+      if @is_cut(done - 1) and @prices[done].spares_before is not none {
+        pairs.has((@prices[done - 1], @prices[done]))
+      }
+    }
+
+    (earlier, cut, next) = (@prices[at - 2], @prices[at - 1], @prices[at])
+    if cut.cents < earlier.cents and next.spares_before is not none { pairs.add((cut, next)) }
+  }
+
+  pairs
+}
+
+// Whether this has such a pair that the plan didn't have `before`.
+pub fn Plan.newly_spares_after_cut(self, before: Plan) -> Bool {
+  claim result == any at in 2..@prices.size {
+    @is_cut(at - 1)
+      and @prices[at].spares_before is not none
+      and not before.spares_after(@prices[at - 1], @prices[at])
+  }
+
+  not before.spared_cuts().has_all(@spared_cuts())
+}
+
+// After a change that's allowed, nobody goes on paying a cut that has ended, unless it could be
+// kept before the change.
+pub proof fn no_cut_is_newly_kept(before: Plan, after: Plan, at: Int, since: Date, day: Date) {
+  require not after.newly_spares_after_cut(before)
+  require after.is_cut(at) and at + 1 < after.prices.size and after.prices[at + 1].starts_on <= day
+  claim if after.price_for(since, day) == after.prices[at] {
+    before.spares_after(after.prices[at], after.prices[at + 1])
+  }
+}
