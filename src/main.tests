@@ -1448,6 +1448,54 @@ test "running a coupon again reprices the open month of someone who had it, and 
   })
 }
 
+test "a coupon that's run again months later counts only from the day of the move" {
+  with_server(() => {
+    ann = subscriber_with("HALF")
+    skip_to("11-28")
+    _ = issued(9)
+    _ = move_coupon(half_id, "11-30")
+    preview = ann.get("/subscriptions/2/preview")
+    expect preview.int_at("total_cents") == 2945
+    expect outline(preview) == [
+      "credit 11-28 to 11-30 -310 coupon_started",
+      "correction 11-28 to 11-30 155 coupon_started",
+      "advance 12-01 to 12-31 3100 coupon_ended",
+    ]
+
+    skip_to("12-01")
+    expect issued(10).body == preview.body
+  })
+}
+
+test "a coupon that's run again in the month that it ran out leaves the days in between alone" {
+  with_server(() => {
+    ann = subscriber_with("HALF")
+    skip_to("03-26")
+    is_older_move = each(false, true)
+    if is_older_move {
+      moves = `[{"moved_on":"2027-03-26","old_last_day":"2027-03-20"}]`
+      send_sql(
+        "update coupon set last_day = '2027-04-10', moves = {moves}::text::jsonb where id = 2"
+      )
+    } else {
+      _ = move_coupon(half_id, "04-10")
+    }
+
+    preview = ann.get("/subscriptions/2/preview")
+    expect preview.int_at("total_cents") == 2283
+    expect outline(preview) == [
+      "credit 03-26 to 03-31 -600 coupon_started",
+      "correction 03-26 to 03-31 300 coupon_started",
+      "advance 04-01 to 04-10 516 renewal",
+      "advance 04-11 to 04-30 2067 coupon_ended",
+    ]
+
+    skip_to("03-28")
+    for last_day in ["03-28", "04-10"] { _ = move_coupon(half_id, last_day) }
+    expect ann.get("/subscriptions/2/preview").body == preview.body
+  })
+}
+
 test "the line after a pause is compared with a settled day as it was settled" {
   with_server(() => {
     ann = subscriber_with("HALF")
