@@ -40,16 +40,12 @@ pub fn Coupon.move_last_day(edit self, last_day: Date, today: Date) {
     if day <= today and day <= old @last_day { day <= @last_day }
   }
 
-  // Whenever a subscription started, the move gives no day of a settled month the coupon, and takes
-  // it from none. Every other day goes by the new last day alone.
+  // The move gives no earlier day the coupon, and takes it from none. From today on, days go by the
+  // new last day alone.
   claim every started_on: Date {
     every day: Date {
       @lasts_to(day, started_on)
-        == if calendar.is_settled(started_on, day, today) {
-          (old self).lasts_to(day, started_on)
-        } else {
-          day <= @last_day
-        }
+        == if day < today { (old self).lasts_to(day, started_on) } else { day <= @last_day }
     }
   }
 

@@ -5,7 +5,20 @@ import json { Json }
 import time { Date }
 
 pub data ModelPrice { plan: Int, starts_on: Date, cents: Int, spares_before: Date? = none }
-pub data ModelCoupon { code: Text, percent: Int, cents: Int, first_day: Date, last_day: Date }
+
+// Each of `lapses` is a last day that passed, and the day that the coupon was run again.
+pub data ModelCoupon {
+  code: Text,
+  percent: Int,
+  cents: Int,
+  first_day: Date,
+  last_day: Date,
+  lapses: List<(Date, Date)> = [],
+}
+
+fn ModelCoupon.has_ended(self, day: Date) -> Bool {
+  day > @last_day or @lapses.any(lapse => lapse.0 < day < lapse.1)
+}
 
 // These three are also how a client reads an invoice. A day that isn't active has only a status.
 pub data ModelTerms is Json {
@@ -178,18 +191,15 @@ pub fn Subscriber.redeem(edit self, coupon: ModelCoupon, today: Date) -> Bool {
   true
 }
 
-// The new last day applies to the whole of the open month, including days that have been lived.
+// The new last day applies from today. Days that have been lived stay as they were.
 pub fn Model.move_last_day(edit self, coupon: ModelCoupon, last_day: Date) -> Bool {
   today = @today
   if last_day < today or last_day < coupon.first_day { return false }
   for edit subscriber in @subscribers {
     if subscriber.is_gone(today) { continue }
     edit held = subscriber.coupons.first_where(each => each.code == coupon.code) else continue
+    if held.last_day < today { held.lapses.push((held.last_day, today)) }
     held.last_day = last_day
-    subscriber.past = subscriber.past.map(lived => {
-      is_open = lived.date >= subscriber.month_start(subscriber.month)
-      if is_open { subscriber.live(lived.date, lived.terms) } else { copy lived }
-    })
   }
 
   true
@@ -226,9 +236,9 @@ fn Subscriber.terms(self, listed: ModelPrice, today: Date) -> ModelTerms {
   ModelTerms { status: "active", tier: @plan, priced_on: price.starts_on, price_cents: price.cents }
 }
 
-// A day of the open month, on these terms but with the best coupon that counts on it.
+// A day, on these terms and with the best coupon that counts on it.
 fn Subscriber.live(self, date: Date, base: ModelTerms) -> ModelDay {
-  var terms = ModelTerms { ..base, coupon: none, discount_cents: 0 }
+  var terms = base
   price = terms.price_cents
   for coupon in @coupons {
     if terms.status != "active" or date < coupon.first_day or date > coupon.last_day { continue }
@@ -296,12 +306,12 @@ fn Subscriber.differences(self, before: ModelTerms, day: ModelDay) -> List<Text>
   now = after.tier else return ["paused"]
   is_new_coupon = after.coupon is not none and after.coupon != before.coupon
   old_coupon = @coupons.first_where(coupon => some(coupon.code) == before.coupon)
-  is_replaced = is_new_coupon and old_coupon is some(outdone) and day.date <= outdone.last_day
+  is_replaced = is_new_coupon and old_coupon is some(outdone) and not outdone.has_ended(day.date)
   [
     ("upgrade", now > was),
     ("downgrade", now < was),
     ("price_change", now == was and after.price_cents != before.price_cents),
-    ("coupon_ended", old_coupon is some(expired) and expired.last_day < day.date),
+    ("coupon_ended", old_coupon is some(expired) and expired.has_ended(day.date)),
     ("coupon_started", is_new_coupon and not is_replaced),
     ("coupon_replaced", is_replaced),
   ]
