@@ -1,9 +1,7 @@
 # Notes
 
 ## Open questions about the spec
-Each is followed by what the program does for now.
-- **When an expired coupon gets a new last day, does someone who had redeemed it get the days in between?** They get those in their open month, even ones that have passed. Days of a settled month keep their price (rule 6), and aren't credited.
-- **Is an expired coupon's own last day "the same day again", or "a day before today"?** It's 400 `too_early`. Nothing changes either way.
+There are none.
 
 ## Rules that must always hold
 1. No day is charged under two plans, and no day is left out.
@@ -22,6 +20,7 @@ Each is followed by what the program does for now.
 14. Once a month is settled, no day of it that's after a coupon's last day has that coupon's discount.
 15. Moving a coupon's last day changes nothing for a customer who never redeems that coupon.
 16. No change of price newly leaves a cut followed directly by a price with `spares_before`.
+17. Moving a coupon's last day never changes what an earlier day costs.
 
 ## Other rules
 - Any member of staff can get a new token for any account but the admin's, and so can act as a customer. Accounts can't be closed.
@@ -47,6 +46,8 @@ Each is followed by what the program does for now.
 - A cut and the price that spares after it are an old pair only while both stay. Putting another price in place of either makes a new pair, and so does bringing back one that was broken up.
 - A coupon counts from the day it's redeemed, or from its `first_day` if that's later. Each customer can redeem it once. Coupons don't stack, and codes ignore case.
 - A move of a coupon's last day comes after every invoice that's due by then, even one that's issued late. So it never changes the final invoice of a subscription that has ended, and a customer who comes back doesn't get the coupon again.
+- An expired coupon's own last day is a day before today, so moving it to that day is 400 `too_early`.
+- For the reasons after a pause, a coupon had ended on the days before it was run again, even in a month that an older build settled with its discount.
 - If a server's clock is behind, a move takes today to be the date of anyone's latest invoice, or of that coupon's latest move.
 - A percentage is rounded to the nearest cent of the monthly price, and a half goes to the customer.
 - The first n days of a month cost their exact share, rounded down. So two stretches of the same length can differ by a cent.

@@ -28,7 +28,7 @@ Each line has its days, terms, cents and reasons, and says them in words:
 
 > Credit of $21.00 for Basic, 2027-03-11 to 2027-03-31: 21 of 31 days at $31.00 a month. Reason: upgrade.
 
-A line's reasons compare it with the day before, or with what was billed. A charge or a correction that says `resumed` goes on to say what has changed since the last day that wasn't paused. A coupon that gives way to another on or before its own `last_day` is `coupon_replaced`, in place of `coupon_ended` and `coupon_started`.
+A line's reasons compare it with the day before, or with what was billed. A charge or a correction that says `resumed` goes on to say what has changed since the last day that wasn't paused. A coupon that gives way to another on a day when it's still running is `coupon_replaced`, in place of `coupon_ended` and `coupon_started`.
 
 A line's `priced_on` is the day that its price started. A charge or a correction shows that of its first day, and a credit that of the line that billed its days. The same amount, published again, isn't a change of terms: it cuts no line, and causes no credit, correction or reason. Its `spares_before` still counts.
 
@@ -53,7 +53,9 @@ As the next day begins, the subscription has ended, and gets an invoice that bil
 Subscribing again starts afresh that day, with a new renewal day. The id stays, invoice and change numbers carry on, and a coupon that was redeemed before stays used.
 
 ## Moving a coupon's last day
-Staff can cut a coupon short, extend it, or run it again once it has expired. The new day applies to those who have redeemed it already, and each customer still redeems it only once. Days of their open month that were billed otherwise are credited and corrected on the next invoice, and the preview shows that at once. A month that has been settled stays as it was.
+Staff can cut a coupon short, extend it, or run it again once it has expired. The new day applies to those who have redeemed it already, and each customer still redeems it only once. Days of their open month that were billed otherwise are credited and corrected on the next invoice, and the preview shows that at once.
+
+A move never changes what an earlier day costs. So a coupon that's run again counts from the day of the move. The days between its old last day and that one get no discount from it, whatever moves follow, and a line's reasons take it to have ended on them. That goes for an older build's moves too, but a month that has been settled stays as it was.
 
 A move isn't one of a customer's changes, so it isn't in their list and doesn't count toward their limit.
 

@@ -18,18 +18,6 @@ pub fn month(started_on: Date, number: Int) -> Month {
   Month { first_day, size: time.days_between(first_day, renewal) }
 }
 
-// The number of the month that a day is in.
-fn month_number(started_on: Date, day: Date) -> Int {
-  months = (day.year - started_on.year) * 12 + day.month - started_on.month
-  renewal_day = min(started_on.day, time.days_in_month(day.year, day.month))
-  if day.day < renewal_day { months } else { months + 1 }
-}
-
-// Whether a renewal has come since `day`. It settles that month, even if its invoice is late.
-pub fn is_settled(started_on: Date, day: Date, today: Date) -> Bool {
-  day < today and month_number(started_on, day) < month_number(started_on, today)
-}
-
 pub fn Month.day(self, offset: Int) -> Date {
   claim @offset(result) == offset
 
@@ -47,13 +35,6 @@ pub fn Month.renewal(self) -> Date {
   claim every day: Date { @has(day) == (@first_day <= day < result) }
 
   @day(@size)
-}
-
-// A day is settled from the renewal that ends its month.
-pub proof fn renewal_settles_a_month(started_on: Date, number: Int, day: Date, today: Date) {
-  claim if month(started_on, number) returns billed and billed.has(day) {
-    is_settled(started_on, day, today) == (billed.renewal() <= today)
-  }
 }
 
 // There's no gap between months, and no day is in two of them.

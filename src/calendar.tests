@@ -14,12 +14,3 @@ test "each month begins where the last one ends, whatever the starting day" {
     }
   }
 }
-
-test "a day is settled from the next renewal on, even one that a short month brings forward" {
-  started_on = on(each("01-01", "01-15", "01-29", "01-31"))
-  billed = month(started_on, each(1..15))
-  for day in billed.first_day.through(billed.last_day()) {
-    expect not is_settled(started_on, day, today: billed.last_day())
-    expect is_settled(started_on, day, today: billed.renewal())
-  }
-}

@@ -1,7 +1,6 @@
 // Coupons, which take something off a plan's monthly price for a range of days.
 import json { Json }
 import time { Date }
-import ./calendar
 import ./pricing { Cents }
 
 pub type Percent = Int where 1 <= it <= 100
@@ -42,11 +41,8 @@ pub fn Coupon.move_last_day(edit self, last_day: Date, today: Date) {
 
   // The move gives no earlier day the coupon, and takes it from none. From today on, days go by the
   // new last day alone.
-  claim every started_on: Date {
-    every day: Date {
-      @lasts_to(day, started_on)
-        == if day < today { (old self).lasts_to(day, started_on) } else { day <= @last_day }
-    }
+  claim every day: Date {
+    @lasts_to(day) == if day < today { (old self).lasts_to(day) } else { day <= @last_day }
   }
 
   // An invoice that's due by today doesn't see the move, and a later one does.
@@ -72,15 +68,12 @@ pub fn Coupon.as_of(self, day: Date) -> Coupon {
   }
 }
 
-// Whether the coupon hasn't run out by `day`, for a subscription with this start. If it had when
-// that day's month was settled, running it again can't change the day's price.
-pub fn Coupon.lasts_to(self, day: Date, started_on: Date) -> Bool {
+// Whether the coupon hasn't run out on `day`. One that's run again stays out until that move.
+pub fn Coupon.lasts_to(self, day: Date) -> Bool {
   claim if result { day <= @last_day }
   claim if @moves.is_empty() { result == (day <= @last_day) }
 
-  day <= @last_day and not @moves.any(move => {
-    move.old_last_day < day and calendar.is_settled(started_on, day, today: move.moved_on)
-  })
+  day <= @last_day and not @moves.any(move => move.old_last_day < day < move.moved_on)
 }
 
 // A coupon can make a month free, but never pays the customer. A percentage is rounded to the

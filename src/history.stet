@@ -153,16 +153,14 @@ pub fn History.last_unpaused_before(self, day: Date) -> Date {
 }
 
 // The coupon that this change redeemed, if it counts on `day`.
-fn Change.coupon_on(self, day: Date, started_on: Date) -> Coupon? {
+fn Change.coupon_on(self, day: Date) -> Coupon? {
   :redeem(coupon) = @effect else return none
-  if @first_day <= day and coupon.lasts_to(day, started_on) { coupon } else { none }
+  if @first_day <= day and coupon.lasts_to(day) { coupon } else { none }
 }
 
 // Whether the coupon with this code counts on `day`, even if a better one is used.
 pub fn History.has_coupon_on(self, day: Date, code: Str) -> Bool {
-  @changes.any(
-    change => change.coupon_on(day, @signup.since) is some(coupon) and coupon.code == code
-  )
+  @changes.any(change => change.coupon_on(day) is some(coupon) and coupon.code == code)
 }
 
 // Coupons don't stack. A day gets whichever takes the most off, and of equals the one that was
@@ -170,21 +168,17 @@ pub fn History.has_coupon_on(self, day: Date, code: Str) -> Bool {
 fn History.best_coupon(self, day: Date, price: Cents) -> Coupon? {
   claim if result is some(best) {
     day <= best.last_day
-      and best.lasts_to(day, @signup.since)
+      and best.lasts_to(day)
       and @changes.any(change => change.effect == :redeem(best) and change.first_day <= day)
   }
 
   claim every change in @changes {
-    if change.effect is :redeem(coupon)
-        and change.first_day <= day
-        and coupon.lasts_to(day, @signup.since) {
+    if change.effect is :redeem(coupon) and change.first_day <= day and coupon.lasts_to(day) {
       result is some(best) and best.off.of(price) >= coupon.off.of(price)
     }
   }
 
-  @changes
-    .filter_map(change => change.coupon_on(day, @signup.since))
-    .min_by(coupon => -coupon.off.of(price))
+  @changes.filter_map(change => change.coupon_on(day)).min_by(coupon => -coupon.off.of(price))
 }
 
 pub fn History.terms_on(self, day: Date) -> Terms {
@@ -200,12 +194,13 @@ pub fn History.terms_on(self, day: Date) -> Terms {
         == (@best_coupon(day, deal.price_cents).map(best => best.off.of(deal.price_cents)) else 0)
   }
 
-  // No day after a coupon's last has its discount.
+  // No day after a coupon's last has its discount, and nor does one on which it had run out.
   claim if result is :active(deal) and (deal.coupon is not none or deal.discount_cents > 0) {
     any change in @changes {
       change.effect is :redeem(coupon)
         and deal.coupon == some(coupon.code)
         and day <= coupon.last_day
+        and coupon.lasts_to(day)
     }
   }
 
@@ -245,6 +240,26 @@ pub proof fn old_price_lasts_until_a_switch(history: History, at: Int, from: Dat
   claim if is_lowest and history.terms_on(day) is :active(deal) {
     deal.price_cents == min(prices[at - 1].cents, stay.plan.list_price(day).cents)
   }
+}
+
+// Whether this is the change `before`, apart from a move of its coupon's last day that leaves `day`
+// alone. `Coupon.move_last_day` claims that of every day before the move.
+spec fn Change.is_moved_from(self, before: Change, day: Date) -> Bool {
+  if before.effect is :redeem(was) and @effect is :redeem(now) {
+    @first_day == before.first_day
+      and now.code == was.code
+      and now.off == was.off
+      and now.lasts_to(day) == was.lasts_to(day)
+  } else {
+    self == before
+  }
+}
+
+// So moving a coupon's last day never changes what an earlier day costs.
+pub proof fn moves_keep_the_past(before: History, after: History, day: Date) {
+  require after.signup == before.signup and after.changes.size == before.changes.size
+  require every at, change in after.changes { change.is_moved_from(before.changes[at], day) }
+  claim after.terms_on(day).monthly_cents() == before.terms_on(day).monthly_cents()
 }
 
 // The month that's billed by the invoice with this number.

@@ -1431,7 +1431,7 @@ test "a clock that's behind can't put a move before the last one" {
   })
 }
 
-test "running a coupon again reprices the open month of someone who had it, and no settled one" {
+test "running a coupon again gives it back to someone who had it, and changes no settled month" {
   with_server(() => {
     ann = subscriber_with("HALF")
     skip_to("04-11")
@@ -1440,8 +1440,8 @@ test "running a coupon again reprices the open month of someone who had it, and 
     expect problem(redeem(ann, "HALF")) == "409 coupon_used"
     skip_to("05-01")
     expect outline(issued(3)) == [
-      "credit 04-01 to 04-20 -2066 coupon_started",
-      "correction 04-01 to 04-20 1033 coupon_started",
+      "credit 04-11 to 04-20 -1033 coupon_started",
+      "correction 04-11 to 04-20 517 coupon_started",
       "advance 05-01 to 05-31 3100 renewal",
     ]
     expect issued(2).body == second.body
@@ -1493,6 +1493,21 @@ test "a coupon that's run again in the month that it ran out leaves the days in 
     skip_to("03-28")
     for last_day in ["03-28", "04-10"] { _ = move_coupon(half_id, last_day) }
     expect ann.get("/subscriptions/2/preview").body == preview.body
+  })
+}
+
+test "a coupon that gives way between its old last day and the move has ended, and isn't replaced" {
+  with_server(() => {
+    ann = subscriber_with("HALF")
+    _ = redeem(ann, "TEN")
+    skip_to("03-26")
+    _ = move_coupon(half_id, "04-30")
+    expect outline(ann.get("/subscriptions/2/preview")) == [
+      "credit 03-21 to 03-31 -1100 coupon_started",
+      "correction 03-21 to 03-25 450 coupon_ended+coupon_started",
+      "correction 03-26 to 03-31 300 coupon_replaced",
+      "advance 04-01 to 04-30 1550 renewal",
+    ]
   })
 }
 

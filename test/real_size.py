@@ -235,12 +235,15 @@ def check_moves_among_renewals():
     wait_until(f"{CROWD} renewals among moves", move_and_look)
     print(f"the slowest of {len(waits)} moves: {max(waits):.2f} s")
 
-    # Those invoices were due before any move. The next ones take half off both months.
+    # Those invoices were due before any move. The next ones take half off from the day of the first.
     days = int(sql(f"select (date '{started_on}' + interval '1 month')::date - date '{started_on}'"))
     billed = sql(f"select count(*), due_cents from invoice where number = 2 and customer_id in {crowd} group by 2")
     assert billed == f"{CROWD}|{3100 - 3100 * 10 // days + 1550 * 10 // days}", billed
     preview = call(f"/subscriptions/{sql(f'{crowd} limit 1')}/preview")
-    assert [line["cents"] for line in preview["lines"]] == [-3100, 1550, 1550], preview
+    moved_on = sql(f"select moves -> 0 ->> 'moved_on' from coupon where id = {coupon}")
+    gone, size = int(moved_on[-2:]) - 1, preview["lines"][0]["days_in_month"]
+    expected = [3100 * gone // size - 3100, 1550 - 1550 * gone // size, 1550]
+    assert [line["cents"] for line in preview["lines"]] == expected, preview
 
 
 def check_long_coupon():
