@@ -1094,6 +1094,55 @@ test "a last day that's a renewal day is billed, on the plan that was waiting" {
   })
 }
 
+// Staff give Ann a last day of 12-31, and she brings it forward on 03-10.
+fn leaves_sooner() -> TestClient {
+  add_plans()
+  ann = subscriber("ann", 1)
+  _ = cancel(admin(), "03-31")
+  expect problem(cancel(ann)) == "409 already_canceled"
+  _ = cancel(admin(), "12-31")
+  skip_to("03-10")
+  canceled = cancel(ann)
+  expect canceled.status() == 201
+  expect canceled.text_at("last_day") == "2027-03-31" and canceled.int_at("by") == 2
+  ann
+}
+
+test "a customer can bring staff's far-off last day forward, but still can't call it off" {
+  with_server(() => {
+    ann = leaves_sooner()
+    expect problem(cancel(ann)) == "409 already_canceled" and reinstate(ann).status() == 403
+    expect admin().get("/subscriptions").text_at("items.0.last_day") == "2027-03-31"
+    skip_to("04-01")
+    expect closing(issued(2)) == "2027-04-01: total 0, credit_brought 0, due 0, refund 0"
+    expect outline(issued(2)).is_empty()
+  })
+}
+
+test "staff call off a last day that was brought forward altogether" {
+  with_server(() => {
+    ann = leaves_sooner()
+    expect reinstate(admin()).status() == 201
+    expect not ann.get("/subscriptions/2").contains("last_day")
+    expect cancel(ann).status() == 201 and reinstate(ann).status() == 201
+  })
+}
+
+test "a last day on the renewal day can be brought forward, until that day has begun" {
+  with_server(() => {
+    add_plans()
+    ann = subscriber("ann", 1)
+    _ = cancel(admin(), "04-01")
+    expect cancel(ann, "03-31").status() == 403
+    expect cancel(ann).status() == 201
+
+    _ = cancel(admin(), "04-01")
+    send_sql("update subscription set renews_at = '2028-01-01'")  // This holds the job off.
+    skip_to("04-01")
+    expect problem(cancel(ann)) == "409 already_canceled"
+  })
+}
+
 test "at the limit a customer can cancel, and only staff can call it off" {
   with_server(() => {
     add_plans()
