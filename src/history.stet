@@ -433,6 +433,11 @@ fn History.has_redeemed(self, coupon: Coupon) -> Bool {
 // The account that asks to cancel or to reinstate. Unless it's staff, it's the subscriber's own.
 pub data Asker { id: Int, is_staff: Bool }
 
+// Whether the cancellation at this position still stands, as nobody has reinstated since.
+spec fn History.stands(self, at: Int) -> Bool {
+  every later in at + 1..@changes.size { @changes[later].effect is not :reinstate(_) }
+}
+
 // Service ends on the day before the renewal, unless staff give a `last_day`.
 pub fn History.cancel(edit self, asker: Asker, last_day: Date?, today: Date, renewal: Date) {
   require today < renewal and not @has_ended(today)
@@ -448,6 +453,12 @@ pub fn History.cancel(edit self, asker: Asker, last_day: Date?, today: Date, ren
     @cancellation()?.by == some(asker.id) and every day: Date {
       @has_ended(day) == if last_day is some(last) { day > last } else { day >= renewal }
     }
+  }
+
+  // Whatever is waiting, a customer who asks to leave isn't renewed. They never put an ending off.
+  claim if not asker.is_staff and last_day is none { @has_ended(renewal) }
+  claim every day: Date {
+    if not asker.is_staff and (old self).has_ended(day) { @has_ended(day) }
   }
 
   if not asker.is_staff {
@@ -467,6 +478,13 @@ pub fn History.reinstate(edit self, asker: Asker, today: Date) {
   claim if succeeds { @follows(old self, today) and @last_day() is none } else { self == old self }
   claim succeeds
     == ((old self).cancellation() is some(waiting) and (asker.is_staff or waiting.by == asker.id))
+
+  // A customer never calls off someone else's, whatever has been asked for since.
+  claim every at, change in (old self).changes {
+    if succeeds and change.effect is :cancel(waiting) and (old self).stands(at) {
+      asker.is_staff or waiting.by == asker.id
+    }
+  }
 
   cancellation = @cancellation() else fail Refusal.not_canceled
   if not asker.is_staff and cancellation.by != asker.id { fail Refusal.canceled_by_staff }

@@ -59,6 +59,15 @@ claim before ledger.Ledger.save_last_change(changed, _, customer) inside db.chan
   }
 }
 
+// No other request moves a last day, or calls it off.
+claim before ledger.Ledger.save_last_change(changed, _, _) inside db.change {
+  history.History.cancel called
+    or history.History.reinstate called
+    or any ledger.Ledger.catch_up(current, _, _, _) returned _ {
+      changed.history.last_day() == current.history.last_day()
+    }
+}
+
 // A customer only comes back once they've had their final invoice, and no sooner than its date.
 claim before ledger.open(_, customer, new) inside db.change {
   new.earlier.invoices == 0 or any ledger.Ledger.catch_up(ended, _, owner, _) returned _ {

@@ -2674,6 +2674,26 @@ test "the model agrees about a customer who leaves and comes back three times in
   ])
 }
 
+test "the model agrees about last days that customers bring forward" {
+  joining = Joining { plan: 2, offer: none }
+  try_history(on("03-31"), joining, joining, 0, [
+    :ann(:cancel),
+    :ann(:staff_cancel(35)),
+    :bo(:staff_cancel(30)),
+    :pass(20),
+    :ann(:cancel),
+    :ann(:reinstate(false)),
+    :bo(:cancel),
+    :bo(:reinstate(true)),
+    :bo(:cancel),
+    :bo(:reinstate(false)),
+    :pass(12),
+    :ann(:come_back(1, none)),
+    :ann(:cancel),
+    :ann(:reinstate(false)),
+  ])
+}
+
 test "the model agrees about a coupon that's cut short and run again, for customers out of step" {
   half = Offer { off: :percent(50), after: 0, length: 35 }
   try_history(on("03-31"), Joining { plan: 2, offer: half }, Joining { plan: 1, offer: none }, 2, [

@@ -206,9 +206,9 @@ pub fn Model.move_last_day(edit self, coupon: ModelCoupon, last_day: Date) -> Bo
 }
 
 pub fn Subscriber.cancel(edit self, is_staff: Bool, last_day: Date?, today: Date) -> Bool {
-  if @is_gone(today) or (@last_day is not none and not is_staff) { return false }
+  if @is_gone(today) or (not is_staff and @is_gone(@renews_on())) { return false }
+  @is_canceled_by_staff = is_staff or @last_day is not none
   @last_day = last_day else @renews_on().plus_days(-1)
-  @is_canceled_by_staff = is_staff
   true
 }
 
