@@ -21,6 +21,7 @@ There are none.
 15. Moving a coupon's last day changes nothing for a customer who never redeems that coupon.
 16. No change of price newly leaves a cut followed directly by a price with `spares_before`.
 17. Moving a coupon's last day never changes what an earlier day costs.
+18. A customer can never put off or call off a cancellation by staff.
 
 ## Other rules
 - Any member of staff can get a new token for any account but the admin's, and so can act as a customer. Accounts can't be closed.

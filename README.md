@@ -48,6 +48,8 @@ Pairs that an older build took stay as they are, and block nothing else.
 ## Leaving and coming back
 Days after a cancellation's `last_day` have the terms `{"status": "canceled"}`, and are billed as paused days are. A change to those terms has only the reason `canceled`, and a change from them only `reinstated`. Renewals and other changes go on through the last day.
 
+If staff have set a last day that's on or after the next renewal, the customer's own cancellation brings it forward to the day before that renewal. With any earlier one it's 409 `already_canceled`. That change is `by` the customer, but the cancellation is still staff's. So only staff can call it off, and that calls it off altogether.
+
 As the next day begins, the subscription has ended, and gets an invoice that bills nothing ahead. Only that one has `"final": true` and `refund_cents`. Refunds are paid elsewhere. The preview and every change then get 409 `ended`, and the subscription shows its last day's plan.
 
 Subscribing again starts afresh that day, with a new renewal day. The id stays, invoice and change numbers carry on, and a coupon that was redeemed before stays used.
@@ -80,7 +82,7 @@ Money is in cents. Days are in UTC, written as `2027-03-11`, and a `last_day` is
 | | `POST /subscriptions/:id/resume` | Ends the pause, and calls off any that are still to come |
 | | `POST /subscriptions/:id/coupons` | `code` |
 | That customer, or staff | `GET /subscriptions/:id` | Today's terms, and any waiting downgrade, pauses or `last_day`. It has `renews_on` if a renewal is coming |
-| | `POST /subscriptions/:id/cancel` | Ends service on the day before the next renewal. Only staff can give a `last_day?`, which is today or later, or replace a cancellation that's waiting |
+| | `POST /subscriptions/:id/cancel` | Ends service on the day before the next renewal. Only staff can give a `last_day?`, which is today or later. A customer can only replace a cancellation that's waiting with an earlier one |
 | | `POST /subscriptions/:id/reinstate` | Calls the cancellation off. A customer can only call off their own |
 | | `GET /subscriptions/:id/changes` | The history, newest first. A `cancel` or a `reinstate` has `by`, the id of the account that asked |
 | | `GET /subscriptions/:id/invoices` | Each invoice's totals, newest first |

@@ -509,5 +509,9 @@ pub Migrations is db.Schema {
     // An older build would apply a coupon's new last day to months that have been settled.
     db.step("add_coupon_moves", "alter table coupon add moves jsonb not null default '[]'")
       .block_rollback(),
+
+    // An older build would let a customer call off staff's cancellation, once they've brought it
+    // forward.
+    db.step("bring_last_day_forward", "select 1 as bring_last_day_forward").block_rollback(),
   ]
 }

@@ -433,12 +433,8 @@ fn History.has_redeemed(self, coupon: Coupon) -> Bool {
 // The account that asks to cancel or to reinstate. Unless it's staff, it's the subscriber's own.
 pub data Asker { id: Int, is_staff: Bool }
 
-// Whether the cancellation at this position still stands, as nobody has reinstated since.
-spec fn History.stands(self, at: Int) -> Bool {
-  every later in at + 1..@changes.size { @changes[later].effect is not :reinstate(_) }
-}
-
-// Service ends on the day before the renewal, unless staff give a `last_day`.
+// Service ends on the day before the renewal, unless staff give a `last_day`. So a customer can
+// only bring forward a last day that's waiting.
 pub fn History.cancel(edit self, asker: Asker, last_day: Date?, today: Date, renewal: Date) {
   require today < renewal and not @has_ended(today)
   claim if succeeds { @follows(old self, today) } else { self == old self }
@@ -446,7 +442,7 @@ pub fn History.cancel(edit self, asker: Asker, last_day: Date?, today: Date, ren
     == if asker.is_staff {
       today <= (last_day else today)
     } else {
-      last_day is none and (old self).last_day() is none
+      last_day is none and not (old self).has_ended(renewal)
     }
 
   claim if succeeds {
@@ -463,7 +459,7 @@ pub fn History.cancel(edit self, asker: Asker, last_day: Date?, today: Date, ren
 
   if not asker.is_staff {
     if last_day is not none { fail Refusal.last_day_is_for_staff }
-    if @cancellation() is not none { fail Refusal.already_canceled }
+    if @has_ended(renewal) { fail Refusal.already_canceled }
   }
 
   eve = renewal.plus_days(-1) else panic("it's after today")
@@ -472,22 +468,31 @@ pub fn History.cancel(edit self, asker: Asker, last_day: Date?, today: Date, ren
   @add(today, today, :cancel(cancellation))
 }
 
-// Calls off the cancellation that's waiting.
+// Whether anyone but this account has canceled since the last reinstatement.
+fn History.is_canceled_by_another(self, id: Int) -> Bool {
+  claim result == any at, change in @changes {
+    change.effect is :cancel(cancellation)
+      and cancellation.by != id
+      and @changes[at + 1..].all(later => later.effect is not :reinstate(_))
+  }
+
+  latest = @changes.last_where(change => {
+    change.effect is :reinstate(_) or (change.effect is :cancel(other) and other.by != id)
+  })
+
+  latest is some(change) and change.effect is :cancel(_)
+}
+
+// Calls off the cancellation that's waiting. Staff's stays theirs, even once it's brought forward.
 pub fn History.reinstate(edit self, asker: Asker, today: Date) {
   require not @has_ended(today)
   claim if succeeds { @follows(old self, today) and @last_day() is none } else { self == old self }
   claim succeeds
-    == ((old self).cancellation() is some(waiting) and (asker.is_staff or waiting.by == asker.id))
+    == ((old self).last_day() is not none
+      and (asker.is_staff or not (old self).is_canceled_by_another(asker.id)))
 
-  // A customer never calls off someone else's, whatever has been asked for since.
-  claim every at, change in (old self).changes {
-    if succeeds and change.effect is :cancel(waiting) and (old self).stands(at) {
-      asker.is_staff or waiting.by == asker.id
-    }
-  }
-
-  cancellation = @cancellation() else fail Refusal.not_canceled
-  if not asker.is_staff and cancellation.by != asker.id { fail Refusal.canceled_by_staff }
+  if @cancellation() is none { fail Refusal.not_canceled }
+  if not asker.is_staff and @is_canceled_by_another(asker.id) { fail Refusal.canceled_by_staff }
   @add(today, today, :reinstate(asker.id))
 }
 
