@@ -1182,6 +1182,23 @@ test "a cancellation needs no body, and a customer can call off their own" {
   })
 }
 
+test "a resume or a reinstatement that names a day is refused, and doesn't start today" {
+  with_server(() => {
+    add_plans()
+    ann = subscriber("ann", 1)
+    _ = ann.post("/subscriptions/2/pause", `{"first_day":"2027-03-05","last_day":"2027-04-30"}`)
+    skip_to("03-10")
+    expect ann.post("/subscriptions/2/resume", `{"first_day":"2027-04-01"}`).status() == 400
+    expect ann.get("/subscriptions/2/preview").int_at("total_cents") == -2700
+    expect ann.post("/subscriptions/2/resume", `{}`).status() == 201
+
+    _ = cancel(ann)
+    expect ann.post("/subscriptions/2/reinstate", `{"last_day":"2027-04-30"}`).status() == 400
+    expect ann.get("/subscriptions/2").text_at("last_day") == "2027-03-31"
+    expect reinstate(ann).status() == 201
+  })
+}
+
 test "neither a late job nor a clock that's behind keeps a subscription from having ended" {
   with_server(() => {
     add_plans()
