@@ -1999,6 +1999,42 @@ test "nothing tells one customer what another has changed, or been billed" {
   })
 }
 
+// Each write to a subscription, and the fields of a request that works.
+table Write | path: Str      | fields: Str {
+  subscribe | ""             | `"plan_id":1`
+  choose    | "/2/plan"      | `"plan_id":2`
+  pause     | "/2/pause"     | `"first_day":"2027-03-10"`
+  resume    | "/2/resume"    | ""
+  redeem    | "/2/coupons"   | `"code":"half"`
+  cancel    | "/2/cancel"    | ""
+  reinstate | "/2/reinstate" | ""
+}
+
+test "a write to a subscription is refused if its body says more than the route would act on" {
+  write = each(Write.all)
+  with_catalog(() => {
+    ann = if write is :subscribe { add_customer("ann") } else { subscriber("ann", 1) }
+    if write is :resume {
+      _ = ann.post("/subscriptions/2/pause", `{"first_day":"2027-03-05"}`)
+    }
+
+    if write is :reinstate { _ = cancel(ann) }
+    (path, before) = ("/subscriptions{write.path}", all_shown_for(2))
+
+    var bodies: List<Text> = [`"2027-04-01"`, `["2027-04-01"]`, "starts_on=2027-04-01"]
+    for name in ["starts_on", "plan", "by", ""] {
+      for value in [`"2027-04-01"`, "2", "null", `{}`] {
+        fields = [copy write.fields, "\"{name}\":{value}"].filter(field => not field.is_empty())
+        bodies.push("\{{fields.join(",")}\}")
+      }
+    }
+
+    for body in bodies { expect ann.post(path, body).status() == 400 }
+    expect all_shown_for(2) == before
+    expect ann.post(path, "\{{write.fields}\}").status() == 201
+  })
+}
+
 // A subscriber can't subscribe again, so the search needs some customers who haven't yet.
 fn set_up_with_newcomers(name: Str) -> Customer {
   customer = set_up_customer(name)
