@@ -1,7 +1,8 @@
 # Notes
 
 ## Open questions about the spec
-There are none.
+Each is followed by what the program does for now.
+- **Should asking for a token, or withdrawing a price, refuse a body with a field, as a resume does?** Both ignore their body.
 
 ## Rules that must always hold
 1. No day is charged under two plans, and no day is left out.
@@ -40,6 +41,7 @@ There are none.
 - A subscription has ended once its last day is over, even if its final invoice is late. A customer who comes back then gets that invoice first.
 - A subscription that has ended shows `keeps_old_price` as false. Its `plan_id` and `on_plan_since` are those of its last day.
 - If several refusals apply to a change, the first is for another customer's subscription, or an unknown plan or coupon (404), then `ended`, then `too_many_changes`, and then the rest. So at the limit, a customer who tries to call off staff's cancellation gets `too_many_changes`.
+- For a resume, a cancellation or a reinstatement, a bad body (400) comes after another customer's subscription (404), and before `ended`.
 - A price starts tomorrow at the earliest, apart from a plan's first. A plan has one price for a day. If a server's clock is behind, tomorrow is counted from anyone's latest invoice, even one that's still being issued, or from the day that the plan opened.
 - A new price starts on its date, and doesn't wait for a customer's renewal.
 - Staff say who is a longtime customer, price by price: those who were on the plan before a date that they give.

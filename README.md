@@ -62,7 +62,7 @@ A move never changes what an earlier day costs. So a coupon that's run again cou
 A move isn't one of a customer's changes, so it isn't in their list and doesn't count toward their limit.
 
 ## Routes
-Money is in cents. Days are in UTC, written as `2027-03-11`, and a `last_day` is included. A field with `?` is optional. A subscription has the id of its customer's account.
+Money is in cents. Days are in UTC, written as `2027-03-11`, and a `last_day` is included. A field with `?` is optional, and a write to a subscription with any field that isn't listed is 400. A subscription has the id of its customer's account.
 
 | Who | Route | Body, or what it returns |
 |-|-|-|
@@ -79,11 +79,11 @@ Money is in cents. Days are in UTC, written as `2027-03-11`, and a `last_day` is
 | A customer | `POST /subscriptions` | `plan_id`, `coupon?`. Issues the first invoice. It works again once the subscription has ended |
 | | `POST /subscriptions/:id/plan` | `plan_id`. Choosing the current plan cancels a waiting downgrade |
 | | `POST /subscriptions/:id/pause` | `first_day`, `last_day?` |
-| | `POST /subscriptions/:id/resume` | Ends the pause, and calls off any that are still to come |
+| | `POST /subscriptions/:id/resume` | No body, or `{}`. Ends the pause today, and calls off any that are still to come |
 | | `POST /subscriptions/:id/coupons` | `code` |
 | That customer, or staff | `GET /subscriptions/:id` | Today's terms, and any waiting downgrade, pauses or `last_day`. It has `renews_on` if a renewal is coming |
 | | `POST /subscriptions/:id/cancel` | Ends service on the day before the next renewal. Only staff can give a `last_day?`, which is today or later. A customer can only replace a cancellation that's waiting with an earlier one |
-| | `POST /subscriptions/:id/reinstate` | Calls the cancellation off. A customer can only call off their own |
+| | `POST /subscriptions/:id/reinstate` | No body, or `{}`. Calls the cancellation off. A customer can only call off their own |
 | | `GET /subscriptions/:id/changes` | The history, newest first. A `cancel` or a `reinstate` has `by`, the id of the account that asked |
 | | `GET /subscriptions/:id/invoices` | Each invoice's totals, newest first |
 | | `GET /subscriptions/:id/invoices/:number` | One invoice, with its lines |

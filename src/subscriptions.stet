@@ -122,6 +122,14 @@ fn request(
   Created(current.save_last_change(edit tx, customer))
 }
 
+// Reads a body that may be left out, since it needs no field. Like any other, it's refused if it
+// has a field that `T` doesn't.
+fn read_if_sent<T: http.Input>(body: http.Later<http.Body>, fields: http.Later<T>) -> T? {
+  if body.read().bytes.is_empty() { none } else { fields.read() }
+}
+
+data NoFields is Json {}
+
 data PlanChoice is Json { plan_id: Int }
 
 fn choose_plan(caller: Customer, edit tx: Tx, id: Int, choice: PlanChoice) -> Created<ChangeRow> {
@@ -142,8 +150,15 @@ fn pause(caller: Customer, edit tx: Tx, id: Int, new: NewPause) -> Created<Chang
   request(edit tx, customer, (past, today, _) => past.pause(new.first_day, new.last_day, today))
 }
 
-fn resume(caller: Customer, edit tx: Tx, id: Int) -> Created<ChangeRow> {
+fn resume(
+  caller: Customer,
+  edit tx: Tx,
+  id: Int,
+  body: http.Later<http.Body>,
+  fields: http.Later<NoFields>,
+) -> Created<ChangeRow> {
   customer = caller.as_subscriber(id)
+  _ = read_if_sent(body, fields)
   request(edit tx, customer, (past, today, _) => past.resume(today), is_exempt: (_, _) => true)
 }
 
@@ -157,7 +172,6 @@ fn redeem(caller: Customer, edit tx: Tx, id: Int, wanted: Redemption) -> Created
 
 data NewCancellation is Json { last_day: Date? = none }
 
-// With no `last_day` to give, the body may be left out, as it is for a resume.
 fn cancel(
   caller: CustomerOrStaff,
   edit tx: Tx,
@@ -166,7 +180,7 @@ fn cancel(
   new: http.Later<NewCancellation>,
 ) -> Created<ChangeRow> {
   customer = caller.for_subscriber(id)
-  last_day = if body.read().bytes.is_empty() { none } else { new.read().last_day }
+  last_day = read_if_sent(body, new)?.last_day
   request(
     edit tx,
     customer,
@@ -175,11 +189,19 @@ fn cancel(
   )
 }
 
-fn reinstate(caller: CustomerOrStaff, edit tx: Tx, id: Int) -> Created<ChangeRow> {
+fn reinstate(
+  caller: CustomerOrStaff,
+  edit tx: Tx,
+  id: Int,
+  body: http.Later<http.Body>,
+  fields: http.Later<NoFields>,
+) -> Created<ChangeRow> {
+  customer = caller.for_subscriber(id)
+  _ = read_if_sent(body, fields)
   asker = caller.asker()
   request(
     edit tx,
-    caller.for_subscriber(id),
+    customer,
     (past, today, _) => past.reinstate(asker, today),
     is_exempt: (_, _) => asker.is_staff,
   )
