@@ -341,6 +341,7 @@ pub fn History.choose_plan(edit self, plan: Plan, today: Date, renewal: Date) {
   }
 
   claim every day: Date { @is_paused(day) == (old self).is_paused(day) }
+  claim @last_day() == (old self).last_day()
 
   now = @stay_on(today)
   next = @stay_on(renewal)
@@ -367,6 +368,7 @@ pub fn History.pause(edit self, first_day: Date, last_day: Date?, today: Date) {
 
   // It costs neither the plan nor an old price.
   claim every day: Date { @stay_on(day) == (old self).stay_on(day) }
+  claim @last_day() == (old self).last_day()
 
   if first_day <= today { fail Refusal.pause_too_early }
   if last_day is some(last) and last < first_day { fail Refusal.pause_ends_first }
@@ -401,6 +403,7 @@ pub fn History.resume(edit self, today: Date) {
   }
 
   claim every day: Date { @stay_on(day) == (old self).stay_on(day) }
+  claim @last_day() == (old self).last_day()
 
   if @pauses_ahead(today).is_empty() { fail Refusal.not_paused }
   @add(today, today, :resume)
@@ -419,6 +422,8 @@ pub fn History.redeem(edit self, coupon: Coupon, today: Date) {
   claim every day: Date {
     @stay_on(day) == (old self).stay_on(day) and @is_paused(day) == (old self).is_paused(day)
   }
+
+  claim @last_day() == (old self).last_day()
 
   if coupon.last_day < today { fail Refusal.coupon_expired }
   if @has_redeemed(coupon) { fail Refusal.coupon_used }
