@@ -1,6 +1,6 @@
 #!/usr/bin/env python3
 """Runs two copies of the built server on one database, with the largest values, a long history and
-crowds of renewals and endings that fall due together, and staff who move coupons meanwhile.
+crowds of renewals and endings that fall due together, and staff who change coupons and prices meanwhile.
 Old subscriptions are put in with psql."""
 import json
 import os
@@ -16,14 +16,24 @@ MOST_CENTS = 100_000_000_000
 CROWD = 1000
 
 
-def call(path, body=None, token=ADMIN, port=PORTS[0]):
+def call(path, body=None, token=ADMIN, port=PORTS[0], method=None):
     request = urllib.request.Request(
         f"http://127.0.0.1:{port}{path}",
         data=None if body is None else json.dumps(body).encode(),
         headers={"authorization": f"Bearer {token}", "content-type": "application/json"},
+        method=method,
     )
     with urllib.request.urlopen(request, timeout=30) as reply:
-        return json.load(reply)
+        return None if reply.status == 204 else json.load(reply)
+
+
+def outcome(*request, **options):
+    """Returns "saved", or the refusal's code."""
+    try:
+        call(*request, **options)
+        return "saved"
+    except urllib.error.HTTPError as refusal:
+        return json.load(refusal).get("code")
 
 
 def sql(statements):
@@ -177,6 +187,13 @@ def check_long_history_ends():
     assert call(f"{path}/preview")["final"]
     print(f"six requests to cancel the long history: {time.monotonic() - began:.2f} s")
 
+    token = new_token(customer)
+    call(f"{path}/cancel", {"last_day": "9999-12-31"})
+    began = time.monotonic()
+    assert outcome(f"{path}/cancel", {}, token) == "saved" and call(f"{path}/preview")["final"]
+    assert outcome(f"{path}/cancel", {}, token) == "already_canceled"
+    print(f"three requests to bring its last day forward: {time.monotonic() - began:.2f} s")
+
 
 def check_leavers():
     """A crowd who had ten days of service. Some come back as it's invoiced, asking both copies at once."""
@@ -277,6 +294,38 @@ def check_long_coupon():
     assert settled == str(120 * 1550), settled
 
 
+def check_prices_among_renewals():
+    """Ten years of daily prices to come, in which an older build let every cut be kept. As a crowd
+    renews, each copy is sent half of a new such pair at once."""
+    sql("""
+        insert into price
+        select 1, date '3000-01-01' + n, 3100 + n % 2, case n % 2 when 1 then date '3000-01-01' end
+        from generate_series(0, 3649) n""")
+    count = CROWD // 4
+    sql(add_old_subscriptions("watcher", count, first_of_month(1)))
+    halves = [
+        {"starts_on": "4000-01-01", "cents": 500},
+        {"starts_on": "4000-01-04", "cents": 4000, "spares_before": "4000-01-01"},
+    ]
+    waits = []
+
+    def race_and_look():
+        began = time.monotonic()
+        with ThreadPoolExecutor(2) as pool:
+            answers = list(pool.map(lambda half, port: outcome("/plans/1/prices", half, port=port), halves, PORTS))
+        waits.append(time.monotonic() - began)
+        assert sorted(answers) == ["saved", "spares_after_cut"], answers
+        call(f"/plans/1/prices/{halves[answers.index('saved')]['starts_on']}", method="DELETE")
+        return is_all_invoiced()
+
+    wait_until(f"{count} renewals among changes of price", race_and_look)
+    print(f"the slowest of {len(waits)} races: {max(waits):.2f} s")
+    billed = sql("""
+        select count(*), sum(due_cents) from invoice join account on id = customer_id
+        where name = 'watcher' and number = 2""")
+    assert billed == f"{count}|{count * 3100}", billed
+
+
 servers = [
     subprocess.Popen([os.environ["PROGRAM"]], env={**os.environ, "PORT": str(port), "ADMIN_TOKEN": ADMIN})
     for port in PORTS
@@ -294,6 +343,7 @@ try:
     check_leavers()
     check_moves_among_renewals()
     check_long_coupon()
+    check_prices_among_renewals()
 finally:
     for server in servers:
         server.terminate()
