@@ -107,14 +107,17 @@ Of invoices:
 Of a customer's requests and terms:
 - An upgrade starts at once. A downgrade leaves the plan alone until the renewal, and the time on the lower plan counts from then. A pause covers just the days asked for. No request changes the terms of an earlier day.
 - Once a new price has spared a customer, their price never goes above what it was the day before, until a change of plan starts or the subscription ends. They pay the lowest of the list price and the old prices that they were allowed to keep. Neither a pause nor a canceled downgrade resets their time on the plan. Nobody's price is above the list price, or above that of someone who came to the plan later. These are prices before any coupon.
-- Every day after the last day of service is canceled, and no other is. Only staff can choose the last day, replace a cancellation or call off someone else's. Telling who is staff is only tested.
+- Every day after the last day of service is canceled, and no other is. Only staff can choose the last day. A customer who asks to cancel isn't renewed, whatever cancellation is waiting. They never put an ending off, and can call one off if, and only if, nobody else has canceled since the last reinstatement. Telling who is staff is only tested.
 - A customer who comes back has no earlier time on a plan, pause, coupon, downgrade or cancellation, and can't redeem a coupon again.
 - A day gets the best of the coupons that count on it, and a coupon never takes off more than the price. No day after a coupon's last day gets its discount.
 
+Of cuts:
+- The check behind `spares_after_cut` objects if, and only if, a plan has a cut followed directly by a price with `spares_before`, and didn't have that pair before.
+- After a change that passes it, nobody pays a cut once the next price has started, unless that pair was there already. That the routes make this check is only tested.
+
 Of moving a coupon's last day:
 - A new last day is refused if, and only if, it's before today or before the coupon's first day. A refused move changes nothing, and nor does the same day again. No move changes the coupon's code, discount or first day.
-- A move never takes the coupon away from today or an earlier day.
-- A move doesn't add the coupon to a month that a renewal has settled, whatever the customer's renewal day. In the open month and later ones, the coupon runs to its new last day.
+- A move gives no earlier day the coupon, and takes it from none, so it never changes what an earlier day costs. From the day of the move, the coupon runs to its new last day.
 - A renewal or a final invoice that's due by the day of the move is worked out from the coupon as it was, and a later one from the coupon as it is.
 
 Of every route and job (the top of src/main.stet, src/access.stet and src/ledger.stet):
@@ -124,11 +127,13 @@ Of every route and job (the top of src/main.stet, src/access.stet and src/ledger
 - Bringing an ended subscription up to date issues its final invoice, and none after that. No change is saved once it has ended.
 - A customer only comes back after their final invoice, and no sooner than its date. So their new months cover none of their earlier days of service.
 - A renewal or a change is only saved after the call that locks the subscription, and a change is never dated before the latest invoice, even if the clock is behind.
+- Staff only change a price, or look at which days have been invoiced, after the call that has them take turns with invoices. A new plan's first price is the exception. A renewal, a change or a signup only reads the prices that it bills after its own such call.
+- Only a cancellation or a reinstatement changes a subscription's last day, apart from coming back.
 
 The proofs leave three gaps:
 - **Requests and the clock.** It's only tested that a route hands these rules the plan, coupon and days that were asked for, and saves a move as it was worked out. "Today" is the day that the server takes it to be, which can be wrong if its clock is.
 - **The database.** It's only tested that rows load as they were saved, that they're the right customer's, and that the locks hold.
-- **Settled days.** Charging each day on the terms that it really had depends on those terms never changing once the day is settled. It's proved that a customer's request can't change them, and that a move can't add its coupon to a month that a renewal has settled, or take it from one. For prices that staff publish or withdraw it's only tested, and there's a known bug: a server whose clock is over a day behind can change a day's price while that day is being settled (REVIEWS.md).
+- **Settled days.** Charging each day on the terms that it really had depends on those terms never changing once the day is settled. It's proved that a customer's request can't change them, and that a move can't change what a day before it costs. For prices that staff publish or withdraw it's only tested.
 
 ## What's checked at run time
 Before a month is settled, its saved lines are checked to bill each day once, at the right amount. A plan's prices are checked to be in order of date. Postgres itself refuses:
@@ -148,9 +153,11 @@ Before a month is settled, its saved lines are checked to bill each day once, at
 - What a canceled subscription shows, and the list of refunds.
 - That a reinstatement costs no kept price, coupon, pause or waiting downgrade.
 - That the job issues each invoice, and on the right day.
-- That staff can't change the price of a day that has begun. If the clock is behind, that only covers days up to anyone's latest saved invoice, and the day that the plan opened.
+- That staff can't change the price of a day that has begun. If the clock is behind, that only covers days up to anyone's latest invoice, even one that's being issued just then, and the day that the plan opened.
+- That the routes refuse just the changes of price that would newly spare after a cut, even two at once, and after any other refusal.
+- That a write to a subscription is refused if its body has a field that isn't listed.
 - Which day a move takes to be today, that it takes turns with a renewal, and that it changes nothing for a customer who never redeems the coupon.
 - Races, retries, a clock that's behind, and each single fault that the simulator has for a renewal.
-- Two copies of the built server on one database, with a thousand renewals or endings at once, a ten-year history of 12,000 changes, a ten-year pause and a coupon that was moved daily for ten years (test/real_size.py, which needs Python and psql).
+- Two copies of the built server on one database, with a thousand renewals or endings at once, a ten-year history of 12,000 changes, a ten-year pause, a coupon that was moved daily for ten years, and ten years of daily prices (test/real_size.py, which needs Python and psql).
 
 NOTES.md has the open questions and the smaller rules. To read the code, start at src/invoice.stet.

@@ -1,4 +1,5 @@
 # Reviews
+The bug below, and items 1, 4, 7 and 8, have since been fixed. The owner has decided that the rest stay as they are.
 
 ## 2027-01-07, of 4efc146
 One bug, which is rare. With clocks that are right, I found none.
