@@ -80,7 +80,7 @@ pub fn lock(edit tx: Tx, customer: Owner) -> Ledger? {
 
   locked = tx.one<Int>("select customer_id from {access.subscription_of(customer)} for update")
   catalog.hold_still(edit tx)
-  _ = try locked
+  if locked is none { return none }
   load(edit tx, access.books_of(customer))
 }
 

@@ -123,6 +123,12 @@ pub fn Plan.newly_spares_after_cut(self, before: Plan) -> Bool {
       and not before.spares_after(@prices[at - 1], @prices[at])
   }
 
+  prove every at in 2..@prices.size {
+    if @is_cut(at - 1) and @prices[at].spares_before is not none {
+      @spares_after(@prices[at - 1], @prices[at])
+    }
+  }
+
   not before.spared_cuts().has_all(@spared_cuts())
 }
 
