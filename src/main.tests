@@ -79,6 +79,17 @@ test "only staff hand out tokens, and a new token ends the last one" {
   })
 }
 
+test "asking for a token ignores the body and an idempotency key, so each is a new one" {
+  with_server(() => {
+    _ = add_customer("ann")
+    staff = admin().with_header("idempotency-key", "k")
+    replies = List.filled_by(2, _ => staff.post("/accounts/2/token", `{"x":1}`))
+    expect replies.map(reply => reply.status()) == [201, 201]
+    holders = replies.map(reply => with_token("ann", reply.text_at("token")))
+    expect holders.map(holder => holder.get("/plans").status()) == [401, 200]
+  })
+}
+
 test "nobody gets a token for the admin's account" {
   with_server(() => {
     (_, sam) = (add_customer("Ann"), add_account("Sam", "staff"))
@@ -203,6 +214,22 @@ test "a customer subscribes once, and is billed for the first month at once" {
     expect first.text_at("lines.0.explanation")
       == "Charge of $31.00 for Basic, 2027-03-01 to 2027-03-31: 31 of 31 days at $31.00 a month."
         + " Reason: new subscription."
+  })
+}
+
+test "a subscriber who signs up again is first told of an unknown or expired coupon" {
+  with_server(() => {
+    ann = subscriber_with("TEN")
+    skip_to("03-21")
+    expect subscribe_to_basic(ann, "NOPE").status() == 404
+    expect problem(subscribe_to_basic(ann, "HALF")) == "409 coupon_expired"
+    expect problem(subscribe_to_basic(ann, "TEN")) == "409 already_subscribed"
+    expect ann.get("/subscriptions/2/preview").int_at("total_cents") == 2790
+
+    // That goes by the clock alone, as it would for a newcomer.
+    expect choose(ann, 2).text_at("requested_on") == "2027-03-21"
+    move_clock(-13h)
+    expect problem(subscribe_to_basic(ann, "HALF")) == "409 already_subscribed"
   })
 }
 
@@ -635,6 +662,31 @@ test "a coupon that's given at signup is on the first invoice, unless it has exp
   })
 }
 
+test "a percentage is rounded to the nearest cent, and a half goes to the customer" {
+  with_server(() => {
+    _ = add_plan("Odd", 1, 1005)
+    _ = admin().post("/coupons", `{"code":"TEN","off":{"percent":10},"last_day":"2027-12-31"}`)
+    _ = subscribe_to_basic(add_customer("ann"), "TEN")
+    first = issued(1)
+    expect first.int_at("lines.size") == 1 and first.int_at("lines.0.terms.discount_cents") == 101
+    expect first.int_at("total_cents") == 904
+  })
+}
+
+test "a new coupon or plan goes by the clock alone, even if that's behind" {
+  with_server(() => {
+    ann = subscriber_with(none)
+    skip_to("04-01")
+    _ = issued(2)
+    move_clock(-3 * day)
+
+    late = admin().post("/coupons", `{"code":"LATE","off":{"percent":10},"last_day":"2027-03-30"}`)
+    expect late.status() == 201 and late.text_at("first_day") == "2027-03-29"
+    expect problem(redeem(ann, "LATE")) == "409 coupon_expired"
+    expect add_plan("New", 4, 100).text_at("prices.0.starts_on") == "2027-03-29"
+  })
+}
+
 test "a customer can't guess at codes for long" {
   with_server(() => {
     add_plans()
@@ -812,6 +864,26 @@ test "a lasting cut can be kept, once its amount has been published again" {
   })
 }
 
+test "a sale that goes up in steps isn't refused, and a price that spares then keeps its last" {
+  with_server(() => {
+    add_plans()
+    ann = subscriber("ann", 1)
+    price_basic("03-10", 500)
+    price_basic("03-13", 1000)
+    expect publish_rise().status() == 201
+
+    preview = ann.get("/subscriptions/2/preview")
+    expect outline(preview) == [
+      "credit 03-10 to 03-31 -2200 price_change",
+      "correction 03-10 to 03-12 48 price_change",
+      "correction 03-13 to 03-31 613 price_change",
+      "advance 04-01 to 04-30 1000 renewal",
+    ]
+    expect preview.int_at("total_cents") == -539
+    expect preview.int_at("due_cents") == 0 and preview.int_at("credit_carried_cents") == 539
+  })
+}
+
 test "a price can't turn the one after it into a cut that's kept, and other refusals come first" {
   with_server(() => {
     add_plans()
@@ -880,6 +952,25 @@ test "the correction after a long pause says all that changed during it" {
       "credit 05-11 to 05-31 0 resumed",
       "correction 05-11 to 05-31 4200 resumed+price_change+coupon_ended",
       "advance 06-01 to 06-30 6200 renewal",
+    ]
+  })
+}
+
+test "a coupon that's outdone during a pause, and runs out during it, has ended" {
+  with_server(() => {
+    ann = subscriber_with("TEN", ten_until: "03-12")
+    _ = ann.post("/subscriptions/2/pause", `{"first_day":"2027-03-05","last_day":"2027-03-15"}`)
+    skip_to("03-08")
+    _ = redeem(ann, "HALF")
+
+    preview = ann.get("/subscriptions/2/preview")
+    expect preview.int_at("total_cents") == 1830
+    expect outline(preview) == [
+      "credit 03-05 to 03-12 -720 paused",
+      "credit 03-13 to 03-20 -800 paused+coupon_started",
+      "correction 03-05 to 03-15 0 paused",
+      "correction 03-16 to 03-20 250 resumed+coupon_ended+coupon_started",
+      "advance 04-01 to 04-30 3100 renewal",
     ]
   })
 }
@@ -1160,6 +1251,21 @@ test "at the limit a customer can cancel, and only staff can call it off" {
   })
 }
 
+test "at the limit, that refusal comes before the one for calling off staff's cancellation" {
+  with_server(() => {
+    add_plans()
+    ann = subscriber("ann", 1)
+    for _ in 0..100 {
+      _ = ann.post("/subscriptions/2/pause", `{"first_day":"2027-03-30","last_day":"2027-03-31"}`)
+    }
+
+    _ = cancel(admin(), "03-10")
+    expect problem(reinstate(ann)) == "409 too_many_changes"
+    expect cancel(admin()).status() == 201
+    expect ann.get("/subscriptions/2").text_at("last_day") == "2027-03-31"
+  })
+}
+
 test "staff's cancellations count toward the monthly limit, but not toward an hourly one" {
   with_server(() => {
     add_plans()
@@ -1196,6 +1302,19 @@ test "a resume or a reinstatement that names a day is refused, and doesn't start
     expect ann.post("/subscriptions/2/reinstate", `{"last_day":"2027-04-30"}`).status() == 400
     expect ann.get("/subscriptions/2").text_at("last_day") == "2027-03-31"
     expect reinstate(ann).status() == 201
+  })
+}
+
+test "once a subscription has ended, a 404 and then a bad body are still refused first" {
+  with_server(() => {
+    add_plans()
+    (ann, bo) = (subscriber("ann", 1), add_customer("bo"))
+    _ = cancel(admin(), "03-10")
+    skip_to("03-11")
+    expect choose(ann, 9).status() == 404 and redeem(ann, "NOPE").status() == 404
+    expect ann.post("/subscriptions/2/resume", `{"x":1}`).status() == 400
+    expect problem(ann.post("/subscriptions/2/resume", "")) == "409 ended"
+    expect bo.post("/subscriptions/2/resume", `{"x":1}`).status() == 404
   })
 }
 
