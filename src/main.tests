@@ -51,6 +51,24 @@ fn add_plan(name: Str, tier: Int, cents: Int) -> Reply {
     .post("/plans", json.object().put("name", name).put("tier", tier).put("cents", cents).finish())
 }
 
+// These two are for Basic, unless they're given another plan.
+fn publish_price(
+  starts_on: Date,
+  cents: Int,
+  spares_before: Date? = none,
+  plan_id: Int = 1,
+) -> Reply {
+  body = json.object()
+    .put("starts_on", starts_on)
+    .put("cents", cents)
+    .put("spares_before", spares_before)
+  admin().post("/plans/{plan_id}/prices", body.finish())
+}
+
+fn withdraw_price(starts_on: Date, plan_id: Int = 1) -> Reply {
+  admin().delete("/plans/{plan_id}/prices/{starts_on}")
+}
+
 // Moves the clock to noon on a later day. Time passes quickest while the server is off.
 fn skip_to_date(date: Date) {
   kill()
@@ -170,13 +188,13 @@ test "a price can be published or withdrawn only before it starts" {
       expect admin().post("/plans/1/prices", body).status() == status
     }
 
-    expect admin().post("/plans/2/prices", `{"starts_on":"2027-04-01","cents":1}`).status() == 404
+    expect publish_price(on("04-01"), 1, plan_id: 2).status() == 404
     expect admin().get("/plans").int_at("items.0.prices.1.cents") == 4000
 
     skip_to("03-02")
-    expect admin().delete("/plans/1/prices/2027-03-02").status() == 409
-    expect admin().delete("/plans/1/prices/2027-03-03").status() == 204
-    expect admin().delete("/plans/1/prices/2027-03-03").status() == 404
+    expect withdraw_price(on("03-02")).status() == 409
+    expect withdraw_price(on("03-03")).status() == 204
+    expect withdraw_price(on("03-03")).status() == 404
     expect admin().get("/plans").int_at("items.0.prices.size") == 2
   })
 }
@@ -255,7 +273,7 @@ test "an invoice is issued as its day begins, and is the same as its preview" {
   with_server(() => {
     add_plans()
     ann = subscriber("ann", 1)
-    _ = admin().post("/plans/1/prices", `{"starts_on":"2027-03-21","cents":6200}`)
+    expect publish_price(on("03-21"), 6200).status() == 201
     preview = ann.get("/subscriptions/2/preview")
     expect preview.int_at("due_cents") == -1100 + 2200 + 6200
 
@@ -285,10 +303,7 @@ test "a longtime customer keeps the old price, and a newer one doesn't" {
     ann = subscriber("ann", 1)
     skip_to("03-02")
     bo = subscriber("bo", 1)
-    _ = admin().post(
-      "/plans/1/prices",
-      `{"starts_on":"2027-04-02","cents":5000,"spares_before":"2027-03-02"}`,
-    )
+    expect publish_price(on("04-02"), 5000, spares_before: on("03-02")).status() == 201
     expect ann.get("/subscriptions/2/preview").int_at("due_cents") == 3100
     expect bo.get("/subscriptions/3/preview").int_at("due_cents") == 5000
   })
@@ -298,8 +313,8 @@ test "a customer who is spared a second time keeps the price that they were payi
   with_server(() => {
     add_plans()
     ann = subscriber("ann", 1)
-    price_basic("03-02", 4000, spares_before: on("03-02"))
-    price_basic("03-10", 2000)
+    expect publish_price(on("03-02"), 4000, spares_before: on("03-02")).status() == 201
+    expect publish_price(on("03-10"), 2000).status() == 201
     store_price(on("04-01"), 5000, spares_before: on("04-01"))
 
     skip_to("03-31")
@@ -315,10 +330,10 @@ test "a customer who is spared a second time keeps the price that they were payi
 test "a price that's withdrawn after it was billed is credited as it was billed" {
   with_server(() => {
     add_plans()
-    _ = admin().post("/plans/1/prices", `{"starts_on":"2027-03-21","cents":31000}`)
+    expect publish_price(on("03-21"), 31000).status() == 201
     ann = subscriber("ann", 1)
     expect issued(1).int_at("due_cents") == 2000 + 11_000
-    _ = admin().delete("/plans/1/prices/2027-03-21")
+    _ = withdraw_price(on("03-21"))
 
     preview = ann.get("/subscriptions/2/preview")
     expect preview.int_at("lines.0.cents") == -11_000 and preview.int_at("lines.1.cents") == 1100
@@ -401,13 +416,13 @@ test "a clock that's behind can't reprice a day that has been settled" {
   with_server(() => {
     add_plans()
     _ = subscriber("ann", 1)
-    _ = admin().post("/plans/1/prices", `{"starts_on":"2027-03-31","cents":6200}`)
+    expect publish_price(on("03-31"), 6200).status() == 201
     skip_to("04-01")
     _ = issued(2)
     move_clock(-3 * day)
 
-    expect admin().delete("/plans/1/prices/2027-03-31").status() == 409
-    expect admin().post("/plans/1/prices", `{"starts_on":"2027-03-30","cents":1}`).status() == 400
+    expect withdraw_price(on("03-31")).status() == 409
+    expect publish_price(on("03-30"), 1).status() == 400
   })
 }
 
@@ -415,9 +430,8 @@ test "a clock that's behind can't put a price before a plan's first" {
   with_server(() => {
     add_plans()
     move_clock(-2 * day)
-    early = `{"starts_on":"2027-02-28","cents":1,"spares_before":"2027-02-01"}`
-    expect admin().post("/plans/1/prices", early).status() == 400
-    expect admin().delete("/plans/1/prices/2027-03-01").status() == 409
+    expect publish_price(on("02-28"), 1, spares_before: on("02-01")).status() == 400
+    expect withdraw_price(on("03-01")).status() == 409
     expect admin().get("/plans").int_at("items.0.prices.size") == 1
   })
 }
@@ -445,10 +459,7 @@ test "whatever the clock says, staff can change just the prices of days that hav
   with_server(() => {
     _ = add_plan("Basic", 1, 1)  // Every amount is the same, so that none is a cut.
     var days = [on("03-01")] + ["03-10", "03-31", "04-01", "04-02"].map(on)
-    for starts_on in days[1..] {
-      _ = admin()
-        .post("/plans/1/prices", json.object().put("starts_on", starts_on).put("cents", 1).finish())
-    }
+    for starts_on in days[1..] { expect publish_price(starts_on, 1).status() == 201 }
 
     if is_invoiced { _ = subscriber("ann", 1) }
     skip_to_date(april)
@@ -461,16 +472,12 @@ test "whatever the clock says, staff can change just the prices of days that hav
       match change {
         :publish(starts, spares) => {
           starts_on = april.plus_days(starts) else panic("it's near 2027")
-          body = json.object()
-            .put("starts_on", starts_on)
-            .put("cents", 1)
-            .put("spares_before", if spares { some(starts_on) } else { none })
-          _ = admin().post("/plans/1/prices", body.finish())
+          _ = publish_price(starts_on, 1, spares_before: if spares { starts_on } else { none })
           if starts_on > begun { days.push_unique(starts_on) }
         }
         :withdraw(pick) => {
           starts_on = days[pick % days.size]
-          _ = admin().delete("/plans/1/prices/{starts_on}")
+          _ = withdraw_price(starts_on)
           if starts_on > begun { days.retain(other => other != starts_on) }
         }
       }
@@ -501,10 +508,7 @@ test "a subscription shows today's terms, what's to come and how it got there" {
   with_server(() => {
     add_plans()
     ann = subscriber("ann", 2)
-    _ = admin().post(
-      "/plans/2/prices",
-      `{"starts_on":"2027-03-02","cents":7000,"spares_before":"2027-03-02"}`,
-    )
+    expect publish_price(on("03-02"), 7000, spares_before: on("03-02"), plan_id: 2).status() == 201
     _ = choose(ann, 1)
     _ = ann.post("/subscriptions/2/pause", `{"first_day":"2027-03-20"}`)
     skip_to("03-05")
@@ -710,30 +714,15 @@ fn price_dates(invoice: Reply) -> List<Date> {
   json.decode<ModelInvoice>(invoice.body).lines.filter_map(line => line.terms.priced_on)
 }
 
-// These are for Basic.
-fn publish_price(starts_on: Str, cents: Int, spares_before: Date? = none) -> Reply {
-  body = json.object()
-    .put("starts_on", on(starts_on))
-    .put("cents", cents)
-    .put("spares_before", spares_before)
-  admin().post("/plans/1/prices", body.finish())
-}
-
-fn withdraw_price(starts_on: Str) -> Reply { admin().delete("/plans/1/prices/{on(starts_on)}") }
-
-fn price_basic(starts_on: Str, cents: Int, spares_before: Date? = none) {
-  expect publish_price(starts_on, cents, spares_before).status() == 201
-}
-
 test "the same amount again isn't a price change, but may spare a customer" {
   with_server(() => {
     add_plans()
     ann = subscriber("ann", 1)
-    price_basic("03-11", 2000)
-    price_basic("03-21", 3100)
-    _ = admin().delete("/plans/1/prices/2027-03-11")
-    price_basic("04-11", 3100, spares_before: on("04-01"))
-    price_basic("04-21", 5000)
+    expect publish_price(on("03-11"), 2000).status() == 201
+    expect publish_price(on("03-21"), 3100).status() == 201
+    _ = withdraw_price(on("03-11"))
+    expect publish_price(on("04-11"), 3100, spares_before: on("04-01")).status() == 201
+    expect publish_price(on("04-21"), 5000).status() == 201
 
     preview = ann.get("/subscriptions/2/preview")
     expect outline(preview) == ["advance 04-01 to 04-30 3100 renewal"]
@@ -745,11 +734,11 @@ test "a price that's brought forward leaves alone the days that were billed at i
   with_server(() => {
     add_plans()
     ann = subscriber("ann", 1)
-    price_basic("04-21", 6000)
+    expect publish_price(on("04-21"), 6000).status() == 201
     skip_to("04-01")
     _ = issued(2)
-    _ = admin().delete("/plans/1/prices/2027-04-21")
-    price_basic("04-11", 6000)
+    _ = withdraw_price(on("04-21"))
+    expect publish_price(on("04-11"), 6000).status() == 201
     skip_to("04-26")
     _ = choose(ann, 3)
     skip_to("05-01")
@@ -771,7 +760,7 @@ test "a month that an older build cut at a repeated price still settles" {
   with_server(() => {
     add_plans()
     ann = subscriber("ann", 1)
-    price_basic("04-21", 3100)
+    expect publish_price(on("04-21"), 3100).status() == 201
     rest = ForgedLine { ..forged("advance", "04-21", "04-30", 1034), priced_on: "04-21" }
     expect forge_invoice([forged("advance", "04-01", "04-20", 2066), rest]) is none
     send_sql("update subscription set renews_at = {on("05-01").start_of_day()}")
@@ -803,16 +792,18 @@ fn store_price(starts_on: Date, cents: Int, spares_before: Date?) {
 }
 
 // Basic goes up to $40, and those who were on it before April are spared.
-fn publish_rise(starts_on: Str = "04-01") -> Reply { publish_price(starts_on, 4000, on("04-01")) }
+fn publish_rise(starts_on: Str = "04-01") -> Reply {
+  publish_price(on(starts_on), 4000, spares_before: on("04-01"))
+}
 
 test "a sale can't be ended by a price that would let a customer keep it" {
   with_server(() => {
     add_plans()
     _ = subscriber("ann", 1)
     expect publish_rise().status() == 201
-    price_basic("05-10", 500)
+    expect publish_price(on("05-10"), 500).status() == 201
     expect problem(publish_rise("05-13")) == "409 spares_after_cut"
-    price_basic("05-13", 4000)
+    expect publish_price(on("05-13"), 4000).status() == 201
 
     skip_to("06-01")
     expect issued(3).int_at("total_cents") == 2848 and issued(4).int_at("total_cents") == 3100
@@ -829,10 +820,10 @@ test "a sale can't be put just before a price that spares, or left there by a wi
     add_plans()
     ann = subscriber("ann", 1)
     _ = publish_rise()
-    expect problem(publish_price("03-10", 500)) == "409 spares_after_cut"
-    price_basic("03-13", 3100)
-    price_basic("03-10", 500)
-    expect problem(withdraw_price("03-13")) == "409 spares_after_cut"
+    expect problem(publish_price(on("03-10"), 500)) == "409 spares_after_cut"
+    expect publish_price(on("03-13"), 3100).status() == 201
+    expect publish_price(on("03-10"), 500).status() == 201
+    expect problem(withdraw_price(on("03-13"))) == "409 spares_after_cut"
 
     preview = ann.get("/subscriptions/2/preview")
     expect preview.int_at("total_cents") == 2848
@@ -841,7 +832,8 @@ test "a sale can't be put just before a price that spares, or left there by a wi
       "correction 03-10 to 03-12 48 price_change",
       "advance 04-01 to 04-30 3100 renewal",
     ]
-    expect withdraw_price("03-10").status() == 204 and withdraw_price("03-13").status() == 204
+    expect withdraw_price(on("03-10")).status() == 204
+      and withdraw_price(on("03-13")).status() == 204
   })
 }
 
@@ -849,9 +841,9 @@ test "a lasting cut can be kept, once its amount has been published again" {
   with_server(() => {
     add_plans()
     ann = subscriber("ann", 1)
-    price_basic("03-10", 2000)
+    expect publish_price(on("03-10"), 2000).status() == 201
     expect problem(publish_rise()) == "409 spares_after_cut"
-    price_basic("03-31", 2000)
+    expect publish_price(on("03-31"), 2000).status() == 201
     expect publish_rise().status() == 201
 
     preview = ann.get("/subscriptions/2/preview")
@@ -868,8 +860,8 @@ test "a sale that goes up in steps isn't refused, and a price that spares then k
   with_server(() => {
     add_plans()
     ann = subscriber("ann", 1)
-    price_basic("03-10", 500)
-    price_basic("03-13", 1000)
+    expect publish_price(on("03-10"), 500).status() == 201
+    expect publish_price(on("03-13"), 1000).status() == 201
     expect publish_rise().status() == 201
 
     preview = ann.get("/subscriptions/2/preview")
@@ -887,12 +879,12 @@ test "a sale that goes up in steps isn't refused, and a price that spares then k
 test "a price can't turn the one after it into a cut that's kept, and other refusals come first" {
   with_server(() => {
     add_plans()
-    price_basic("03-20", 3100)
+    expect publish_price(on("03-20"), 3100).status() == 201
     _ = publish_rise()
-    expect problem(publish_price("03-10", 3200)) == "409 spares_after_cut"
-    expect problem(publish_price("03-01", 3200)) == "400 too_early"
-    expect problem(publish_price("03-25", 500, on("03-26"))) == "400 bad_cutoff"
-    expect problem(publish_price("03-20", 500)) == "409 price_exists"
+    expect problem(publish_price(on("03-10"), 3200)) == "409 spares_after_cut"
+    expect problem(publish_price(on("03-01"), 3200)) == "400 too_early"
+    expect problem(publish_price(on("03-25"), 500, on("03-26"))) == "400 bad_cutoff"
+    expect problem(publish_price(on("03-20"), 500)) == "409 price_exists"
     expect price_days() == ["2027-03-01", "2027-03-20", "2027-04-01"]
   })
 }
@@ -900,14 +892,14 @@ test "a price can't turn the one after it into a cut that's kept, and other refu
 test "a cut that could be kept already blocks nothing, but can't be swapped for another" {
   with_server(() => {
     add_plans()
-    price_basic("03-10", 500)
+    expect publish_price(on("03-10"), 500).status() == 201
     store_price(on("04-01"), 4000, spares_before: on("04-01"))
-    price_basic("03-05", 3500)
-    price_basic("05-01", 5000, spares_before: on("05-01"))
-    expect withdraw_price("03-05").status() == 204
-    expect problem(publish_price("03-20", 400)) == "409 spares_after_cut"
-    expect problem(withdraw_price("04-01")) == "409 spares_after_cut"
-    expect withdraw_price("03-10").status() == 204
+    expect publish_price(on("03-05"), 3500).status() == 201
+    expect publish_price(on("05-01"), 5000, spares_before: on("05-01")).status() == 201
+    expect withdraw_price(on("03-05")).status() == 204
+    expect problem(publish_price(on("03-20"), 400)) == "409 spares_after_cut"
+    expect problem(withdraw_price(on("04-01"))) == "409 spares_after_cut"
+    expect withdraw_price(on("03-10")).status() == 204
   })
 }
 
@@ -944,7 +936,7 @@ test "the correction after a long pause says all that changed during it" {
   with_server(() => {
     ann = subscriber_with("HALF")
     _ = ann.post("/subscriptions/2/pause", `{"first_day":"2027-03-11","last_day":"2027-06-30"}`)
-    price_basic("04-15", 6200)
+    expect publish_price(on("04-15"), 6200).status() == 201
     skip_to("05-11")
     _ = ann.post("/subscriptions/2/resume", "")
     skip_to("06-01")
@@ -1147,7 +1139,7 @@ test "days that were billed as canceled are charged at the kept price once it's 
   with_server(() => {
     add_plans()
     _ = subscriber("ann", 1)
-    price_basic("03-15", 5000, spares_before: on("03-15"))
+    expect publish_price(on("03-15"), 5000, spares_before: on("03-15")).status() == 201
     _ = cancel(admin(), "04-10")
     skip_to("04-10")
     second = issued(2)
@@ -1341,10 +1333,7 @@ test "a canceled subscription shows its last day, and once it has ended, nothing
   with_server(() => {
     add_plans()
     ann = subscriber("ann", 2)
-    _ = admin().post(
-      "/plans/2/prices",
-      `{"starts_on":"2027-03-02","cents":7000,"spares_before":"2027-03-02"}`,
-    )
+    expect publish_price(on("03-02"), 7000, spares_before: on("03-02"), plan_id: 2).status() == 201
     _ = choose(ann, 1)
     _ = ann.post("/subscriptions/2/pause", `{"first_day":"2027-03-20"}`)
     for (last_day, renews) in [("04-01", true), ("03-31", false)] {
@@ -1400,7 +1389,7 @@ test "a customer who comes back within their old month starts afresh" {
   with_server(() => {
     ann = subscriber_with("TEN")
     _ = ann.post("/subscriptions/2/pause", `{"first_day":"2027-03-20","last_day":"2027-04-30"}`)
-    price_basic("03-05", 6200, spares_before: on("03-05"))
+    expect publish_price(on("03-05"), 6200, spares_before: on("03-05")).status() == 201
     _ = cancel(admin(), "03-10")
     skip_to("03-15")
     expect issued(2).int_at("refund_cents") == 1890
@@ -1867,7 +1856,7 @@ test "of a sale and a price that spares, sent at once, one is refused" {
   with_server(() => {
     add_plans()
     answers = tasks.map_index(2, at => {
-      outcome(if at == 0 { publish_price("03-10", 500) } else { publish_rise() }, 201)
+      outcome(if at == 0 { publish_price(on("03-10"), 500) } else { publish_rise() }, 201)
     })
 
     expect answers.sorted() == ["saved", "spares_after_cut"]
@@ -1894,12 +1883,12 @@ test "a price can't be withdrawn or published for a day that's being settled" {
     add_plans()
     ann = subscriber("ann", 1)
     is_withdrawal = each(true, false)
-    if is_withdrawal { price_basic("03-31", 49_900) }
+    if is_withdrawal { expect publish_price(on("03-31"), 49_900).status() == 201 }
     send_sql("update subscription set renews_at = '2028-01-01'")  // This holds the job off.
     skip_to("04-01")
 
     reply = race_an_invoice(() => expect choose(ann, 2).status() == 201, 37h, () => {
-      if is_withdrawal { withdraw_price("03-31") } else { publish_price("03-31", 6200) }
+      if is_withdrawal { withdraw_price(on("03-31")) } else { publish_price(on("03-31"), 6200) }
     })
 
     expect (reply.status(), issued(2).int_at("total_cents"))
@@ -1935,7 +1924,10 @@ test "whatever races an invoice, each day up to its date stands charged at its l
   with_server(() => {
     add_plans()
     ann = if issuer is :signup { add_customer("ann") } else { subscriber("ann", 1) }
-    if is_withdrawal { price_basic(march(starts), 6200) }
+    if is_withdrawal {
+      expect publish_price(on(march(starts)), 6200).status() == 201
+    }
+
     if issuer is :comeback { _ = cancel(ann) }
     if issuer is not :job { send_sql("update subscription set renews_at = '2028-01-01'") }
     kill()
@@ -1944,7 +1936,11 @@ test "whatever races an invoice, each day up to its date stands charged at its l
     wait(on("04-01").start_of_day() - 300ms - Clock.now())
 
     _ = race_an_invoice(() => issuer.ask(ann), lag * 1h, () => {
-      if is_withdrawal { withdraw_price(march(starts)) } else { publish_price(march(starts), 6200) }
+      if is_withdrawal {
+        withdraw_price(on(march(starts)))
+      } else {
+        publish_price(on(march(starts)), 6200)
+      }
     })
 
     count = match issuer {
@@ -2046,12 +2042,9 @@ fn set_up_customer(name: Str) -> Customer {
   // A plan of their own puts their name on their invoices, where a leak would show it.
   tier = Int(name.bytes[0])  // The names have different initials.
   plan_id = add_plan("Plan for {name}", tier, 1_234_567 * tier).int_at("id")
-  _ = admin().post(
-    "/plans/{plan_id}/prices",
-    `{"starts_on":"2027-03-21","cents":4000,"spares_before":"2027-03-01"}`,
-  )
-  _ = admin().post("/plans/{plan_id}/prices", `{"starts_on":"2027-03-22","cents":5000}`)
-  _ = admin().delete("/plans/{plan_id}/prices/2027-03-22")
+  _ = publish_price(on("03-21"), 4000, spares_before: on("03-01"), plan_id: plan_id)
+  _ = publish_price(on("03-22"), 5000, plan_id: plan_id)
+  _ = withdraw_price(on("03-22"), plan_id)
   _ = move_coupon(1, "04-20")
 
   signup = customer.post("/subscriptions", json.object().put("plan_id", plan_id).finish())
@@ -2597,20 +2590,15 @@ fn outcome(reply: Reply, success: Int) -> Text {
   reply.text_at("code")
 }
 
-fn Trial.publish_price(edit self, price: ModelPrice) {
-  body = json.object()
-    .put("starts_on", price.starts_on)
-    .put("cents", price.cents)
-    .put("spares_before", price.spares_before)
-    .finish()
-  expect outcome(admin().post("/plans/{price.plan}/prices", body), 201) == @model.publish(price)
+fn Trial.try_price(edit self, price: ModelPrice) {
+  reply = publish_price(price.starts_on, price.cents, price.spares_before, price.plan)
+  expect outcome(reply, 201) == @model.publish(price)
 }
 
-fn Trial.withdraw_price(edit self, pick: Int) {
+fn Trial.try_withdrawal(edit self, pick: Int) {
   if @model.coming.is_empty() { return }
   price = @model.coming[pick % @model.coming.size]
-  expect outcome(admin().delete("/plans/{price.plan}/prices/{price.starts_on}"), 204)
-    == @model.withdraw(price)
+  expect outcome(withdraw_price(price.starts_on, price.plan), 204) == @model.withdraw(price)
 }
 
 fn Trial.move_coupon(edit self, at: Int, last_day: Date) {
@@ -2639,14 +2627,14 @@ fn Trial.act(edit self, action: Action) {
     :ann(request) => @ask(0, request)
     :bo(request) => @ask(1, request)
     :price(plan, after, cents, spares_before) => {
-      @publish_price(ModelPrice {
+      @try_price(ModelPrice {
         plan,
         starts_on: @model.in_days(after),
         cents,
         spares_before: spares_before.map(cutoff => @model.in_days(min(cutoff, after))),
       })
     }
-    :withdraw(pick) => @withdraw_price(pick)
+    :withdraw(pick) => @try_withdrawal(pick)
     :move_coupon(pick, after) => if not @coupons.is_empty() {
       @move_coupon(pick % @coupons.size, @model.in_days(after))
     }
@@ -2781,15 +2769,15 @@ test "staff can make any change of price but one that would let a customer newly
     older_cuts = trial.model.spared_cuts().map(pair => pair.0)
     for change in edits {
       match change {
-        :publish(near) => trial.publish_price(near.in_model(trial.model))
-        :withdraw(pick) => trial.withdraw_price(pick)
+        :publish(near) => trial.try_price(near.in_model(trial.model))
+        :withdraw(pick) => trial.try_withdrawal(pick)
       }
 
       expect price_days() == trial.model.prices().map(price => "{price.starts_on}")
     }
 
     // Whatever a higher price then leaves her paying isn't a cut, unless she could keep it before.
-    trial.publish_price(ModelPrice { plan: 1, starts_on: on("04-01"), cents: 9000 })
+    trial.try_price(ModelPrice { plan: 1, starts_on: on("04-01"), cents: 9000 })
     priced_on = price_dates(ann.get("/subscriptions/2/preview")).last()
     paid = trial.model.prices().first_where(price => some(price.starts_on) == priced_on)
       else panic("she pays one of the plan's prices")
