@@ -206,11 +206,15 @@ fn add_plans() {
   for at, name in ["Basic", "Pro", "Top"] { _ = add_plan(name, at + 1, 3100 * (at + 1)) }
 }
 
-// The first customer's subscription is /subscriptions/2.
-fn subscriber(name: Str, plan_id: Int) -> TestClient {
+fn subscribe(customer: TestClient, plan_id: Int, coupon: Str? = none) -> Reply {
+  body = json.object().put("plan_id", plan_id).put("coupon", coupon)
+  customer.post("/subscriptions", body.finish())
+}
+
+// Adds a customer, who subscribes. The first one's subscription is /subscriptions/2.
+fn subscriber(name: Str, plan_id: Int, coupon: Str? = none) -> TestClient {
   customer = add_customer(name)
-  expect customer.post("/subscriptions", json.object().put("plan_id", plan_id).finish()).status()
-    == 201
+  expect subscribe(customer, plan_id, coupon).status() == 201
   customer
 }
 
@@ -219,11 +223,10 @@ test "a customer subscribes once, and is billed for the first month at once" {
     add_plans()
     ann = add_customer("ann")
     expect ann.get("/subscriptions/2/invoices").status() == 404
-    expect admin().post("/subscriptions", `{"plan_id":1}`).status() == 403
-    expect ann.post("/subscriptions", `{"plan_id":9}`).status() == 404
-    expect ann.post("/subscriptions", `{"plan_id":1}`).body
-      == `{"id":2,"started_on":"2027-03-01","renews_on":"2027-04-01"}`
-    expect ann.post("/subscriptions", `{"plan_id":2}`).status() == 409
+    expect subscribe(admin(), 1).status() == 403
+    expect subscribe(ann, 9).status() == 404
+    expect subscribe(ann, 1).body == `{"id":2,"started_on":"2027-03-01","renews_on":"2027-04-01"}`
+    expect subscribe(ann, 2).status() == 409
 
     expect ann.get("/subscriptions/2/invoices").int_at("items.size") == 1
     expect ann.get("/subscriptions/2/invoices/2").status() == 404
@@ -237,17 +240,19 @@ test "a customer subscribes once, and is billed for the first month at once" {
 
 test "a subscriber who signs up again is first told of an unknown or expired coupon" {
   with_server(() => {
-    ann = subscriber_with("TEN")
+    add_plans()
+    add_coupons()
+    ann = subscriber("ann", 1, "TEN")
     skip_to("03-21")
-    expect subscribe_to_basic(ann, "NOPE").status() == 404
-    expect problem(subscribe_to_basic(ann, "HALF")) == "409 coupon_expired"
-    expect problem(subscribe_to_basic(ann, "TEN")) == "409 already_subscribed"
+    expect subscribe(ann, 1, "NOPE").status() == 404
+    expect problem(subscribe(ann, 1, "HALF")) == "409 coupon_expired"
+    expect problem(subscribe(ann, 1, "TEN")) == "409 already_subscribed"
     expect ann.get("/subscriptions/2/preview").int_at("total_cents") == 2790
 
     // That goes by the clock alone, as it would for a newcomer.
     expect choose(ann, 2).text_at("requested_on") == "2027-03-21"
     move_clock(-13h)
-    expect problem(subscribe_to_basic(ann, "HALF")) == "409 already_subscribed"
+    expect problem(subscribe(ann, 1, "HALF")) == "409 already_subscribed"
   })
 }
 
@@ -656,12 +661,12 @@ test "a coupon that's given at signup is on the first invoice, unless it has exp
     add_plans()
     _ = admin().post("/coupons", half_off)
     (ann, bo) = (add_customer("ann"), add_customer("bo"))
-    expect ann.post("/subscriptions", `{"plan_id":1,"coupon":"half"}`).status() == 201
+    expect subscribe(ann, 1, "half").status() == 201
     expect line_cents(issued(1)) == [1550]
     expect line_cents(ann.get("/subscriptions/2/preview")) == [516, 2067]
 
     skip_to("04-11")
-    expect bo.post("/subscriptions", `{"plan_id":1,"coupon":"half"}`).contains("coupon_expired")
+    expect subscribe(bo, 1, "half").contains("coupon_expired")
     expect bo.get("/subscriptions/3/invoices").status() == 404
   })
 }
@@ -669,8 +674,8 @@ test "a coupon that's given at signup is on the first invoice, unless it has exp
 test "a percentage is rounded to the nearest cent, and a half goes to the customer" {
   with_server(() => {
     _ = add_plan("Odd", 1, 1005)
-    _ = admin().post("/coupons", `{"code":"TEN","off":{"percent":10},"last_day":"2027-12-31"}`)
-    _ = subscribe_to_basic(add_customer("ann"), "TEN")
+    add_coupons()
+    _ = subscriber("ann", 1, "TEN")
     first = issued(1)
     expect first.int_at("lines.size") == 1 and first.int_at("lines.0.terms.discount_cents") == 101
     expect first.int_at("total_cents") == 904
@@ -679,7 +684,9 @@ test "a percentage is rounded to the nearest cent, and a half goes to the custom
 
 test "a new coupon or plan goes by the clock alone, even if that's behind" {
   with_server(() => {
-    ann = subscriber_with(none)
+    add_plans()
+    add_coupons()
+    ann = subscriber("ann", 1)
     skip_to("04-01")
     _ = issued(2)
     move_clock(-3 * day)
@@ -920,21 +927,18 @@ test "the line after a pause says that the plan changed during it" {
   })
 }
 
-// Publishes TEN and HALF, which ends on 03-20. Ann subscribes to Basic with one of them, or
-// neither.
-fn subscriber_with(code: Str?, ten_until: Str = "12-31") -> TestClient {
-  add_plans()
+// TEN takes off 10%, and HALF takes off 50% until 03-20.
+fn add_coupons(ten_until: Str = "12-31") {
   ten = `{"code":"TEN","off":{"percent":10},"last_day":"2027-12-31"}`
   _ = admin().post("/coupons", ten.replace("12-31", ten_until))
   _ = admin().post("/coupons", half_off.replace("04-10", "03-20"))
-  ann = add_customer("ann")
-  _ = ann.post("/subscriptions", json.object().put("plan_id", 1).put("coupon", code).finish())
-  ann
 }
 
 test "the correction after a long pause says all that changed during it" {
   with_server(() => {
-    ann = subscriber_with("HALF")
+    add_plans()
+    add_coupons()
+    ann = subscriber("ann", 1, "HALF")
     _ = ann.post("/subscriptions/2/pause", `{"first_day":"2027-03-11","last_day":"2027-06-30"}`)
     expect publish_price(on("04-15"), 6200).status() == 201
     skip_to("05-11")
@@ -950,7 +954,9 @@ test "the correction after a long pause says all that changed during it" {
 
 test "a coupon that's outdone during a pause, and runs out during it, has ended" {
   with_server(() => {
-    ann = subscriber_with("TEN", ten_until: "03-12")
+    add_plans()
+    add_coupons(ten_until: "03-12")
+    ann = subscriber("ann", 1, "TEN")
     _ = ann.post("/subscriptions/2/pause", `{"first_day":"2027-03-05","last_day":"2027-03-15"}`)
     skip_to("03-08")
     _ = redeem(ann, "HALF")
@@ -969,7 +975,9 @@ test "a coupon that's outdone during a pause, and runs out during it, has ended"
 
 // Ann has TEN, and redeems HALF on 03-11. This is her second invoice.
 fn after_a_better_coupon(ten_until: Str) -> Reply {
-  ann = subscriber_with("TEN", ten_until)
+  add_plans()
+  add_coupons(ten_until)
+  ann = subscriber("ann", 1, "TEN")
   skip_to("03-11")
   _ = redeem(ann, "HALF")
   skip_to("04-01")
@@ -1051,7 +1059,7 @@ test "a customer who cancels is served until the renewal, and then gets one fina
       == `{"number":2,"kind":"cancel","requested_on":"2027-03-01","first_day":"2027-03-01",`
         + `"last_day":"2027-03-31","by":2}`
     expect problem(cancel(ann)) == "409 already_canceled"
-    expect problem(ann.post("/subscriptions", `{"plan_id":1}`)) == "409 already_subscribed"
+    expect problem(subscribe(ann, 1)) == "409 already_subscribed"
 
     skip_to("04-01")
     expect closing(issued(2)) == "2027-04-01: total 0, credit_brought 0, due 0, refund 0"
@@ -1077,7 +1085,9 @@ test "a customer who cancels is served until the renewal, and then gets one fina
 
 test "staff can end service today, and the days after it are refunded" {
   with_server(() => {
-    ann = subscriber_with("TEN")
+    add_plans()
+    add_coupons()
+    ann = subscriber("ann", 1, "TEN")
     skip_to("03-10")
     expect problem(cancel(admin(), "03-09")) == "400 too_early"
     expect cancel(admin(), "03-10").int_at("by") == 1
@@ -1381,21 +1391,18 @@ test "refunds are listed newest first, then by falling id, and a page at a time"
 
 // ## Coming back
 
-fn subscribe_to_basic(customer: TestClient, coupon: Str? = none) -> Reply {
-  customer.post("/subscriptions", json.object().put("plan_id", 1).put("coupon", coupon).finish())
-}
-
 test "a customer who comes back within their old month starts afresh" {
   with_server(() => {
-    ann = subscriber_with("TEN")
+    add_plans()
+    add_coupons()
+    ann = subscriber("ann", 1, "TEN")
     _ = ann.post("/subscriptions/2/pause", `{"first_day":"2027-03-20","last_day":"2027-04-30"}`)
     expect publish_price(on("03-05"), 6200, spares_before: on("03-05")).status() == 201
     _ = cancel(admin(), "03-10")
     skip_to("03-15")
     expect issued(2).int_at("refund_cents") == 1890
-    expect problem(subscribe_to_basic(ann, "TEN")) == "409 coupon_used"
-    expect subscribe_to_basic(ann).body
-      == `{"id":2,"started_on":"2027-03-15","renews_on":"2027-04-15"}`
+    expect problem(subscribe(ann, 1, "TEN")) == "409 coupon_used"
+    expect subscribe(ann, 1).body == `{"id":2,"started_on":"2027-03-15","renews_on":"2027-04-15"}`
     expect issued(3).int_at("credit_brought_cents") == 0
     expect outline(issued(3)) == ["advance 03-15 to 04-14 6200 signup"]
     expect problem(redeem(ann, "TEN")) == "409 coupon_used"
@@ -1425,7 +1432,7 @@ test "coming back first issues the invoices that a late job owes, and starts the
     for _ in 0..100 { _ = cancel(admin(), "04-10") }
     send_sql("update subscription set renews_at = '2028-01-01'")  // This holds the job off.
     skip_to("04-11")
-    expect subscribe_to_basic(ann).status() == 201
+    expect subscribe(ann, 1).status() == 201
     expect [2, 3, 4].map(number => issued(number).text_at("date"))
       == ["2027-04-01", "2027-04-11", "2027-04-11"]
     expect issued(3).json_at("final") == "true"
@@ -1441,13 +1448,13 @@ test "a clock that's behind can't bring a customer back on a day that they've pa
     skip_to("03-11")
     _ = issued(2)
     move_clock(-13h)
-    expect subscribe_to_basic(ann).text_at("started_on") == "2027-03-11"
+    expect subscribe(ann, 1).text_at("started_on") == "2027-03-11"
   })
 }
 
 // ## Moving a coupon's last day
 
-// The ids of the coupons that `subscriber_with` publishes.
+// The ids of the coupons that `add_coupons` publishes.
 const ten_id = 1
 const half_id = 2
 
@@ -1457,7 +1464,9 @@ fn move_coupon(id: Int, last_day: Str) -> Reply {
 
 test "a coupon that's cut short ends for those who have it, and can't be redeemed after that" {
   with_server(() => {
-    ann = subscriber_with("TEN")
+    add_plans()
+    add_coupons()
+    ann = subscriber("ann", 1, "TEN")
     skip_to("03-10")
     moved = move_coupon(ten_id, "03-10")
     expect moved.status() == 200
@@ -1474,7 +1483,7 @@ test "a coupon that's cut short ends for those who have it, and can't be redeeme
     ]
 
     skip_to("03-11")
-    expect problem(subscribe_to_basic(add_customer("bo"), "TEN")) == "409 coupon_expired"
+    expect problem(subscribe(add_customer("bo"), 1, "TEN")) == "409 coupon_expired"
     skip_to("04-01")
     expect issued(2).body == preview.body
   })
@@ -1482,7 +1491,9 @@ test "a coupon that's cut short ends for those who have it, and can't be redeeme
 
 test "a coupon that's extended lasts longer for those who have it" {
   with_server(() => {
-    ann = subscriber_with("HALF")
+    add_plans()
+    add_coupons()
+    ann = subscriber("ann", 1, "HALF")
     skip_to("03-20")
     _ = move_coupon(half_id, "04-10")
     expect problem(redeem(ann, "HALF")) == "409 coupon_used"
@@ -1499,7 +1510,9 @@ test "a coupon that's extended lasts longer for those who have it" {
 
 test "when the better coupon is cut short, the other one counts again" {
   with_server(() => {
-    ann = subscriber_with("TEN")
+    add_plans()
+    add_coupons()
+    ann = subscriber("ann", 1, "TEN")
     skip_to("03-05")
     _ = redeem(ann, "HALF")
     _ = move_coupon(half_id, "03-14")
@@ -1515,7 +1528,9 @@ test "when the better coupon is cut short, the other one counts again" {
 
 test "a last day that's moved and moved back leaves no mark on the invoice" {
   with_server(() => {
-    _ = subscriber_with("TEN")
+    add_plans()
+    add_coupons()
+    _ = subscriber("ann", 1, "TEN")
     _ = move_coupon(ten_id, "03-15")
     skip_to("03-15")
     for _ in 0..2 { expect move_coupon(ten_id, "12-31").status() == 200 }
@@ -1526,7 +1541,9 @@ test "a last day that's moved and moved back leaves no mark on the invoice" {
 
 test "a coupon that has expired can be run again" {
   with_server(() => {
-    ann = subscriber_with(none)
+    add_plans()
+    add_coupons()
+    ann = subscriber("ann", 1)
     skip_to("04-11")
     expect problem(redeem(ann, "HALF")) == "409 coupon_expired"
     _ = move_coupon(half_id, "04-20")
@@ -1544,7 +1561,9 @@ test "a coupon that has expired can be run again" {
 
 test "a final invoice settles a coupon that was cut short" {
   with_server(() => {
-    _ = subscriber_with("TEN")
+    add_plans()
+    add_coupons()
+    _ = subscriber("ann", 1, "TEN")
     _ = cancel(admin(), "03-20")
     _ = move_coupon(ten_id, "03-10")
     skip_to("03-21")
@@ -1559,7 +1578,9 @@ test "a final invoice settles a coupon that was cut short" {
 
 test "only staff move a last day, and not to before today or the coupon's first day" {
   with_server(() => {
-    ann = subscriber_with(none)
+    add_plans()
+    add_coupons()
+    ann = subscriber("ann", 1)
     skip_to("03-10")
     _ = admin().post(
       "/coupons",
@@ -1585,7 +1606,9 @@ test "only staff move a last day, and not to before today or the coupon's first 
 
 test "a clock that's behind can't end a coupon on a day that has been settled" {
   with_server(() => {
-    _ = subscriber_with("TEN")
+    add_plans()
+    add_coupons()
+    _ = subscriber("ann", 1, "TEN")
     skip_to("04-01")
     _ = issued(2)
     move_clock(-3 * day)
@@ -1596,7 +1619,9 @@ test "a clock that's behind can't end a coupon on a day that has been settled" {
 
 test "a clock that's behind can't put a move before the last one" {
   with_server(() => {
-    _ = subscriber_with("TEN")
+    add_plans()
+    add_coupons()
+    _ = subscriber("ann", 1, "TEN")
     skip_to("03-11")
     _ = (move_coupon(ten_id, "03-25"), move_coupon(half_id, "03-20"))
     move_clock(-13h)
@@ -1607,7 +1632,9 @@ test "a clock that's behind can't put a move before the last one" {
 
 test "running a coupon again gives it back to someone who had it, and changes no settled month" {
   with_server(() => {
-    ann = subscriber_with("HALF")
+    add_plans()
+    add_coupons()
+    ann = subscriber("ann", 1, "HALF")
     skip_to("04-11")
     second = issued(2)
     _ = move_coupon(half_id, "04-20")
@@ -1624,7 +1651,9 @@ test "running a coupon again gives it back to someone who had it, and changes no
 
 test "a coupon that's run again months later counts only from the day of the move" {
   with_server(() => {
-    ann = subscriber_with("HALF")
+    add_plans()
+    add_coupons()
+    ann = subscriber("ann", 1, "HALF")
     skip_to("11-28")
     _ = issued(9)
     _ = move_coupon(half_id, "11-30")
@@ -1643,7 +1672,9 @@ test "a coupon that's run again months later counts only from the day of the mov
 
 test "a coupon that's run again in the month that it ran out leaves the days in between alone" {
   with_server(() => {
-    ann = subscriber_with("HALF")
+    add_plans()
+    add_coupons()
+    ann = subscriber("ann", 1, "HALF")
     skip_to("03-26")
     is_older_move = each(false, true)
     if is_older_move {
@@ -1672,7 +1703,9 @@ test "a coupon that's run again in the month that it ran out leaves the days in 
 
 test "a coupon that gives way between its old last day and the move has ended, and isn't replaced" {
   with_server(() => {
-    ann = subscriber_with("HALF")
+    add_plans()
+    add_coupons()
+    ann = subscriber("ann", 1, "HALF")
     _ = redeem(ann, "TEN")
     skip_to("03-26")
     _ = move_coupon(half_id, "04-30")
@@ -1687,7 +1720,9 @@ test "a coupon that gives way between its old last day and the move has ended, a
 
 test "the line after a pause is compared with a settled day as it was settled" {
   with_server(() => {
-    ann = subscriber_with("HALF")
+    add_plans()
+    add_coupons()
+    ann = subscriber("ann", 1, "HALF")
     _ = ann.post("/subscriptions/2/pause", `{"first_day":"2027-03-25","last_day":"2027-04-15"}`)
     skip_to("04-11")
     _ = issued(2)
@@ -1702,7 +1737,9 @@ test "the line after a pause is compared with a settled day as it was settled" {
 
 test "a move on the renewal day comes after that day's invoice, even if the job is late" {
   with_server(() => {
-    ann = subscriber_with("HALF")
+    add_plans()
+    add_coupons()
+    ann = subscriber("ann", 1, "HALF")
     preview = ann.get("/subscriptions/2/preview")
     send_sql("update subscription set renews_at = '2028-01-01'")  // This holds the job off.
     skip_to("04-01")
@@ -1718,14 +1755,16 @@ test "a move on the renewal day comes after that day's invoice, even if the job 
 
 test "a coupon that's run again does nothing for a subscription that has ended, or for a return" {
   with_server(() => {
-    ann = subscriber_with("HALF")
+    add_plans()
+    add_coupons()
+    ann = subscriber("ann", 1, "HALF")
     _ = cancel(admin(), "03-25")
     preview = ann.get("/subscriptions/2/preview")
     send_sql("update subscription set renews_at = '2028-01-01'")  // This holds the job off.
     skip_to("03-26")
     _ = move_coupon(half_id, "04-30")
-    expect problem(subscribe_to_basic(ann, "HALF")) == "409 coupon_used"
-    _ = subscribe_to_basic(ann)
+    expect problem(subscribe(ann, 1, "HALF")) == "409 coupon_used"
+    _ = subscribe(ann, 1)
     expect issued(2).body == preview.body
     expect outline(issued(3)) == ["advance 03-26 to 04-25 3100 signup"]
   })
@@ -1733,7 +1772,9 @@ test "a coupon that's run again does nothing for a subscription that has ended, 
 
 test "a move changes nothing for a customer who has another coupon, or none" {
   with_server(() => {
-    _ = subscriber_with("TEN")
+    add_plans()
+    add_coupons()
+    _ = subscriber("ann", 1, "TEN")
     _ = subscriber("bo", 1)
     skip_to("03-10")
     before = [2, 3].map(all_shown_for)
@@ -1762,7 +1803,7 @@ test "a coupon that an older build saved can be moved" {
       values ('OLD', 3100, '2026-01-01', '2026-01-31')
       """)
     expect move_coupon(1, "03-10").text_at("first_day") == "2026-01-01"
-    _ = subscribe_to_basic(add_customer("ann"), "OLD")
+    _ = subscriber("ann", 1, "OLD")
     expect outline(issued(1))
       == ["advance 03-01 to 03-10 0 signup", "advance 03-11 to 03-31 2100 coupon_ended"]
   })
@@ -1779,7 +1820,7 @@ test "of two returns that race each other and the final invoice, one is billed" 
     skip_to("04-01")
 
     statuses = tasks.map_index(3, at => {
-      if at == 1 { reinstate(admin()).status() } else { subscribe_to_basic(ann).status() }
+      if at == 1 { reinstate(admin()).status() } else { subscribe(ann, 1).status() }
     })
 
     expect statuses.sorted() == [201, 409, 409] and statuses[1] == 409
@@ -1792,7 +1833,7 @@ test "of two signups at once, one is billed" {
   with_server(() => {
     add_plans()
     ann = add_customer("ann")
-    statuses = tasks.map_index(2, _ => ann.post("/subscriptions", `{"plan_id":1}`).status())
+    statuses = tasks.map_index(2, _ => subscribe(ann, 1).status())
     expect statuses.sorted() == [201, 409]
     expect ann.get("/subscriptions/2/invoices").int_at("items.size") == 1
   })
@@ -1821,7 +1862,9 @@ test "changes that race each other and the renewal are all billed, once" {
 
 test "a move that races a renewal waits for it, and so can't reach into the month that it settles" {
   with_server(() => {
-    ann = subscriber_with("HALF")
+    add_plans()
+    add_coupons()
+    ann = subscriber("ann", 1, "HALF")
     preview = ann.get("/subscriptions/2/preview")
     send_sql("update subscription set renews_at = '2028-01-01'")  // This holds the job off.
     skip_to("04-01")
@@ -1910,7 +1953,7 @@ fn Issuer.ask(self, customer: TestClient) {
   match self {
     :job => {}
     :change => expect cancel(customer).status() == 201
-    :signup | :comeback => expect subscribe_to_basic(customer).status() == 201
+    :signup | :comeback => expect subscribe(customer, 1).status() == 201
   }
 }
 
@@ -1962,7 +2005,9 @@ test "whatever races an invoice, each day up to its date stands charged at its l
 
 test "of two moves that race each other and a redemption, the one that stands is billed" {
   with_server(() => {
-    ann = subscriber_with(none)
+    add_plans()
+    add_coupons()
+    ann = subscriber("ann", 1)
     statuses = tasks.map_index(3, at => match at {
       0 => move_coupon(half_id, "03-10").status()
       1 => redeem(ann, "HALF").status()
@@ -2047,7 +2092,7 @@ fn set_up_customer(name: Str) -> Customer {
   _ = withdraw_price(on("03-22"), plan_id)
   _ = move_coupon(1, "04-20")
 
-  signup = customer.post("/subscriptions", json.object().put("plan_id", plan_id).finish())
+  signup = subscribe(customer, plan_id)
   path = "/subscriptions/{signup.int_at("id")}"
   _ = customer.post("{path}/plan", `{"plan_id":2}`)
   _ = customer.post("{path}/coupons", `{"code":"half"}`)
@@ -2088,7 +2133,7 @@ test "nothing tells one customer whether another has subscribed" {
   two_worlds.run(with_catalog, worlds => {
     (ann, bo, cy) = (add_customer("ann"), subscriber("bo", 1), add_customer("cy"))
     _ = worlds.secretly(owner: ann, outsiders: [bo, cy, anonymous()], () => {
-      ann.post("/subscriptions", `{"plan_id":2,"coupon":"half"}`)
+      subscribe(ann, 2, "half")
     })
   })
 }
@@ -2510,8 +2555,8 @@ fn Trial.publish_coupon(edit self, offer: Offer) -> ModelCoupon {
 fn Trial.join(edit self, joining: Joining) {
   var coupons = List<ModelCoupon>()
   if joining.offer is some(offer) { coupons.push(@publish_coupon(offer)) }
-  body = json.object().put("plan_id", joining.plan).put("coupon", coupons.first()?.code).finish()
-  expect @clients[@model.subscribers.size].post("/subscriptions", body).status() == 201
+  client = @clients[@model.subscribers.size]
+  expect subscribe(client, joining.plan, coupons.first()?.code).status() == 201
   @model.subscribe(joining.plan, coupons)
 }
 
@@ -2575,9 +2620,8 @@ fn Trial.ask(edit self, who: Int, request: Request) {
 
 fn Trial.come_back(edit self, who: Int, plan: Int, coupon: ModelCoupon?) {
   was = copy @model.subscribers[who]
-  body = json.object().put("plan_id", plan).put("coupon", coupon?.code).finish()
   is_taken = @model.come_back(who, plan, coupon)
-  expect @clients[who].post("/subscriptions", body).status() == if is_taken { 201 } else { 409 }
+  expect subscribe(@clients[who], plan, coupon?.code).status() == if is_taken { 201 } else { 409 }
   if not is_taken { return }
   expect_invoices_match(was, path_of(who), @invoices_before[who])
   @invoices_before[who] += was.invoices.size
