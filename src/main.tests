@@ -69,12 +69,15 @@ fn withdraw_price(starts_on: Date, plan_id: Int = 1) -> Reply {
   admin().delete("/plans/{plan_id}/prices/{starts_on}")
 }
 
-// Moves the clock to noon on a later day. Time passes quickest while the server is off.
-fn skip_to_date(date: Date) {
+// Time passes quickest while the server is off.
+fn restart_at(moment: Moment) {
   kill()
-  wait(date.start_of_day() + 12h - Clock.now())
+  wait(moment - Clock.now())
   start([])
 }
+
+// These two move the clock to noon on a later day.
+fn skip_to_date(date: Date) { restart_at(date.start_of_day() + 12h) }
 
 fn skip_to(month_and_day: Str) { skip_to_date(on(month_and_day)) }
 
@@ -84,6 +87,9 @@ fn send_sql(statement: sql.Statement) {
     db.transaction(tx => tx.execute(statement))
   }
 }
+
+// Makes the job late, so that an invoice is only issued by a customer's request.
+fn hold_job_off() { send_sql("update subscription set renews_at = '2028-01-01'") }
 
 // ## Accounts
 
@@ -282,9 +288,7 @@ test "an invoice is issued as its day begins, and is the same as its preview" {
     preview = ann.get("/subscriptions/2/preview")
     expect preview.int_at("due_cents") == -1100 + 2200 + 6200
 
-    kill()
-    wait(on("04-01").start_of_day() - 20s - Clock.now())
-    start([])
+    restart_at(on("04-01").start_of_day() - 20s)
     wait(10s)
     expect ann.get("/subscriptions/2/invoices/2").status() == 404
     expect issued(2).body == preview.body
@@ -353,6 +357,13 @@ fn choose(customer: TestClient, plan_id: Int) -> Reply {
   customer.post("/subscriptions/2/plan", json.object().put("plan_id", plan_id).finish())
 }
 
+fn pause(customer: TestClient, first_day: Str, last_day: Str? = none) -> Reply {
+  body = json.object().put("first_day", on(first_day)).put("last_day", last_day.map(on))
+  customer.post("/subscriptions/2/pause", body.finish())
+}
+
+fn resume(customer: TestClient) -> Reply { customer.post("/subscriptions/2/resume", "") }
+
 fn line_cents(invoice: Reply) -> List<Int> {
   List.filled_by(invoice.int_at("lines.size"), at => invoice.int_at("lines.{at}.cents"))
 }
@@ -381,7 +392,7 @@ test "a change on the renewal day comes after that day's invoice, even if the jo
     add_plans()
     ann = subscriber("ann", 2)
     preview = ann.get("/subscriptions/2/preview")
-    send_sql("update subscription set renews_at = '2028-01-01'")  // This holds the job off.
+    hold_job_off()
     skip_to("04-01")
     expect ann.get("/subscriptions/2/invoices/2").status() == 404
     expect choose(ann, 1).text_at("first_day") == "2027-05-01"
@@ -397,7 +408,7 @@ test "a clock that's behind can't put a change in a month that has been settled"
     _ = issued(2)
     move_clock(-13h)  // To this server, it's March 31 again.
 
-    expect ann.post("/subscriptions/2/pause", `{"first_day":"2027-04-01"}`).status() == 400
+    expect pause(ann, "04-01").status() == 400
     expect choose(ann, 3).text_at("first_day") == "2027-04-01"
     expect choose(ann, 1).text_at("first_day") == "2027-05-01"
     expect line_cents(ann.get("/subscriptions/2/preview")) == [-6200, 9300, 3100]
@@ -496,15 +507,15 @@ test "paused days are credited, and resuming charges from that day" {
   with_server(() => {
     add_plans()
     ann = subscriber("ann", 1)
-    expect ann.post("/subscriptions/2/resume", "").status() == 409
-    expect ann.post("/subscriptions/2/pause", `{"first_day":"2027-03-01"}`).status() == 400
+    expect resume(ann).status() == 409
+    expect pause(ann, "03-01").status() == 400
     expect ann.post("/subscriptions/2/pause", `{"first_day":"2027-03-11","last_day":"9999-12-31"}`)
         .status()
       == 201
     expect line_cents(ann.get("/subscriptions/2/preview")) == [-2100, 0, 0]
 
     skip_to("03-21")
-    expect ann.post("/subscriptions/2/resume", "").status() == 201
+    expect resume(ann).status() == 201
     expect line_cents(ann.get("/subscriptions/2/preview")) == [-1000, 0, 3100]
   })
 }
@@ -515,7 +526,7 @@ test "a subscription shows today's terms, what's to come and how it got there" {
     ann = subscriber("ann", 2)
     expect publish_price(on("03-02"), 7000, spares_before: on("03-02"), plan_id: 2).status() == 201
     _ = choose(ann, 1)
-    _ = ann.post("/subscriptions/2/pause", `{"first_day":"2027-03-20"}`)
+    _ = pause(ann, "03-20")
     skip_to("03-05")
 
     shown = ann.get("/subscriptions/2")
@@ -547,20 +558,17 @@ test "at the limit, a customer can still resume and downgrade" {
   with_server(() => {
     add_plans()
     ann = subscriber("ann", 3)
-    march = `{"first_day":"2027-03-02","last_day":"2027-03-31"}`
-    for _ in 0..100 {
-      expect ann.post("/subscriptions/2/pause", march).status() == 201
-    }
+    for _ in 0..100 { expect pause(ann, "03-02", "03-31").status() == 201 }
 
     skip_to("03-11")
-    expect ann.post("/subscriptions/2/resume", "").status() == 201
-    again = ann.post("/subscriptions/2/resume", "")
+    expect resume(ann).status() == 201
+    again = resume(ann)
     expect again.status() == 409 and again.text_at("code") == "not_paused"
     for lower in [choose(ann, 2), choose(ann, 1)] {
       expect lower.status() == 201 and lower.text_at("first_day") == "2027-04-01"
     }
 
-    for refused in [choose(ann, 2), choose(ann, 3), ann.post("/subscriptions/2/pause", march)] {
+    for refused in [choose(ann, 2), choose(ann, 3), pause(ann, "03-02", "03-31")] {
       expect refused.status() == 409 and refused.text_at("code") == "too_many_changes"
     }
   })
@@ -587,8 +595,8 @@ test "the limit counts every change, and refuses all but a resume or a lower pla
     for wish in wishes {
       reply = match wish {
         :plan(id) => choose(ann, id)
-        :pause => ann.post("/subscriptions/2/pause", `{"first_day":"2027-03-02"}`)
-        :resume => ann.post("/subscriptions/2/resume", "")
+        :pause => pause(ann, "03-02")
+        :resume => resume(ann)
         :coupon => redeem(ann, "half")
       }
 
@@ -917,7 +925,7 @@ test "the line after a pause says that the plan changed during it" {
     add_plans()
     ann = subscriber("ann", 2)
     _ = choose(ann, 1)
-    _ = ann.post("/subscriptions/2/pause", `{"first_day":"2027-03-20","last_day":"2027-04-10"}`)
+    _ = pause(ann, "03-20", "04-10")
     skip_to("04-01")
 
     second = issued(2)
@@ -939,10 +947,10 @@ test "the correction after a long pause says all that changed during it" {
     add_plans()
     add_coupons()
     ann = subscriber("ann", 1, "HALF")
-    _ = ann.post("/subscriptions/2/pause", `{"first_day":"2027-03-11","last_day":"2027-06-30"}`)
+    _ = pause(ann, "03-11", "06-30")
     expect publish_price(on("04-15"), 6200).status() == 201
     skip_to("05-11")
-    _ = ann.post("/subscriptions/2/resume", "")
+    _ = resume(ann)
     skip_to("06-01")
     expect outline(issued(4)) == [
       "credit 05-11 to 05-31 0 resumed",
@@ -957,7 +965,7 @@ test "a coupon that's outdone during a pause, and runs out during it, has ended"
     add_plans()
     add_coupons(ten_until: "03-12")
     ann = subscriber("ann", 1, "TEN")
-    _ = ann.post("/subscriptions/2/pause", `{"first_day":"2027-03-05","last_day":"2027-03-15"}`)
+    _ = pause(ann, "03-05", "03-15")
     skip_to("03-08")
     _ = redeem(ann, "HALF")
 
@@ -1131,7 +1139,7 @@ test "the credit that an endless pause carried is refunded" {
   with_server(() => {
     add_plans()
     ann = subscriber("ann", 2)
-    _ = ann.post("/subscriptions/2/pause", `{"first_day":"2027-03-11"}`)
+    _ = pause(ann, "03-11")
     skip_to("04-05")
     expect issued(2).int_at("credit_carried_cents") == 4200
     expect cancel(ann).text_at("last_day") == "2027-04-30"
@@ -1230,7 +1238,7 @@ test "a last day on the renewal day can be brought forward, until that day has b
     expect cancel(ann).status() == 201
 
     _ = cancel(admin(), "04-01")
-    send_sql("update subscription set renews_at = '2028-01-01'")  // This holds the job off.
+    hold_job_off()
     skip_to("04-01")
     expect problem(cancel(ann)) == "409 already_canceled"
   })
@@ -1240,9 +1248,7 @@ test "at the limit a customer can cancel, and only staff can call it off" {
   with_server(() => {
     add_plans()
     (ann, bo) = (subscriber("ann", 1), subscriber("bo", 1))
-    for _ in 0..100 {
-      _ = ann.post("/subscriptions/2/pause", `{"first_day":"2027-03-30","last_day":"2027-03-31"}`)
-    }
+    for _ in 0..100 { _ = pause(ann, "03-30", "03-31") }
 
     expect cancel(ann).status() == 201
     expect problem(reinstate(ann)) == "409 too_many_changes"
@@ -1257,9 +1263,7 @@ test "at the limit, that refusal comes before the one for calling off staff's ca
   with_server(() => {
     add_plans()
     ann = subscriber("ann", 1)
-    for _ in 0..100 {
-      _ = ann.post("/subscriptions/2/pause", `{"first_day":"2027-03-30","last_day":"2027-03-31"}`)
-    }
+    for _ in 0..100 { _ = pause(ann, "03-30", "03-31") }
 
     _ = cancel(admin(), "03-10")
     expect problem(reinstate(ann)) == "409 too_many_changes"
@@ -1294,7 +1298,7 @@ test "a resume or a reinstatement that names a day is refused, and doesn't start
   with_server(() => {
     add_plans()
     ann = subscriber("ann", 1)
-    _ = ann.post("/subscriptions/2/pause", `{"first_day":"2027-03-05","last_day":"2027-04-30"}`)
+    _ = pause(ann, "03-05", "04-30")
     skip_to("03-10")
     expect ann.post("/subscriptions/2/resume", `{"first_day":"2027-04-01"}`).status() == 400
     expect ann.get("/subscriptions/2/preview").int_at("total_cents") == -2700
@@ -1315,7 +1319,7 @@ test "once a subscription has ended, a 404 and then a bad body are still refused
     skip_to("03-11")
     expect choose(ann, 9).status() == 404 and redeem(ann, "NOPE").status() == 404
     expect ann.post("/subscriptions/2/resume", `{"x":1}`).status() == 400
-    expect problem(ann.post("/subscriptions/2/resume", "")) == "409 ended"
+    expect problem(resume(ann)) == "409 ended"
     expect bo.post("/subscriptions/2/resume", `{"x":1}`).status() == 404
   })
 }
@@ -1326,7 +1330,7 @@ test "neither a late job nor a clock that's behind keeps a subscription from hav
     ann = subscriber("ann", 1)
     _ = cancel(admin(), "03-10")
     is_job_late = each(true, false)
-    if is_job_late { send_sql("update subscription set renews_at = '2028-01-01'") }
+    if is_job_late { hold_job_off() }
     skip_to("03-11")
     if not is_job_late {
       _ = issued(2)
@@ -1345,7 +1349,7 @@ test "a canceled subscription shows its last day, and once it has ended, nothing
     ann = subscriber("ann", 2)
     expect publish_price(on("03-02"), 7000, spares_before: on("03-02"), plan_id: 2).status() == 201
     _ = choose(ann, 1)
-    _ = ann.post("/subscriptions/2/pause", `{"first_day":"2027-03-20"}`)
+    _ = pause(ann, "03-20")
     for (last_day, renews) in [("04-01", true), ("03-31", false)] {
       _ = cancel(admin(), last_day)
       shown = ann.get("/subscriptions/2")
@@ -1396,7 +1400,7 @@ test "a customer who comes back within their old month starts afresh" {
     add_plans()
     add_coupons()
     ann = subscriber("ann", 1, "TEN")
-    _ = ann.post("/subscriptions/2/pause", `{"first_day":"2027-03-20","last_day":"2027-04-30"}`)
+    _ = pause(ann, "03-20", "04-30")
     expect publish_price(on("03-05"), 6200, spares_before: on("03-05")).status() == 201
     _ = cancel(admin(), "03-10")
     skip_to("03-15")
@@ -1430,7 +1434,7 @@ test "coming back first issues the invoices that a late job owes, and starts the
   with_catalog(() => {
     ann = subscriber("ann", 1)
     for _ in 0..100 { _ = cancel(admin(), "04-10") }
-    send_sql("update subscription set renews_at = '2028-01-01'")  // This holds the job off.
+    hold_job_off()
     skip_to("04-11")
     expect subscribe(ann, 1).status() == 201
     expect [2, 3, 4].map(number => issued(number).text_at("date"))
@@ -1723,7 +1727,7 @@ test "the line after a pause is compared with a settled day as it was settled" {
     add_plans()
     add_coupons()
     ann = subscriber("ann", 1, "HALF")
-    _ = ann.post("/subscriptions/2/pause", `{"first_day":"2027-03-25","last_day":"2027-04-15"}`)
+    _ = pause(ann, "03-25", "04-15")
     skip_to("04-11")
     _ = issued(2)
     for last_day in ["04-12", "05-31"] { _ = move_coupon(half_id, last_day) }
@@ -1741,7 +1745,7 @@ test "a move on the renewal day comes after that day's invoice, even if the job 
     add_coupons()
     ann = subscriber("ann", 1, "HALF")
     preview = ann.get("/subscriptions/2/preview")
-    send_sql("update subscription set renews_at = '2028-01-01'")  // This holds the job off.
+    hold_job_off()
     skip_to("04-01")
     _ = move_coupon(half_id, "04-10")
     _ = cancel(ann)  // This issues the invoice.
@@ -1760,7 +1764,7 @@ test "a coupon that's run again does nothing for a subscription that has ended, 
     ann = subscriber("ann", 1, "HALF")
     _ = cancel(admin(), "03-25")
     preview = ann.get("/subscriptions/2/preview")
-    send_sql("update subscription set renews_at = '2028-01-01'")  // This holds the job off.
+    hold_job_off()
     skip_to("03-26")
     _ = move_coupon(half_id, "04-30")
     expect problem(subscribe(ann, 1, "HALF")) == "409 coupon_used"
@@ -1850,7 +1854,7 @@ test "changes that race each other and the renewal are all billed, once" {
     statuses = tasks.map_index(4, at => match at {
       0 | 1 => choose(ann, 2).status()
       2 => redeem(ann, "half").status()
-      else => ann.post("/subscriptions/2/pause", `{"first_day":"2027-04-16"}`).status()
+      else => pause(ann, "04-16").status()
     })
 
     expect statuses.sorted() == [201, 201, 201, 409]
@@ -1866,22 +1870,15 @@ test "a move that races a renewal waits for it, and so can't reach into the mont
     add_coupons()
     ann = subscriber("ann", 1, "HALF")
     preview = ann.get("/subscriptions/2/preview")
-    send_sql("update subscription set renews_at = '2028-01-01'")  // This holds the job off.
+    hold_job_off()
     skip_to("04-01")
 
-    // Ann's request works out her invoice, but is kept from saving it until after the move is sent.
-    _ = tasks.map_index(3, turn => {
-      wait(turn * 500ms)
-      match turn {
-        0 => hold_up_invoices(2s)
-        1 => expect choose(ann, 2).status() == 201
-        else => {
-          move_clock(-13h)  // To this server, it's March 31 again.
-          expect problem(move_coupon(half_id, "03-31")) == "400 too_early"
-        }
-      }
+    // To the server that's asked for the move, it's March 31 again.
+    reply = race_an_invoice(() => expect choose(ann, 2).status() == 201, 13h, () => {
+      move_coupon(half_id, "03-31")
     })
 
+    expect problem(reply) == "400 too_early"
     expect issued(2).body == preview.body
   })
 }
@@ -1927,7 +1924,7 @@ test "a price can't be withdrawn or published for a day that's being settled" {
     ann = subscriber("ann", 1)
     is_withdrawal = each(true, false)
     if is_withdrawal { expect publish_price(on("03-31"), 49_900).status() == 201 }
-    send_sql("update subscription set renews_at = '2028-01-01'")  // This holds the job off.
+    hold_job_off()
     skip_to("04-01")
 
     reply = race_an_invoice(() => expect choose(ann, 2).status() == 201, 37h, () => {
@@ -1972,10 +1969,8 @@ test "whatever races an invoice, each day up to its date stands charged at its l
     }
 
     if issuer is :comeback { _ = cancel(ann) }
-    if issuer is not :job { send_sql("update subscription set renews_at = '2028-01-01'") }
-    kill()
-    wait(on("04-01").start_of_day() - 5s - Clock.now())
-    start([])
+    if issuer is not :job { hold_job_off() }
+    restart_at(on("04-01").start_of_day() - 5s)
     wait(on("04-01").start_of_day() - 300ms - Clock.now())
 
     _ = race_an_invoice(() => issuer.ask(ann), lag * 1h, () => {
@@ -2038,9 +2033,7 @@ fn renew_despite(only: [sim.FaultKind] = sim.FaultKind.all, except: [sim.FaultKi
     ann = subscriber("ann", 1)
     _ = choose(ann, 2)
     preview = ann.get("/subscriptions/2/preview")
-    kill()
-    wait(on("04-01").start_of_day() - 5s - Clock.now())
-    start([])
+    restart_at(on("04-01").start_of_day() - 5s)
     wait(on("04-01").start_of_day() - 200ms - Clock.now())
 
     simulate(only, except, () => wait(1s))
@@ -2144,14 +2137,14 @@ test "nothing tells one customer what another has changed, or been billed" {
     (ann, bo) = (subscriber("ann", 1), subscriber("bo", 1))
     _ = worlds.secretly(owner: ann, outsiders: [bo, anonymous()], () => {
       _ = redeem(ann, "half")
-      _ = ann.post("/subscriptions/2/pause", `{"first_day":"2027-03-20"}`)
+      _ = pause(ann, "03-20")
       choose(ann, 3)
     })
 
     move_clock(31 * day)
     _ = (issued(2), issued(2, "/subscriptions/3"))
     _ = bo.post("/subscriptions/3/coupons", `{"code":"half"}`)
-    for outsider in [bo, anonymous()] { _ = outsider.post("/subscriptions/2/resume", "") }
+    for outsider in [bo, anonymous()] { _ = resume(outsider) }
     worlds.also_get(["/subscriptions/2/invoices/2", "/subscriptions/3/invoices/2"])
   })
 }
@@ -2171,9 +2164,7 @@ test "a write to a subscription is refused if its body says more than the route 
   write = each(Write.all)
   with_catalog(() => {
     ann = if write is :subscribe { add_customer("ann") } else { subscriber("ann", 1) }
-    if write is :resume {
-      _ = ann.post("/subscriptions/2/pause", `{"first_day":"2027-03-05"}`)
-    }
+    if write is :resume { _ = pause(ann, "03-05") }
 
     if write is :reinstate { _ = cancel(ann) }
     (path, before) = ("/subscriptions{write.path}", all_shown_for(2))
