@@ -3,6 +3,7 @@ import server/db
 import server/db_rules
 import server/idempotency_sql
 import server/jobs_sql
+import ./database/retired
 
 pub type Migrations {}
 
@@ -121,18 +122,7 @@ pub Migrations is db.Schema {
         """,
     ),
 
-    // These check each invoice as it's saved, apart from the code that worked it out. The first two
-    // ranges stand in for `=` on the customer and the kind, which would need an extension.
-    db.step(
-      "bill_each_day_once",
-      """
-        alter table invoice_line add constraint day_billed_once exclude using gist (
-          int8range(customer_id, customer_id, '[]') with &&,
-          (case kind when 'credit' then int4range(0, 1) when 'correction' then int4range(1, 2)
-            else int4range(2, 3) end) with &&,
-          daterange(first_day, last_day, '[]') with &&)
-        """,
-    ),
+    retired.day_billed_once,
     db_rules.on_insert(
       "credit_within_bill",
       "invoice_line",
@@ -161,31 +151,14 @@ pub Migrations is db.Schema {
             and credit.first_day <= new.last_day and new.first_day <= credit.last_day)
         """,
     ),
-    db_rules.always(
-      "invoice_adds_up",
-      "invoice",
-      """
-        total_cents = (
-          select sum(line.cents) from invoice_line line
-          where line.customer_id = invoice.customer_id and line.invoice_number = invoice.number)
-        """,
-    ),
+    retired.invoice_adds_up,
     db_rules.on_update("invoice_is_final", "invoice", "false"),
     db_rules.on_delete("invoice_is_kept", "invoice", "false"),
     db_rules.on_update("line_is_final", "invoice_line", "false"),
     db_rules.on_delete("line_is_kept", "invoice_line", "false"),
 
-    // Older builds keep the rules from here on too, so going back to one is safe.
-    db.step(
-      "due_follows_from_total",
-      """
-        alter table invoice add constraint due_follows_from_total check (
-          due_cents = greatest(total_cents - credit_brought_cents, 0)
-          and credit_carried_cents = greatest(credit_brought_cents - total_cents, 0)) not valid
-        """,
-    ).ignorable(),
-    db.step("validate_due", "alter table invoice validate constraint due_follows_from_total")
-      .ignorable(),
+    retired.due_follows_from_total,
+    retired.validate_due,
     db_rules.on_insert(
       "invoice_follows_the_last",
       "invoice",
@@ -196,53 +169,10 @@ pub Migrations is db.Schema {
         """,
     ).ignorable(),
 
-    // No two lines of a kind overlap, so counting days shows that none is left out.
-    db_rules.on_insert(
-      "whole_month_is_billed",
-      "invoice",
-      """
-        exists (
-          select 1 from subscription s
-          where s.customer_id = new.customer_id
-            and new.date = (s.started_on + (new.number - 1) * interval '1 month')::date
-            and (s.started_on + new.number * interval '1 month')::date - new.date = (
-              select sum(line.last_day - line.first_day + 1) from invoice_line line
-              where line.customer_id = new.customer_id and line.invoice_number = new.number
-                and line.kind = 'advance'))
-        """,
-    ).ignorable(),
-    db_rules.on_insert(
-      "credited_days_are_corrected",
-      "invoice",
-      """
-        0 = (
-          select sum((line.last_day - line.first_day + 1)
-            * case line.kind when 'credit' then -1 when 'correction' then 1 else 0 end)
-          from invoice_line line
-          where line.customer_id = new.customer_id and line.invoice_number = new.number)
-        """,
-    ).ignorable(),
+    retired.whole_month_is_billed,
+    retired.credited_days_are_corrected,
 
-    // A line is within the month that it's for, and has its days' share of its monthly rate. With
-    // the next rule, that makes a credit exactly the cents that were billed for its days.
-    db_rules.on_insert(
-      "line_costs_its_share",
-      "invoice_line",
-      """
-        exists (
-          select 1 from invoice billing
-          join subscription s on s.customer_id = billing.customer_id
-          cross join (
-            select coalesce((new.terms ->> 'price_cents')::bigint, 0)
-              - coalesce((new.terms ->> 'discount_cents')::bigint, 0) as cents) rate
-          where billing.customer_id = new.customer_id
-            and billing.number = new.invoice_number - case new.kind when 'advance' then 0 else 1 end
-            and new.days_in_month = (s.started_on + billing.number * interval '1 month')::date - billing.date
-            and billing.date <= new.first_day and new.last_day - billing.date < new.days_in_month
-            and abs(new.cents) = rate.cents * (new.last_day + 1 - billing.date) / new.days_in_month
-              - rate.cents * (new.first_day - billing.date) / new.days_in_month)
-        """,
-    ).ignorable(),
+    retired.line_costs_its_share,
     db_rules.on_insert(
       "credit_has_billed_terms",
       "invoice_line",
@@ -256,21 +186,7 @@ pub Migrations is db.Schema {
         """,
     ).ignorable(),
 
-    // Lines are numbered from 0 and end with the month that's billed, so an invoice that has been
-    // issued has no room for another, even one that leaves its total alone.
-    db_rules.on_insert(
-      "lines_leave_no_room",
-      "invoice_line",
-      """
-        exists (
-          select 1 from invoice_line final
-          where final.customer_id = new.customer_id and final.invoice_number = new.invoice_number
-            and final.kind = 'advance' and new.position between 0 and final.position
-            and final.position + 1 = (
-              select count(*) from invoice_line line
-              where line.customer_id = new.customer_id and line.invoice_number = new.invoice_number))
-        """,
-    ).ignorable(),
+    retired.lines_leave_no_room,
     db_rules.on_insert(
       "change_is_in_open_month",
       "change",
