@@ -1,15 +1,21 @@
-// The tables. `stet test` checks every statement in the program against them.
+// The tables, and the order of the migrations. `stet test` checks every statement in the program
+// against them. The rules that are in force are in database/rules.stet, and those that have been
+// replaced are in database/retired.stet.
 import server/db
 import server/db_rules
 import server/idempotency_sql
 import server/jobs_sql
 import ./database/retired
+import ./database/rules
 
 pub type Migrations {}
 
 // At startup the server runs any of these that it hasn't run before. To change a table, add a step
 // at the end, and never edit one that has run. For a rule that spans rows, such as a total, add a
 // step from server/db_rules (`stet doc SQL-RULES.checked`).
+//
+// There's no going back to a build that lacks a step with `block_rollback`, since it won't start.
+// That overrides the earlier steps that are marked `ignorable`.
 pub Migrations is db.Schema {
   steps = [
     // Another app has another id, so neither starts on the other's database. Only change it if you
@@ -122,80 +128,24 @@ pub Migrations is db.Schema {
         """,
     ),
 
+    // The rules as they first were.
     retired.day_billed_once,
-    db_rules.on_insert(
-      "credit_within_bill",
-      "invoice_line",
-      """
-        new.kind <> 'credit' or exists (
-          select 1 from invoice_line billed
-          where billed.customer_id = new.customer_id and billed.invoice_number = new.invoice_number - 1
-            and billed.kind = 'advance'
-            and billed.first_day <= new.first_day and new.last_day <= billed.last_day
-            and billed.cents + (
-              select sum(credit.cents) from invoice_line credit
-              where credit.customer_id = new.customer_id and credit.invoice_number = new.invoice_number
-                and credit.kind = 'credit' and credit.first_day between billed.first_day and billed.last_day
-            ) >= 0)
-        """,
-    ),
-    db_rules.on_insert(
-      "corrected_days_were_credited",
-      "invoice_line",
-      """
-        new.kind <> 'correction' or new.last_day - new.first_day + 1 = (
-          select sum(least(credit.last_day, new.last_day) - greatest(credit.first_day, new.first_day) + 1)
-          from invoice_line credit
-          where credit.customer_id = new.customer_id and credit.invoice_number = new.invoice_number
-            and credit.kind = 'credit'
-            and credit.first_day <= new.last_day and new.first_day <= credit.last_day)
-        """,
-    ),
+    rules.credit_within_bill,
+    rules.corrected_days_were_credited,
     retired.invoice_adds_up,
-    db_rules.on_update("invoice_is_final", "invoice", "false"),
-    db_rules.on_delete("invoice_is_kept", "invoice", "false"),
-    db_rules.on_update("line_is_final", "invoice_line", "false"),
-    db_rules.on_delete("line_is_kept", "invoice_line", "false"),
-
+    rules.invoice_is_final,
+    rules.invoice_is_kept,
+    rules.line_is_final,
+    rules.line_is_kept,
     retired.due_follows_from_total,
     retired.validate_due,
-    db_rules.on_insert(
-      "invoice_follows_the_last",
-      "invoice",
-      """
-        new.credit_brought_cents = case new.number when 1 then 0 else (
-          select previous.credit_carried_cents from invoice previous
-          where previous.customer_id = new.customer_id and previous.number = new.number - 1) end
-        """,
-    ).ignorable(),
-
+    rules.invoice_follows_the_last,
     retired.whole_month_is_billed,
     retired.credited_days_are_corrected,
-
     retired.line_costs_its_share,
-    db_rules.on_insert(
-      "credit_has_billed_terms",
-      "invoice_line",
-      """
-        new.kind <> 'credit' or exists (
-          select 1 from invoice_line billed
-          where billed.customer_id = new.customer_id and billed.invoice_number = new.invoice_number - 1
-            and billed.kind = 'advance'
-            and billed.first_day <= new.first_day and new.last_day <= billed.last_day
-            and new.terms @> billed.terms)
-        """,
-    ).ignorable(),
-
+    rules.credit_has_billed_terms,
     retired.lines_leave_no_room,
-    db_rules.on_insert(
-      "change_is_in_open_month",
-      "change",
-      """
-        not exists (
-          select 1 from invoice
-          where invoice.customer_id = new.customer_id and invoice.date > new.requested_on)
-        """,
-    ).ignorable(),
+    rules.change_is_in_open_month,
     db.step(
       "index_invoice_by_date",
       "create index concurrently if not exists invoice_by_date on invoice (date)",
@@ -223,149 +173,24 @@ pub Migrations is db.Schema {
 
     // A final invoice refunds its credit, bills no month and may have no lines. These replace the
     // rules that would refuse it, and say the same as they did of any other invoice.
-    db.step(
-      "refund_follows_from_total",
-      """
-        alter table invoice
-          drop constraint due_follows_from_total,
-          add constraint due_follows_from_total check (
-            due_cents = greatest(total_cents - credit_brought_cents, 0)
-            and credit_carried_cents + coalesce(refund_cents, 0) = greatest(credit_brought_cents - total_cents, 0)
-            and (not final or credit_carried_cents = 0))
-        """,
-    ),
+    rules.due_follows_from_total,
     db_rules.drop("invoice_adds_up"),
-    db_rules.always(
-      "invoice_adds_up_2",
-      "invoice",
-      """
-        total_cents = (
-          select coalesce(sum(line.cents), 0) from invoice_line line
-          where line.customer_id = invoice.customer_id and line.invoice_number = invoice.number)
-        """,
-    ),
-
-    // Months are counted from the first invoice since the last ending. The subscription's row won't
-    // do, since one transaction may issue late invoices and then sign the customer up again.
+    rules.invoice_adds_up_2,
     db_rules.drop("whole_month_is_billed"),
-    db_rules.on_insert(
-      "whole_month_is_billed_2",
-      "invoice",
-      """
-        new.final or exists (
-          select 1 from invoice signup
-          where signup.customer_id = new.customer_id
-            and signup.number = 1 + (
-              select coalesce(max(ending.number), 0) from invoice ending
-              where ending.customer_id = new.customer_id and ending.final and ending.number < new.number)
-            and new.date = (signup.date + (new.number - signup.number) * interval '1 month')::date
-            and (signup.date + (new.number - signup.number + 1) * interval '1 month')::date - new.date = (
-              select sum(line.last_day - line.first_day + 1) from invoice_line line
-              where line.customer_id = new.customer_id and line.invoice_number = new.number
-                and line.kind = 'advance'))
-        """,
-    ),
+    rules.whole_month_is_billed_2,
     db_rules.drop("credited_days_are_corrected"),
-    db_rules.on_insert(
-      "credited_days_are_corrected_2",
-      "invoice",
-      """
-        0 = (
-          select coalesce(sum((line.last_day - line.first_day + 1)
-            * case line.kind when 'credit' then -1 when 'correction' then 1 else 0 end), 0)
-          from invoice_line line
-          where line.customer_id = new.customer_id and line.invoice_number = new.number)
-        """,
-    ),
-
-    // With no month to end them, it takes a count to show that a final invoice has all its lines.
+    rules.credited_days_are_corrected_2,
     db.step(
       "add_line_count",
       "alter table invoice add line_count bigint, add check (not final or line_count is not null)",
     ),
-    db_rules.on_insert(
-      "final_invoice_bills_nothing_ahead",
-      "invoice",
-      """
-        not new.final or new.line_count = (
-          select count(*) from invoice_line line
-          where line.customer_id = new.customer_id and line.invoice_number = new.number
-            and line.kind <> 'advance')
-        """,
-    ),
-
-    // It's dated the day after the last, which is in the month that the invoice before it billed.
-    db_rules.on_insert(
-      "final_invoice_follows_last_day",
-      "invoice",
-      """
-        not new.final or (
-          new.date - 1 = (
-            select change.last_day from change
-            where change.customer_id = new.customer_id and change.kind in ('cancel', 'reinstate')
-            order by change.number desc limit 1)
-          and exists (
-            select 1 from invoice_line billed
-            where billed.customer_id = new.customer_id and billed.invoice_number = new.number - 1
-              and billed.kind = 'advance' and new.date - 1 between billed.first_day and billed.last_day))
-        """,
-    ),
-
-    // Once credits are taken off, no day from its date on stands charged on any terms but canceled.
-    db_rules.on_insert(
-      "no_day_is_paid_after_the_last",
-      "invoice",
-      """
-        not new.final or 0 = (
-          select coalesce(sum((line.last_day - greatest(line.first_day, new.date) + 1)
-            * case line.kind when 'credit' then -1 else 1 end), 0)
-          from invoice_line line
-          where line.customer_id = new.customer_id and line.invoice_number in (new.number - 1, new.number)
-            and line.last_day >= new.date and line.terms ->> 'status' <> 'canceled')
-        """,
-    ),
-
-    // A final invoice has no month for a line to be in.
+    rules.final_invoice_bills_nothing_ahead,
+    rules.final_invoice_follows_last_day,
+    rules.no_day_is_paid_after_the_last,
     db_rules.drop("line_costs_its_share"),
-    db_rules.on_insert(
-      "line_costs_its_share_2",
-      "invoice_line",
-      """
-        exists (
-          select 1 from invoice billing
-          join invoice signup on signup.customer_id = billing.customer_id
-          cross join (
-            select coalesce((new.terms ->> 'price_cents')::bigint, 0)
-              - coalesce((new.terms ->> 'discount_cents')::bigint, 0) as cents) rate
-          where billing.customer_id = new.customer_id and not billing.final
-            and billing.number = new.invoice_number - case new.kind when 'advance' then 0 else 1 end
-            and signup.number = 1 + (
-              select coalesce(max(ending.number), 0) from invoice ending
-              where ending.customer_id = new.customer_id and ending.final and ending.number < new.invoice_number)
-            and new.days_in_month
-              = (signup.date + (billing.number - signup.number + 1) * interval '1 month')::date - billing.date
-            and billing.date <= new.first_day and new.last_day - billing.date < new.days_in_month
-            and abs(new.cents) = rate.cents * (new.last_day + 1 - billing.date) / new.days_in_month
-              - rate.cents * (new.first_day - billing.date) / new.days_in_month)
-        """,
-    ),
+    rules.line_costs_its_share_2,
     db_rules.drop("lines_leave_no_room"),
-    db_rules.on_insert(
-      "lines_leave_no_room_2",
-      "invoice_line",
-      """
-        exists (
-          select 1 from invoice
-          where invoice.customer_id = new.customer_id and invoice.number = new.invoice_number
-            and case when invoice.final then new.position between 0 and invoice.line_count - 1 else exists (
-              select 1 from invoice_line closing
-              where closing.customer_id = new.customer_id and closing.invoice_number = new.invoice_number
-                and closing.kind = 'advance' and new.position between 0 and closing.position
-                and closing.position + 1 = (
-                  select count(*) from invoice_line line
-                  where line.customer_id = new.customer_id and line.invoice_number = new.invoice_number)) end)
-        """,
-    ),
+    rules.lines_leave_no_room_2,
 
     // It's when the next invoice is due, and none follows a final one.
     db.step("allow_no_renewal", "alter table subscription alter renews_at drop not null"),
@@ -386,41 +211,8 @@ pub Migrations is db.Schema {
           add changes_before bigint not null default 0 check (changes_before >= 0)
         """,
     ),
-    db_rules.on_insert(
-      "only_a_signup_follows_an_ending",
-      "invoice",
-      """
-        exists (
-          select 1 from invoice previous
-          where previous.customer_id = new.customer_id and previous.number = new.number - 1
-            and not previous.final)
-        or exists (
-          select 1 from subscription s
-          where s.customer_id = new.customer_id and s.invoices_before = new.number - 1
-            and s.started_on = new.date)
-        and not exists (
-          select 1 from invoice previous
-          where previous.customer_id = new.customer_id and previous.number = new.number - 1
-            and previous.date > new.date)
-        """,
-    ),
-
-    // Someone who comes back within their old month is billed again for days that were canceled, so
-    // this now compares only one invoice's lines. The rules above keep each line within its month,
-    // and let two months overlap only on days that a final invoice left canceled.
-    db.step(
-      "bill_canceled_days_again",
-      """
-        alter table invoice_line
-          drop constraint day_billed_once,
-          add constraint day_billed_once exclude using gist (
-            int8range(customer_id, customer_id, '[]') with &&,
-            int8range(invoice_number, invoice_number, '[]') with &&,
-            (case kind when 'credit' then int4range(0, 1) when 'correction' then int4range(1, 2)
-              else int4range(2, 3) end) with &&,
-            daterange(first_day, last_day, '[]') with &&)
-        """,
-    ),
+    rules.only_a_signup_follows_an_ending,
+    rules.day_billed_once,  // This drops the retired one, as `due_follows_from_total` does above.
 
     // An older build would apply a coupon's new last day to months that have been settled.
     db.step("add_coupon_moves", "alter table coupon add moves jsonb not null default '[]'")
