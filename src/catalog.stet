@@ -10,6 +10,7 @@ import server/verbs { Verbs }
 import ./access { PlanRow, PriceRow, Plans }
 import ./calendar
 import ./pricing { Cents, Plan, Price }
+import ./pricing_lock
 
 pub fn add_routes(edit router: http.Router<Text>) {
   router.query("GET /plans", list_plans)
@@ -69,21 +70,6 @@ fn add_plan(staff: Staff<Text>, edit tx: Tx, new: NewPlan) -> Created<PlanView> 
   Created(PlanView { id: added.id, name: added.name, tier: added.tier, prices: [price] })
 }
 
-// ## Taking turns with invoices
-
-// The key of an advisory lock on all prices and coupons. Staff take it alone to change one, and
-// customers' writes and renewals share it. So a change is either saved before an invoice is worked
-// out, or finds that invoice saved.
-const lock_key = 0x636f75706f6e73
-
-pub fn lock(edit tx: Tx) { tx.execute("select pg_advisory_xact_lock({lock_key})") }
-
-// Waits for any change that staff have under way, and has later ones wait until this transaction
-// ends.
-pub fn hold_still(edit tx: Tx) {
-  tx.execute("select pg_advisory_xact_lock_shared({lock_key})")
-}
-
 // Today. Even if this clock is behind, a day has begun once anyone has been invoiced on it.
 pub fn latest_day_begun(staff: Staff<Text>, edit tx: Tx) -> Date {
   invoiced_on =
@@ -101,7 +87,7 @@ fn change_prices(
   id: Int,
   change: fn(edit Tx, Date) fails error.Error,
 ) {
-  lock(edit tx)
+  pricing_lock.take_exclusive(edit tx)
   before = error.found(find_plan(edit tx, id))
 
   // The day that the plan opened has begun too.

@@ -12,6 +12,7 @@ import ./access { CouponRow, Coupons }
 import ./calendar
 import ./catalog
 import ./coupon { Coupon, Discount }
+import ./pricing_lock
 
 pub fn add_routes(edit router: http.Router<Text>) {
   router.change("POST /coupons", publish)
@@ -109,7 +110,7 @@ data NewLastDay is Json { last_day: Date }
 
 // A history is loaded with its coupons as they are now, so no customer's rows have to change.
 fn move_last_day(staff: Staff<Text>, edit tx: Tx, id: Id<Coupons>, new: NewLastDay) -> CouponView {
-  catalog.lock(edit tx)
+  pricing_lock.take_exclusive(edit tx)
   rows = access.coupons_for_staff(staff)
   row = error.found(tx.find<CouponRow>(rows, id))
   var moved = from_row(row)

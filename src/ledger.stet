@@ -10,6 +10,7 @@ import ./changes { ChangeRow }
 import ./explanation { Reason }
 import ./history { Earlier, History }
 import ./invoice { Invoice, Kind, Line, Summary }
+import ./pricing_lock
 import ./proration { MonthSize }
 import ./terms { Terms }
 
@@ -74,12 +75,12 @@ pub fn load(edit tx: Tx, books: Books) -> Ledger? {
 
 // Loads a ledger in order to add to it. The customer's other writes wait until this transaction
 // ends. So does any change to a price or a coupon, even if there's no ledger yet.
-pub fn lock(edit tx: Tx, customer: Owner) -> Ledger? {
+pub fn lock_and_load(edit tx: Tx, customer: Owner) -> Ledger? {
   claim if succeeds and result is not none { last load returned found and found == result }
-  claim before load(_, _) { catalog.hold_still called }
+  claim before load(_, _) { pricing_lock.take_shared called }
 
   locked = tx.one<Int>("select customer_id from {access.subscription_of(customer)} for update")
-  catalog.hold_still(edit tx)
+  pricing_lock.take_shared(edit tx)
   if locked is none { return none }
   load(edit tx, access.books_of(customer))
 }

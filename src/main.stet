@@ -15,6 +15,7 @@ import ./coupons
 import ./database
 import ./history
 import ./ledger
+import ./pricing_lock
 import ./renewals
 import ./statements
 import ./subscriptions
@@ -24,7 +25,7 @@ import ./subscriptions
 // Invoices are issued from the customer's ledger just as it was loaded under their lock. The
 // preview is made from what's loaded too, so the two match unless that has changed.
 claim before ledger.Ledger.catch_up(due, _, customer, _) inside db.change, renewals.renew {
-  last ledger.lock(_, customer) returned some(found) and found == due
+  last ledger.lock_and_load(_, customer) returned some(found) and found == due
 }
 
 // There's no other way to write an invoice or a change.
@@ -35,10 +36,10 @@ claim never uses access.changes_of except [ledger.open, ledger.Ledger.save_last_
 
 // Staff take turns with invoices, both to see which days have begun and to change a price. Nobody
 // can have a plan that's only being added.
-claim before catalog.latest_day_begun(_, _) inside db.change { catalog.lock called }
+claim before catalog.latest_day_begun(_, _) inside db.change { pricing_lock.take_exclusive called }
 
 claim before access.prices_for_staff(_) inside db.change {
-  catalog.lock called or access.plans_for_staff called
+  pricing_lock.take_exclusive called or access.plans_for_staff called
 }
 
 // A downgrade waits for the day after the open month.
@@ -103,8 +104,8 @@ fn main() {
   // Check the settings first, since a migration can't be undone.
   http_config.validate(host)
 
-  // A customer's writes take turns by locking their subscription (`ledger.lock`). Serializable
-  // transactions would make unrelated customers conflict when many renew at midnight.
+  // A customer's writes take turns by locking their subscription (`ledger.lock_and_load`).
+  // Serializable transactions would make unrelated customers conflict when many renew at midnight.
   var opened = db.open_from_settings(db.all_read_committed())
   opened.migrate<database.Migrations>()
 

@@ -12,6 +12,6 @@ pub fn run() {
 }
 
 fn renew(customer: Owner, edit tx: Tx, _: Str) {
-  var due = ledger.lock(edit tx, customer) else panic("the job locked its row")
+  var due = ledger.lock_and_load(edit tx, customer) else panic("the job locked its row")
   due.catch_up(edit tx, customer, calendar.today())
 }

@@ -15,6 +15,7 @@ import ./coupons { Code }
 import ./history { History, Refusal }
 import ./ledger
 import ./pricing { Plan }
+import ./pricing_lock
 
 pub fn add_routes(edit router: http.Router<Text>) {
   router.change("POST /subscriptions", subscribe)
@@ -37,7 +38,7 @@ data Subscribed is Json { id: Int, started_on: Date, renews_on: Date }
 // that.
 fn new_history(edit tx: Tx, customer: Owner, plan_id: Int) -> History {
   by_clock = calendar.today()
-  found = ledger.lock(edit tx, customer)
+  found = ledger.lock_and_load(edit tx, customer)
   plan = offered_plan(edit tx, plan_id)
   var current = found else return history.sign_up(plan, by_clock)
   today = current.current_day(by_clock)
@@ -50,8 +51,8 @@ fn new_history(edit tx: Tx, customer: Owner, plan_id: Int) -> History {
 
 fn subscribe(caller: Customer, edit tx: Tx, signup: Signup) -> Created<Subscribed> {
   // The first invoice takes its turn with staff, as any other does.
-  claim before catalog.find_plans(_, _) { catalog.hold_still called }
-  claim before coupons.find_by_code(_, _) { catalog.hold_still called }
+  claim before catalog.find_plans(_, _) { pricing_lock.take_shared called }
+  claim before coupons.find_by_code(_, _) { pricing_lock.take_shared called }
 
   var new = new_history(edit tx, caller.owner, signup.plan_id)
   today = new.signup.since
@@ -104,7 +105,7 @@ fn request(
   ask: fn(edit History, Date, Date) fails Refusal,
   is_exempt: fn(History, Date) -> Bool = never_exempt,
 ) -> Created<ChangeRow> {
-  var current = error.found(ledger.lock(edit tx, customer))
+  var current = error.found(ledger.lock_and_load(edit tx, customer))
   today = current.current_day(calendar.today())
   if current.has_ended(today) { fail ended() }
 
