@@ -2,8 +2,6 @@
 import time { Date }
 import ./proration { MonthSize }
 
-pub fn today() -> Date { time.date(Clock.now()) }
-
 // A billing month.
 pub data Month { first_day: Date, size: MonthSize }
 

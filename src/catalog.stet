@@ -8,7 +8,7 @@ import server/owned
 import server/row_ids { Id }
 import server/verbs { Verbs }
 import ./access { PlanRow, PriceRow, Plans }
-import ./calendar
+import ./current_day
 import ./pricing { Cents, Plan, Price }
 import ./pricing_lock
 
@@ -65,17 +65,9 @@ fn add_plan(staff: Staff<Text>, edit tx: Tx, new: NewPlan) -> Created<PlanView> 
     """)
     else fail error.conflict("Another plan has that name or tier.", code: "plan_exists")
 
-  price = Price { starts_on: calendar.today(), cents: new.cents }
+  price = Price { starts_on: current_day.by_clock(), cents: new.cents }
   tx.insert(access.prices_for_staff(staff), PriceRow { plan_id: added.id.value, price })
   Created(PlanView { id: added.id, name: added.name, tier: added.tier, prices: [price] })
-}
-
-// Today. Even if this clock is behind, a day has begun once anyone has been invoiced on it.
-pub fn latest_day_begun(staff: Staff<Text>, edit tx: Tx) -> Date {
-  invoiced_on =
-    tx.one<Date>("select date from {access.invoices_for_staff(staff)} order by date desc limit 1")
-  by_clock = calendar.today()
-  max(by_clock, invoiced_on else by_clock)
 }
 
 // ## Changing prices
@@ -89,10 +81,7 @@ fn change_prices(
 ) {
   pricing_lock.take_exclusive(edit tx)
   before = error.found(find_plan(edit tx, id))
-
-  // The day that the plan opened has begun too.
-  today = max(before.prices[0].starts_on, latest_day_begun(staff, edit tx))
-  change(edit tx, today)
+  change(edit tx, current_day.for_plan(staff, edit tx, before))
 
   after = find_plan(edit tx, id) else panic("a plan is never removed")
   if after.newly_spares_after_cut(before) {

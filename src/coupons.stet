@@ -9,9 +9,8 @@ import server/owned
 import server/row_ids { Id }
 import server/verbs { Verbs }
 import ./access { CouponRow, Coupons }
-import ./calendar
-import ./catalog
 import ./coupon { Coupon, Discount }
+import ./current_day
 import ./pricing_lock
 
 pub fn add_routes(edit router: http.Router<Text>) {
@@ -75,7 +74,7 @@ fn view(row: CouponRow) -> CouponView {
 data NewCoupon is Json { code: Code, off: Discount, first_day: Date? = none, last_day: Date }
 
 fn publish(staff: Staff<Text>, edit tx: Tx, new: NewCoupon) -> Created<CouponView> {
-  today = calendar.today()
+  today = current_day.by_clock()
   first_day = new.first_day else today
   if first_day < today {
     fail error.bad_request("A coupon can't start before today.", code: "too_early")
@@ -114,8 +113,7 @@ fn move_last_day(staff: Staff<Text>, edit tx: Tx, id: Id<Coupons>, new: NewLastD
   rows = access.coupons_for_staff(staff)
   row = error.found(tx.find<CouponRow>(rows, id))
   var moved = from_row(row)
-  begun = catalog.latest_day_begun(staff, edit tx)
-  today = max(begun, moved.moves.last()?.moved_on else begun)
+  today = current_day.for_coupon(staff, edit tx, moved)
   moved.move_last_day(new.last_day, today) catch refusal {
     fail match refusal {
       :too_early => error.bad_request("last_day can't be before today.", code: "too_early")

@@ -116,17 +116,6 @@ pub fn open(edit tx: Tx, customer: Owner, history: History) -> Ledger? {
 
 // ## Changes
 
-// Another copy of the server may have a clock that's a little ahead of this one. Around midnight,
-// its day wins, so that a change never reaches back into a month that has been settled.
-pub fn Ledger.current_day(self, by_clock: Date) -> Date {
-  spec last_request = @history.changes.last()?.requested_on else by_clock
-  claim result >= by_clock and result >= @latest.summary.date and result >= last_request
-  claim result == by_clock or result == @latest.summary.date or result == last_request
-
-  day = max(by_clock, @latest.summary.date)
-  if @history.changes.last() is some(last) { max(day, last.requested_on) } else { day }
-}
-
 // Saves the change that a request has just added to the history.
 pub fn Ledger.save_last_change(self, edit tx: Tx, customer: Owner) -> ChangeRow {
   change = @history.changes.last() else panic("a request that succeeds adds a change")

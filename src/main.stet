@@ -12,6 +12,7 @@ import ./access { Role }
 import ./accounts
 import ./catalog
 import ./coupons
+import ./current_day
 import ./database
 import ./history
 import ./ledger
@@ -36,7 +37,7 @@ claim never uses access.changes_of except [ledger.open, ledger.Ledger.save_last_
 
 // Staff take turns with invoices, both to see which days have begun and to change a price. Nobody
 // can have a plan that's only being added.
-claim before catalog.latest_day_begun(_, _) inside db.change { pricing_lock.take_exclusive called }
+claim before current_day.for_everyone(_, _) inside db.change { pricing_lock.take_exclusive called }
 
 claim before access.prices_for_staff(_) inside db.change {
   pricing_lock.take_exclusive called or access.plans_for_staff called

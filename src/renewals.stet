@@ -3,7 +3,7 @@ import server/auth { Owner }
 import server/db { Tx }
 import server/jobs_sql
 import ./access
-import ./calendar
+import ./current_day
 import ./ledger
 
 pub fn run() {
@@ -13,5 +13,5 @@ pub fn run() {
 
 fn renew(customer: Owner, edit tx: Tx, _: Str) {
   var due = ledger.lock_and_load(edit tx, customer) else panic("the job locked its row")
-  due.catch_up(edit tx, customer, calendar.today())
+  due.catch_up(edit tx, customer, current_day.by_clock())
 }

@@ -9,8 +9,8 @@ import server/http { MaybeStaff, Staff }
 import server/owned
 import server/verbs { Verbs }
 import ./access { Books }
-import ./calendar
 import ./changes { ChangeRow }
+import ./current_day
 import ./history { Pause }
 import ./invoice { Invoice, Line, Summary }
 import ./ledger
@@ -66,7 +66,7 @@ data SubscriptionView is Json {
 
 fn show_subscription(user: MaybeStaff<Text>, edit tx: Tx, id: Int) -> SubscriptionView {
   found = error.found(ledger.load(edit tx, access.visible_books(user, id)))
-  today = found.current_day(calendar.today())
+  today = current_day.for_ledger(found, current_day.by_clock())
   last_day = found.history.last_day()
   is_running = not found.has_ended(today)
   will_renew = is_running and not found.has_ended(found.renews_on())
@@ -120,7 +120,8 @@ fn preview(user: MaybeStaff<Text>, edit tx: Tx, id: Int) -> InvoiceView {
   }
 
   current = error.found(ledger.load(edit tx, access.visible_books(user, id)))
-  if current.has_ended(current.current_day(calendar.today())) { fail subscriptions.ended() }
+  today = current_day.for_ledger(current, current_day.by_clock())
+  if current.has_ended(today) { fail subscriptions.ended() }
   view(current.next_invoice())
 }
 

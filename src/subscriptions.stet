@@ -8,10 +8,10 @@ import server/db { Tx }
 import server/http { Created }
 import server/verbs { Verbs }
 import ./access { Customer, CustomerOrStaff }
-import ./calendar
 import ./catalog
 import ./changes { ChangeRow }
 import ./coupons { Code }
+import ./current_day
 import ./history { History, Refusal }
 import ./ledger
 import ./pricing { Plan }
@@ -37,11 +37,11 @@ data Subscribed is Json { id: Int, started_on: Date, renews_on: Date }
 // The history that a signup begins. If the customer's subscription has ended, it follows on from
 // that.
 fn new_history(edit tx: Tx, customer: Owner, plan_id: Int) -> History {
-  by_clock = calendar.today()
+  by_clock = current_day.by_clock()
   found = ledger.lock_and_load(edit tx, customer)
   plan = offered_plan(edit tx, plan_id)
   var current = found else return history.sign_up(plan, by_clock)
-  today = current.current_day(by_clock)
+  today = current_day.for_ledger(current, by_clock)
   if not current.has_ended(today) { return history.sign_up(plan, by_clock) }  // `open` refuses it.
 
   // If the job is late, the final invoice still comes first.
@@ -106,7 +106,7 @@ fn request(
   is_exempt: fn(History, Date) -> Bool = never_exempt,
 ) -> Created<ChangeRow> {
   var current = error.found(ledger.lock_and_load(edit tx, customer))
-  today = current.current_day(calendar.today())
+  today = current_day.for_ledger(current, current_day.by_clock())
   if current.has_ended(today) { fail ended() }
 
   // If the job is late, the invoice that it owes still comes before this change.
