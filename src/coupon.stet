@@ -68,6 +68,9 @@ pub fn Coupon.as_of(self, day: Date) -> Coupon {
   }
 }
 
+// Whether it's too late to redeem it.
+pub fn Coupon.has_expired(self, today: Date) -> Bool { @last_day < today }
+
 // Whether the coupon hasn't run out on `day`. One that's run again stays out until that move.
 pub fn Coupon.lasts_to(self, day: Date) -> Bool {
   claim if result { day <= @last_day }

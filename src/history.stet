@@ -425,7 +425,7 @@ pub fn History.redeem(edit self, coupon: Coupon, today: Date) {
 
   claim @last_day() == (old self).last_day()
 
-  if coupon.last_day < today { fail Refusal.coupon_expired }
+  if coupon.has_expired(today) { fail Refusal.coupon_expired }
   if @has_redeemed(coupon) { fail Refusal.coupon_used }
   @add(today, max(today, coupon.first_day), :redeem(coupon))
 }

@@ -85,33 +85,51 @@ pub fn lock_and_load(edit tx: Tx, customer: Owner) -> Ledger? {
   load(edit tx, access.books_of(customer))
 }
 
-// Saves a signup with its first invoice. Returns none if the customer has a subscription already,
-// and this history isn't one that follows its ending.
-pub fn open(edit tx: Tx, customer: Owner, history: History) -> Ledger? {
+// ## Signups
+
+pub data AlreadySubscribed {}
+
+// Saves a customer's first signup, with its invoice. There was no row to lock, so another signup of
+// theirs may have got in first.
+pub fn open(edit tx: Tx, customer: Owner, history: History) -> Ledger {
+  claim before save_invoice(_, _, issued) { issued == invoice.next(history, none) }
+
+  ledger = Ledger { history, latest: invoice.next(history, none) }
+  _ = tx.execute_one<Int>("""
+    insert into {access.subscription_of(customer)} (first_plan_id, started_on, renews_at)
+    values ({history.signup.plan.id}, {history.signup.since}, {ledger.due_at()})
+    on conflict (customer_id) do nothing returning customer_id
+    """)
+    else fail AlreadySubscribed {}
+
+  ledger.save_signup(edit tx, customer)
+  ledger
+}
+
+// Saves the signup of a customer who has had their final invoice, with the one that follows it.
+pub fn reopen(edit tx: Tx, customer: Owner, history: History) -> Ledger {
   claim before save_invoice(_, _, issued) { issued == invoice.next(history, none) }
 
   ledger = Ledger { history, latest: invoice.next(history, none) }
   (plan_id, started_on, earlier) = (history.signup.plan.id, history.signup.since, history.earlier)
-  if earlier.invoices == 0 {
-    _ = try tx.execute_one<Int>("""
-      insert into {access.subscription_of(customer)} (first_plan_id, started_on, renews_at)
-      values ({plan_id}, {started_on}, {ledger.due_at()})
-      on conflict (customer_id) do nothing returning customer_id
-      """)
-  } else {
-    tx.must_change("""
-      update {access.subscription_of(customer)}
-      set first_plan_id = {plan_id}, started_on = {started_on}, renews_at = {ledger.due_at()},
-        last_day = null, invoices_before = {earlier.invoices}, changes_before = {earlier.changes}
-      """)
-  }
+  tx.must_change("""
+    update {access.subscription_of(customer)}
+    set first_plan_id = {plan_id}, started_on = {started_on}, renews_at = {ledger.due_at()},
+      last_day = null, invoices_before = {earlier.invoices}, changes_before = {earlier.changes}
+    """)
 
-  for at, change in history.changes {
-    tx.insert(access.changes_of(customer), changes.to_row(earlier.changes + at + 1, change))
-  }
-
-  save_invoice(edit tx, customer, ledger.latest)
+  ledger.save_signup(edit tx, customer)
   ledger
+}
+
+// Saves any coupon that was given at the signup, and the first invoice since it.
+fn Ledger.save_signup(self, edit tx: Tx, customer: Owner) {
+  for at, change in @history.changes {
+    number = @history.earlier.changes + at + 1
+    tx.insert(access.changes_of(customer), changes.to_row(number, change))
+  }
+
+  save_invoice(edit tx, customer, @latest)
 }
 
 // ## Changes

@@ -30,10 +30,15 @@ claim before ledger.Ledger.catch_up(due, _, customer, _) inside db.change, renew
 }
 
 // There's no other way to write an invoice or a change.
-claim never uses ledger.save_invoice except [ledger.open, ledger.Ledger.catch_up]
+claim never uses ledger.save_invoice except [ledger.open, ledger.reopen, ledger.Ledger.catch_up]
 claim never uses access.invoices_of except [ledger.save_invoice]
 claim never uses access.lines_of except [ledger.save_invoice]
-claim never uses access.changes_of except [ledger.open, ledger.Ledger.save_last_change]
+
+claim never uses access.changes_of except [
+  ledger.open,
+  ledger.reopen,
+  ledger.Ledger.save_last_change,
+]
 
 // Staff take turns with invoices, both to see which days have begun and to change a price. Nobody
 // can have a plan that's only being added.
@@ -71,8 +76,10 @@ claim before ledger.Ledger.save_last_change(changed, _, _) inside db.change {
 }
 
 // A customer only comes back once they've had their final invoice, and no sooner than its date.
-claim before ledger.open(_, customer, new) inside db.change {
-  new.earlier.invoices == 0 or any ledger.Ledger.catch_up(ended, _, owner, _) returned _ {
+claim before ledger.open(_, _, new) inside db.change { new.earlier.invoices == 0 }
+
+claim before ledger.reopen(_, customer, new) inside db.change {
+  any ledger.Ledger.catch_up(ended, _, owner, _) returned _ {
     owner == customer
       and ended.latest.summary.final
       and ended.latest.summary.date <= new.signup.since

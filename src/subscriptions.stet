@@ -10,10 +10,11 @@ import server/verbs { Verbs }
 import ./access { Customer, CustomerOrStaff }
 import ./catalog
 import ./changes { ChangeRow }
+import ./coupon { Coupon }
 import ./coupons { Code }
 import ./current_day
 import ./history { History, Refusal }
-import ./ledger
+import ./ledger { Ledger }
 import ./pricing { Plan }
 import ./pricing_lock
 
@@ -30,49 +31,6 @@ pub fn add_routes(edit router: http.Router<Text>) {
 fn offered_plan(edit tx: Tx, id: Int) -> Plan {
   catalog.find_plan(edit tx, id) else fail error.not_found("There's no such plan.")
 }
-
-data Signup is Json { plan_id: Int, coupon: Code? = none }
-data Subscribed is Json { id: Int, started_on: Date, renews_on: Date }
-
-// The history that a signup begins. If the customer's subscription has ended, it follows on from
-// that.
-fn new_history(edit tx: Tx, customer: Owner, plan_id: Int) -> History {
-  by_clock = current_day.by_clock()
-  found = ledger.lock_and_load(edit tx, customer)
-  plan = offered_plan(edit tx, plan_id)
-  var current = found else return history.sign_up(plan, by_clock)
-  today = current_day.for_ledger(current, by_clock)
-  if not current.has_ended(today) { return history.sign_up(plan, by_clock) }  // `open` refuses it.
-
-  // If the job is late, the final invoice still comes first.
-  current.catch_up(edit tx, customer, today)
-  current.history.sign_up_again(plan, today, invoices: current.latest.summary.number)
-}
-
-fn subscribe(caller: Customer, edit tx: Tx, signup: Signup) -> Created<Subscribed> {
-  // The first invoice takes its turn with staff, as any other does.
-  claim before catalog.find_plans(_, _) { pricing_lock.take_shared called }
-  claim before coupons.find_by_code(_, _) { pricing_lock.take_shared called }
-
-  var new = new_history(edit tx, caller.owner, signup.plan_id)
-  today = new.signup.since
-  if signup.coupon is some(code) {
-    coupon = coupons.find_by_code(edit tx, code)
-    new.redeem(coupon, today) catch refusal { fail refused(refusal) }
-  }
-
-  opened = ledger.open(edit tx, caller.owner, new)
-    else fail error.conflict("You have a subscription already.", code: "already_subscribed")
-
-  Created(Subscribed { id: caller.id, started_on: today, renews_on: opened.renews_on() })
-}
-
-// ## Changes
-
-// This keeps a history, which is read for every invoice, to a sensible size. A resume, a lower
-// plan and a cancellation are exempt, so that it traps nobody, and so are staff. A customer can't
-// repeat those forever without a change that isn't exempt.
-const max_changes_a_month = 100
 
 fn refused(refusal: Refusal) -> error.Error {
   match refusal {
@@ -91,6 +49,81 @@ fn refused(refusal: Refusal) -> error.Error {
     :canceled_by_staff => error.forbidden("Only staff can call off a cancellation by staff.")
   }
 }
+
+// ## Signing up and coming back
+
+data Signup is Json { plan_id: Int, coupon: Code? = none }
+data Subscribed is Json { id: Int, started_on: Date, renews_on: Date }
+
+fn subscribe(caller: Customer, edit tx: Tx, signup: Signup) -> Created<Subscribed> {
+  // The first invoice takes its turn with staff, as any other does.
+  claim before catalog.find_plans(_, _) { pricing_lock.take_shared called }
+  claim before coupons.find_by_code(_, _) { pricing_lock.take_shared called }
+
+  clock_day = current_day.by_clock()
+  found = ledger.lock_and_load(edit tx, caller.owner)
+  plan = offered_plan(edit tx, signup.plan_id)
+  coupon = if signup.coupon is some(code) {
+    some(coupons.find_by_code(edit tx, code))
+  } else {
+    none
+  }
+
+  // This is refused first, even if the customer is still subscribed.
+  if coupon is some(given) and given.has_expired(clock_day) { fail refused(:coupon_expired) }
+
+  opened = match take found {
+    none => sign_up(edit tx, caller.owner, plan, coupon, clock_day)
+    some(current) => come_back(edit tx, caller.owner, current, plan, coupon, clock_day)
+  }
+
+  started_on = opened.history.signup.since
+  Created(Subscribed { id: caller.id, started_on, renews_on: opened.renews_on() })
+}
+
+fn sign_up(edit tx: Tx, customer: Owner, plan: Plan, coupon: Coupon?, today: Date) -> Ledger {
+  var new = history.sign_up(plan, today)
+  redeem_at_signup(edit new, coupon)
+  ledger.open(edit tx, customer, new) catch ledger.AlreadySubscribed(_) {
+    fail already_subscribed()
+  }
+}
+
+fn come_back(
+  edit tx: Tx,
+  customer: Owner,
+  take current: Ledger,
+  plan: Plan,
+  coupon: Coupon?,
+  clock_day: Date,
+) -> Ledger {
+  today = current_day.for_ledger(current, clock_day)
+  if not current.has_ended(today) { fail already_subscribed() }
+
+  // If the job is late, the final invoice still comes first.
+  current.catch_up(edit tx, customer, today)
+
+  var new = current.history.sign_up_again(plan, today, invoices: current.latest.summary.number)
+  redeem_at_signup(edit new, coupon)
+  ledger.reopen(edit tx, customer, new)
+}
+
+fn redeem_at_signup(edit new: History, coupon: Coupon?) {
+  if coupon is some(given) {
+    new.redeem(given, new.signup.since) catch refusal { fail refused(refusal) }
+  }
+}
+
+fn already_subscribed() -> error.Error {
+  error.conflict("You have a subscription already.", code: "already_subscribed")
+}
+
+// ## Changes
+
+// This keeps a history, which is read for every invoice, to a sensible size. A resume, a lower
+// plan and a cancellation are exempt, so that it traps nobody, and so are staff. A customer can't
+// repeat those forever without a change that isn't exempt.
+const max_changes_a_month = 100
 
 // The answer to a change or a preview, once the last day is over.
 pub fn ended() -> error.Error { error.conflict("The subscription has ended.", code: "ended") }
