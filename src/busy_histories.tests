@@ -48,8 +48,8 @@ fn start() -> Trial {
 fn reload(edit past: History, plans: [Plan]) {
   past.signup.plan = Frozen.of(plans[0])
   for edit change in past.changes {
-    :move(move, stay) = change.effect else continue
-    change.effect = :move(move, Stay { ..stay, plan: Frozen.of(plans[stay.plan.id - 1]) })
+    :change_plan(kind, stay) = change.effect else continue
+    change.effect = :change_plan(kind, Stay { ..stay, plan: Frozen.of(plans[stay.plan.id - 1]) })
   }
 }
 

@@ -6,7 +6,7 @@ import server/db { Tx }
 import ./access { Books }
 import ./catalog
 import ./coupons
-import ./history { Cancellation, Change, Effect, Move, Stay }
+import ./history { Cancellation, Change, Effect, PlanChange, Stay }
 import ./pricing { Plan }
 
 pub type Kind = upgrade | downgrade | keep | pause | resume | redeem | cancel | reinstate
@@ -26,7 +26,7 @@ pub data ChangeRow is Json, Row {
   by: Int? = none,
 }
 
-table kind_of(move: Move) -> Kind {
+table kind_of(plan_change: PlanChange) -> Kind {
   :upgrade   => :upgrade
   :downgrade => :downgrade
   :keep      => :keep
@@ -41,9 +41,9 @@ pub fn to_row(number: Int, change: Change) -> ChangeRow {
   }
 
   match change.effect {
-    :move(move, stay) => ChangeRow {
+    :change_plan(plan_change, stay) => ChangeRow {
       ..row,
-      kind: kind_of(move),
+      kind: kind_of(plan_change),
       plan_id: stay.plan.id,
       on_plan_since: stay.since,
     }
@@ -56,10 +56,10 @@ pub fn to_row(number: Int, change: Change) -> ChangeRow {
 }
 
 fn ChangeRow.stay(self, plans: Map<Int, Frozen<Plan>>) -> Stay {
-  id = @plan_id else panic("a move has a plan")
+  id = @plan_id else panic("a change of plan has a plan")
   Stay {
     plan: plans.get(id) else panic("a foreign key keeps the plan"),
-    since: @on_plan_since else panic("a move has a date"),
+    since: @on_plan_since else panic("a change of plan has a date"),
   }
 }
 
@@ -81,9 +81,9 @@ pub fn load(edit tx: Tx, books: Books, after: Int) -> List<Change> {
 
   rows.map(row => {
     effect: Effect = match row.kind {
-      :upgrade => :move(:upgrade, row.stay(plans))
-      :downgrade => :move(:downgrade, row.stay(plans))
-      :keep => :move(:keep, row.stay(plans))
+      :upgrade => :change_plan(:upgrade, row.stay(plans))
+      :downgrade => :change_plan(:downgrade, row.stay(plans))
+      :keep => :change_plan(:keep, row.stay(plans))
       :pause => :pause(row.last_day)
       :resume => :resume
       :redeem => {

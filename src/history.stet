@@ -12,14 +12,14 @@ import ./terms { Deal, Terms }
 pub data Stay { plan: Frozen<Plan>, since: Date }
 
 // `keep` cancels a downgrade that was waiting.
-pub type Move = upgrade | downgrade | keep
+pub type PlanChange = upgrade | downgrade | keep
 
 // `last_day` is the last day of service, and `by` is the id of the account that asked.
 pub data Cancellation { last_day: Date, by: Int }
 
 // A pause has its last day, or none if it has no end. A `resume` ends all of the pauses before it.
 pub type Effect =
-  | move(Move, Stay)
+  | change_plan(PlanChange, Stay)
   | pause(Date?)
   | resume
   | redeem(Coupon)
@@ -113,8 +113,9 @@ pub fn History.last_day(self) -> Date? { @cancellation()?.last_day }
 pub fn History.has_ended(self, day: Date) -> Bool { @last_day() is some(last) and last < day }
 
 pub fn History.stay_on(self, day: Date) -> Stay {
-  latest = @changes.last_where(change => change.first_day <= day and change.effect is :move(_, _))
-  if latest is some(change) and change.effect is :move(_, stay) { stay } else { @signup }
+  latest =
+    @changes.last_where(change => change.first_day <= day and change.effect is :change_plan(_, _))
+  if latest is some(change) and change.effect is :change_plan(_, stay) { stay } else { @signup }
 }
 
 // Whether this change says if `day` is paused.
@@ -122,7 +123,7 @@ fn Change.decides_pause(self, day: Date) -> Bool {
   @first_day <= day and match @effect {
     :pause(last_day) => day <= (last_day else day)
     :resume => true
-    :move(_, _) | :redeem(_) | :cancel(_) | :reinstate(_) => false
+    :change_plan(_, _) | :redeem(_) | :cancel(_) | :reinstate(_) => false
   }
 }
 
@@ -227,7 +228,7 @@ pub proof fn old_price_lasts_until_a_switch(history: History, at: Int, from: Dat
 
   require 1 <= at < prices.size and prices[at].spares(stay.since, from) and from <= day
   require every change in history.changes {
-    if change.effect is :move(_, _) { change.first_day <= from or change.first_day > day }
+    if change.effect is :change_plan(_, _) { change.first_day <= from or change.first_day > day }
   }
 
   claim if history.terms_on(day) is :active(deal) { deal.price_cents <= prices[at - 1].cents }
@@ -244,7 +245,7 @@ pub proof fn old_price_lasts_until_a_switch(history: History, at: Int, from: Dat
 
 // Whether this is the change `before`, apart from a move of its coupon's last day that leaves `day`
 // alone. `Coupon.move_last_day` claims that of every day before the move.
-spec fn Change.is_moved_from(self, before: Change, day: Date) -> Bool {
+spec fn Change.is_same_but_for_coupon_move(self, before: Change, day: Date) -> Bool {
   if before.effect is :redeem(was) and @effect is :redeem(now) {
     @first_day == before.first_day
       and now.code == was.code
@@ -256,9 +257,12 @@ spec fn Change.is_moved_from(self, before: Change, day: Date) -> Bool {
 }
 
 // So moving a coupon's last day never changes what an earlier day costs.
-pub proof fn moves_keep_the_past(before: History, after: History, day: Date) {
+pub proof fn coupon_moves_keep_the_past(before: History, after: History, day: Date) {
   require after.signup == before.signup and after.changes.size == before.changes.size
-  require every at, change in after.changes { change.is_moved_from(before.changes[at], day) }
+  require every at, change in after.changes {
+    change.is_same_but_for_coupon_move(before.changes[at], day)
+  }
+
   claim after.terms_on(day).monthly_cents() == before.terms_on(day).monthly_cents()
 }
 
@@ -279,7 +283,7 @@ pub fn History.terms_in(self, month: Month) -> List<Terms> {
 // ## Requests
 
 // Each request adds one change, which starts today or later. One that's refused adds none. A last
-// day is only set or moved while both the old one and the new one are today or later.
+// day is only set or changed while both the old one and the new one are today or later.
 pub spec fn History.follows(self, before: History, today: Date) -> Bool {
   @signup == before.signup
     and @earlier == before.earlier
@@ -346,13 +350,13 @@ pub fn History.choose_plan(edit self, plan: Plan, today: Date, renewal: Date) {
   now = @stay_on(today)
   next = @stay_on(renewal)
   if plan.tier > now.plan.tier {
-    @add(today, today, :move(:upgrade, Stay { plan: Frozen.of(plan), since: today }))
+    @add(today, today, :change_plan(:upgrade, Stay { plan: Frozen.of(plan), since: today }))
   } else if plan.tier == next.plan.tier {
     fail Refusal.same_plan
   } else if plan.tier < now.plan.tier {
-    @add(today, renewal, :move(:downgrade, Stay { plan: Frozen.of(plan), since: renewal }))
+    @add(today, renewal, :change_plan(:downgrade, Stay { plan: Frozen.of(plan), since: renewal }))
   } else {
-    @add(today, today, :move(:keep, now))
+    @add(today, today, :change_plan(:keep, now))
   }
 }
 
@@ -386,7 +390,7 @@ pub fn History.pauses_ahead(self, today: Date) -> List<Pause> {
         pauses.push(Pause { first_day: change.first_day, last_day })
       }
       :resume => pauses.clear()
-      :move(_, _) | :redeem(_) | :cancel(_) | :reinstate(_) => {}
+      :change_plan(_, _) | :redeem(_) | :cancel(_) | :reinstate(_) => {}
     }
   }
 

@@ -66,7 +66,7 @@ claim before ledger.Ledger.save_last_change(changed, _, customer) inside db.chan
   }
 }
 
-// No other request moves a last day, or calls it off.
+// No other request changes the last day of service, or calls it off.
 claim before ledger.Ledger.save_last_change(changed, _, _) inside db.change {
   history.History.cancel called
     or history.History.reinstate called
