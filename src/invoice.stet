@@ -13,6 +13,7 @@ import ./terms { Terms }
 
 // A `credit` and a `correction` are for the month that has ended. The credit takes back what was
 // billed for some days, and corrections charge the same days on the terms that they really had.
+// An `advance` is for the month ahead.
 pub table Kind | heading: Str       | sign: Int {
   credit       | "Credit"           | -1
   correction   | "Corrected charge" | 1
@@ -170,12 +171,12 @@ pub fn next(history: History, previous: Invoice?) -> Invoice uses nothing {
     }
   }
 
-  // A charge or a correction has the very terms of its first day, including `priced_on`.
+  // An advance or a correction has the very terms of its first day, including `priced_on`.
   claim every line in result.lines {
     if line.kind is not :credit { line.terms == history.terms_on(line.first_day) }
   }
 
-  // It reports no change that didn't happen, by a credit or by cutting a charge or a correction.
+  // It reports no change that didn't happen, by a credit or by cutting any other line.
   claim every line in result.lines {
     every day: Date {
       if line.kind is :credit and line.covers(day) { not line.terms.is_like(history.terms_on(day)) }
@@ -253,7 +254,7 @@ fn advance_lines(history: History, month: Month, is_first: Bool) -> List<Line> {
   lines = stretches.map(stretch => {
     if is_first and stretch.from == 0 { return new_line(:advance, month, stretch, [:signup]) }
     before = history.terms_on(month.day(stretch.from - 1))
-    var why = charge_reasons(history, month, stretch, before)
+    var why = debit_reasons(history, month, stretch, before)
     if why.is_empty() { why.push(:renewal) }
     new_line(:advance, month, stretch, why)
   })
@@ -295,18 +296,18 @@ fn settling_lines(history: History, previous: Invoice) -> List<Line> {
     new_line(:credit, month, credit, credit_reasons(history, month, credit, used))
   })
 
-  corrections = settled.charges.map(charge => {
+  corrections = settled.corrections.map(stretch => {
     // If nothing changed from the day before, then something that was billed for didn't happen.
-    is_cut = charge.from > 0 and not used[charge.from - 1].is_like(charge.terms)
-    before = if is_cut { used[charge.from - 1] } else { settlement.terms_on(billed, charge.from) }
-    new_line(:correction, month, charge, charge_reasons(history, month, charge, before))
+    is_cut = stretch.from > 0 and not used[stretch.from - 1].is_like(stretch.terms)
+    before = if is_cut { used[stretch.from - 1] } else { settlement.terms_on(billed, stretch.from) }
+    new_line(:correction, month, stretch, debit_reasons(history, month, stretch, before))
   })
 
   prove every line in credits { line.kind is :credit and line.is_priced_in(month) }
   prove every line in corrections { line.kind is :correction and line.is_priced_in(month) }
   proof lines_match_stretches(advances, :advance, billed, month)
   proof lines_match_stretches(credits, :credit, settled.credits, month)
-  proof lines_match_stretches(corrections, :correction, settled.charges, month)
+  proof lines_match_stretches(corrections, :correction, settled.corrections, month)
   prove every day: Date {
     if month.has(day) {
       settles(credits + corrections, previous.lines, day, used[month.offset(day)])
@@ -341,19 +342,19 @@ fn settling_lines(history: History, previous: Invoice) -> List<Line> {
     )
   }
 
-  proof lines_are_cut_as_stretches(corrections, :correction, settled.charges, month)
+  proof lines_are_cut_as_stretches(corrections, :correction, settled.corrections, month)
   credits + corrections
 }
 
-// Why a charge or a correction isn't on the terms `before`. One that resumes also says what has
+// Why an advance or a correction isn't on the terms `before`. One that resumes also says what has
 // changed since the pause began.
-fn charge_reasons(history: History, month: Month, charge: Stretch, before: Terms) -> List<Reason> {
-  first_day = month.day(charge.from)
-  why = explanation.reasons(before, charge.terms, history, first_day)
+fn debit_reasons(history: History, month: Month, stretch: Stretch, before: Terms) -> List<Reason> {
+  first_day = month.day(stretch.from)
+  why = explanation.reasons(before, stretch.terms, history, first_day)
   if not why.has(:resumed) { return why }
 
   before_pause = history.terms_on(history.last_unpaused_before(first_day))
-  why + explanation.reasons(before_pause, charge.terms, history, first_day)
+  why + explanation.reasons(before_pause, stretch.terms, history, first_day)
 }
 
 // A credit's days were billed alike, but each may have turned out differently.

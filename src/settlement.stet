@@ -1,9 +1,9 @@
 // A month is billed in advance, on the terms that are known then. When it's over, each day whose
-// terms turned out otherwise is credited as it was billed, and charged as it was used.
+// terms turned out otherwise gets a credit for what was billed, and a correction for what was used.
 import ./proration { MonthSize, Stretch, day_cents, days_cents, month_cents }
 import ./terms { Terms }
 
-pub data Settlement { credits: List<Stretch>, charges: List<Stretch> }
+pub data Settlement { credits: List<Stretch>, corrections: List<Stretch> }
 
 pub spec fn covering(stretches: [Stretch], day: Int) -> Int {
   stretches.count(stretch => stretch.covers(day))
@@ -27,10 +27,10 @@ pub spec fn Settlement.settles(self, billed: [Stretch], day: Int, used: Terms) -
   billed.first_where(stretch => stretch.covers(day)) is some(was)
     and covering(billed, day) == 1
     and covering(@credits, day) == Int(not was.terms.is_like(used))
-    and covering(@charges, day) == Int(not was.terms.is_like(used))
+    and covering(@corrections, day) == Int(not was.terms.is_like(used))
     and has_terms(billed, day, was.terms)
     and has_terms(@credits, day, was.terms)
-    and has_like_terms(@charges, day, used)
+    and has_like_terms(@corrections, day, used)
 }
 
 spec fn part_on(stretch: Stretch, size: MonthSize, day: Int) -> Int {
@@ -60,14 +60,14 @@ pub fn terms_on(stretches: [Stretch], day: Int) -> Terms {
 pub fn settle(billed: [Stretch], used: [Terms]) -> Settlement {
   require 28 <= used.size <= 31 and is_whole_month(billed, used.size)
 
-  // A day whose terms changed is credited once and charged once. Any other is left alone.
+  // A day whose terms changed is credited once and corrected once. Any other is left alone.
   claim every day, terms in used {
     covering(result.credits, day) == (if terms_on(billed, day).is_like(terms) { 0 } else { 1 })
   }
 
   // No day is charged under two plans, or under none.
   claim every day in 0..used.size {
-    covering(billed, day) - covering(result.credits, day) + covering(result.charges, day) == 1
+    covering(billed, day) - covering(result.credits, day) + covering(result.corrections, day) == 1
   }
 
   // A credit is exactly what was billed for its days.
@@ -76,17 +76,18 @@ pub fn settle(billed: [Stretch], used: [Terms]) -> Settlement {
       and credit.cents == days_cents(credit.terms, used.size, credit.from, credit.to)
   }
 
-  // A charge is for the terms that its days really had.
-  claim every charge in result.charges {
-    charge.to <= used.size
-      and charge.terms == used[charge.from]
-      and (every day in charge.from..charge.to { charge.terms.is_like(used[day]) })
-      and charge.cents == days_cents(charge.terms, used.size, charge.from, charge.to)
+  // A correction is for the terms that its days really had.
+  claim every correction in result.corrections {
+    correction.to <= used.size
+      and correction.terms == used[correction.from]
+      and (every day in correction.from..correction.to { correction.terms.is_like(used[day]) })
+      and correction.cents
+        == days_cents(correction.terms, used.size, correction.from, correction.to)
   }
 
-  // Charges are only cut where the terms change.
-  claim every a in result.charges {
-    every b in result.charges {
+  // Corrections are only cut where the terms change.
+  claim every a in result.corrections {
+    every b in result.corrections {
       if a.to == b.from { not a.terms.is_like(b.terms) }
     }
   }
@@ -104,30 +105,34 @@ pub fn settle(billed: [Stretch], used: [Terms]) -> Settlement {
   // In the end, the month costs what it would have if every change had been known in advance.
   claim billed.sum(stretch => stretch.cents)
       - result.credits.sum(credit => credit.cents)
-      + result.charges.sum(charge => charge.cents)
+      + result.corrections.sum(correction => correction.cents)
     == month_cents(used)
 
   replacements = List.filled_by(used.size, day => {
     if terms_on(billed, day).is_like(used[day]) { none } else { some(used[day]) }
   })
 
-  settled = Settlement { credits: credits_for(billed, used), charges: proration.cut(replacements) }
+  settled = Settlement {
+    credits: credits_for(billed, used),
+    corrections: proration.cut(replacements),
+  }
+
   prove every day in 0..used.size { settled.settles(billed, day, used[day]) } by {
     only_one_covers(billed, day)
   }
 
   spec credits = settled.credits
-  spec charges = settled.charges
-  prove every day in 0..used.size { is_settled(billed, credits, charges, used, day) } by {
+  spec corrections = settled.corrections
+  prove every day in 0..used.size { is_settled(billed, credits, corrections, used, day) } by {
     cents_on_same_terms(billed, terms_on(billed, day), used.size, day)
     cents_on_same_terms(credits, terms_on(billed, day), used.size, day)
-    cents_on_same_terms(charges, used[day], used.size, day)
+    cents_on_same_terms(corrections, used[day], used.size, day)
   }
 
   proof total_by_days(billed, used.size)
   proof total_by_days(credits, used.size)
-  proof total_by_days(charges, used.size)
-  proof settled_days_add_up(billed, credits, charges, used, used.size)
+  proof total_by_days(corrections, used.size)
+  proof settled_days_add_up(billed, credits, corrections, used, used.size)
   settled
 }
 
@@ -170,7 +175,7 @@ fn is_unused(billed: Stretch, used: [Terms], day: Int) -> Bool {
 spec fn is_settled(
   billed: [Stretch],
   credits: [Stretch],
-  charges: [Stretch],
+  corrections: [Stretch],
   used: [Terms],
   day: Int,
 ) -> Bool {
@@ -179,7 +184,7 @@ spec fn is_settled(
     and cents_on(credits, used.size, day) <= cents_on(billed, used.size, day)
     and cents_on(billed, used.size, day)
         - cents_on(credits, used.size, day)
-        + cents_on(charges, used.size, day)
+        + cents_on(corrections, used.size, day)
       == day_cents(used[day], used.size, day)
 }
 
@@ -243,18 +248,20 @@ proof fn total_by_days(stretches: [Stretch], size: MonthSize) {
 proof fn settled_days_add_up(
   billed: [Stretch],
   credits: [Stretch],
-  charges: [Stretch],
+  corrections: [Stretch],
   used: [Terms],
   end: Int,
 ) {
   require 28 <= used.size <= 31 and 0 <= end <= used.size
-  require every day in 0..end { is_settled(billed, credits, charges, used, day) }
+  require every day in 0..end { is_settled(billed, credits, corrections, used, day) }
   decreases end
   claim cents_before(credits, used.size, end) <= cents_before(billed, used.size, end)
   claim cents_before(billed, used.size, end)
       - cents_before(credits, used.size, end)
-      + cents_before(charges, used.size, end)
+      + cents_before(corrections, used.size, end)
     == range_list(0, end).sum(day => day_cents(used[day], used.size, day))
 
-  if end > 0 { settled_days_add_up(billed, credits, charges, used, end - 1) }
+  if end > 0 {
+    settled_days_add_up(billed, credits, corrections, used, end - 1)
+  }
 }

@@ -10,15 +10,15 @@ fn outline(stretches: [Stretch]) -> List<(Int, Int, Int)> {
 
 test "a month that went as billed needs no settling" {
   days = month_of(active(1, "Basic", 1000))
-  expect settle(bill(days), days) == Settlement { credits: [], charges: [] }
+  expect settle(bill(days), days) == Settlement { credits: [], corrections: [] }
 }
 
-test "two upgrades in a month give one credit and two charges" {
+test "two upgrades in a month give one credit and two corrections" {
   (basic, pro, top) = (active(1, "Basic", 3100), active(2, "Pro", 6200), active(3, "Top", 9300))
   used = List.filled(10, basic) + List.filled(10, pro) + List.filled(11, top)
   settled = settle(bill(month_of(basic)), used)
   expect outline(settled.credits) == [(10, 31, 2100)]
-  expect outline(settled.charges) == [(10, 20, 2000), (20, 31, 3300)]
+  expect outline(settled.corrections) == [(10, 20, 2000), (20, 31, 3300)]
 }
 
 test "scattered pauses never win back more than was billed" {

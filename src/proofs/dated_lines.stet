@@ -60,14 +60,14 @@ proof fn lines_settle_as_stretches(
 
   require are_for(advances, :advance, billed, month)
   require are_for(credits, :credit, settled.credits, month)
-  require are_for(corrections, :correction, settled.charges, month)
+  require are_for(corrections, :correction, settled.corrections, month)
   require settled.settles(billed, month.offset(day), used)
 
   claim settles(credits + corrections, previous, day, used)
 
   lines_match_stretches(advances, :advance, billed, month)
   lines_match_stretches(credits, :credit, settled.credits, month)
-  lines_match_stretches(corrections, :correction, settled.charges, month)
+  lines_match_stretches(corrections, :correction, settled.corrections, month)
   prove covering(corrections, :credit, day) == 0 and covering(credits, :correction, day) == 0
   if billed.first_where(stretch => stretch.covers(month.offset(day))) is some(was) {
     prove has_terms(advances, :advance, day, was.terms)
