@@ -14,7 +14,8 @@ pub data Stay { plan: Frozen<Plan>, since: Date }
 // `keep` cancels a downgrade that was waiting.
 pub type PlanChange = upgrade | downgrade | keep
 
-// `last_day` is the last day of service, and `by` is the id of the account that asked.
+// One request to cancel. `last_day` is the last day of service, and `by` is the id of the account
+// that asked. Who may call it off goes by earlier requests too (`is_canceled_by_another`).
 pub data Cancellation { last_day: Date, by: Int }
 
 // A pause has its last day, or none if it has no end. A `resume` ends all of the pauses before it.
@@ -101,14 +102,11 @@ pub fn History.with_coupons_as_of(self, day: Date) -> History {
 
 // ## A day's terms
 
-// The latest cancellation, unless it has been called off.
-fn History.cancellation(self) -> Cancellation? {
+// The last day of service. That's the latest cancellation's, unless it has been called off.
+pub fn History.last_day(self) -> Date? {
   latest = try @changes.last_where(change => change.effect is :cancel(_) | :reinstate(_))
-  if latest.effect is :cancel(cancellation) { cancellation } else { none }
+  if latest.effect is :cancel(cancellation) { cancellation.last_day } else { none }
 }
-
-// The last day of service, if the subscription has been canceled.
-pub fn History.last_day(self) -> Date? { @cancellation()?.last_day }
 
 pub fn History.has_ended(self, day: Date) -> Bool { @last_day() is some(last) and last < day }
 
@@ -455,7 +453,11 @@ pub fn History.cancel(edit self, asker: Asker, last_day: Date?, today: Date, ren
     }
 
   claim if succeeds {
-    @cancellation()?.by == some(asker.id) and every day: Date {
+    @changes.last() is some(added) and added.effect is :cancel(asked) and asked.by == asker.id
+  }
+
+  claim if succeeds {
+    every day: Date {
       @has_ended(day) == if last_day is some(last) { day > last } else { day >= renewal }
     }
   }
@@ -500,7 +502,7 @@ pub fn History.reinstate(edit self, asker: Asker, today: Date) {
     == ((old self).last_day() is not none
       and (asker.is_staff or not (old self).is_canceled_by_another(asker.id)))
 
-  if @cancellation() is none { fail Refusal.not_canceled }
+  if @last_day() is none { fail Refusal.not_canceled }
   if not asker.is_staff and @is_canceled_by_another(asker.id) { fail Refusal.canceled_by_staff }
   @add(today, today, :reinstate(asker.id))
 }
