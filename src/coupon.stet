@@ -34,11 +34,6 @@ pub fn Coupon.move_last_day(edit self, last_day: Date, today: Date) {
   claim if succeeds { self == Coupon { ..old self, last_day, moves: @moves } }
   claim if fails or last_day == old @last_day { self == old self }
 
-  // A day that has had the discount never ends up after the last day.
-  claim every day: Date {
-    if day <= today and day <= old @last_day { day <= @last_day }
-  }
-
   // The move gives no earlier day the coupon, and takes it from none. From today on, days go by the
   // new last day alone.
   claim every day: Date {

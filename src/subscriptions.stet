@@ -158,6 +158,9 @@ fn request(
 
 // Reads a body that may be left out, since it needs no field. Like any other, it's refused if it
 // has a field that `T` doesn't.
+//
+// Both parameters are the request's one body. An empty one isn't JSON, so `fields` would refuse it,
+// and only the bytes can show that it's empty. Both wait to be read, so that a 404 comes first.
 fn read_if_sent<T: http.Input>(body: http.Later<http.Body>, fields: http.Later<T>) -> T? {
   if body.read().bytes.is_empty() { none } else { fields.read() }
 }

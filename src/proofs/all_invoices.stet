@@ -18,7 +18,12 @@ pub spec fn Invoice.times_charged(self, day: Date, terms: Terms) -> Int {
 // has only what the latest invoice billed in advance.
 //
 // Each invoice is made from the history as it was then. All that's asked of those is that they
-// agree about the months that had been settled, as `history.past_is_kept` shows for each request.
+// agree about the months that had been settled. Three things could change a day of those:
+// - A customer's request, which `history.past_is_kept` rules out.
+// - A move of a coupon's last day. `history.coupon_moves_keep_the_past` shows that an earlier day
+//   costs the same.
+// - A price that's published or withdrawn. It's only tested that this can't reach a day that has
+//   begun.
 pub proof fn each_day_stands_charged_once(
   histories: [History],
   invoices: [Invoice],
