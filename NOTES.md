@@ -22,7 +22,7 @@ These are the ones that neither SPEC.md nor README.md gives.
 ### Renewals and changes
 - A subscription renews on the day of the month that it started, or on the last day of a shorter month. Neither an upgrade nor a pause moves that day, and a paused month still gets an invoice.
 - An invoice is issued as its day begins. A change on that day comes after it, so a downgrade then waits a whole month.
-- Staff give each plan a tier, and a higher tier is an upgrade, whatever the prices are.
+- Only the tiers tell an upgrade from a downgrade, whatever the prices are.
 - The day of an upgrade is charged wholly under the new plan, and the day of a resume is charged too. Both show on the next invoice.
 - A later choice of plan replaces a waiting downgrade. A downgrade pays the price that's listed on the renewal day.
 - A pause starts tomorrow at the earliest, and may have no end. Pauses may overlap. A customer can change plan during one, and it doesn't make a coupon last longer.
@@ -36,10 +36,11 @@ These are the ones that neither SPEC.md nor README.md gives.
 ### Prices
 - A price starts tomorrow at the earliest, apart from a plan's first, and doesn't wait for a customer's renewal. A plan has one price for a day.
 - A kept price outlasts later prices, even those that spare nobody. It gives way to the list price while that's lower. A customer who is spared again keeps whichever of the two they were paying. Months that were settled at the higher one aren't refunded.
-- A cut and the price that spares after it are an old pair only while both stay. Putting another price in place of either makes a new pair, and so does bringing back one that was broken up.
+- If an older build took a cut and a price that spares after it, that pair stays and blocks nothing else. It's an old pair only while both stay. Putting another price in place of either makes a new pair, and so does bringing back one that was broken up.
 
 ### Coupons
 - A coupon counts from the day it's redeemed, or from its `first_day` if that's later. Coupons don't stack, and codes ignore case.
+- A coupon that an older build ran again also counts from the day of that move, but a month that has been settled stays as it was.
 - A move of a coupon's last day comes after every invoice that's due by then, even one that's issued late. So it never changes the final invoice of a subscription that has ended.
 
 ### Amounts and explanations
