@@ -35,11 +35,12 @@ These are the ones that neither SPEC.md nor README.md gives.
 
 ### Prices
 - A price starts tomorrow at the earliest, apart from a plan's first, and doesn't wait for a customer's renewal. A plan has one price for a day.
+- An invoice that's issued late takes in any prices that have been published since its date.
 - A kept price outlasts later prices, even those that spare nobody. It gives way to the list price while that's lower. A customer who is spared again keeps whichever of the two they were paying. Months that were settled at the higher one aren't refunded.
 - If an older build took a cut and a price that spares after it, that pair stays and blocks nothing else. It's an old pair only while both stay. Putting another price in place of either makes a new pair, and so does bringing back one that was broken up.
 
 ### Coupons
-- A coupon counts from the day it's redeemed, or from its `first_day` if that's later. Coupons don't stack, and codes ignore case.
+- A coupon counts from the day it's redeemed, or from its `first_day` if that's later. It's used up even if it never takes anything off. Coupons don't stack, and codes ignore case.
 - A coupon that an older build ran again also counts from the day of that move, but a month that has been settled stays as it was.
 - A move of a coupon's last day comes after every invoice that's due by then, even one that's issued late. So it never changes the final invoice of a subscription that has ended.
 
@@ -61,6 +62,6 @@ These are the ones that neither SPEC.md nor README.md gives.
 - For a signup, an unknown plan or coupon (404) comes first, then `coupon_expired`, and then `already_subscribed` or, for a customer who comes back, `coupon_used`.
 - Asking for a token and withdrawing a price ignore their bodies.
 - A customer may make 100 changes in a billing month. That limit never refuses a resume, a cancellation, a reinstatement by staff, or a plan whose tier is below the one that they'd have at the renewal, though all of those count toward it.
-- A customer may send each copy of the server 200 writes an hour, including cancellations and reinstatements.
+- A customer may send each copy of the server 200 writes an hour, including cancellations, reinstatements and those that are refused.
 - A price or a discount is at most a billion dollars.
 - Accounts can't be closed. Plans and coupons can't be edited or withdrawn, apart from a coupon's last day.
